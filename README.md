@@ -1,0 +1,3 @@
+# vtape
+
+An NDMP version 4 tape and mover server that keeps virtual tapes in files.

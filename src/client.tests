@@ -1,0 +1,93 @@
+// An NDMP client for scenes. It has the protocol's numbers and encoding written out again, so that
+// it shares no mistake with the server.
+import server/scenarios { write_bytes_until }
+
+pub const connect_open = 0x900
+pub const connect_close = 0x902
+pub const notify_connection_status = 0x502
+
+pub const ok = 0
+pub const not_supported = 1
+pub const illegal_args = 9
+pub const xdr_decode = 18
+pub const illegal_state = 19
+
+pub fn words(numbers: [Int]) -> List<u8> { numbers.flat_map(n => copy u32(n).be_bytes()[..]) }
+
+pub fn frame(sequence: Int, code: Int, body: [u8]) -> List<u8> {
+  concat([words([0x8000_0018 + body.size, sequence, 0, 0, code, 0, 0]), body])
+}
+
+pub data Received { code: Int, reply_sequence: Int, header_error: Int, body: List<u8> }
+
+pub fn Received.words(self) -> List<Int> {
+  List.filled_by(@body.size / 4, index => word_at(@body, index))
+}
+
+fn word_at(bytes: [u8], index: Int) -> Int { Int(bytes.be32(4 * index) else panic("too short")) }
+
+// The connection closed, or the server was silent for a minute.
+pub data NoMessage {}
+
+pub type Client {
+  pub readonly name: Text,
+  sent_count: Int = 0,
+  received_count: Int = 0,
+  unread: List<u8> = [],
+  notices: Deque<Received> = Deque(),
+}
+
+// Connects, and reads the greeting.
+pub fn Client.new(name: Str) -> Client {
+  var client = Client { name }
+  greeting = client.notice()
+  expect greeting.code == notify_connection_status and greeting.words() == [0, 4, 0]
+  client
+}
+
+fn has_message(bytes: [u8]) -> Bool {
+  bytes.size >= 4 and bytes.size - 4 >= word_at(bytes, 0) - 0x8000_0000
+}
+
+// Sends some bytes, and returns the next message.
+pub fn Client.exchange(edit self, bytes: [u8]) -> Received {
+  if not bytes.is_empty() or not has_message(@unread) {
+    more = write_bytes_until(@name, bytes, 1m, reply => has_message(@unread + reply.bytes()))
+    @unread.append(more.bytes())
+  }
+
+  if not has_message(@unread) { fail NoMessage {} }
+  rest = @unread.split_off(4 + word_at(@unread, 0) - 0x8000_0000)
+  whole = replace(edit @unread, rest)
+  @received_count += 1
+  expect word_at(whole, 1) == @received_count
+  expect word_at(whole, 3) == if word_at(whole, 5) == 0 { 0 } else { 1 }
+  Received {
+    code: word_at(whole, 4),
+    reply_sequence: word_at(whole, 5),
+    header_error: word_at(whole, 6),
+    body: whole[28..],
+  }
+}
+
+// Sends a request and returns its reply. Notices that come first are kept for `notice`.
+pub fn Client.request(edit self, code: Int, body: [u8] = []) -> Received {
+  @sent_count += 1
+  var received = @exchange(frame(@sent_count, code, body))
+  while received.reply_sequence == 0 {
+    @notices.push_back(received)
+    received = @exchange([])
+  }
+
+  expect received.code == code and received.reply_sequence == @sent_count
+  received
+}
+
+// Sends a request, and returns the words of its reply.
+pub fn Client.call(edit self, code: Int, body: [u8] = []) -> List<Int> {
+  reply = @request(code, body)
+  expect reply.header_error == ok
+  reply.words()
+}
+
+pub fn Client.notice(edit self) -> Received { @notices.pop_front() else @exchange([]) }

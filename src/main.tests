@@ -1,0 +1,62 @@
+// These tests run the real main on a simulated network, disk and clock.
+import server/scenarios { checkpoint, send_sigterm, write_bytes }
+import ./client as ndmp { Client, frame, ok, words }
+
+with scenarios
+
+fn with_server<E>(scene: fn() fails E) {
+  scenarios.run(main, settings: ["--listen", "127.0.0.1:8090"], () => {
+    scene() catch _ { panic("the server didn't answer") }
+  })
+}
+
+test "only version 4 is agreed to, and only once" {
+  with_server(() => {
+    var client = Client("a")
+    expect client.call(ndmp.connect_open, words([3])) == [ndmp.illegal_args]
+    expect client.call(ndmp.connect_open, words([4])) == [ok]
+    expect client.call(ndmp.connect_open, words([4])) == [ndmp.illegal_state]
+
+    last = write_bytes("a", frame(4, ndmp.connect_close, []), 1s)
+    expect last.bytes().is_empty() and last.is_closed()
+  })
+}
+
+test "a request that isn't understood gets an error in the header, and the session goes on" {
+  with_server(() => {
+    var client = Client("a")
+    unknown = client.request(0x401)
+    expect unknown.header_error == ndmp.not_supported and unknown.body.is_empty()
+    expect client.request(ndmp.connect_open, [0, 0]).header_error == ndmp.xdr_decode
+    expect client.call(ndmp.connect_open, words([4])) == [ok]
+  })
+}
+
+test "a request may come in fragments, and a stray reply is ignored" {
+  with_server(() => {
+    var client = Client("a")
+    stray = words([0x8000_001c, 1, 0, 1, ndmp.connect_open, 1, 0, 4])
+    expect write_bytes("a", stray + words([8, 2, 0]), 1s).bytes().is_empty()
+    reply = client.exchange(words([0x8000_0014, 0, ndmp.connect_open, 0, 0, 4]))
+    expect reply.reply_sequence == 2 and reply.words() == [ok]
+  })
+}
+
+test "a message that's too short or too long closes the connection" {
+  with_server(() => {
+    for index, bytes in [words([0x8000_0004, 1]), words([0xffff_ffff])] {
+      client = Client("client-{index}")
+      expect write_bytes(client.name, bytes, 10s).is_closed()
+    }
+  })
+}
+
+test "a shutdown doesn't wait for an idle client" {
+  with_server(() => {
+    _ = Client("a")
+    since = checkpoint()
+    send_sigterm()
+    expect since.exit_codes() == [0]
+    expect checkpoint().at - since.at < 1000
+  })
+}

@@ -1,0 +1,47 @@
+// Handles one control connection, from the greeting to its end.
+import net
+import tasks
+import server/listener { Connection, EndReason }
+import ./message { Framer, Message }
+import ./reply
+import ./request { Kind }
+import ./session { Session }
+
+const max_message_size = 4 << 10
+
+pub const options: listener.Options = listener.Options {
+  request_read_timeout: 60s,
+  shutdown_timeout: 4s,
+  limits: tasks.Limits { cpu: :per_slice(10s), memory: (1 << 20) + 16 * max_message_size },
+}
+
+pub fn handle_connection(edit connection: Connection) {
+  var framer = Framer(), client = Session()
+  connection.send(framer.notice(reply.connection_status(:connected, "")))
+  while not client.is_over {
+    connection.mark_idle()
+    received = message.receive(edit connection, max_message_size) else return
+
+    // The server asks nothing, so anything but a request is ignored.
+    if received.is_request { connection.send(respond(edit client, edit framer, received)) }
+  }
+}
+
+fn respond(edit client: Session, edit framer: Framer, received: Message) -> List<u8> {
+  kind = Kind.of_code(received.code) else return framer.rejection(received, :not_supported)
+  fields = client.run(request.parse(kind, received.body)) catch refusal {
+    if refusal is :xdr_decode { return framer.rejection(received, refusal) }
+    return framer.reply(received, reply.failure(kind, refusal))
+  }
+
+  if kind is :connect_close { return [] }  // It has no reply.
+  framer.reply(received, reply.success(kind, fields))
+}
+
+pub fn send_goodbye(socket: net.Conn, reason: EndReason) {
+  // A refusal takes the place of the greeting, so it's only for a client that hasn't had one.
+  if reason is :full and Net.bytes_written(socket) == 0 {
+    var framer = Framer()
+    _ = Net.write(socket, framer.notice(reply.connection_status(:refused, "the server is full")))
+  }
+}
