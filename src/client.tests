@@ -3,16 +3,30 @@
 import server/scenarios { write_bytes_until }
 
 pub const connect_open = 0x900
+pub const connect_client_auth = 0x901
 pub const connect_close = 0x902
+pub const config_get_auth_attr = 0x103
+pub const config_get_server_info = 0x108
 pub const notify_connection_status = 0x502
 
 pub const ok = 0
 pub const not_supported = 1
+pub const not_authorized = 4
 pub const illegal_args = 9
 pub const xdr_decode = 18
 pub const illegal_state = 19
 
 pub fn words(numbers: [Int]) -> List<u8> { numbers.flat_map(n => copy u32(n).be_bytes()[..]) }
+
+pub fn opaque(bytes: [u8]) -> List<u8> {
+  concat([words([bytes.size]), bytes, "\0".repeat((4 - bytes.size % 4) % 4)])
+}
+
+pub const password = "0123456789abcdef"
+
+pub fn credentials(user: Str, secret: [u8]) -> List<u8> {
+  words([1]) + opaque(user) + opaque(secret)
+}
 
 pub fn frame(sequence: Int, code: Int, body: [u8]) -> List<u8> {
   concat([words([0x8000_0018 + body.size, sequence, 0, 0, code, 0, 0]), body])
@@ -31,6 +45,7 @@ pub data NoMessage {}
 
 pub type Client {
   pub readonly name: Text,
+  pub readonly is_closed: Bool = false,
   sent_count: Int = 0,
   received_count: Int = 0,
   unread: List<u8> = [],
@@ -54,6 +69,7 @@ pub fn Client.exchange(edit self, bytes: [u8]) -> Received {
   if not bytes.is_empty() or not has_message(@unread) {
     more = write_bytes_until(@name, bytes, 1m, reply => has_message(@unread + reply.bytes()))
     @unread.append(more.bytes())
+    @is_closed = more.is_closed()
   }
 
   if not has_message(@unread) { fail NoMessage {} }

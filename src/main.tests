@@ -1,11 +1,12 @@
 // These tests run the real main on a simulated network, disk and clock.
 import server/scenarios { checkpoint, send_sigterm, write_bytes }
-import ./client as ndmp { Client, frame, ok, words }
+import ./client as ndmp { Client, credentials, frame, ok, words }
 
 with scenarios
 
 fn with_server<E>(scene: fn() fails E) {
-  scenarios.run(main, settings: ["--listen", "127.0.0.1:8090"], () => {
+  tokens = "TOKENS=ann:{ndmp.password}"
+  scenarios.run(main, settings: [tokens, "--listen", "127.0.0.1:8090"], () => {
     scene() catch _ { panic("the server didn't answer") }
   })
 }
@@ -58,5 +59,27 @@ test "a shutdown doesn't wait for an idle client" {
     send_sigterm()
     expect since.exit_codes() == [0]
     expect checkpoint().at - since.at < 1000
+  })
+}
+
+test "a client can learn how to sign in, and do so" {
+  with_server(() => {
+    var client = Client("a")
+    expect client.call(ndmp.config_get_server_info).last_items(2) == [1, 1]
+    expect client.call(ndmp.config_get_auth_attr, words([1])) == [ok, 1]
+    expect client.call(ndmp.config_get_auth_attr, words([2])) == [ndmp.illegal_args, 0]
+    expect client.call(ndmp.connect_client_auth, words([0])) == [ndmp.illegal_args]
+    expect client.call(ndmp.connect_client_auth, credentials("ann", ndmp.password)) == [ok]
+  })
+}
+
+test "a wrong name or password closes the connection" {
+  with_server(() => {
+    wrong = [credentials("bob", ndmp.password), credentials("ann", ""), credentials("ann", [0xff])]
+    for index, body in wrong {
+      var client = Client("client-{index}")
+      expect client.call(ndmp.connect_client_auth, body) == [ndmp.not_authorized]
+      expect client.is_closed
+    }
   })
 }

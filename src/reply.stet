@@ -1,6 +1,6 @@
 // The bodies of the server's replies and notices.
 import ./refusal { Refusal }
-import ./request { Kind }
+import ./request { Kind, text_auth }
 import ./xdr { opaque, words }
 
 pub const protocol_version: u32 = 4
@@ -15,6 +15,13 @@ pub fn failure(kind: Kind, refusal: Refusal) -> List<u8> {
 }
 
 fn zeros(word_count: Size) -> List<u8> { List.filled(4 * word_count, u8(0)) }
+
+// The vendor, the product, its revision, and the ways to sign in.
+pub fn server_info() -> List<u8> {
+  opaque("vtape") + opaque("Virtual Tape Backup Endpoint") + opaque("1") + words([1, text_auth])
+}
+
+pub fn auth_attributes() -> List<u8> { words([text_auth]) }
 
 // A message that the client didn't ask for, and doesn't answer.
 pub data Notice { code: u32, body: List<u8> }

@@ -1,17 +1,32 @@
 // What the server knows of one client, and what each request does to that.
+import net
+import server/auth_throttle
+import server/config
 import ./refusal { Refusal }
 import ./reply
 import ./request { Request }
 
-pub type Session { has_agreed_version: Bool = false, pub readonly is_over: Bool = false }
+// What the operator chose, which is the same for every session.
+pub data Setup { tokens: config.Tokens }
 
-pub fn Session.new() -> Session { Session {} }
+pub type Session {
+  setup: read Setup,
+  control: net.ConnId,
+  has_agreed_version: Bool = false,
+  pub readonly is_signed_in: Bool = false,
+  pub readonly is_over: Bool = false,
+}
+
+pub fn Session.new(setup: Setup, control: net.ConnId) -> Session { Session { setup, control } }
 
 // Carries out a request, and returns the fields that follow the error code in its reply.
 pub fn Session.run(edit self, request: Request) -> List<u8> fails Refusal {
   match request {
     :open(version) => @agree_version(version)
+    :sign_in(user, password) => @sign_in(user, password)
     :close => @is_over = true
+    :auth_attributes => return reply.auth_attributes()
+    :server_info => return reply.server_info()
   }
 
   []
@@ -21,4 +36,17 @@ fn Session.agree_version(edit self, version: u32) {
   if @has_agreed_version { fail Refusal.illegal_state }
   if version != reply.protocol_version { fail Refusal.illegal_args }
   @has_agreed_version = true
+}
+
+// A wrong name or password ends the session, so each guess costs a connection.
+fn Session.sign_in(edit self, user: [u8], password: [u8]) {
+  is_valid = password.utf8() is some(token)
+    and auth_throttle.verify_token_text(@control, token, @setup.tokens) is :valid(owner)
+    and owner.bytes == user
+  if not is_valid {
+    @is_over = true
+    fail Refusal.not_authorized
+  }
+
+  @is_signed_in = true
 }

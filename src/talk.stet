@@ -5,7 +5,7 @@ import server/listener { Connection, EndReason }
 import ./message { Framer, Message }
 import ./reply
 import ./request { Kind }
-import ./session { Session }
+import ./session { Session, Setup }
 
 const max_message_size = 4 << 10
 
@@ -15,10 +15,12 @@ pub const options: listener.Options = listener.Options {
   limits: tasks.Limits { cpu: :per_slice(10s), memory: (1 << 20) + 16 * max_message_size },
 }
 
-pub fn handle_connection(edit connection: Connection) {
-  var framer = Framer(), client = Session()
+pub fn handle_connection(edit connection: Connection, setup: Setup) {
+  var framer = Framer(), client = Session(setup, connection.socket)
   connection.send(framer.notice(reply.connection_status(:connected, "")))
   while not client.is_over {
+    // A job may wait for hours for its next tape. TCP keepalive drops a client that has died.
+    if client.is_signed_in { connection.idle_timeout = forever }
     connection.mark_idle()
     received = message.receive(edit connection, max_message_size) else return
 
