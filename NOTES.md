@@ -13,4 +13,5 @@
    window's edge or the tape's end.
 5. A request that I make in the wrong state fails and changes nothing.
 6. Once I'm told that a write is done, or that a backup has paused or finished, a crash can't lose it.
-7. Nobody touches a tape without signing in, or while I have it open.
+7. Nobody touches a tape without signing in, or while I have it open. (Readers may share a
+   write-protected one.)

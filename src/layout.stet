@@ -1,0 +1,94 @@
+// How a tape is laid out in its file. The file is a row of entries, so an empty file is a blank
+// tape. An entry is a record or a file mark, with the same label on both sides of its data, so that
+// the tape can move in either direction. A label has these big-endian numbers:
+//
+//     4 bytes  the size of the data, which is 0 for a file mark
+//     8 bytes  how many records lie between the last file mark and this entry
+//     4 bytes  the CRC-32 of the data
+//     4 bytes  the CRC-32 of the 16 bytes above
+import crc
+
+pub const max_record_size = 1 << 20
+pub const label_size = 20
+
+pub type RecordSize = Int where 1 <= it <= max_record_size
+pub type DataSize = Int where 0 <= it <= max_record_size
+
+pub data Label { size: DataSize, block_number: Size, checksum: u32 }
+
+pub fn Label.of(data: [u8], block_number: Size) -> Label {
+  require data.size <= max_record_size
+
+  Label { size: data.size, block_number, checksum: crc.crc32(0, data) }
+}
+
+pub fn Label.is_mark(self) -> Bool { @size == 0 }
+
+pub fn Label.entry_size(self) -> Int { @size + 2 * label_size }
+
+pub fn Label.encode(self) -> List<u8> {
+  var out = List<u8>()
+  out.put_be32(u32(@size))
+  out.put_be64(u64(@block_number))
+  out.put_be32(@checksum)
+  out.put_be32(crc.crc32(0, out))
+  out
+}
+
+pub fn Label.decode(bytes: [u8]) -> Label? {
+  if bytes.size != label_size or bytes.be32(16) != crc.crc32(0, bytes[..16]) { return none }
+  Label {
+    size: try DataSize.of(try bytes.be32(0)),
+    block_number: try Size.of(try bytes.be64(4)),
+    checksum: try bytes.be32(12),
+  }
+}
+
+// A place between two entries. `offset` is where that is in the file, and `used` counts only the
+// data before it, which is what a tape's capacity limits.
+pub data Position {
+  offset: Size = 0,
+  used: Size = 0,
+  file_number: Size = 0,
+  block_number: Size = 0,
+}
+
+pub fn Position.after(self, label: Label) -> Position {
+  Position {
+    offset: @offset + label.entry_size(),
+    used: @used + label.size,
+    file_number: if label.is_mark() { @file_number + 1 } else { @file_number },
+    block_number: if label.is_mark() { 0 } else { @block_number + 1 },
+  }
+}
+
+// Returns none if no such entry can lie before this position.
+pub fn Position.before(self, label: Label) -> Position? {
+  Position {
+    offset: try Size.of(@offset - label.entry_size()),
+    used: try Size.of(@used - label.size),
+    file_number: try Size.of(if label.is_mark() { @file_number - 1 } else { @file_number }),
+    block_number: label.block_number,
+  }
+}
+
+pub proof fn a_step_back_undoes_a_step_forward(position: Position, label: Label) {
+  require label.block_number == position.block_number
+  require position.offset + position.used + position.file_number + position.block_number < 1 << 55
+  claim position.after(label).before(label) == position
+}
+
+test "a label reads back, unless a bit of it is flipped" (label: Label, bit: u8) {
+  var bytes = label.encode()
+  expect Label.decode(bytes) == label
+  bytes[Int(bit) / 8 % label_size] ^= u8(1) << (bit % 8)
+  expect Label.decode(bytes) is none
+}
+
+// A power loss can leave zeros, which mustn't pass for a file mark.
+expect Label.decode([0; label_size]) is none
+
+// Tapes outlive the program, so the layout mustn't change by accident.
+expect Label.of("123456789", 2)
+  .encode()
+  .starts_with([0, 0, 0, 9, 0, 0, 0, 0, 0, 0, 0, 2, 0xcb, 0xf4, 0x39, 0x26])

@@ -1,0 +1,240 @@
+// A virtual tape in its drive. Its methods fail with a Refusal, and log why if the disk is at
+// fault.
+import io
+import tasks
+import ./layout { label_size, max_record_size, Label, Position }
+import ./refusal { Refusal }
+
+// File marks use none of the capacity, so that a full tape can still be given one. This keeps them
+// from filling the disk.
+pub const max_marks = 100_000
+
+// Either kind holds the file's lock, which keeps out other sessions and other servers.
+type Medium = read_only(io.File) | writable(io.Appender)
+
+pub type Tape {
+  pub readonly name: Text,
+  pub readonly capacity: Size,
+  pub readonly head: Position = Position {},
+  pub readonly is_loaded: Bool = true,
+  medium: Medium,
+  owes_mark: Bool = false,  // The last thing that moved the tape was the writing of a record.
+  is_synced: Bool = true,
+}
+
+pub type Direction = forward | backward
+
+pub fn Tape.open(path: Path, capacity: Size, is_writable: Bool) -> Tape {
+  medium = open_medium(path, is_writable) catch e {
+    fail match e.reason {
+      :missing | :is_folder | :not_file | :invalid => Refusal.no_device
+      :busy => Refusal.device_busy
+      :denied | :read_only if is_writable => Refusal.write_protect
+      else => disk_failure(e)
+    }
+  }
+
+  Tape { name: path.display(), capacity, medium }
+}
+
+fn open_medium(path: Path, is_writable: Bool) -> Medium {
+  // Only the operator makes tapes, and open_appender would create one that's missing.
+  stat = io.stat(path) else fail io.error(path, :missing)
+  if stat.kind is not :file { fail io.error(path, :not_file) }
+  if is_writable { return :writable(io.open_appender(path, wait: 0s)) }
+
+  // Only a file that may be written can be locked by one holder, so readers share any other.
+  file = io.open_to_write(path, create: false) catch io.Error { reason: :denied | :read_only, .. } {
+    protected = io.open(path)
+    protected.lock(wait: 0s, shared: true)
+    return :read_only(protected)
+  }
+
+  file.lock(wait: 0s)
+  :read_only(file)
+}
+
+fn disk_failure(error: io.Error) -> Refusal {
+  Log.line("a tape failed: {error}")
+  :io
+}
+
+pub fn Tape.is_writable(self) -> Bool { @medium is :writable(_) }
+
+// A tape that was written with a larger capacity may hold more than this one allows.
+pub fn Tape.space_left(self) -> Size { max(@capacity - @head.used, 0) }
+
+// Writing
+
+// As on a real tape, a write erases all that follows it. It's durable after `sync`.
+pub fn Tape.write_record(edit self, record: [u8]) {
+  require 1 <= record.size <= max_record_size
+
+  if not @is_writable() { fail Refusal.permission }
+  if record.size > @space_left() or @head.file_number >= max_marks { fail Refusal.end_of_media }
+  @write_entry(record)
+}
+
+pub fn Tape.write_marks(edit self, count: u32) {
+  if not @is_writable() { fail Refusal.permission }
+  if @head.file_number + Int(count) > max_marks { fail Refusal.end_of_media }
+  for _ in 0..count {
+    @write_entry([])
+    _ = tasks.yield_now()  // It goes on if it's canceled, since a shutdown closes tapes this way.
+  }
+
+  @sync()
+}
+
+fn Tape.write_entry(edit self, data: [u8]) {
+  @erase_rest()
+  label = Label.of(data, @head.block_number)
+  encoded = label.encode()
+  if edit @medium is :writable(log) {
+    log.add(concat([encoded, data, encoded])) catch e { fail disk_failure(e) }
+  } else {
+    panic("the callers refuse a read-only tape")
+  }
+
+  @head = @head.after(label)
+  @owes_mark = not label.is_mark()
+  @is_synced = false
+}
+
+// The cut is synced at once, or a power loss could leave old records after new ones.
+fn Tape.erase_rest(edit self) {
+  if edit @medium is :writable(log) and log.size > @head.offset {
+    log.cut_to(@head.offset) catch e { fail disk_failure(e) }
+    @is_synced = false
+    @sync()
+  }
+}
+
+// If this fails, what was written since the last sync is lost, and the head's place with it. So
+// the tape is unloaded, and the client has to open it again.
+pub fn Tape.sync(edit self) {
+  if not @is_synced and edit @medium is :writable(log) {
+    @is_synced = true
+    log.sync() catch e {
+      (@is_loaded, @owes_mark, @head) = (false, false, Position {})
+      fail disk_failure(e)
+    }
+  }
+}
+
+// Ends the file that was being written, as a drive does before it rewinds or is closed.
+pub fn Tape.finish_file(edit self) {
+  if @owes_mark { @write_marks(1) }
+}
+
+// Reading
+
+// At a file mark, this fails with :end_of_file and stays before the mark. After the last entry, it
+// fails with :end_of_media.
+pub fn Tape.read_record(edit self) -> List<u8> {
+  (label, next) = @peek(:forward)
+  if label.is_mark() { fail Refusal.end_of_file }
+  record = @read_bytes(@head.offset + label_size, label.size)
+  if Label.of(record, label.block_number) != label { fail @damage() }
+  @move_to(next)
+  record
+}
+
+// Returns the label of the entry beside the head, and the position on its far side.
+fn Tape.peek(self, direction: Direction) -> (Label, Position) {
+  match direction {
+    :forward => {
+      if @head.offset == @file_size() { fail Refusal.end_of_media }
+      label = @read_label(@head.offset)
+      next = @head.after(label)
+      is_whole = @read_label(next.offset - label_size) == label
+      if not is_whole or label.block_number != @head.block_number { fail @damage() }
+      (label, next)
+    }
+    :backward => {
+      if @head.offset == 0 { fail Refusal.end_of_media }
+      label = @read_label(@head.offset - label_size)
+      (label, @head.before(label) else fail @damage())
+    }
+  }
+}
+
+fn Tape.read_label(self, offset: Int) -> Label {
+  Label.decode(@read_bytes(offset, label_size)) else fail @damage()
+}
+
+fn Tape.read_bytes(self, offset: Int, size: Int) -> List<u8> {
+  bytes = @file().read_exact(offset, size) catch e { fail disk_failure(e) }
+  bytes else fail @damage()
+}
+
+fn Tape.file_size(self) -> Size {
+  @file().size() catch e { fail disk_failure(e) }
+}
+
+fn Tape.file(self) -> read io.File {
+  match @medium {
+    :read_only(file) => file
+    :writable(log) => log.file
+  }
+}
+
+// An entry that a crash has torn counts as damage too. If it passed for the end of the tape, so
+// would a file that was cut short, and a restore would go on to the next tape with a gap.
+fn Tape.damage(self) -> Refusal {
+  Log.line("the tape {@name} is damaged near byte {@head.offset}")
+  :io
+}
+
+// Positioning
+
+fn Tape.move_to(edit self, position: Position) { (@head, @owes_mark) = (position, false) }
+
+// Moves over one record, and returns its size. It stops where `read_record` does, and fails with
+// :end_of_media at the start of the tape too.
+pub fn Tape.pass_record(edit self, direction: Direction) -> layout.RecordSize {
+  (label, next) = @peek(direction)
+  if label.is_mark() { fail Refusal.end_of_file }
+  @move_to(next)
+  label.size
+}
+
+// Returns how many of the records it couldn't pass.
+pub fn Tape.space_records(edit self, direction: Direction, count: u32) -> u32 {
+  var left = count
+  while left > 0 {
+    _ = @pass_record(direction) catch :end_of_file | :end_of_media { break }
+    left -= 1
+    let_others_run()
+  }
+
+  left
+}
+
+// Stops just beyond the last mark that it passes, and returns how many it couldn't pass.
+pub fn Tape.space_files(edit self, direction: Direction, count: u32) -> u32 {
+  var left = count
+  while left > 0 {
+    (label, next) = @peek(direction) catch :end_of_media { break }
+    @move_to(next)
+    if label.is_mark() { left -= 1 }
+    let_others_run()
+  }
+
+  left
+}
+
+// A move that a shutdown interrupts fails, so that it doesn't seem to have met the tape's end.
+fn let_others_run() {
+  if not tasks.yield_now() { fail Refusal.io }
+}
+
+pub fn Tape.rewind(edit self) {
+  @finish_file()
+  @move_to(Position {})
+}
+
+pub fn Tape.unload(edit self) {
+  @rewind()
+  @is_loaded = false
+}

@@ -1,0 +1,146 @@
+import system { FakeDisk }
+
+fn disk_with_blank_tape() -> FakeDisk {
+  var disk = FakeDisk.new()
+  disk.files["a.tape"] = []
+  disk
+}
+
+with Fs, Disk, FileInfo, FileControl = disk_with_blank_tape()
+
+const capacity = 12
+
+fn open(is_writable: Bool = true) -> Tape { Tape.open("a.tape", capacity, is_writable) }
+
+fn record_all(records: [Str]) {
+  var tape = open()
+  for record in records { tape.write_record(record) }
+  tape.finish_file()
+}
+
+type Few = u32 where it <= 3
+
+type Step =
+  | write(Few)
+  | marks(Few)
+  | read
+  | records(Direction, Few)
+  | files(Direction, Few)
+  | rewind
+
+// A tape as a list, in which an empty entry is a file mark.
+type Model { entries: List<List<u8>> = [], at: Int = 0, just_wrote: Bool = false }
+
+fn Model.write(edit self, entry: [u8]) {
+  @entries.truncate(@at)
+  @entries.push(entry)
+  (@at, @just_wrote) = (@at + 1, not entry.is_empty())
+}
+
+fn Model.space(edit self, direction: Direction, count: u32, by_files: Bool) -> u32 {
+  var left = count
+  while left > 0 {
+    is_mark =
+      (@entries.get(if direction is :forward { @at } else { @at - 1 }) else break).is_empty()
+    if is_mark and not by_files { break }
+    @at += if direction is :forward { 1 } else { -1 }
+    @just_wrote = false
+    if is_mark == by_files { left -= 1 }
+  }
+
+  left
+}
+
+test "a tape agrees with a plain list" (steps: List<Step>) {
+  var tape = open(), model = Model {}
+  for index, step in steps {
+    match step {
+      :write(extra) => {
+        record = List.filled(Int(extra) + 1, u8.wrap(index))
+        if model.entries[..model.at].sum(entry => entry.size) + record.size > capacity {
+          expect tape.write_record(record) fails :end_of_media
+        } else {
+          tape.write_record(record)
+          model.write(record)
+        }
+      }
+      :marks(count) => {
+        tape.write_marks(count)
+        for _ in 0..count { model.write([]) }
+      }
+      :read => {
+        if model.at == model.entries.size {
+          expect tape.read_record() fails :end_of_media
+        } else if model.space(:forward, 1, false) == 1 {
+          expect tape.read_record() fails :end_of_file
+        } else {
+          expect tape.read_record() == model.entries[model.at - 1]
+        }
+      }
+      :records(way, count) =>
+        expect tape.space_records(way, count) == model.space(way, count, false)
+      :files(way, count) => expect tape.space_files(way, count) == model.space(way, count, true)
+      :rewind => {
+        tape.rewind()
+        if model.just_wrote { model.write([]) }
+        model.at = 0
+      }
+    }
+
+    passed = model.entries[..model.at]
+    last_mark = passed.find_last_where(entry => entry.is_empty()) else -1
+    expect tape.head.file_number == passed.count(entry => entry.is_empty())
+    expect tape.head.block_number == model.at - last_mark - 1
+  }
+}
+
+test "a tape has to exist, and be free" {
+  expect Tape.open("b.tape", capacity, each(true, false)) fails :no_device
+  expect not Fs.files.has("b.tape")
+
+  first = open(each(true, false))
+  expect open(each(true, false)) fails :device_busy
+  expect first.is_loaded
+}
+
+test "a tape that's open for reading can't be written" {
+  var tape = open(is_writable: false)
+  expect tape.write_record("a") fails :permission
+  expect tape.write_marks(1) fails :permission
+}
+
+test "a full tape takes a file mark, but not too many" {
+  var tape = open()
+  tape.write_record("abcdefghijkl")
+  tape.write_marks(1)
+  expect tape.write_marks(max_marks) fails :end_of_media
+  expect tape.head.file_number == 1
+}
+
+test "a record that's changed or cut short at any byte is an error" {
+  record_all(["abc", "def"])
+  at = each(43..86)
+  is_cut = at > 43 and each(true, false)
+  edit bytes = Fs.files.get("a.tape") else panic("no tape")
+  if is_cut { bytes.truncate(at) } else { bytes[at] ^= 1 }
+
+  var tape = open()
+  expect tape.read_record() == "abc"
+  expect tape.read_record() fails :io
+
+  // The head is still before the damage, so a write replaces it.
+  tape.write_record("ghi")
+  expect tape.pass_record(:backward) == 3
+  expect tape.read_record() == "ghi"
+}
+
+test "a failed sync unloads the tape, and keeps only what was synced" {
+  var tape = open()
+  tape.write_record("abc")
+  tape.sync()
+  tape.write_record("def")
+  Disk.failing_syncs = 1
+  expect tape.sync() fails :io
+  expect not tape.is_loaded
+  expect Fs.files.get("a.tape")?.size == 43
+}
