@@ -6,15 +6,34 @@ pub const connect_open = 0x900
 pub const connect_client_auth = 0x901
 pub const connect_close = 0x902
 pub const config_get_auth_attr = 0x103
+pub const config_get_tape_info = 0x106
 pub const config_get_server_info = 0x108
+pub const tape_open = 0x300
+pub const tape_close = 0x301
+pub const tape_get_state = 0x302
+pub const tape_mtio = 0x303
+pub const tape_write = 0x304
+pub const tape_read = 0x305
 pub const notify_connection_status = 0x502
 
 pub const ok = 0
 pub const not_supported = 1
+pub const device_busy = 2
+pub const device_opened = 3
 pub const not_authorized = 4
+pub const permission = 5
+pub const device_not_open = 6
+pub const io_error = 7
 pub const illegal_args = 9
+pub const no_tape_loaded = 10
+pub const eof_error = 12
+pub const eom_error = 13
+pub const no_device = 16
 pub const xdr_decode = 18
 pub const illegal_state = 19
+
+pub type Mtio = fsf | bsf | fsr | bsr | rew | eof | off | tur
+pub type Access = read | write
 
 pub fn words(numbers: [Int]) -> List<u8> { numbers.flat_map(n => copy u32(n).be_bytes()[..]) }
 
@@ -107,3 +126,43 @@ pub fn Client.call(edit self, code: Int, body: [u8] = []) -> List<Int> {
 }
 
 pub fn Client.notice(edit self) -> Received { @notices.pop_front() else @exchange([]) }
+
+pub fn Client.signed_in(name: Str) -> Client {
+  var client = Client(name)
+  expect client.call(connect_client_auth, credentials("ann", password)) == [ok]
+  client
+}
+
+pub fn Client.open(edit self, device: Str, access: Access) -> Int {
+  @call(tape_open, opaque(device) + words([Int(access)]))[0]
+}
+
+// Returns the error and the residual count.
+pub fn Client.mtio(edit self, operation: Mtio, count: Int = 1) -> List<Int> {
+  @call(tape_mtio, words([Int(operation), count]))
+}
+
+pub fn Client.write(edit self, record: [u8]) -> List<Int> { @call(tape_write, opaque(record)) }
+
+// Returns a tape's records, with "|" for a file mark, and "!" last if it's damaged.
+pub fn Client.contents(edit self, device: Str) -> List<Text> {
+  expect @open(device, :read) == ok
+  var entries = List<Text>()
+  loop {
+    reply = @request(tape_read, words([1 << 20]))
+    error = word_at(reply.body, 0)
+    if error == ok {
+      entries.push(reply.body[8..8 + word_at(reply.body, 1)].utf8_lossy())
+    } else if error == eof_error {
+      entries.push("|")
+      expect @mtio(:fsf) == [ok, 0]
+    } else {
+      expect error == eom_error or error == io_error
+      if error == io_error { entries.push("!") }
+      break
+    }
+  }
+
+  expect @call(tape_close) == [ok]
+  entries
+}

@@ -1,4 +1,4 @@
-// TOKENS=USER:PASSWORD vtape --listen HOST:PORT
+// TOKENS=USER:PASSWORD vtape --listen HOST:PORT --tapes FOLDER [--capacity BYTES]
 //
 // An NDMP version 4 tape and mover server, which keeps each virtual tape in a file.
 import cli
@@ -7,16 +7,24 @@ import tasks
 import server/config
 import server/listener
 import ./session { Setup }
+import ./shelf { Shelf }
 import ./talk
 
+type Capacity = Int where 1 <= it <= 1 << 50
+
 data Options is cli.Cli {
-  listen: net.Address,  // where clients connect
+  listen: net.Address,           // where clients connect
+  tapes: cli.File,               // the folder that has a file NAME.tape for each tape
+  capacity: Capacity = 1 << 30,  // how many bytes of records a tape holds
 }
 
 // The exit code is 2 for a bad option, and 1 for any other failure.
-fn main() {
+pub fn main() {
   options = cli.read<Options>("vtape")
-  setup = Setup { tokens: config.tokens_from_env("TOKENS") }
+  shelf = Shelf { folder: options.tapes.path(), capacity: options.capacity }
+  setup = Setup { tokens: config.tokens_from_env("TOKENS"), shelf }
+  Log.line("tapes found: {shelf.devices().size}")
+
   has_listened = listener.serve(
     options.listen.host,
     options.listen.port,

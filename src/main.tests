@@ -1,15 +1,9 @@
 // These tests run the real main on a simulated network, disk and clock.
 import server/scenarios { checkpoint, send_sigterm, write_bytes }
 import ./client as ndmp { Client, credentials, frame, ok, words }
+import ./scene { with_server }
 
 with scenarios
-
-fn with_server<E>(scene: fn() fails E) {
-  tokens = "TOKENS=ann:{ndmp.password}"
-  scenarios.run(main, settings: [tokens, "--listen", "127.0.0.1:8090"], () => {
-    scene() catch _ { panic("the server didn't answer") }
-  })
-}
 
 test "only version 4 is agreed to, and only once" {
   with_server(() => {

@@ -1,7 +1,8 @@
 // The bodies of the server's replies and notices.
 import ./refusal { Refusal }
 import ./request { Kind, text_auth }
-import ./xdr { opaque, words }
+import ./tape { Tape }
+import ./xdr { opaque, quads, words }
 
 pub const protocol_version: u32 = 4
 
@@ -22,6 +23,25 @@ pub fn server_info() -> List<u8> {
 }
 
 pub fn auth_attributes() -> List<u8> { words([text_auth]) }
+
+const rewind_attribute: u32 = 1
+
+// There's one model of drive, with a device for each tape. Each rewinds when it's closed.
+pub fn tape_info(devices: [Text]) -> List<u8> {
+  entries = devices.flat_map(device => opaque(device) + words([rewind_attribute, 0]))
+  words([1]) + opaque("virtual tape") + words([u32(devices.size)]) + entries
+}
+
+const write_protect_flag: u32 = 0x10
+
+pub fn tape_state(tape: Tape) -> List<u8> {
+  flags: u32 = if tape.is_writable() { 0 } else { write_protect_flag }
+  soft_errors: u32 = 0
+  block_size: u32 = 0  // Records may have any size.
+  block_number = u32.wrap(tape.head.block_number)
+  words([flags, u32(tape.head.file_number), soft_errors, block_size, block_number])
+    + quads([u64(tape.capacity), u64(tape.space_left())])
+}
 
 // A message that the client didn't ask for, and doesn't answer.
 pub data Notice { code: u32, body: List<u8> }

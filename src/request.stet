@@ -9,7 +9,14 @@ pub table Kind           | code: u32 | words_before: Size | words_after: Size {
   connect_client_auth    | 0x901     | 0                  | 0
   connect_close          | 0x902     | 0                  | 0
   config_get_auth_attr   | 0x103     | 0                  | 1
+  config_get_tape_info   | 0x106     | 0                  | 1
   config_get_server_info | 0x108     | 0                  | 4
+  tape_open              | 0x300     | 0                  | 0
+  tape_close             | 0x301     | 0                  | 0
+  tape_get_state         | 0x302     | 1                  | 9
+  tape_mtio              | 0x303     | 0                  | 1
+  tape_write             | 0x304     | 0                  | 1
+  tape_read              | 0x305     | 0                  | 1
 }
 
 pub fn Kind.of_code(code: u32) -> Kind? { Kind.all.first_where(kind => kind.code == code) }
@@ -22,6 +29,33 @@ pub type Request =
   | close
   | auth_attributes
   | server_info
+  | tape_info
+  | tape(TapeRequest)
+
+pub type TapeRequest =
+  | open(device: List<u8>, is_writable: Bool)
+  | close
+  | get_state
+  | operate(TapeOperation, count: u32)
+  | write(record: List<u8>)
+  | read(count: u32)
+
+// The cases of these types are in the order of their numbers in the protocol.
+pub type TapeOperation =
+  | forward_files
+  | back_files
+  | forward_records
+  | back_records
+  | rewind
+  | write_marks
+  | unload
+  | test_ready
+
+type OpenMode = read | read_write | raw
+
+pub fn Request.needs_sign_in(self) -> Bool {
+  self is not :open(_) | :sign_in(_, _) | :close | :auth_attributes | :server_info
+}
 
 pub fn parse(kind: Kind, body: [u8]) -> Request {
   var reader = xdr.Reader(body)
@@ -37,9 +71,20 @@ pub fn parse(kind: Kind, body: [u8]) -> Request {
       :auth_attributes
     }
     :config_get_server_info => :server_info
+    :config_get_tape_info => :tape_info
+    :tape_open => :tape(:open(reader.opaque(), read_case(edit reader, OpenMode.all) is not :read))
+    :tape_close => :tape(:close)
+    :tape_get_state => :tape(:get_state)
+    :tape_mtio => :tape(:operate(read_case(edit reader, TapeOperation.all), reader.word()))
+    :tape_write => :tape(:write(reader.opaque()))
+    :tape_read => :tape(:read(reader.word()))
   }
 }
 
 fn check_auth_type(auth_type: u32) {
   if auth_type != text_auth { fail Refusal.illegal_args }
+}
+
+fn read_case<T: Copy + Owned>(edit reader: xdr.Reader, cases: [T]) -> T {
+  cases.get(reader.word()) else fail Refusal.illegal_args
 }

@@ -2,12 +2,14 @@
 import net
 import server/auth_throttle
 import server/config
+import ./drive { Drive }
 import ./refusal { Refusal }
 import ./reply
 import ./request { Request }
+import ./shelf { Shelf }
 
 // What the operator chose, which is the same for every session.
-pub data Setup { tokens: config.Tokens }
+pub data Setup { tokens: config.Tokens, shelf: Shelf }
 
 pub type Session {
   setup: read Setup,
@@ -15,18 +17,24 @@ pub type Session {
   has_agreed_version: Bool = false,
   pub readonly is_signed_in: Bool = false,
   pub readonly is_over: Bool = false,
+  drive: Drive = Drive {},
 }
 
 pub fn Session.new(setup: Setup, control: net.ConnId) -> Session { Session { setup, control } }
 
 // Carries out a request, and returns the fields that follow the error code in its reply.
 pub fn Session.run(edit self, request: Request) -> List<u8> fails Refusal {
+  claim before Drive.run { old @is_signed_in }
+
+  if request.needs_sign_in() and not @is_signed_in { fail Refusal.not_authorized }
   match request {
     :open(version) => @agree_version(version)
     :sign_in(user, password) => @sign_in(user, password)
     :close => @is_over = true
     :auth_attributes => return reply.auth_attributes()
     :server_info => return reply.server_info()
+    :tape_info => return reply.tape_info(@devices())
+    :tape(command) => return @drive.run(@setup.shelf, command)
   }
 
   []
@@ -49,4 +57,16 @@ fn Session.sign_in(edit self, user: [u8], password: [u8]) {
   }
 
   @is_signed_in = true
+}
+
+fn Session.devices(self) -> List<Text> {
+  @setup.shelf.devices() catch e {
+    Log.line("can't list the tapes: {e}")
+    fail Refusal.io
+  }
+}
+
+// Closes the tape, if the client left it open.
+pub fn Session.finish(edit self) {
+  @drive.close() catch _ {}  // A fault of the disk is in the log, and there's no client to tell.
 }

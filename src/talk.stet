@@ -2,12 +2,14 @@
 import net
 import tasks
 import server/listener { Connection, EndReason }
+import ./layout { max_record_size }
 import ./message { Framer, Message }
 import ./reply
 import ./request { Kind }
 import ./session { Session, Setup }
 
-const max_message_size = 4 << 10
+const max_size_before_sign_in = 4 << 10
+const max_message_size = max_record_size + max_size_before_sign_in
 
 pub const options: listener.Options = listener.Options {
   request_read_timeout: 60s,
@@ -16,13 +18,24 @@ pub const options: listener.Options = listener.Options {
 }
 
 pub fn handle_connection(edit connection: Connection, setup: Setup) {
-  var framer = Framer(), client = Session(setup, connection.socket)
+  var client = Session(setup, connection.socket)
+  converse(edit connection, edit client) catch reason {
+    client.finish()
+    fail reason
+  }
+
+  client.finish()
+}
+
+fn converse(edit connection: Connection, edit client: Session) {
+  var framer = Framer()
   connection.send(framer.notice(reply.connection_status(:connected, "")))
   while not client.is_over {
     // A job may wait for hours for its next tape. TCP keepalive drops a client that has died.
     if client.is_signed_in { connection.idle_timeout = forever }
     connection.mark_idle()
-    received = message.receive(edit connection, max_message_size) else return
+    max_size = if client.is_signed_in { max_message_size } else { max_size_before_sign_in }
+    received = message.receive(edit connection, max_size) else return
 
     // The server asks nothing, so anything but a request is ignored.
     if received.is_request { connection.send(respond(edit client, edit framer, received)) }

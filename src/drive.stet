@@ -1,0 +1,80 @@
+// A session's tape drive, which holds at most one tape, and NDMP's tape interface to it.
+import ./layout { max_record_size }
+import ./refusal { Refusal }
+import ./reply
+import ./request { TapeOperation, TapeRequest }
+import ./shelf { Shelf }
+import ./tape { Tape }
+import ./xdr
+
+pub data Drive { tape: Tape? = none }
+
+// Carries out a request, and returns the fields that follow the error code in its reply.
+pub fn Drive.run(edit self, shelf: Shelf, request: TapeRequest) -> List<u8> fails Refusal {
+  match request {
+    :open(device, is_writable) => {
+      if @tape is not none { fail Refusal.device_opened }
+      @tape = shelf.open(device, is_writable)
+      []
+    }
+    :close => {
+      @close()
+      []
+    }
+    :get_state => reply.tape_state(@loaded())
+    :operate(operation, count) => xdr.words([operate(edit @loaded(), operation, count)])
+    :write(record) => xdr.words([write(edit @loaded(), record)])
+    :read(count) => xdr.opaque(read_up_to(edit @loaded(), count))
+  }
+}
+
+pub fn Drive.loaded(self) -> edit Tape fails Refusal {
+  edit tape = @tape else fail Refusal.device_not_open
+  if not tape.is_loaded { fail Refusal.no_tape_loaded }
+  tape
+}
+
+// The tape is released even if its last file mark can't be written.
+pub fn Drive.close(edit self) {
+  var tape = @tape.take() else fail Refusal.device_not_open
+  tape.finish_file()
+}
+
+// Returns the part of `count` that couldn't be done.
+fn operate(edit tape: Tape, operation: TapeOperation, count: u32) -> u32 {
+  match operation {
+    :forward_files => return tape.space_files(:forward, count)
+    :back_files => return tape.space_files(:backward, count)
+    :forward_records => return tape.space_records(:forward, count)
+    :back_records => return tape.space_records(:backward, count)
+    :rewind => tape.rewind()
+    :write_marks => tape.write_marks(count)
+    :unload => tape.unload()
+    :test_ready => {}
+  }
+
+  0
+}
+
+// A write or a read of no bytes succeeds, and doesn't move the tape.
+fn write(edit tape: Tape, record: [u8]) -> u32 {
+  claim if succeeds and result > 0 { Tape.write_record(record: record) returned _ }
+  claim if succeeds {
+    after Tape.write_record returned _ { Tape.sync returned _ }
+  }
+
+  if not tape.is_writable() { fail Refusal.permission }
+  if record.size > max_record_size { fail Refusal.illegal_args }
+  if record.is_empty() { return 0 }
+  tape.write_record(record)
+  tape.sync()
+  u32(record.size)
+}
+
+// The rest of a record that's longer than `count` is skipped, as NDMP says.
+fn read_up_to(edit tape: Tape, count: u32) -> List<u8> {
+  if count == 0 { return [] }
+  var record = tape.read_record()
+  record.truncate(count)
+  record
+}
