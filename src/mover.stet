@@ -1,0 +1,187 @@
+// The mover's states, and what a client may ask in each. Nothing here touches a tape or a socket.
+import ./backup { Backup }
+import ./layout { RecordSize }
+import ./refusal { Refusal }
+import ./restore { Restore }
+import ./span { whole_stream, Span }
+
+pub table PauseReason | code: u32 {
+  end_of_media        | 1
+  end_of_file         | 2
+  seek                | 3
+  end_of_window       | 5
+}
+
+pub table HaltReason | code: u32 {
+  connection_closed  | 1
+  aborted            | 2
+  connection_error   | 4
+  media_error        | 5
+}
+
+pub type Phase = idle | listening | active | paused(PauseReason) | halted(HaltReason)
+
+// NDMP numbers these 0 and 1, and calls them READ and WRITE, as seen from the data connection.
+pub type Mode = backup | restore
+pub type Transfer = backup(Backup) | restore(Restore)
+
+// What the mover's rules need to know of the drive.
+pub type DriveStatus = closed | unloaded | loaded(TapeStatus)
+pub data TapeStatus { place: Place, is_writable: Bool, capacity: Size }
+pub data Place { tape: Text, offset: Size }
+
+const default_record_size = 10_240
+
+pub type Mover {
+  pub readonly phase: Phase = :idle,
+  pub readonly record_size: RecordSize = default_record_size,
+  pub readonly window: Span = whole_stream,
+  pub transfer: Transfer? = none,
+  // Where the tape was when the mover last paused, and the window that was set since then.
+  paused_at: Place? = none,
+  new_window: Span? = none,
+}
+
+pub fn Mover.new() -> Mover { Mover {} }
+
+pub fn Mover.mode(self) -> Mode? {
+  match try @transfer {
+    :backup(_) => :backup
+    :restore(_) => :restore
+  }
+}
+
+// While this is true the tape is the mover's, and the client can't move or change it.
+pub fn Mover.is_running(self) -> Bool { @phase is :listening | :active }
+
+pub type Command =
+  | set_record_size(u32)
+  | set_window(offset: u64, length: u64)
+  | start(Mode)
+  | read(offset: u64, length: u64)
+  | resume
+  | close
+  | abort
+  | stop
+
+table is_allowed(command: Command, phase: Phase) -> Bool {
+  :set_record_size(_) or :start(_) | :idle                               => true
+  :set_window(_, _)                | :idle or :paused(_)                 => true
+  :read(_, _)                      | :active                             => true
+  :resume or :close                | :paused(_)                          => true
+  :abort                           | :listening or :active or :paused(_) => true
+  :stop                            | :halted(_)                          => true
+  _                                | _                                   => false
+}
+
+pub fn Mover.obey(edit self, command: Command, drive: DriveStatus) fails Refusal {
+  claim if not is_allowed(command, old @phase) { fails :illegal_state }
+  claim if fails { identical(self, old self) }
+
+  // No command alters a backup's records, or ends it without halting first.
+  claim if old @transfer is some(:backup(_)) and old @phase is not :idle | :halted(_) {
+    identical(@transfer, old @transfer)
+  }
+
+  if not is_allowed(command, @phase) { fail Refusal.illegal_state }
+  match command {
+    :set_record_size(size) => @record_size = RecordSize.of(size) else fail Refusal.illegal_args
+    :set_window(offset, length) =>
+      @set_window(Span.of(offset, length) else fail Refusal.illegal_args)
+    :start(mode) => @start(mode, drive)
+    :read(offset, length) => @begin_read(offset, length)
+    :resume => @resume(drive)
+    :close => @halt(:connection_closed)
+    :abort => @halt(:aborted)
+    :stop => self = Mover { record_size: @record_size }
+  }
+}
+
+fn Mover.set_window(edit self, window: Span) {
+  if @transfer is some(:backup(job)) and not job.accepts(window) { fail Refusal.illegal_args }
+  (@window, @new_window) = (window, window)
+}
+
+fn Mover.start(edit self, mode: Mode, drive: DriveStatus) {
+  tape = usable_tape(drive, mode)
+  match mode {
+    :backup => {
+      // A record that no tape can hold would have the client load one tape after another.
+      job = Backup(@record_size, @window.start)
+      if not job.accepts(@window) or @record_size > tape.capacity { fail Refusal.precondition }
+      @transfer = :backup(job)
+    }
+    :restore => {
+      check_record_boundary(@window.start, @record_size)
+      @transfer = :restore(Restore(@record_size, @window.start))
+    }
+  }
+
+  @phase = :listening
+}
+
+fn Mover.begin_read(edit self, offset: u64, length: u64) {
+  some(:restore(job)) = edit @transfer else fail Refusal.illegal_state
+  if not job.wanted.is_empty() { fail Refusal.read_in_progress }
+  wanted = Span.of(offset, length) else fail Refusal.illegal_args
+  if wanted.is_empty() { fail Refusal.illegal_args }
+  job.ask_for(wanted)
+}
+
+fn Mover.resume(edit self, drive: DriveStatus) {
+  tape = usable_tape(drive, @mode() else panic("a paused mover has a transfer"))
+  if edit @transfer is some(:restore(job)) {
+    was_tape_moved = @paused_at != tape.place
+    head = job.head_after_pause(was_tape_moved, @new_window)
+    if head != job.head { check_record_boundary(head, @record_size) }
+    job.resume(was_tape_moved, @new_window)
+  }
+
+  @phase = :active
+}
+
+fn usable_tape(drive: DriveStatus, mode: Mode) -> TapeStatus {
+  match drive {
+    :closed => fail Refusal.device_not_open
+    :unloaded => fail Refusal.no_tape_loaded
+    :loaded(tape) if mode is :backup and not tape.is_writable => fail Refusal.permission
+    :loaded(tape) => tape
+  }
+}
+
+// A tape can only stand between records, so any other offset for it would shift the restored bytes.
+fn check_record_boundary(offset: i128, record_size: RecordSize) {
+  if offset % record_size != 0 { fail Refusal.precondition }
+}
+
+// What happens to the mover as it works
+
+pub fn Mover.mark_connected(edit self) {
+  require @phase is :listening
+
+  @phase = :active
+}
+
+pub fn Mover.pause(edit self, reason: PauseReason, take place: Place) {
+  require @phase is :active
+
+  @phase = :paused(reason)
+  (@paused_at, @new_window) = (place, none)
+}
+
+pub fn Mover.halt(edit self, reason: HaltReason) { @phase = :halted(reason) }
+
+// `position` is the offset in the stream of the next byte to be moved.
+pub data Progress { position: u64, bytes_moved: u64 = 0, bytes_left_to_read: u64 = 0 }
+
+pub fn Mover.progress(self) -> Progress {
+  match @transfer {
+    none => Progress { position: @window.start }
+    some(:backup(job)) => Progress { position: job.position, bytes_moved: job.bytes_moved() }
+    some(:restore(job)) => Progress {
+      position: job.wanted.start,
+      bytes_moved: job.bytes_moved,
+      bytes_left_to_read: job.wanted.length(),
+    }
+  }
+}
