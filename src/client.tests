@@ -1,6 +1,7 @@
 // An NDMP client for scenes. It has the protocol's numbers and encoding written out again, so that
 // it shares no mistake with the server.
-import server/scenarios { write_bytes_until }
+import net
+import server/scenarios { connect_to, write_bytes, write_bytes_until }
 
 pub const connect_open = 0x900
 pub const connect_client_auth = 0x901
@@ -14,7 +15,17 @@ pub const tape_get_state = 0x302
 pub const tape_mtio = 0x303
 pub const tape_write = 0x304
 pub const tape_read = 0x305
+pub const mover_get_state = 0xa00
+pub const mover_listen = 0xa01
+pub const mover_continue = 0xa02
+pub const mover_abort = 0xa03
+pub const mover_stop = 0xa04
+pub const mover_set_window = 0xa05
+pub const mover_close = 0xa07
+pub const mover_set_record_size = 0xa08
 pub const notify_connection_status = 0x502
+pub const notify_mover_halted = 0x503
+pub const notify_mover_paused = 0x504
 
 pub const ok = 0
 pub const not_supported = 1
@@ -34,6 +45,7 @@ pub const illegal_state = 19
 
 pub type Mtio = fsf | bsf | fsr | bsr | rew | eof | off | tur
 pub type Access = read | write
+pub type Job = backup | restore
 
 pub fn words(numbers: [Int]) -> List<u8> { numbers.flat_map(n => copy u32(n).be_bytes()[..]) }
 
@@ -165,4 +177,55 @@ pub fn Client.contents(edit self, device: Str) -> List<Text> {
 
   expect @call(tape_close) == [ok]
   entries
+}
+
+pub const endless = -1
+
+fn range(offset: Int, length: Int) -> List<u8> {
+  concat([u64(offset).be_bytes(), u64.wrap(length).be_bytes()])
+}
+
+pub fn Client.set_window(edit self, offset: Int, length: Int) -> Int {
+  @call(mover_set_window, range(offset, length))[0]
+}
+
+// Opens a tape, has the mover listen, and makes the data connection.
+pub fn Client.begin(edit self, job: Job, device: Str, record_size: Int = 4) {
+  expect @open(device, if job is :backup { :write } else { :read }) == ok
+  expect @call(mover_set_record_size, words([record_size])) == [ok]
+  address = @call(mover_listen, words([Int(job), 1]))
+  expect address[..4] == [ok, 1, 1, 0x7f00_0001]
+  connect_to(@data_name(), net.Port.of(address[4]) else panic("not a port"))
+  @send_data("")
+}
+
+pub fn Client.data_name(self) -> Text { "{@name}-data" }
+
+pub fn Client.send_data(self, bytes: [u8]) { _ = write_bytes(@data_name(), bytes, 10ms) }
+
+pub fn Client.change_tape(edit self, device: Str, access: Access) {
+  expect @call(tape_close) == [ok]
+  expect @open(device, access) == ok
+}
+
+pub fn Client.resume(edit self) { expect @call(mover_continue) == [ok] }
+
+// Stops a mover that has halted, and closes its tape.
+pub fn Client.end_job(edit self) {
+  expect @call(mover_stop) == [ok]
+  expect @call(tape_close) == [ok]
+}
+
+// Returns the mover's next notice, such as "paused EOM at 8" or "halted ABORTED".
+pub fn Client.news(edit self) -> Text {
+  notice = @notice()
+  match notice.words() {
+    [reason, 0, position] if notice.code == notify_mover_paused => {
+      "paused {["NA", "EOM", "EOF", "SEEK", "?", "EOW"][reason]} at {position}"
+    }
+    [reason] if notice.code == notify_mover_halted => {
+      "halted {["NA", "CLOSED", "ABORTED", "INTERNAL_ERROR", "CONNECT_ERROR", "MEDIA_ERROR"][reason]}"
+    }
+    else => panic("not a notice from the mover")
+  }
 }

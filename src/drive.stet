@@ -1,5 +1,6 @@
 // A session's tape drive, which holds at most one tape, and NDMP's tape interface to it.
 import ./layout { max_record_size }
+import ./mover { DriveStatus, TapeStatus }
 import ./refusal { Refusal }
 import ./reply
 import ./request { TapeOperation, TapeRequest }
@@ -28,7 +29,21 @@ pub fn Drive.run(edit self, shelf: Shelf, request: TapeRequest) -> List<u8> fail
   }
 }
 
-pub fn Drive.loaded(self) -> edit Tape fails Refusal {
+pub fn Drive.status(self) -> DriveStatus {
+  tape = @tape else return :closed
+  if not tape.is_loaded { return :unloaded }
+  :loaded(TapeStatus {
+    place: tape.place(),
+    is_writable: tape.is_writable(),
+    capacity: tape.capacity,
+  })
+}
+
+pub fn Drive.sync(edit self) {
+  if edit @tape is some(tape) { tape.sync() }
+}
+
+fn Drive.loaded(self) -> edit Tape fails Refusal {
   edit tape = @tape else fail Refusal.device_not_open
   if not tape.is_loaded { fail Refusal.no_tape_loaded }
   tape

@@ -6,6 +6,7 @@ import net
 import tasks
 import server/config
 import server/listener
+import ./pump { Network }
 import ./session { Setup }
 import ./shelf { Shelf }
 import ./talk
@@ -22,7 +23,8 @@ data Options is cli.Cli {
 pub fn main() {
   options = cli.read<Options>("vtape")
   shelf = Shelf { folder: options.tapes.path(), capacity: options.capacity }
-  setup = Setup { tokens: config.tokens_from_env("TOKENS"), shelf }
+  network = Network { listen_host: options.listen.host }
+  setup = Setup { tokens: config.tokens_from_env("TOKENS"), shelf, network }
   Log.line("tapes found: {shelf.devices().size}")
 
   has_listened = listener.serve(

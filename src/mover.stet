@@ -4,6 +4,7 @@ import ./layout { RecordSize }
 import ./refusal { Refusal }
 import ./restore { Restore }
 import ./span { whole_stream, Span }
+import ./tape { Place }
 
 pub table PauseReason | code: u32 {
   end_of_media        | 1
@@ -28,7 +29,6 @@ pub type Transfer = backup(Backup) | restore(Restore)
 // What the mover's rules need to know of the drive.
 pub type DriveStatus = closed | unloaded | loaded(TapeStatus)
 pub data TapeStatus { place: Place, is_writable: Bool, capacity: Size }
-pub data Place { tape: Text, offset: Size }
 
 const default_record_size = 10_240
 

@@ -1,6 +1,8 @@
 // The bodies of the server's replies and notices.
+import ./link { Address }
+import ./mover { HaltReason, Mover, PauseReason }
 import ./refusal { Refusal }
-import ./request { Kind, text_auth }
+import ./request { Kind, local_address, tcp_address, text_auth }
 import ./tape { Tape }
 import ./xdr { opaque, quads, words }
 
@@ -43,6 +45,39 @@ pub fn tape_state(tape: Tape) -> List<u8> {
     + quads([u64(tape.capacity), u64(tape.space_left())])
 }
 
+pub fn mover_state(mover: Mover, data_address: Address?) -> List<u8> {
+  mode: u32 = match mover.mode() {
+    some(:backup) => 0
+    some(:restore) => 1
+    none => 2
+  }
+
+  state_and_reasons: [u32; 3] = match mover.phase {
+    :idle => [0, 0, 0]
+    :listening => [1, 0, 0]
+    :active => [2, 0, 0]
+    :paused(reason) => [3, reason.code, 0]
+    :halted(reason) => [4, 0, reason.code]
+  }
+
+  progress = mover.progress()
+  record_number = u32.wrap(progress.position.ceil_div(u64(mover.record_size)))
+  concat([
+    words([mode]),
+    words(state_and_reasons),
+    words([u32(mover.record_size), record_number]),
+    quads([progress.bytes_moved, progress.position, progress.bytes_left_to_read]),
+    quads([mover.window.start, mover.window.length()]),
+    address(data_address),
+  ])
+}
+
+// A TCP address is a list, here of one, and each item ends with a list of settings.
+pub fn address(data_address: Address?) -> List<u8> {
+  Address { ip, port } = data_address else return words([local_address])
+  words([tcp_address, 1, ip, port, 0])
+}
+
 // A message that the client didn't ask for, and doesn't answer.
 pub data Notice { code: u32, body: List<u8> }
 
@@ -53,4 +88,12 @@ pub table ConnectionStatus | code: u32 {
 
 pub fn connection_status(status: ConnectionStatus, reason: Str) -> Notice {
   Notice { code: 0x502, body: words([status.code, protocol_version]) + opaque(reason) }
+}
+
+pub fn mover_halted(reason: HaltReason) -> Notice {
+  Notice { code: 0x503, body: words([reason.code]) }
+}
+
+pub fn mover_paused(reason: PauseReason, position: u64) -> Notice {
+  Notice { code: 0x504, body: words([reason.code]) + quads([position]) }
 }

@@ -1,4 +1,5 @@
 // The requests that this server knows, and how to read them.
+import ./mover { Command, Mode }
 import ./refusal { Refusal }
 import ./xdr
 
@@ -17,11 +18,21 @@ pub table Kind           | code: u32 | words_before: Size | words_after: Size {
   tape_mtio              | 0x303     | 0                  | 1
   tape_write             | 0x304     | 0                  | 1
   tape_read              | 0x305     | 0                  | 1
+  mover_get_state        | 0xa00     | 0                  | 17
+  mover_listen           | 0xa01     | 0                  | 1
+  mover_continue         | 0xa02     | 0                  | 0
+  mover_abort            | 0xa03     | 0                  | 0
+  mover_stop             | 0xa04     | 0                  | 0
+  mover_set_window       | 0xa05     | 0                  | 0
+  mover_close            | 0xa07     | 0                  | 0
+  mover_set_record_size  | 0xa08     | 0                  | 0
 }
 
 pub fn Kind.of_code(code: u32) -> Kind? { Kind.all.first_where(kind => kind.code == code) }
 
 pub const text_auth: u32 = 1
+pub const local_address: u32 = 0
+pub const tcp_address: u32 = 1
 
 pub type Request =
   | open(version: u32)
@@ -31,6 +42,9 @@ pub type Request =
   | server_info
   | tape_info
   | tape(TapeRequest)
+  | mover(MoverRequest)
+
+pub type MoverRequest = get_state | listen(Mode) | command(Command)
 
 pub type TapeRequest =
   | open(device: List<u8>, is_writable: Bool)
@@ -78,6 +92,14 @@ pub fn parse(kind: Kind, body: [u8]) -> Request {
     :tape_mtio => :tape(:operate(read_case(edit reader, TapeOperation.all), reader.word()))
     :tape_write => :tape(:write(reader.opaque()))
     :tape_read => :tape(:read(reader.word()))
+    :mover_get_state => :mover(:get_state)
+    :mover_listen => :mover(:listen(read_tcp_mode(edit reader)))
+    :mover_continue => :mover(:command(:resume))
+    :mover_abort => :mover(:command(:abort))
+    :mover_stop => :mover(:command(:stop))
+    :mover_set_window => :mover(:command(:set_window(reader.quad(), reader.quad())))
+    :mover_close => :mover(:command(:close))
+    :mover_set_record_size => :mover(:command(:set_record_size(reader.word())))
   }
 }
 
@@ -87,4 +109,12 @@ fn check_auth_type(auth_type: u32) {
 
 fn read_case<T: Copy + Owned>(edit reader: xdr.Reader, cases: [T]) -> T {
   cases.get(reader.word()) else fail Refusal.illegal_args
+}
+
+// Reads a mode and the type of an address. There's no data service here, so that has to be TCP.
+fn read_tcp_mode(edit reader: xdr.Reader) -> Mode {
+  mode = read_case(edit reader, Mode.all)
+  if reader.word() != tcp_address { fail Refusal.illegal_args }
+  if mode is :restore { fail Refusal.not_supported }
+  mode
 }

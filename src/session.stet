@@ -2,14 +2,16 @@
 import net
 import server/auth_throttle
 import server/config
+import server/listener { Connection }
 import ./drive { Drive }
+import ./pump { Network, Pump }
 import ./refusal { Refusal }
 import ./reply
 import ./request { Request }
 import ./shelf { Shelf }
 
 // What the operator chose, which is the same for every session.
-pub data Setup { tokens: config.Tokens, shelf: Shelf }
+pub data Setup { tokens: config.Tokens, shelf: Shelf, network: Network }
 
 pub type Session {
   setup: read Setup,
@@ -18,6 +20,7 @@ pub type Session {
   pub readonly is_signed_in: Bool = false,
   pub readonly is_over: Bool = false,
   drive: Drive = Drive {},
+  pump: Pump = Pump(),
 }
 
 pub fn Session.new(setup: Setup, control: net.ConnId) -> Session { Session { setup, control } }
@@ -25,6 +28,12 @@ pub fn Session.new(setup: Setup, control: net.ConnId) -> Session { Session { set
 // Carries out a request, and returns the fields that follow the error code in its reply.
 pub fn Session.run(edit self, request: Request) -> List<u8> fails Refusal {
   claim before Drive.run { old @is_signed_in }
+  claim before Pump.run { old @is_signed_in }
+
+  // The client can only look at a tape that the mover is using.
+  claim before Drive.run(_, _, command) {
+    command is :get_state or old @pump.mover.phase is not :listening | :active
+  }
 
   if request.needs_sign_in() and not @is_signed_in { fail Refusal.not_authorized }
   match request {
@@ -34,7 +43,11 @@ pub fn Session.run(edit self, request: Request) -> List<u8> fails Refusal {
     :auth_attributes => return reply.auth_attributes()
     :server_info => return reply.server_info()
     :tape_info => return reply.tape_info(@devices())
-    :tape(command) => return @drive.run(@setup.shelf, command)
+    :tape(command) => {
+      if @is_moving() and command is not :get_state { fail Refusal.illegal_state }
+      return @drive.run(@setup.shelf, command)
+    }
+    :mover(command) => return @pump.run(command, @drive, @setup.network, @control)
   }
 
   []
@@ -65,6 +78,14 @@ fn Session.devices(self) -> List<Text> {
     fail Refusal.io
   }
 }
+
+pub fn Session.is_moving(self) -> Bool { @pump.mover.is_running() }
+
+pub fn Session.step_mover(edit self, edit control: Connection) {
+  @pump.step(edit @drive, edit control)
+}
+
+pub fn Session.settle_mover(edit self) -> reply.Notice? { @pump.settle(edit @drive) }
 
 // Closes the tape, if the client left it open.
 pub fn Session.finish(edit self) {

@@ -14,6 +14,8 @@ const max_message_size = max_record_size + max_size_before_sign_in
 pub const options: listener.Options = listener.Options {
   request_read_timeout: 60s,
   shutdown_timeout: 4s,
+  files_per_connection: 3,  // a tape, a data connection and the listener for that
+  memory_per_connection: 4 * max_record_size,
   limits: tasks.Limits { cpu: :per_slice(10s), memory: (1 << 20) + 16 * max_message_size },
 }
 
@@ -34,12 +36,26 @@ fn converse(edit connection: Connection, edit client: Session) {
     // A job may wait for hours for its next tape. TCP keepalive drops a client that has died.
     if client.is_signed_in { connection.idle_timeout = forever }
     connection.mark_idle()
+
+    // The mover's steps and the client's requests take turns, so neither can hold up the other.
+    if client.is_moving() {
+      if listener.is_draining() or not tasks.yield_now() { fail EndReason.draining }
+      client.step_mover(edit connection)
+      send_notice(edit connection, edit client, edit framer)
+      if connection.buffered_size() == 0 and Net.peek(connection.socket) is :quiet { continue }
+    }
+
     max_size = if client.is_signed_in { max_message_size } else { max_size_before_sign_in }
     received = message.receive(edit connection, max_size) else return
 
     // The server asks nothing, so anything but a request is ignored.
     if received.is_request { connection.send(respond(edit client, edit framer, received)) }
+    send_notice(edit connection, edit client, edit framer)
   }
+}
+
+fn send_notice(edit connection: Connection, edit client: Session, edit framer: Framer) {
+  if client.settle_mover() is some(notice) { connection.send(framer.notice(notice)) }
 }
 
 fn respond(edit client: Session, edit framer: Framer, received: Message) -> List<u8> {

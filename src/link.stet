@@ -1,0 +1,99 @@
+// The mover's data connection. A session has one task, so each wait here gives way as soon as a
+// request arrives on the control connection. A wait that gives way has lost nothing.
+import net { Conn, LocalPort }
+import sockets { Sockets }
+import tasks
+import server/listener { Connection, EndReason }
+import ./refusal { Refusal }
+
+// NDMP version 4 has only IPv4 addresses.
+pub data Address { ip: u32, port: u16 }
+
+// `socket` is a listener until a peer connects.
+pub type Link { pub readonly address: Address, socket: Conn }
+
+// Listens at a free port. The address has the IP at which the client reached this server.
+pub fn Link.listen(host: Host, control: Conn) -> Link {
+  local = Sockets.local_address(control)?.endpoint() else fail Refusal.connect
+  :v4(ip) = local.address.unmapped() else fail Refusal.not_supported
+  socket = net.listen(host, 0) catch e {
+    Log.line("can't listen for a data connection: {e}")
+    fail Refusal.connect
+  }
+
+  port = LocalPort.of_conn(socket) else panic("a TCP listener has a port")
+  Link { address: Address { ip, port: u16(port) }, socket }
+}
+
+pub type Arrival = connected | not_yet | broken
+
+// The first peer to connect takes the listener's place.
+pub fn Link.accept(edit self, edit control: Connection) -> Arrival {
+  var accepted = until_request(edit control, () => Net.accept(@socket))
+
+  // A client may connect and at once send a request that needs the mover to be active.
+  if accepted is :canceled { accepted = tasks.limit_waits(1ms, () => Net.accept(@socket)) }
+  match take accepted {
+    :ok(peer) => {
+      Net.reset_on_close(peer)
+      @socket = peer
+      :connected
+    }
+    :canceled | :timed_out => :not_yet
+    :closed | :malformed => :broken
+  }
+}
+
+// There are no bytes if the wait gave way.
+pub type Input = bytes(List<u8>) | ended | broken
+
+pub fn Link.receive(self, edit control: Connection, max_bytes: Size) -> Input {
+  until_request(edit control, () => {
+    var bytes = List<u8>()
+    match Net.read(@socket, edit bytes, max_bytes) {
+      :ok(_) | :canceled | :timed_out => Input.bytes(bytes)
+      :closed => Input.ended
+      :malformed => Input.broken
+    }
+  })
+}
+
+// Ends the stream cleanly. A link that's dropped without this is reset, so that its peer can't take
+// a job that failed for one that finished.
+pub fn Link.finish(self) { Net.shutdown(@socket) }
+
+shared port Done = Flag { raise, is_raised }
+
+type Flag { key: tasks.Notify, was_raised: Bool = false }
+
+fn Flag.raise(edit self) {
+  @was_raised = true
+  @key.wake_all()
+}
+
+fn Flag.is_raised(self) -> Bool { @was_raised }
+
+// Runs `wait`, and cancels it if the control connection has input first.
+fn until_request<T: Owned>(edit control: Connection, wait: concurrent fn() -> T) -> T {
+  key = tasks.Notify.new()
+  with Done = Flag { key } {
+    (ending, outcome) = tasks.race(
+      () => watch_control(edit control, key),
+      () => {
+        value = wait()
+
+        // If this side won, it would cancel the listener's wait, and that ends a session.
+        Done.raise()
+        _ = tasks.sleep(forever)
+        value
+      },
+    )
+    if ending is some(reason) { fail reason }
+    outcome
+  }
+}
+
+fn watch_control(edit control: Connection, key: tasks.Notify) -> EndReason? {
+  _ = control.wait_for_input_or(key, forever, () => Done.is_raised()) catch reason { return reason }
+  none
+}

@@ -1,0 +1,110 @@
+// NDMP's mover interface. It joins a session's mover to its drive and its data connection.
+import net
+import server/listener { Connection }
+import ./drive { Drive }
+import ./link { Link }
+import ./mover { HaltReason, Mode, Mover }
+import ./refusal { Refusal }
+import ./reply { Notice }
+import ./request { MoverRequest }
+import ./transfer
+
+// Where the operator lets data connections be made.
+pub data Network { listen_host: Host }
+
+pub type Pump {
+  pub readonly mover: Mover = Mover(),
+  link: Link? = none,
+  owes_notice: Bool = false,  // The mover has paused or halted, and the client hasn't been told.
+}
+
+pub fn Pump.new() -> Pump { Pump {} }
+
+// Carries out a request, and returns the fields that follow the error code in its reply.
+pub fn Pump.run(
+  edit self,
+  request: MoverRequest,
+  drive: Drive,
+  network: Network,
+  control: net.Conn,
+) -> List<u8> fails Refusal {
+  claim if fails { identical(self, old self) }
+
+  match request {
+    :get_state => reply.mover_state(@mover, @link?.address)
+    :command(command) => {
+      @mover.obey(command, drive.status())
+      if command is :abort | :close { @owes_notice = true }
+      []
+    }
+    :listen(mode) => {
+      started = @started(mode, drive)
+      @link = Link.listen(network.listen_host, control)
+      @mover = started
+      reply.address(@link?.address)
+    }
+  }
+}
+
+// This starts a copy, so that the mover stays idle if its link can't be made.
+fn Pump.started(self, mode: Mode, drive: Drive) -> Mover {
+  var started = @mover
+  started.obey(:start(mode), drive.status())
+  started
+}
+
+// Does a little of a running mover's work. It waits only until the client sends something.
+pub fn Pump.step(edit self, edit drive: Drive, edit control: Connection) {
+  edit data = @link else panic("a running mover has a link")
+  edit tape = drive.tape else panic("a running mover has a tape")
+  if @mover.phase is :listening {
+    match data.accept(edit control) {
+      :connected => @mover.mark_connected()
+      :not_yet => {}
+      :broken => @mover.halt(:connection_error)
+    }
+  } else {
+    window = @mover.window
+    edit current = @mover.transfer else panic("a running mover has a transfer")
+    outcome = match edit current {
+      :backup(job) => transfer.step_backup(edit job, window, edit tape, data, edit control)
+      :restore(_) => panic("a restore is refused when its request is read")
+    }
+
+    match outcome {
+      :go_on => {}
+      :pause(reason) => @mover.pause(reason, tape.place())
+      :halt(reason) => @mover.halt(reason)
+    }
+  }
+
+  @owes_notice = not @mover.is_running()
+}
+
+// If the mover has just paused or halted, this makes its records durable, and returns the notice.
+pub fn Pump.settle(edit self, edit drive: Drive) -> Notice? {
+  claim if result is not none {
+    Drive.sync returned _ or @mover.phase is :halted(:media_error)
+  }
+
+  if not replace(edit @owes_notice, false) { return none }
+  drive.sync() catch _ { @mover.halt(:media_error) }
+  match @mover.phase {
+    :paused(reason) => reply.mover_paused(reason, @mover.progress().position)
+    :halted(reason) => {
+      if @link.take() is some(data) and ends_cleanly(@mover, reason) { data.finish() }
+      reply.mover_halted(reason)
+    }
+    :idle | :listening | :active => panic("only a pause or a halt owes a notice")
+  }
+}
+
+// A backup's sender sees a clean close only if all that it sent is on tape. A restore's receiver
+// also does after an abort, which is how a client ends one that has nothing left to send.
+fn ends_cleanly(mover: Mover, reason: HaltReason) -> Bool {
+  if mover.transfer is some(:backup(job)) {
+    reason is :connection_closed and job.next_step(mover.window) is :finish
+  } else {
+    reason is :connection_closed | :aborted
+  }
+}
