@@ -21,6 +21,7 @@ pub const mover_continue = 0xa02
 pub const mover_abort = 0xa03
 pub const mover_stop = 0xa04
 pub const mover_set_window = 0xa05
+pub const mover_read = 0xa06
 pub const mover_close = 0xa07
 pub const mover_set_record_size = 0xa08
 pub const notify_connection_status = 0x502
@@ -202,6 +203,24 @@ pub fn Client.begin(edit self, job: Job, device: Str, record_size: Int = 4) {
 pub fn Client.data_name(self) -> Text { "{@name}-data" }
 
 pub fn Client.send_data(self, bytes: [u8]) { _ = write_bytes(@data_name(), bytes, 10ms) }
+
+pub fn Client.receive_data(self) -> Text {
+  write_bytes(@data_name(), [], 200ms).bytes().utf8_lossy()
+}
+
+pub fn Client.read(edit self, offset: Int, length: Int) {
+  expect @call(mover_read, range(offset, length)) == [ok]
+}
+
+// Fills a tape by hand. "|" stands for a file mark.
+pub fn Client.prepare(edit self, device: Str, entries: [Str]) {
+  expect @open(device, :write) == ok
+  for entry in entries {
+    expect (if entry == "|" { @mtio(:eof) } else { @write(entry) })[0] == ok
+  }
+
+  expect @call(tape_close) == [ok]
+}
 
 pub fn Client.change_tape(edit self, device: Str, access: Access) {
   expect @call(tape_close) == [ok]

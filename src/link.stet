@@ -58,6 +58,15 @@ pub fn Link.receive(self, edit control: Connection, max_bytes: Size) -> Input {
   })
 }
 
+// Returns how many of the bytes were sent, or none if the peer has closed the connection.
+pub fn Link.send(self, edit control: Connection, bytes: [u8]) -> Size? {
+  (ending, count) = until_request(edit control, () => net.write_counted(@socket, bytes, forever))
+  match ending {
+    :sent | :canceled | :timed_out => count
+    :closed | :malformed => none
+  }
+}
+
 // Ends the stream cleanly. A link that's dropped without this is reset, so that its peer can't take
 // a job that failed for one that finished.
 pub fn Link.finish(self) { Net.shutdown(@socket) }

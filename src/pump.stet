@@ -68,7 +68,7 @@ pub fn Pump.step(edit self, edit drive: Drive, edit control: Connection) {
     edit current = @mover.transfer else panic("a running mover has a transfer")
     outcome = match edit current {
       :backup(job) => transfer.step_backup(edit job, window, edit tape, data, edit control)
-      :restore(_) => panic("a restore is refused when its request is read")
+      :restore(job) => transfer.step_restore(edit job, window, edit tape, data, edit control)
     }
 
     match outcome {

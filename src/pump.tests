@@ -91,3 +91,82 @@ test "a mover that's aborted while it listens is as new once it's stopped" {
     expect client.call(ndmp.mover_get_state) == idle
   })
 }
+
+test "a restore goes on across a window, a file mark and a tape" {
+  with_server(() => {
+    var client = Client.signed_in("client")
+    client.prepare("a", ["abcd", "efgh"])
+    client.prepare("b", ["VOL2", "|", "ijkl", "mn"])
+    expect client.set_window(0, 6) == ok
+    client.begin(:restore, "a")
+    client.read(0, endless)
+    expect client.news() == "paused SEEK at 6"
+    expect client.receive_data() == "abcdef"
+
+    expect client.set_window(6, endless) == ok
+    client.resume()
+    expect client.news() == "paused EOF at 8"
+    expect client.mtio(:fsf) == [ok, 0]
+    client.resume()
+    expect client.news() == "paused EOM at 8"
+
+    client.change_tape("b", :read)
+    expect client.mtio(:fsf) == [ok, 0]
+    client.resume()
+    expect client.news() == "paused EOF at 14"
+    expect client.call(ndmp.mover_close) == [ok]
+    expect client.news() == "halted CLOSED"
+    expect client.receive_data() == "ghijklmn"
+  })
+}
+
+test "a restore doesn't take a tape's label for the end of the tape before" {
+  with_server(() => {
+    var client = Client.signed_in("client")
+    client.prepare("a", ["abcd"])
+    client.prepare("b", ["VOL2", "efgh"])
+    client.begin(:restore, "a")
+    client.read(5, 2)
+    expect client.news() == "paused EOF at 5"
+    client.change_tape("b", :read)
+    expect client.mtio(:fsr) == [ok, 0]
+    client.resume()
+    expect client.receive_data() == "fg"
+
+    client.read(1, 2)
+    expect client.news() == "paused SEEK at 1"
+    client.change_tape("a", :read)
+    expect client.set_window(0, 4) == ok
+    client.resume()
+    expect client.receive_data() == "bc"
+    close(client.data_name())
+    expect client.news() == "halted CLOSED"
+  })
+}
+
+test "a restore finds any range on a tape, forward or back" {
+  with_server(() => {
+    var client = Client.signed_in("client")
+    client.prepare("a", ["abc", "def", "ghi", "j"])
+    client.begin(:restore, "a", record_size: 3)
+    for start in [9, 0, 7, 2, 3, 8, 1, 6, 5, 4] {
+      for end in [10, start + 1] {
+        client.read(start, end - start)
+        expect client.receive_data() == "abcdefghij"[start..end]
+      }
+    }
+  })
+}
+
+test "a record that's too large halts a restore, whether it's read or skipped" {
+  with_server(() => {
+    var client = Client.signed_in("client")
+    client.prepare("a", ["abcdefgh"])
+    for offset in [0, 6] {
+      client.begin(:restore, "a")
+      client.read(offset, 1)
+      expect client.news() == "halted MEDIA_ERROR"
+      client.end_job()
+    }
+  })
+}

@@ -24,6 +24,7 @@ pub table Kind           | code: u32 | words_before: Size | words_after: Size {
   mover_abort            | 0xa03     | 0                  | 0
   mover_stop             | 0xa04     | 0                  | 0
   mover_set_window       | 0xa05     | 0                  | 0
+  mover_read             | 0xa06     | 0                  | 0
   mover_close            | 0xa07     | 0                  | 0
   mover_set_record_size  | 0xa08     | 0                  | 0
 }
@@ -98,6 +99,7 @@ pub fn parse(kind: Kind, body: [u8]) -> Request {
     :mover_abort => :mover(:command(:abort))
     :mover_stop => :mover(:command(:stop))
     :mover_set_window => :mover(:command(:set_window(reader.quad(), reader.quad())))
+    :mover_read => :mover(:command(:read(reader.quad(), reader.quad())))
     :mover_close => :mover(:command(:close))
     :mover_set_record_size => :mover(:command(:set_record_size(reader.word())))
   }
@@ -115,6 +117,5 @@ fn read_case<T: Copy + Owned>(edit reader: xdr.Reader, cases: [T]) -> T {
 fn read_tcp_mode(edit reader: xdr.Reader) -> Mode {
   mode = read_case(edit reader, Mode.all)
   if reader.word() != tcp_address { fail Refusal.illegal_args }
-  if mode is :restore { fail Refusal.not_supported }
   mode
 }

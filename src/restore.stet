@@ -8,6 +8,8 @@ pub type Restore {
   pub readonly wanted: Span,
   // The stream offset of the next record on the tape. A record may reach past the largest u64.
   pub readonly head: i128,
+  // The offset at which the client last placed the tape. What lies before that may be anything.
+  pub readonly placed_at: i128,
   // The record that ends at `head`, or nothing. It's kept, since a read may end partway through it.
   pub readonly record: List<u8> = [],
   // Whether the mover was the last to move the tape, so that it knows `head` without being told.
@@ -15,11 +17,18 @@ pub type Restore {
   pub readonly bytes_moved: u64 = 0,
 }
 
-pub type Step = wait_for_read | pause_at_window | send | read_record | skip_record | back_up
+pub type Step =
+  | wait_for_read
+  | pause_at_window
+  | pause_for_tape
+  | send
+  | read_record
+  | skip_record
+  | back_up
 
 // The tape is taken to be at the stream's byte `start`.
 pub fn Restore.new(record_size: RecordSize, start: u64) -> Restore {
-  Restore { record_size, wanted: Span { start, end: start }, head: start }
+  Restore { record_size, wanted: Span { start, end: start }, head: start, placed_at: start }
 }
 
 pub fn Restore.next_step(self, window: Span) -> Step {
@@ -31,6 +40,7 @@ pub fn Restore.next_step(self, window: Span) -> Step {
   next = @wanted.start
   if @wanted.is_empty() { return :wait_for_read }
   if not (window.start <= next < window.end) { return :pause_at_window }
+  if next < @placed_at { return :pause_for_tape }
   if next < @head - @record.size { return :back_up }
   if next < @head { return :send }
   if next < @head + @record_size { :read_record } else { :skip_record }
@@ -97,7 +107,10 @@ pub fn Restore.resume(edit self, was_tape_moved: Bool, new_window: Span?) {
 
   @head = @head_after_pause(was_tape_moved, new_window)
   if was_tape_moved { @is_tracking = false }
-  if not @is_tracking { @record.clear() }
+  if not @is_tracking {
+    @placed_at = @head
+    @record.clear()
+  }
 }
 
 // The record that's held is the part of `stream` that the restore takes it for.

@@ -4,8 +4,9 @@ import ./backup { Backup }
 import ./link { Link }
 import ./mover { HaltReason, PauseReason }
 import ./refusal { Refusal }
+import ./restore { Restore }
 import ./span { Span }
-import ./tape { Tape }
+import ./tape { Direction, Tape }
 
 pub type Outcome = go_on | pause(PauseReason) | halt(HaltReason)
 
@@ -46,6 +47,55 @@ pub fn step_backup(
   }
 
   :go_on
+}
+
+pub fn step_restore(
+  edit job: Restore,
+  window: Span,
+  edit tape: Tape,
+  data: Link,
+  edit control: Connection,
+) -> Outcome {
+  // It sends only what the rules allow, and moves on by exactly as much as went out.
+  claim before Link.send(_, _, bytes) { bytes == (old job).sendable(window) }
+  claim if last Link.send returned some(count) {
+    job.wanted.start == old job.wanted.start + count
+  } else {
+    job.wanted == old job.wanted
+  }
+
+  match job.next_step(window) {
+    // The peer has nothing to say in a restore, so this only waits for it to close.
+    :wait_for_read => if data.receive(edit control, 4096) is not :bytes(_) {
+      return :halt(:connection_closed)
+    }
+    :pause_at_window | :pause_for_tape => return :pause(:seek)
+    :send => {
+      count = data.send(edit control, job.sendable(window)) else return :halt(:connection_closed)
+      job.mark_sent(count)
+    }
+    :read_record => {
+      record = tape.read_record() catch refusal { return at_tape_failure(refusal) }
+      if record.size > job.record_size { return at_oversized_record(tape) }
+      job.hold(record)
+    }
+    :skip_record => return pass_record(edit job, edit tape, :forward)
+    :back_up => return pass_record(edit job, edit tape, :backward)
+  }
+
+  :go_on
+}
+
+fn pass_record(edit job: Restore, edit tape: Tape, direction: Direction) -> Outcome {
+  size = tape.pass_record(direction) catch refusal { return at_tape_failure(refusal) }
+  if size > job.record_size { return at_oversized_record(tape) }
+  job.mark_passed(if direction is :forward { size } else { -size })
+  :go_on
+}
+
+fn at_oversized_record(tape: Tape) -> Outcome {
+  Log.line("the tape {tape.name} has a record that's larger than the mover's record size")
+  :halt(:media_error)
 }
 
 table at_tape_failure(refusal: Refusal) -> Outcome {
