@@ -6,6 +6,7 @@ import server/scenarios { connect_to, write_bytes, write_bytes_until }
 pub const connect_open = 0x900
 pub const connect_client_auth = 0x901
 pub const connect_close = 0x902
+pub const config_get_connection_type = 0x102
 pub const config_get_auth_attr = 0x103
 pub const config_get_tape_info = 0x106
 pub const config_get_server_info = 0x108
@@ -24,6 +25,7 @@ pub const mover_set_window = 0xa05
 pub const mover_read = 0xa06
 pub const mover_close = 0xa07
 pub const mover_set_record_size = 0xa08
+pub const mover_connect = 0xa09
 pub const notify_connection_status = 0x502
 pub const notify_mover_halted = 0x503
 pub const notify_mover_paused = 0x504
@@ -43,6 +45,7 @@ pub const eom_error = 13
 pub const no_device = 16
 pub const xdr_decode = 18
 pub const illegal_state = 19
+pub const connect_error = 23
 
 pub type Mtio = fsf | bsf | fsr | bsr | rew | eof | off | tur
 pub type Access = read | write

@@ -1,5 +1,6 @@
 // The mover's data connection. A session has one task, so each wait here gives way as soon as a
 // request arrives on the control connection. A wait that gives way has lost nothing.
+import addr
 import net { Conn, LocalPort }
 import sockets { Sockets }
 import tasks
@@ -23,6 +24,26 @@ pub fn Link.listen(host: Host, control: Conn) -> Link {
 
   port = LocalPort.of_conn(socket) else panic("a TCP listener has a port")
   Link { address: Address { ip, port: u16(port) }, socket }
+}
+
+// Connects to the first of the addresses that the operator allows and that answers.
+pub fn Link.connect(allowed: [Url], addresses: [Address]) -> Link {
+  for address in addresses {
+    socket = dial(allowed, address) catch e {
+      Log.line("can't make a data connection: {e}")
+      continue
+    }
+
+    Net.reset_on_close(socket)
+    return Link { address, socket }
+  }
+
+  fail Refusal.connect
+}
+
+fn dial(allowed: [Url], address: Address) -> Conn {
+  destination = net.check_allowed_host(allowed, "{addr.Addr.v4(address.ip)}", address.port)
+  net.connect(destination.host, destination.port)
 }
 
 pub type Arrival = connected | not_yet | broken

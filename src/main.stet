@@ -1,8 +1,10 @@
-// TOKENS=USER:PASSWORD vtape --listen HOST:PORT --tapes FOLDER [--capacity BYTES]
+// vtape --listen HOST:PORT --tapes FOLDER [--capacity BYTES] [--data-servers IP[:PORT],...]
 //
-// An NDMP version 4 tape and mover server, which keeps each virtual tape in a file.
+// An NDMP version 4 tape and mover server, which keeps each virtual tape in a file. The variable
+// TOKENS lists who may sign in, as USER:PASSWORD pairs with commas between them.
 import cli
 import net
+import settings
 import tasks
 import server/config
 import server/listener
@@ -17,13 +19,21 @@ data Options is cli.Cli {
   listen: net.Address,           // where clients connect
   tapes: cli.File,               // the folder that has a file NAME.tape for each tape
   capacity: Capacity = 1 << 30,  // how many bytes of records a tape holds
+  data_servers: cli.Setting?,    // the IPv4 addresses that the mover may connect to
 }
 
 // The exit code is 2 for a bad option, and 1 for any other failure.
 pub fn main() {
   options = cli.read<Options>("vtape")
   shelf = Shelf { folder: options.tapes.path(), capacity: options.capacity }
-  network = Network { listen_host: options.listen.host }
+  data_servers = if options.data_servers is some(list) {
+    settings.parse_hosts(list.setting())
+      else fail cli.invalid("vtape", "--data-servers isn't a list of addresses")
+  } else {
+    []
+  }
+
+  network = Network { listen_host: options.listen.host, data_servers }
   setup = Setup { tokens: config.tokens_from_env("TOKENS"), shelf, network }
   Log.line("tapes found: {shelf.devices().size}")
 

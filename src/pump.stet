@@ -10,7 +10,7 @@ import ./request { MoverRequest }
 import ./transfer
 
 // Where the operator lets data connections be made.
-pub data Network { listen_host: Host }
+pub data Network { listen_host: Host, data_servers: List<Url> }
 
 pub type Pump {
   pub readonly mover: Mover = Mover(),
@@ -42,6 +42,13 @@ pub fn Pump.run(
       @link = Link.listen(network.listen_host, control)
       @mover = started
       reply.address(@link?.address)
+    }
+    :connect(mode, addresses) => {
+      var started = @started(mode, drive)
+      @link = Link.connect(network.data_servers, addresses)
+      started.mark_connected()
+      @mover = started
+      []
     }
   }
 }

@@ -1,5 +1,5 @@
 // The mover interface, as a client sees it.
-import server/scenarios { close, wait }
+import server/scenarios { close, listen_at, wait }
 import ./client as ndmp { Client, endless, ok, words }
 import ./scene { with_server }
 
@@ -168,5 +168,32 @@ test "a record that's too large halts a restore, whether it's read or skipped" {
       expect client.news() == "halted MEDIA_ERROR"
       client.end_job()
     }
+  })
+}
+
+fn connect_for_backup(edit client: Client, ports: [Int]) -> List<Int> {
+  addresses = ports.flat_map(
+    port => words([0x7f00_0001, port, 1]) + ndmp.opaque("name") + ndmp.opaque("value")
+  )
+  client.call(ndmp.mover_connect, words([0, 1, ports.size]) + addresses)
+}
+
+test "the mover connects to the first data server that's allowed and answers" {
+  with_server(() => {
+    var client = Client.signed_in("client")
+    expect client.call(ndmp.config_get_connection_type) == [ok, 1, 1]
+    listen_at(client.data_name(), 9001)
+    listen_at("not-allowed", 9002)
+    expect client.open("a", :write) == ok
+    expect client.call(ndmp.mover_set_record_size, words([4])) == [ok]
+    expect connect_for_backup(edit client, []) == [ndmp.illegal_args]
+    expect connect_for_backup(edit client, [9002, 9000]) == [ndmp.connect_error]
+    expect connect_for_backup(edit client, [9002, 9000, 9001]) == [ok]
+
+    client.send_data("abcdef")
+    close(client.data_name())
+    expect client.news() == "halted CLOSED"
+    client.end_job()
+    expect client.contents("a") == ["abcd", "ef", "|"]
   })
 }

@@ -26,6 +26,8 @@ pub fn server_info() -> List<u8> {
 
 pub fn auth_attributes() -> List<u8> { words([text_auth]) }
 
+pub fn connection_types() -> List<u8> { words([1, tcp_address]) }
+
 const rewind_attribute: u32 = 1
 
 // There's one model of drive, with a device for each tape. Each rewinds when it's closed.

@@ -1,32 +1,35 @@
 // The requests that this server knows, and how to read them.
+import ./link { Address }
 import ./mover { Command, Mode }
 import ./refusal { Refusal }
 import ./xdr
 
 // A reply has all of its fields even if the request failed. `words_before` and `words_after` count
 // the words of zeros that then stand around its error code.
-pub table Kind           | code: u32 | words_before: Size | words_after: Size {
-  connect_open           | 0x900     | 0                  | 0
-  connect_client_auth    | 0x901     | 0                  | 0
-  connect_close          | 0x902     | 0                  | 0
-  config_get_auth_attr   | 0x103     | 0                  | 1
-  config_get_tape_info   | 0x106     | 0                  | 1
-  config_get_server_info | 0x108     | 0                  | 4
-  tape_open              | 0x300     | 0                  | 0
-  tape_close             | 0x301     | 0                  | 0
-  tape_get_state         | 0x302     | 1                  | 9
-  tape_mtio              | 0x303     | 0                  | 1
-  tape_write             | 0x304     | 0                  | 1
-  tape_read              | 0x305     | 0                  | 1
-  mover_get_state        | 0xa00     | 0                  | 17
-  mover_listen           | 0xa01     | 0                  | 1
-  mover_continue         | 0xa02     | 0                  | 0
-  mover_abort            | 0xa03     | 0                  | 0
-  mover_stop             | 0xa04     | 0                  | 0
-  mover_set_window       | 0xa05     | 0                  | 0
-  mover_read             | 0xa06     | 0                  | 0
-  mover_close            | 0xa07     | 0                  | 0
-  mover_set_record_size  | 0xa08     | 0                  | 0
+pub table Kind               | code: u32 | words_before: Size | words_after: Size {
+  connect_open               | 0x900     | 0                  | 0
+  connect_client_auth        | 0x901     | 0                  | 0
+  connect_close              | 0x902     | 0                  | 0
+  config_get_connection_type | 0x102     | 0                  | 1
+  config_get_auth_attr       | 0x103     | 0                  | 1
+  config_get_tape_info       | 0x106     | 0                  | 1
+  config_get_server_info     | 0x108     | 0                  | 4
+  tape_open                  | 0x300     | 0                  | 0
+  tape_close                 | 0x301     | 0                  | 0
+  tape_get_state             | 0x302     | 1                  | 9
+  tape_mtio                  | 0x303     | 0                  | 1
+  tape_write                 | 0x304     | 0                  | 1
+  tape_read                  | 0x305     | 0                  | 1
+  mover_get_state            | 0xa00     | 0                  | 17
+  mover_listen               | 0xa01     | 0                  | 1
+  mover_continue             | 0xa02     | 0                  | 0
+  mover_abort                | 0xa03     | 0                  | 0
+  mover_stop                 | 0xa04     | 0                  | 0
+  mover_set_window           | 0xa05     | 0                  | 0
+  mover_read                 | 0xa06     | 0                  | 0
+  mover_close                | 0xa07     | 0                  | 0
+  mover_set_record_size      | 0xa08     | 0                  | 0
+  mover_connect              | 0xa09     | 0                  | 0
 }
 
 pub fn Kind.of_code(code: u32) -> Kind? { Kind.all.first_where(kind => kind.code == code) }
@@ -41,11 +44,12 @@ pub type Request =
   | close
   | auth_attributes
   | server_info
+  | connection_types
   | tape_info
   | tape(TapeRequest)
   | mover(MoverRequest)
 
-pub type MoverRequest = get_state | listen(Mode) | command(Command)
+pub type MoverRequest = get_state | listen(Mode) | connect(Mode, List<Address>) | command(Command)
 
 pub type TapeRequest =
   | open(device: List<u8>, is_writable: Bool)
@@ -86,6 +90,7 @@ pub fn parse(kind: Kind, body: [u8]) -> Request {
       :auth_attributes
     }
     :config_get_server_info => :server_info
+    :config_get_connection_type => :connection_types
     :config_get_tape_info => :tape_info
     :tape_open => :tape(:open(reader.opaque(), read_case(edit reader, OpenMode.all) is not :read))
     :tape_close => :tape(:close)
@@ -95,6 +100,7 @@ pub fn parse(kind: Kind, body: [u8]) -> Request {
     :tape_read => :tape(:read(reader.word()))
     :mover_get_state => :mover(:get_state)
     :mover_listen => :mover(:listen(read_tcp_mode(edit reader)))
+    :mover_connect => :mover(:connect(read_tcp_mode(edit reader), read_addresses(edit reader)))
     :mover_continue => :mover(:command(:resume))
     :mover_abort => :mover(:command(:abort))
     :mover_stop => :mover(:command(:stop))
@@ -118,4 +124,30 @@ fn read_tcp_mode(edit reader: xdr.Reader) -> Mode {
   mode = read_case(edit reader, Mode.all)
   if reader.word() != tcp_address { fail Refusal.illegal_args }
   mode
+}
+
+// Each address may take 10 seconds to try.
+const max_addresses = 64
+
+fn read_addresses(edit reader: xdr.Reader) -> List<Address> {
+  count = reader.word()
+  if not (1 <= count <= max_addresses) { fail Refusal.illegal_args }
+  var addresses = List<Address>()
+  for _ in 0..count {
+    ip = reader.word()
+    port = u16.of(reader.word()) else fail Refusal.illegal_args
+    addresses.push(Address { ip, port })
+
+    // Names and values of settings follow, and this server knows none.
+    setting_count = reader.word()
+    for _ in 0..setting_count { _ = (reader.opaque(), reader.opaque()) }
+  }
+
+  addresses
+}
+
+test "any body is read or refused" (kind: Kind, numbers: List<u32>, tail: List<u8>) {
+  _ = parse(kind, xdr.words(numbers) + tail) catch refusal {
+    expect refusal is :xdr_decode | :illegal_args
+  }
 }

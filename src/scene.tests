@@ -12,6 +12,7 @@ pub fn with_server<E>(scene: fn() fails E) {
       "--listen=127.0.0.1:8090",
       "--tapes=tapes",
       "--capacity=10",
+      "--data-servers=127.0.0.1:9000,127.0.0.1:9001",
     ],
     files: [("tapes/a.tape", ""), ("tapes/b.tape", ""), ("tapes/c.tape", ""), ("outside.tape", "")],
     () => scene() catch _ { panic("the server didn't answer") },

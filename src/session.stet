@@ -42,6 +42,7 @@ pub fn Session.run(edit self, request: Request) -> List<u8> fails Refusal {
     :close => @is_over = true
     :auth_attributes => return reply.auth_attributes()
     :server_info => return reply.server_info()
+    :connection_types => return reply.connection_types()
     :tape_info => return reply.tape_info(@devices())
     :tape(command) => {
       if @is_moving() and command is not :get_state { fail Refusal.illegal_state }
