@@ -101,7 +101,8 @@ fn has_message(bytes: [u8]) -> Bool {
 
 // Sends some bytes, and returns the next message.
 pub fn Client.exchange(edit self, bytes: [u8]) -> Received {
-  if not bytes.is_empty() or not has_message(@unread) {
+  // In a scene, a write to a closed connection would open a new one.
+  if not @is_closed and (not bytes.is_empty() or not has_message(@unread)) {
     more = write_bytes_until(@name, bytes, 1m, reply => has_message(@unread + reply.bytes()))
     @unread.append(more.bytes())
     @is_closed = more.is_closed()

@@ -1,0 +1,174 @@
+// Whole jobs: in many shapes, several at once, and with things going wrong.
+import tasks
+import server/scenarios {
+  checkpoint, close, power_loss, read_file_bytes, send_sigterm, set_disk_fault, start, write_file,
+}
+import ./client as ndmp { Client, endless, ok }
+import ./scene { with_server }
+
+with scenarios
+
+const alphabet = "abcdefghijklmnopqrstuvwxyz"
+
+// Gives the mover a window or a tape whenever it asks. Where it should ask is worked out here.
+fn back_up(edit client: Client, stream: Str, devices: [Str], record_size: Int, window_size: Int) {
+  expect client.set_window(0, window_size) == ok
+  client.begin(:backup, devices[0], record_size)
+  for piece in stream.bytes.chunks(7) { client.send_data(piece) }
+  close(client.data_name())
+
+  var tape_index = 0, used = 0
+  for offset in 0..stream.size by record_size {
+    if offset > 0 and offset % window_size == 0 {
+      expect client.news() == "paused EOW at {offset}"
+      expect client.set_window(offset, window_size) == ok
+      client.resume()
+    }
+
+    size = min(record_size, stream.size - offset)
+    if used + size > 10 {
+      expect client.news() == "paused EOM at {offset}"
+      (tape_index, used) = (tape_index + 1, 0)
+      client.change_tape(devices[tape_index], :write)
+      client.resume()
+    }
+
+    used += size
+  }
+
+  expect client.news() == "halted CLOSED"
+  client.end_job()
+}
+
+// Reads to the end of the last tape, through windows that take no account of records or tapes.
+fn restore_all(edit client: Client, devices: [Str], record_size: Int, window_size: Int) -> Text {
+  expect client.set_window(0, window_size) == ok
+  client.begin(:restore, devices[0], record_size)
+  client.read(0, endless)
+
+  var restored = "", tape_index = 0
+  loop {
+    news = client.news()
+    restored.add(client.receive_data())
+    expect news.ends_with(" at {restored.size}")
+    if news.starts_with("paused SEEK") {
+      expect restored.size % window_size == 0
+      expect client.set_window(restored.size, window_size) == ok
+    } else {
+      tape_index += 1
+      client.change_tape(devices.get(tape_index) else break, :read)
+    }
+
+    client.resume()
+  }
+
+  expect client.call(ndmp.mover_close) == [ok]
+  expect client.news() == "halted CLOSED"
+  client.end_job()
+  restored
+}
+
+type Small = Int where 1 <= it <= 5
+
+// Three tapes hold this much, with records of any Small size.
+type StreamSize = Int where 0 <= it <= 26
+
+test "a restore matches the backup, whatever the sizes" (
+  size: StreamSize,
+  record_size: Small,
+  records_per_window: Small,
+  restore_window: Small,
+) {
+  with_server(() => {
+    var client = Client.signed_in("client")
+    back_up(
+      edit client,
+      alphabet[..size],
+      ["a", "b", "c"],
+      record_size,
+      record_size * records_per_window,
+    )
+    expect restore_all(edit client, ["a", "b", "c"], record_size, 3 * restore_window)
+      == alphabet[..size]
+  })
+}
+
+test "clients that run jobs at once each get their own stream back" {
+  with_server(() => {
+    restored = simulate(only: [], () => tasks.map(["a", "b", "c"], device => {
+      var client = Client.signed_in("client-{device}")
+      back_up(edit client, "to tape {device}", [device], 4, 8)
+      restore_all(edit client, [device], 4, 6)
+    }))
+
+    expect restored == ["to tape a", "to tape b", "to tape c"]
+  })
+}
+
+test "whatever fails, the tapes hold the start of the stream, and all that the client was told of" {
+  with_server(() => {
+    stream = alphabet[..14]
+    var client = Client.signed_in("client"), confirmed = 0
+    client.begin(:backup, "a")
+    simulate(() => finish_backup(edit client, stream, edit confirmed) catch _ {})
+
+    power_loss()
+    start([])
+    var reader = Client.signed_in("reader")
+    entries = reader.contents("a") + reader.contents("b")
+    kept = entries.filter(entry => entry is not "|" | "!").join("")
+    expect stream.starts_with(kept) and kept.size >= confirmed
+  })
+}
+
+// Gives up at the first sign of trouble.
+fn finish_backup(edit client: Client, stream: Str, edit confirmed: Int) {
+  client.send_data(stream)
+  close(client.data_name())
+  if client.news() != "paused EOM at 8" { return }
+  confirmed = 8
+  if client.call(ndmp.tape_close) != [ok] or client.open("b", :write) != ok { return }
+  if client.call(ndmp.mover_continue) != [ok] { return }
+  if client.news() == "halted CLOSED" { confirmed = stream.size }
+}
+
+test "a disk that's full or failing halts a backup, and doesn't pass for the end of a tape" {
+  fault = each(scenarios.DiskFault.full, scenarios.DiskFault.error)
+  with_server(() => {
+    var client = Client.signed_in("client")
+    client.begin(:backup, "a")
+    set_disk_fault(fault)
+    client.send_data(alphabet)
+    expect client.news() == "halted MEDIA_ERROR"
+  })
+}
+
+test "a damaged record halts a restore, and isn't sent" {
+  with_server(() => {
+    var client = Client.signed_in("client")
+    client.prepare("a", ["abcd", "efgh"])
+    bytes = read_file_bytes("tapes/a.tape") else panic("no tape")
+    write_file("tapes/a.tape", bytes.replace("efgh", "eFgh"))
+    client.begin(:restore, "a")
+    client.read(0, 4)
+    expect client.receive_data() == "abcd"
+    client.read(4, 4)
+    expect client.news() == "halted MEDIA_ERROR"
+    expect client.receive_data() == ""
+  })
+}
+
+test "a shutdown in the middle of a backup keeps its whole records" {
+  with_server(() => {
+    var client = Client.signed_in("client")
+    client.begin(:backup, "a")
+    client.send_data("abcdef")
+    since = checkpoint()
+    send_sigterm()
+    expect since.exit_codes() == [0]
+
+    start([])
+    var reader = Client.signed_in("reader")
+    expect reader.contents("a") == ["abcd", "|"]
+  })
+}
