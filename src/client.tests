@@ -46,6 +46,7 @@ pub const no_device = 16
 pub const xdr_decode = 18
 pub const illegal_state = 19
 pub const connect_error = 23
+pub const precondition = 26
 
 pub type Mtio = fsf | bsf | fsr | bsr | rew | eof | off | tur
 pub type Access = read | write

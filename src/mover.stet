@@ -130,14 +130,26 @@ fn Mover.begin_read(edit self, offset: u64, length: u64) {
 
 fn Mover.resume(edit self, drive: DriveStatus) {
   tape = usable_tape(drive, @mode() else panic("a paused mover has a transfer"))
+  is_past_end = @has_gone_past_end(tape.place)
   if edit @transfer is some(:restore(job)) {
     was_tape_moved = @paused_at != tape.place
     head = job.head_after_pause(was_tape_moved, @new_window)
     if head != job.head { check_record_boundary(head, @record_size) }
+
+    // The next tape or file can't begin before the last one ended. A client that says so has most
+    // likely sent its old window again, and the mover would skip records if it believed that.
+    if head < job.head and is_past_end { fail Refusal.precondition }
     job.resume(was_tape_moved, @new_window)
   }
 
   @phase = :active
+}
+
+// Whether the mover paused at the end of a tape or a file, and has been given a later one.
+fn Mover.has_gone_past_end(self, place: Place) -> Bool {
+  @phase is :paused(:end_of_media | :end_of_file)
+    and @paused_at is some(end)
+    and (place.tape != end.tape or place.offset > end.offset)
 }
 
 fn usable_tape(drive: DriveStatus, mode: Mode) -> TapeStatus {

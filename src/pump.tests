@@ -197,3 +197,21 @@ test "the mover connects to the first data server that's allowed and answers" {
     expect client.contents("a") == ["abcd", "ef", "|"]
   })
 }
+
+test "a restore refuses the last tape's window for the next tape" {
+  with_server(() => {
+    var client = Client.signed_in("client")
+    client.prepare("a", ["abcd"])
+    client.prepare("b", ["efgh", "ijkl"])
+    client.begin(:restore, "a")
+    client.read(0, 12)
+    expect client.news() == "paused EOF at 4"
+    client.change_tape("b", :read)
+    expect client.set_window(0, endless) == ok
+    expect client.call(ndmp.mover_continue) == [ndmp.precondition]
+
+    expect client.set_window(4, endless) == ok
+    client.resume()
+    expect client.receive_data() == "abcdefghijkl"
+  })
+}
