@@ -40,6 +40,8 @@ pub fn Drive.status(self) -> DriveStatus {
 }
 
 pub fn Drive.sync(edit self) {
+  claim if succeeds and old @tape is not none { Tape.sync returned _ }
+
   if edit @tape is some(tape) { tape.sync() }
 }
 

@@ -1,3 +1,4 @@
+import file_details
 import system { FakeDisk }
 
 fn disk_with_blank_tape() -> FakeDisk {
@@ -107,6 +108,14 @@ test "a tape that's open for reading can't be written" {
   var tape = open(is_writable: false)
   expect tape.write_record("a") fails :permission
   expect tape.write_marks(1) fails :permission
+}
+
+test "a file that can't be written is a write-protected tape" {
+  record_all(["abc"])
+  file_details.chmod("a.tape", 0x100)
+  expect open() fails :write_protect
+  var tape = open(is_writable: false)
+  expect tape.read_record() == "abc"
 }
 
 test "a full tape takes a file mark, but not too many" {

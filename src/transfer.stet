@@ -24,6 +24,10 @@ pub fn step_backup(
       and old job.position + record.size <= window.end
   }
 
+  claim before Tape.write_record(_, record) {
+    record.size == old job.record_size or old job.has_ended
+  }
+
   // A record counts as written exactly when the tape has taken it.
   claim Tape.write_record.calls.size <= 1
   claim if Tape.write_record returned _ {
