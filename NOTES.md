@@ -3,6 +3,10 @@
 ## Open questions
 - **Should the last record of a backup be padded?** Records have a fixed size, but a restore has to
   match byte for byte. So a stream that ends partway through a record ends with a short one.
+- **Which reason does a restore give at a window's edge?** It gives SEEK, since it needs bytes that
+  are outside the window. A backup gives EOW.
+- **Does it match the NDMP text?** The numbers and rules were written from memory, with no copy of the
+  standard or other implementation to check against. Try a real backup product before relying on it.
 
 ## Rules that must always hold
 1. A backup puts every byte that I send on tape once, in order, however often it pauses.
@@ -15,3 +19,47 @@
 6. Once I'm told that a write is done, or that a backup has paused or finished, a crash can't lose it.
 7. Nobody touches a tape without signing in, or while I have it open. (Readers may share a
    write-protected one.)
+
+## Other rules that a client would notice
+Sessions
+- CONNECT_OPEN is optional. Before sign-in, only CONNECT requests, GET_SERVER_INFO and GET_AUTH_ATTR work.
+- A wrong password closes the connection. So does a message over 4 KiB before sign-in, or over
+  1 MiB + 4 KiB after it, or one that takes over a minute to arrive.
+- A client may be silent for a minute before sign-in, and for as long as it likes afterward.
+- When a session ends, even at a shutdown, its tape is closed and its data connection is reset.
+
+Tapes
+- A client can't create a tape. A tape opens at its start, and the RAW mode is the same as RDWR.
+- A record has 1 byte to 1 MiB. Only records' bytes use capacity, and each record or mark takes 40
+  more on disk. A tape is also full after 100,000 file marks.
+- A write erases what follows it. One that doesn't fit gets EOM_ERR, and erases nothing.
+- A close, a rewind or an unload straight after a record was written adds a file mark.
+- A read at a file mark gets EOF_ERR and stays before the mark. After the last entry it gets EOM_ERR.
+  A read of less than a record skips the rest.
+- Spacing that meets an end of the tape, or a mark while it counts records, succeeds with a residual count.
+- After an unload, or a sync that the disk fails, a tape has to be closed and opened again.
+- Damage gets IO_ERR, or halts the mover with MEDIA_ERROR. So does an entry that a crash has torn.
+  Writing there makes the tape usable again.
+
+The mover
+- The record size starts at 10,240 and the window is endless. MOVER_STOP resets all but the record size.
+- While it listens or is active, every tape request but GET_STATE gets ILLEGAL_STATE_ERR.
+  MOVER_CLOSE works only while it's paused.
+- `seek_position` is the stream offset of the next byte to move.
+- MOVER_CONNECT takes up to 64 addresses. One that `--data-servers` doesn't list counts as unreachable.
+- A backup starts at its window's offset. A window has to include the next offset to write, or end
+  there, and leave room for a whole number of records. Otherwise it's refused: with PRECONDITION_ERR
+  at the start, as is a record size over the capacity, and with ILLEGAL_ARGS_ERR in a pause.
+- A backup pauses only when it has more to write, so one that just fills its window or tape doesn't.
+- A full or failing disk halts a backup with MEDIA_ERROR. Records since the last pause may then be
+  lost, though `bytes_moved` counts them.
+- A reset of the data connection halts a backup with CONNECT_ERROR. That, an abort and MOVER_CLOSE
+  all drop the record that was waiting.
+- A restore takes the tape to be at its window's offset when it starts, and when the client has both
+  moved the tape and set a window during a pause. It gets PRECONDITION_ERR if that offset is inside
+  a record, or puts the next tape or file before the end of the last one.
+- A tape that's changed or moved with no new window goes on where the last one stopped. One that's
+  still where the mover's reading left it keeps its place under any new window.
+- A restore seeks by itself within the window, but pauses with SEEK for bytes before the place where
+  the client last put the tape. It pauses with EOF at a file mark, and EOM after the last entry.
+- A record that's larger than the record size halts a restore with MEDIA_ERROR.
