@@ -195,9 +195,14 @@ pub fn Client.set_window(edit self, offset: Int, length: Int) -> Int {
   @call(mover_set_window, range(offset, length))[0]
 }
 
-// Opens a tape, has the mover listen, and makes the data connection.
+// Opens a tape, and starts the mover on it.
 pub fn Client.begin(edit self, job: Job, device: Str, record_size: Int = 4) {
   expect @open(device, if job is :backup { :write } else { :read }) == ok
+  @start_mover(job, record_size)
+}
+
+// Has the mover listen, and makes the data connection.
+pub fn Client.start_mover(edit self, job: Job, record_size: Int = 4) {
   expect @call(mover_set_record_size, words([record_size])) == [ok]
   address = @call(mover_listen, words([Int(job), 1]))
   expect address[..4] == [ok, 1, 1, 0x7f00_0001]
