@@ -1,6 +1,15 @@
 # Notes
 
 ## Open questions
+- **Should a rewind and a later window be believed?** A client that rewinds and sets window (16, 8)
+  gets byte 16 if the tape was still at its start, since it hasn't moved. If an earlier read had
+  advanced it, the same steps say that the tape's start is byte 16, and the client gets byte 0. That
+  counts as an untrue place, and not as a breach of rule 2.
+- **May a restore go from a tape's end to a tape that begins earlier in the stream?** It's refused,
+  even if it's true, since it looks just like an old window sent again. The client can space the new
+  tape forward to where the last one ended.
+- **Which of several windows in one pause gives the tape's place?** The last that isn't empty, so
+  that a client can correct one.
 - **Should the last record of a backup be padded?** Records have a fixed size, but a restore has to
   match byte for byte. So a stream that ends partway through a record ends with a short one.
 - **Which reason does a restore give at a window's edge?** It gives SEEK, since it needs bytes that
@@ -10,8 +19,9 @@
 
 ## Rules that must always hold
 1. A backup puts every byte that I send on tape once, in order, however often it pauses.
-2. A restore gives me exactly the bytes that I asked for, across any windows and tapes. If a tape is
-   damaged I get an error, and never wrong bytes.
+2. If I've told the truth about where I put each tape, a restore gives me exactly the bytes that I
+   asked for, in whatever order I set windows, move tapes and read. Which bytes I get never depends
+   on what I read earlier. If a tape is damaged I get an error, and never wrong bytes.
 3. A record is never split. One that won't fit goes whole onto the next tape.
 4. The mover moves nothing outside my window, and when it pauses it tells me whether it met the
    window's edge or the tape's end.
@@ -55,11 +65,8 @@ The mover
   lost, though `bytes_moved` counts them.
 - A reset of the data connection halts a backup with CONNECT_ERROR. That, an abort and MOVER_CLOSE
   all drop the record that was waiting.
-- A restore takes the tape to be at its window's offset when it starts, and when the client has both
-  moved the tape and set a window during a pause. It gets PRECONDITION_ERR if that offset is inside
-  a record, or puts the next tape or file before the end of the last one.
-- A tape that's changed or moved with no new window goes on where the last one stopped. One that's
-  still where the mover's reading left it keeps its place under any new window.
-- A restore seeks by itself within the window, but pauses with SEEK for bytes before the place where
-  the client last put the tape. It pauses with EOF at a file mark, and EOM after the last entry.
+- README.md says when a restore's window gives the tape's place. Such a window gets PRECONDITION_ERR,
+  at the start or the continue, if its offset is inside a record, or puts the next tape or file
+  before the end of the last one. So does an empty one that's set while the place isn't known.
+- A restore pauses with EOF at a file mark, and EOM after the last entry.
 - A record that's larger than the record size halts a restore with MEDIA_ERROR.

@@ -38,6 +38,24 @@ That prints:
 NDMP sends passwords and data in the clear, and a listening mover takes whoever connects to it
 first. So keep the server on a network that you trust.
 
+## Where a restore takes the tape to be
+A tape doesn't record which part of the stream it holds, so the server can't check what you say of
+its place. If that's untrue, you get the wrong bytes with no error. A window that isn't empty is
+taken to say "the tape is now at this offset" in three cases:
+
+- The restore starts with it.
+- You set it in a pause in which you also move or change the tape, in either order. A tape that ends
+  a pause just where it began hasn't moved.
+- You set it while the place isn't known. That's after you start with a window of length 0, or move
+  or change the tape without setting a longer one.
+
+If you set several such windows in one pause, the last counts. The place is then known, as it is once
+the mover has read or skipped a record, and stays known until you move or change the tape. Until
+then, a new window only changes which bytes may be sent, and may begin inside a record. The mover
+seeks by itself, but pauses with SEEK for bytes before the place where you last put the tape.
+
+A tape that you move or change with no new window goes on where the last one stopped.
+
 ## Messages
 | Interface | Built | Left out |
 |-|-|-|

@@ -37,7 +37,8 @@ pub type Mover {
   pub readonly record_size: RecordSize = default_record_size,
   pub readonly window: Span = whole_stream,
   pub transfer: Transfer? = none,
-  // Where the tape was when the mover last paused, and the window that was set since then.
+  // Where the tape was when the mover last paused, and the window set since then that may say where
+  // it is now.
   paused_at: Place? = none,
   new_window: Span? = none,
 }
@@ -99,7 +100,11 @@ pub fn Mover.obey(edit self, command: Command, drive: DriveStatus) fails Refusal
 
 fn Mover.set_window(edit self, window: Span) {
   if @transfer is some(:backup(job)) and not job.accepts(window) { fail Refusal.illegal_args }
-  (@window, @new_window) = (window, window)
+  @window = window
+
+  // An empty window doesn't take back what an earlier one in this pause said of the tape's place.
+  if window.is_empty() and @new_window is some(earlier) and not earlier.is_empty() { return }
+  @new_window = window
 }
 
 fn Mover.start(edit self, mode: Mode, drive: DriveStatus) {
@@ -113,7 +118,7 @@ fn Mover.start(edit self, mode: Mode, drive: DriveStatus) {
     }
     :restore => {
       check_record_boundary(@window.start, @record_size)
-      @transfer = :restore(Restore(@record_size, @window.start))
+      @transfer = :restore(Restore(@record_size, @window))
     }
   }
 

@@ -12,8 +12,8 @@ pub type Restore {
   pub readonly placed_at: i128,
   // The record that ends at `head`, or nothing. It's kept, since a read may end partway through it.
   pub readonly record: List<u8> = [],
-  // Whether the mover was the last to move the tape, so that it knows `head` without being told.
-  pub readonly is_tracking: Bool = false,
+  // While this is true, no window changes `head`. Only the client's moving the tape ends that.
+  pub readonly is_place_known: Bool,
   pub readonly bytes_moved: u64 = 0,
 }
 
@@ -26,9 +26,16 @@ pub type Step =
   | skip_record
   | back_up
 
-// The tape is taken to be at the stream's byte `start`.
-pub fn Restore.new(record_size: RecordSize, start: u64) -> Restore {
-  Restore { record_size, wanted: Span { start, end: start }, head: start, placed_at: start }
+// The tape is taken to be at the window's start. An empty window leaves its place to the next one.
+pub fn Restore.new(record_size: RecordSize, window: Span) -> Restore {
+  start = window.start
+  Restore {
+    record_size,
+    wanted: Span { start, end: start },
+    head: start,
+    placed_at: start,
+    is_place_known: not window.is_empty(),
+  }
 }
 
 pub fn Restore.next_step(self, window: Span) -> Step {
@@ -77,21 +84,21 @@ pub fn Restore.hold(edit self, take record: List<u8>) {
 
   @head += record.size
   @record = record
-  @is_tracking = true
+  @is_place_known = true
 }
 
 // The mover has passed a record without reading it. `distance` is negative if it went back.
 pub fn Restore.mark_passed(edit self, distance: Int) {
   @head += distance
   @record.clear()
-  @is_tracking = true
+  @is_place_known = true
 }
 
-// Where the tape is in the stream after a pause. If the client has moved or changed the tape, it's
-// at the start of the new window, or else it goes on from the last one. A tape that's still where
-// the mover's reading left it keeps its place, whatever the window.
+// Where the tape is in the stream after a pause. If its place is known and the client hasn't moved
+// it, it keeps that place, whatever the window. Any other tape is at the start of the new window,
+// or else goes on from the last one.
 pub fn Restore.head_after_pause(self, was_tape_moved: Bool, new_window: Span?) -> i128 {
-  if (was_tape_moved or not @is_tracking) and new_window is some(window) {
+  if (was_tape_moved or not @is_place_known) and new_window is some(window) {
     window.start
   } else {
     @head
@@ -105,12 +112,11 @@ pub fn Restore.resume(edit self, was_tape_moved: Bool, new_window: Span?) {
     if (old self).agrees_with(stream) { @agrees_with(stream) }
   }
 
+  if @is_place_known and not was_tape_moved { return }
   @head = @head_after_pause(was_tape_moved, new_window)
-  if was_tape_moved { @is_tracking = false }
-  if not @is_tracking {
-    @placed_at = @head
-    @record.clear()
-  }
+  @placed_at = @head
+  @record.clear()
+  @is_place_known = new_window is some(window) and not window.is_empty()
 }
 
 // The record that's held is the part of `stream` that the restore takes it for.
@@ -128,7 +134,7 @@ pub proof fn what_is_sent_is_what_was_asked_for(restore: Restore, window: Span, 
 
 test "a read may begin and end inside records, and go back" {
   window = Span { start: 0, end: 7 }
-  var restore = Restore(4, 0)
+  var restore = Restore(4, window)
   expect restore.next_step(window) == :wait_for_read
   restore.ask_for(Span { start: 5, end: 8 })
   expect restore.next_step(window) == :skip_record
@@ -149,8 +155,9 @@ test "a read may begin and end inside records, and go back" {
 
 test "a tape that was moved is at the new window's start, or goes on from the last tape" {
   window = Span { start: 12, end: 16 }
-  var restore = Restore(4, 0)
-  expect restore.head_after_pause(false, window) == 12
+  expect Restore(4, Span { start: 0, end: 0 }).head_after_pause(false, window) == 12
+  var restore = Restore(4, Span { start: 0, end: 8 })
+  expect restore.head_after_pause(false, window) == 0
   restore.hold("abcd".bytes)
   expect restore.head_after_pause(false, window) == 4
   expect restore.head_after_pause(true, window) == 12

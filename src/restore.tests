@@ -119,6 +119,19 @@ test "a window gives the place of a tape that was moved in the same pause" {
   })
 }
 
+test "the last window in a pause that isn't empty gives a new tape's place" {
+  (earlier, later) = each(((0, 8), (8, 8)), ((8, 8), (1, 0)))
+  with_reels(client => {
+    client.start_on(:b, records: 0, window: (0, 8))
+    client.read_until_seek(20, 4)
+    client.change_tape("c", :read)
+    expect client.set_window(earlier.0, earlier.1) == ok
+    expect client.resume_with(later.0, later.1) == ""
+    expect client.news() == "paused SEEK at 20"
+    expect client.resume_with(16, 8) == "uvwx"
+  })
+}
+
 // Any restore by a client that tells the truth
 
 type Offset = Int where 0 <= it < 24
