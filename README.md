@@ -76,7 +76,9 @@ with a real backup product. NOTES.md lists the choices that a client would notic
   counts as written exactly when the tape takes it. It's short only if the stream has ended.
 - **Restores.** A restore sends only bytes that are inside both the read and the window, and moves on
   by exactly what was sent. They're the right bytes if the record came from the right place on the
-  tape. Finding that place is only tested.
+  tape. A restore that starts with a window that isn't empty takes its offset as the known place.
+  Setting a window never changes a known place, and nor does continuing with the tape where the mover
+  paused. Placing a tape in any other case, and seeking from there, are only tested.
 - **States.** A mover command that the table of states doesn't allow fails, and any mover request that
   fails leaves the mover as it was. While the mover listens or is active, no tape request but
   GET_STATE reaches the drive. No request reaches the drive or the mover before sign-in.

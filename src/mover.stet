@@ -84,6 +84,18 @@ pub fn Mover.obey(edit self, command: Command, drive: DriveStatus) fails Refusal
     identical(@transfer, old @transfer)
   }
 
+  // A restore that starts with a window that isn't empty knows that its tape is at that offset.
+  claim if succeeds and command is :start(:restore) and @window.start < @window.end {
+    @transfer is some(:restore(job)) and job.is_place_known and job.head == @window.start
+  }
+
+  // No window shifts a known place, and nor does a pause that leaves the tape where it was.
+  claim if old @transfer is some(:restore(job)) and job.is_place_known {
+    if command is :set_window(_, _) or (command is :resume and (old self).has_same_place(drive)) {
+      identical(@transfer, old @transfer)
+    }
+  }
+
   if not is_allowed(command, @phase) { fail Refusal.illegal_state }
   match command {
     :set_record_size(size) => @record_size = RecordSize.of(size) else fail Refusal.illegal_args
@@ -96,6 +108,10 @@ pub fn Mover.obey(edit self, command: Command, drive: DriveStatus) fails Refusal
     :abort => @halt(:aborted)
     :stop => self = Mover { record_size: @record_size }
   }
+}
+
+spec fn Mover.has_same_place(self, drive: DriveStatus) -> Bool {
+  drive is :loaded(tape) and @paused_at == tape.place
 }
 
 fn Mover.set_window(edit self, window: Span) {
