@@ -90,6 +90,20 @@ def requests_interrupt_a_restore_to_a_slow_reader():
     assert restored + data.makefile("rb").read() == stream
 
 
+def a_restore_seeks_to_a_later_window():
+    client, stream = sign_in(), random.randbytes(40 * MIB)
+    client.call(ndmp.MOVER_SET_RECORD_SIZE, words(MIB))
+    ndmp.run_job(client, BACKUP, stream, [blank("middle")], len(stream), print)
+    client.open("middle", RESTORE)
+    client.call(ndmp.MOVER_SET_WINDOW, span(0, MIB))
+    data, offset, length = client.listen(RESTORE), 37 * MIB + 5, 2 * MIB
+    client.call(ndmp.MOVER_READ, span(offset, length))
+    assert client.news() == ("edge of window", offset)
+    client.call(ndmp.MOVER_SET_WINDOW, span(offset, length))
+    client.call(ndmp.MOVER_CONTINUE)
+    assert data.makefile("rb").read(length) == stream[offset:offset + length]
+
+
 def a_reset_is_not_the_end_of_a_stream():
     client = sign_in()
     client.open(blank("reset"), BACKUP)
@@ -112,7 +126,8 @@ server = subprocess.Popen(
 try:
     assert server.stdout.readline().startswith(b"listening on")
     for check in [largest_records_span_tapes, largest_tape_requests, many_clients_at_once,
-                  requests_interrupt_a_restore_to_a_slow_reader, a_reset_is_not_the_end_of_a_stream]:
+                  requests_interrupt_a_restore_to_a_slow_reader, a_restore_seeks_to_a_later_window,
+                  a_reset_is_not_the_end_of_a_stream]:
         began = time.monotonic()
         check()
         print(f"{check.__name__}: {time.monotonic() - began:.1f} s")
