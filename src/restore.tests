@@ -132,6 +132,44 @@ test "the last window in a pause that isn't empty gives a new tape's place" {
   })
 }
 
+test "a tape that's changed with no window, or an empty one, takes its place from the next" {
+  has_empty_window = each(false, true)
+  with_reels(client => {
+    client.start_on(:b, records: 0, window: (0, 8))
+    client.read_until_seek(20, 4)
+    client.change_tape("c", :read)
+    if has_empty_window { expect client.set_window(0, 0) == ok }
+    client.resume()
+    expect client.news() == "paused SEEK at 20"
+    expect client.resume_with(8, 16) == "uvwx"
+  })
+}
+
+test "reading a record makes the place of a tape that came with no window known" {
+  with_reels(client => {
+    client.start_on(:b, records: 0, window: (0, 10))
+    client.read(8, 8)
+    expect client.news() == "paused EOF at 8"
+    client.change_tape("c", :read)
+    client.resume()
+    expect client.news() == "paused SEEK at 10"
+    expect client.resume_with(10, 8) == "ijklmnop"
+  })
+}
+
+test "skipping a record makes the place known, so that a window may begin inside a record" {
+  with_reels(client => {
+    client.start_on(:b, records: 0, window: (0, 32))
+    client.read(28, 4)
+    expect client.news() == "paused EOF at 28"
+    client.change_tape("c", :read)
+    client.resume()
+    expect client.news() == "paused EOF at 28"
+    expect client.resume_with(27, 8) == ""
+    expect client.news() == "paused EOF at 28"
+  })
+}
+
 // Any restore by a client that tells the truth
 
 type Offset = Int where 0 <= it < 24
