@@ -78,7 +78,7 @@ with a real backup product. NOTES.md lists the choices that a client would notic
   by exactly what was sent. They're the right bytes if the record came from the right place on the
   tape. A restore that starts with a window that isn't empty takes its offset as the known place.
   Setting a window never changes a known place, and nor does continuing with the tape where the mover
-  paused. Placing a tape in any other case, and seeking from there, are only tested.
+  paused. Recording where it paused, placing a tape in any other case, and seeking are only tested.
 - **States.** A mover command that the table of states doesn't allow fails, and any mover request that
   fails leaves the mover as it was. While the mover listens or is active, no tape request but
   GET_STATE reaches the drive. No request reaches the drive or the mover before sign-in.
