@@ -5,21 +5,36 @@ import ./scene { with_server }
 
 with scenarios
 
-const stream = "abcdefghijklmnopqrstuvwx"
+const stream = "abcdefghijklmnopqrstuvwxyz0123"
 
-// Each tape holds a part of the stream, in records of 4 bytes, and then a file mark.
-table Reel | start: Int | end: Int {
-  a        | 0          | 24
-  b        | 0          | 8
-  c        | 8          | 24
+type Small = Int where 1 <= it <= 5
+
+// A backup of the start of the stream, in six records. The last is short if `last_size` is less.
+data Shape { record_size: Small = 4, last_size: Small = 4 }
+
+fn Shape.size(self) -> Int { 5 * @record_size + min(@last_size, @record_size) }
+
+// Each tape holds some of the records, and then a file mark.
+table Reel | first: Int | count: Int {
+  a        | 0          | 6
+  b        | 0          | 2
+  c        | 2          | 4
 }
 
-fn with_reels<E>(scene: fn(edit Client) fails E) {
-  with_server(capacity: stream.size, scene: () => {
+// Where a tape is in the stream once it has been spaced forward by some records.
+fn Shape.place(self, reel: Reel, records: Int) -> Int {
+  min((reel.first + min(records, reel.count)) * @record_size, @size())
+}
+
+fn with_reels<E>(scene: fn(edit Client) fails E, shape: Shape = Shape {}) {
+  with_server(capacity: shape.size(), scene: () => {
     var client = Client.signed_in("client")
     for reel in Reel.all {
       var records = List<Str>()
-      for offset in reel.start..reel.end by 4 { records.push(stream[offset..offset + 4]) }
+      for index in 0..reel.count {
+        records.push(stream[shape.place(reel, index)..shape.place(reel, index + 1)])
+      }
+
       client.prepare(reel.name, records)
     }
 
@@ -28,11 +43,11 @@ fn with_reels<E>(scene: fn(edit Client) fails E) {
 }
 
 // Starts a restore, with the tape spaced forward by some records.
-fn Client.start_on(edit self, reel: Reel, records: Int, window: (Int, Int)) {
+fn Client.start_on(edit self, reel: Reel, records: Int, window: (Int, Int), record_size: Int = 4) {
   expect @open(reel.name, :read) == ok
   expect @mtio(:fsr, records) == [ok, 0]
   expect @set_window(window.0, window.1) == ok
-  @start_mover(:restore)
+  @start_mover(:restore, record_size)
 }
 
 fn Client.read_until_seek(edit self, offset: Int, length: Int) {
@@ -170,9 +185,23 @@ test "skipping a record makes the place known, so that a window may begin inside
   })
 }
 
+test "a restore can go back from a short last record, and finds nothing beyond it" {
+  offset = each(21, 22, 29)
+  with_reels(shape: Shape { last_size: 2 }, scene: client => {
+    client.start_on(:a, records: 0, window: (0, 99))
+    client.read(20, 2)
+    expect client.receive_data() == "uv"
+    client.read(17, 4)
+    expect client.receive_data() == "rstu"
+    client.read(offset, 4)
+    expect client.news() == "paused EOF at {max(offset, 22)}"
+    expect client.receive_data() == if offset == 21 { "v" } else { "" }
+  })
+}
+
 // Any restore by a client that tells the truth
 
-type Offset = Int where 0 <= it < 24
+type Offset = Int where 0 <= it < 30
 type Records = Int where 0 <= it <= 6
 type ReadLength = Int where 1 <= it <= 9
 
@@ -191,15 +220,19 @@ type Changes = List<Change> where it.size <= 3
 data Turn { offset: Offset, length: ReadLength, changes: Changes }
 
 type Turns = List<Turn> where 4 <= it.size <= 12
-data Plan { reel: Reel, records: Records, window: WindowSize, turns: Turns }
+
+// A read that goes past the end of the backup never finishes, so only some plans allow one.
+data Plan { reel: Reel, records: Records, window: WindowSize, turns: Turns, may_overrun: Bool }
 type Plans = List<Plan> where 4 <= it.size <= 8
 
 type Pause = seek | end_of_file
 
 // What the client knows. It takes the bytes that it expects straight from the stream.
 type Model {
+  shape: Shape,
   reel: Reel,
-  at: Int,  // where the tape really is in the stream
+  at: Int,        // where the tape really is in the stream
+  taken_at: Int,  // where the mover last had a tape, or was told that one is
   put_at: Int,
   is_place_known: Bool,
   window: (Int, Int),
@@ -207,7 +240,7 @@ type Model {
   pause: Pause? = none,
 }
 
-fn Reel.after(self, records: Int) -> Int { min(@start + 4 * records, @end) }
+fn Model.end(self) -> Int { @shape.place(@reel, @reel.count) }
 
 fn Model.expect_what_follows(edit self, edit client: Client) {
   var bytes = ""
@@ -216,12 +249,13 @@ fn Model.expect_what_follows(edit self, edit client: Client) {
     next = @wanted.0
     if not (@window.0 <= next < @window.0 + @window.1) or next < @put_at {
       @pause = :seek
-    } else if next >= @reel.end {
-      if @at < @reel.end { @is_place_known = true }
-      (@at, @pause) = (@reel.end, :end_of_file)
+    } else if next >= @end() {
+      if @at < @end() { @is_place_known = true }
+      (@at, @taken_at, @pause) = (@end(), @end(), :end_of_file)
     } else {
       bytes.add(stream[next..next + 1])
-      (@at, @is_place_known) = (next / 4 * 4 + 4, true)
+      record_end = min((next + 1).round_up(@shape.record_size), @end())
+      (@at, @taken_at, @is_place_known) = (record_end, record_end, true)
       @wanted.0 += 1
     }
   }
@@ -239,7 +273,7 @@ fn Model.put(edit self, edit client: Client, reel: Reel, at: Int) {
     client.change_tape(reel.name, :read)
   }
 
-  expect client.mtio(:fsr, (at - reel.start) / 4) == [ok, 0]
+  expect client.mtio(:fsr, at.ceil_div(@shape.record_size) - reel.first) == [ok, 0]
   (@reel, @at) = (reel, at)
 }
 
@@ -251,11 +285,11 @@ fn Model.set_window(edit self, edit client: Client, offset: Int, length: Int) ->
 
 // Makes the changes, then sets one more window if they would mislead the mover, and continues.
 fn Model.answer_pause(edit self, edit client: Client, changes: [Change]) {
-  (old_reel, old_at) = (@reel, @at)
+  (old_reel, old_at, was_place_known) = (@reel, @at, @is_place_known)
   var windows = List<(Int, Int)>()
   for change in changes {
     match change {
-      :put(reel, records) => @put(edit client, reel, reel.after(records))
+      :put(reel, records) => @put(edit client, reel, @shape.place(reel, records))
       :window(offset, size) => windows.push(@set_window(edit client, offset, size.length))
       :window_for_read(size) => windows.push(@set_window(edit client, @wanted.0, size.length))
     }
@@ -271,14 +305,22 @@ fn Model.answer_pause(edit self, edit client: Client, changes: [Change]) {
     (offset, length) = windows.last_where(window => window.1 > 0) else windows[windows.size - 1]
     if offset != @at { _ = @set_window(edit client, @at, length) }
 
-    // The next tape can't begin before the last one ended.
-    if is_at_end and @reel != old_reel and @at < old_at {
+    // The next tape can't begin before the last one ended, and none can be put after a short
+    // record.
+    is_too_early = is_at_end and @reel != old_reel and @at < old_at
+    short_size = @at % @shape.record_size
+    if is_too_early or (short_size > 0 and @at != @taken_at) {
       expect client.call(ndmp.mover_continue) == [ndmp.precondition]
-      @put(edit client, @reel, old_at)
+      at = if is_too_early { old_at } else { @at - short_size }
+      @put(edit client, if at <= @end() { @reel } else { old_reel }, at)
       _ = @set_window(edit client, @at, length)
     }
 
-    (@put_at, @is_place_known) = (@at, length > 0)
+    if was_place_known and (@reel, @at) == (old_reel, old_at) {
+      @is_place_known = true
+    } else {
+      (@put_at, @taken_at, @is_place_known) = (@at, @at, length > 0)
+    }
   } else if not @is_place_known and is_at_end {
     @put_at = @at
   }
@@ -287,18 +329,33 @@ fn Model.answer_pause(edit self, edit client: Client, changes: [Change]) {
 }
 
 test "a truthful client gets the bytes that it asks for, in any order of windows, tapes and reads" (
+  shape: Shape,
   plans: Plans,
 ) {
-  with_reels(client => {
+  with_reels(shape: shape, scene: client => {
     for plan in plans {
-      at = plan.reel.after(plan.records)
+      // A restore can't start after a short record.
+      records =
+        min(plan.reel.first + min(plan.records, plan.reel.count), shape.size() / shape.record_size)
+      at = records * shape.record_size
       window = (at, plan.window.length)
-      var model = Model { reel: plan.reel, at, put_at: at, is_place_known: window.1 > 0, window }
-      client.start_on(plan.reel, (at - plan.reel.start) / 4, window)
+      var model = Model {
+        shape,
+        reel: plan.reel,
+        at,
+        taken_at: at,
+        put_at: at,
+        is_place_known: window.1 > 0,
+        window,
+      }
+
+      client.start_on(plan.reel, records - plan.reel.first, window, shape.record_size)
       for turn in plan.turns {
         if model.pause is none {
-          model.wanted = (turn.offset, min(turn.offset + turn.length, stream.size))
-          client.read(turn.offset, model.wanted.1 - turn.offset)
+          limit = shape.size() + if plan.may_overrun { shape.record_size } else { 0 }
+          offset = turn.offset % limit
+          model.wanted = (offset, min(offset + turn.length, limit))
+          client.read(offset, model.wanted.1 - offset)
           model.expect_what_follows(edit client)
         }
 
