@@ -11,13 +11,20 @@ with scenarios
 const alphabet = "abcdefghijklmnopqrstuvwxyz"
 
 // Gives the mover a window or a tape whenever it asks. Where it should ask is worked out here.
-fn back_up(edit client: Client, stream: Str, devices: [Str], record_size: Int, window_size: Int) {
+// Returns the offset in the stream at which each tape that it used begins.
+fn back_up(
+  edit client: Client,
+  stream: Str,
+  devices: [Str],
+  record_size: Int,
+  window_size: Int,
+) -> List<Int> {
   expect client.set_window(0, window_size) == ok
   client.begin(:backup, devices[0], record_size)
   for piece in stream.bytes.chunks(7) { client.send_data(piece) }
   close(client.data_name())
 
-  var tape_index = 0, used = 0
+  var starts: List<Int> = [0], used = 0
   for offset in 0..stream.size by record_size {
     if offset > 0 and offset % window_size == 0 {
       expect client.news() == "paused EOW at {offset}"
@@ -28,9 +35,10 @@ fn back_up(edit client: Client, stream: Str, devices: [Str], record_size: Int, w
     size = min(record_size, stream.size - offset)
     if used + size > 10 {
       expect client.news() == "paused EOM at {offset}"
-      (tape_index, used) = (tape_index + 1, 0)
-      client.change_tape(devices[tape_index], :write)
+      client.change_tape(devices[starts.size], :write)
       client.resume()
+      starts.push(offset)
+      used = 0
     }
 
     used += size
@@ -38,6 +46,7 @@ fn back_up(edit client: Client, stream: Str, devices: [Str], record_size: Int, w
 
   expect client.news() == "halted CLOSED"
   client.end_job()
+  starts
 }
 
 // Reads to the end of the last tape, through windows that take no account of records or tapes.
@@ -81,7 +90,7 @@ test "a restore matches the backup, whatever the sizes" (
 ) {
   with_server(() => {
     var client = Client.signed_in("client")
-    back_up(
+    _ = back_up(
       edit client,
       alphabet[..size],
       ["a", "b", "c"],
@@ -93,11 +102,75 @@ test "a restore matches the backup, whatever the sizes" (
   })
 }
 
+// Restores each range in turn, from a backup whose tapes begin at `starts`. It loads a tape only
+// when the mover pauses for a byte on it, and leaves all seeking on that tape to the mover.
+fn restore_ranges(
+  edit client: Client,
+  ranges: [(Int, Int)],
+  starts: [Int],
+  record_size: Int,
+  window_size: Int,
+) -> List<Text> {
+  devices = ["a", "b", "c"]
+  var loaded = 0, window = (0, window_size), restored = List<Text>()
+  expect client.set_window(0, window_size) == ok
+  client.begin(:restore, devices[0], record_size)
+  for (from, to) in ranges {
+    client.read(from, to - from)
+    var bytes = client.receive_data()
+    while from + bytes.size < to {
+      next = from + bytes.size
+      needed = starts.count(start => start <= next) - 1
+      is_in_window = window.0 <= next < window.1
+      expect client.news()
+        == "paused {if is_in_window and needed > loaded { "EOF" } else { "SEEK" }} at {next}"
+      expect needed != loaded or not is_in_window
+
+      window = (if needed == loaded { next } else { starts[needed] }, next + window_size)
+      if needed != loaded { client.change_tape(devices[needed], :read) }
+      loaded = needed
+      expect client.set_window(window.0, window.1 - window.0) == ok
+      client.resume()
+      bytes.add(client.receive_data())
+    }
+
+    restored.push(bytes)
+  }
+
+  restored
+}
+
+type Cut = Int where 0 <= it < 26
+type Cuts = List<(Cut, Cut)> where 2 <= it.size <= 8
+
+test "any parts of a backup can be restored, in any order, whatever the sizes" (
+  missing: Cut,
+  record_size: Small,
+  records_per_window: Small,
+  restore_window: Small,
+  cuts: Cuts,
+) {
+  // Small numbers are drawn most often, and this makes those the backups that span tapes.
+  stream = alphabet[..alphabet.size - missing]
+  ranges = cuts.map(((one, other)) => {
+    (first, second) = (one % stream.size, stream.size - 1 - other % stream.size)
+    (min(first, second), max(first, second) + 1)
+  })
+
+  with_server(() => {
+    var client = Client.signed_in("client")
+    starts =
+      back_up(edit client, stream, ["a", "b", "c"], record_size, record_size * records_per_window)
+    expect restore_ranges(edit client, ranges, starts, record_size, 5 * restore_window - 4)
+      == ranges.map(((from, to)) => copy stream[from..to])
+  })
+}
+
 test "clients that run jobs at once each get their own stream back" {
   with_server(() => {
     restored = simulate(only: [], () => tasks.map(["a", "b", "c"], device => {
       var client = Client.signed_in("client-{device}")
-      back_up(edit client, "to tape {device}", [device], 4, 8)
+      _ = back_up(edit client, "to tape {device}", [device], 4, 8)
       restore_all(edit client, [device], 4, 6)
     }))
 
