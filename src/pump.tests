@@ -158,6 +158,18 @@ test "a restore finds any range on a tape, forward or back" {
   })
 }
 
+test "a restore counts a short record by its own size, whether it skips it or backs over it" {
+  with_server(() => {
+    var client = Client.signed_in("client")
+    client.prepare("a", ["a", "bcd", "ef", "ghi", "j"])
+    client.begin(:restore, "a", record_size: 3)
+    for start in [9, 0, 7, 2, 5] {
+      client.read(start, 1)
+      expect client.receive_data() == "abcdefghij"[start..start + 1]
+    }
+  })
+}
+
 test "a record that's too large halts a restore, whether it's read or skipped" {
   with_server(() => {
     var client = Client.signed_in("client")

@@ -143,6 +143,25 @@ test "a record that's changed or cut short at any byte is an error" {
   expect tape.read_record() == "ghi"
 }
 
+test "an entry that's missing, repeated or out of place is an error, though its labels are sound" {
+  record_all(["abc", "def", "ghi"])
+  bytes = copy Fs.files.get("a.tape") else panic("no tape")
+  (first, second, third, mark) = (bytes[..43], bytes[43..86], bytes[86..129], bytes[129..])
+  damaged = each(
+    concat([first, third, mark]),
+    concat([first, mark]),
+    concat([first, first, second, third, mark]),
+    concat([first, third, second, mark]),
+    concat([first, second[..23], third[23..], mark]),
+  )
+  Fs.files["a.tape"] = damaged
+
+  var tape = open()
+  expect tape.read_record() == "abc"
+  expect tape.read_record() fails :io
+  expect tape.pass_record(:forward) fails :io
+}
+
 test "a failed sync unloads the tape, and keeps only what was synced" {
   var tape = open()
   tape.write_record("abc")
