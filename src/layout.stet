@@ -36,6 +36,8 @@ pub fn Label.encode(self) -> List<u8> {
 }
 
 pub fn Label.decode(bytes: [u8]) -> Label? {
+  claim if result is some(label) { label.size == size_at(bytes, 0) }
+
   if bytes.size != label_size or bytes.be32(16) != crc.crc32(0, bytes[..16]) { return none }
   Label {
     size: try DataSize.of(try bytes.be32(0)),
@@ -43,6 +45,26 @@ pub fn Label.decode(bytes: [u8]) -> Label? {
     checksum: try bytes.be32(12),
   }
 }
+
+// What claims say of a tape's file
+
+// The size of data that the label at this offset gives, or -1 if the file has no room for a label.
+pub spec fn size_at(file: [u8], offset: Int) -> Int {
+  if offset < 0 or offset + label_size > file.size { return -1 }
+  big_endian(file[offset..offset + 4])
+}
+
+// An entry with this much data begins at this offset, and both of its labels say so.
+pub spec fn has_entry_at(file: [u8], offset: Int, size: Int) -> Bool {
+  size >= 0 and size_at(file, offset) == size and size_at(file, offset + label_size + size) == size
+}
+
+pub spec fn has_data_at(file: [u8], offset: Int, data: [u8]) -> Bool {
+  has_entry_at(file, offset, data.size)
+    and file[offset + label_size..offset + label_size + data.size] == data
+}
+
+// Positions
 
 // A place between two entries. `offset` is where that is in the file, and `used` counts only the
 // data before it, which is what a tape's capacity limits.

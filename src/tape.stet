@@ -2,7 +2,7 @@
 // fault.
 import io
 import tasks
-import ./layout { label_size, max_record_size, Label, Position }
+import ./layout { has_data_at, has_entry_at, label_size, max_record_size, size_at, Label, Position }
 import ./refusal { Refusal }
 
 // File marks use none of the capacity, so that a full tape can still be given one. This keeps them
@@ -20,6 +20,14 @@ pub type Tape {
   medium: Medium,
   owes_mark: Bool = false,  // The last thing that moved the tape was the writing of a record.
   is_synced: Bool = true,
+}
+  claim @name == file_name(@medium)
+
+spec fn file_name(medium: Medium) -> Str {
+  match medium {
+    :read_only(file) => file.name
+    :writable(log) => log.file.name
+  }
 }
 
 pub type Direction = forward | backward
@@ -134,9 +142,33 @@ pub fn Tape.finish_file(edit self) {
 
 // Reading
 
+// The claims on what's read suppose that the file doesn't change meanwhile, since a program that
+// ignores the lock could change it.
+
 // At a file mark, this fails with :end_of_file and stays before the mark. After the last entry, it
 // fails with :end_of_media.
 pub fn Tape.read_record(edit self) -> List<u8> {
+  claim never uses files except [files.read]
+  claim @name == old @name
+  claim if succeeds {
+    result.size > 0 and @head.offset == old @head.offset + result.size + 2 * label_size
+  } else {
+    identical(self, old self)
+  }
+
+  // It returns the record that's at the head, and only reports a mark or an end that's there.
+  claim every file: List<u8> {
+    if io.holds(@name, file) {
+      if succeeds {
+        has_data_at(file, old @head.offset, result)
+      } else if fails :end_of_file {
+        has_entry_at(file, @head.offset, 0)
+      } else if fails :end_of_media {
+        @head.offset == file.size
+      }
+    }
+  }
+
   (label, next) = @peek(:forward)
   if label.is_mark() { fail Refusal.end_of_file }
   record = @read_bytes(@head.offset + label_size, label.size)
@@ -198,6 +230,40 @@ fn Tape.move_to(edit self, position: Position) { (@head, @owes_mark) = (position
 // Moves over one record, and returns its size. It stops where `read_record` does, and fails with
 // :end_of_media at the start of the tape too.
 pub fn Tape.pass_record(edit self, direction: Direction) -> layout.RecordSize {
+  claim never uses files except [files.read]
+  claim @name == old @name
+  claim if succeeds {
+    distance = result + 2 * label_size
+    @head.offset == old @head.offset + if direction is :forward { distance } else { -distance }
+  } else {
+    identical(self, old self)
+  }
+
+  // It passes the record that's beside the head, and only reports a mark or an end that's there.
+  claim every file: List<u8> {
+    if io.holds(@name, file) and direction is :forward {
+      if succeeds {
+        has_entry_at(file, old @head.offset, result)
+      } else if fails :end_of_file {
+        has_entry_at(file, @head.offset, 0)
+      } else if fails :end_of_media {
+        @head.offset == file.size
+      }
+    }
+  }
+
+  claim every file: List<u8> {
+    if io.holds(@name, file) and direction is :backward {
+      if succeeds {
+        size_at(file, old @head.offset - label_size) == result
+      } else if fails :end_of_file {
+        size_at(file, @head.offset - label_size) == 0
+      } else if fails :end_of_media {
+        @head.offset == 0
+      }
+    }
+  }
+
   (label, next) = @peek(direction)
   if label.is_mark() { fail Refusal.end_of_file }
   @move_to(next)
