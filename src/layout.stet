@@ -64,6 +64,30 @@ pub spec fn has_data_at(file: [u8], offset: Int, data: [u8]) -> Bool {
     and file[offset + label_size..offset + label_size + data.size] == data
 }
 
+// The records from this offset to the next file mark, or to the tape's end, are the bytes of
+// `stream` from `at` on. A client says just this when it gives a tape's place.
+pub spec fn stream_follows(file: [u8], offset: Int, stream: [u8], at: Int) -> Bool {
+  decreases max(file.size - offset, 0)
+
+  size = size_at(file, offset)
+  if size <= 0 or not has_entry_at(file, offset, size) { return true }
+  0 <= at <= stream.size - size
+    and has_data_at(file, offset, stream[at..at + size])
+    and stream_follows(file, offset + size + 2 * label_size, stream, at + size)
+}
+
+// The records just before this offset are `stream[from..to]`, with no file mark among them.
+pub spec fn stream_precedes(file: [u8], offset: Int, stream: [u8], from: Int, to: Int) -> Bool {
+  decreases max(to - from, 0)
+
+  if to <= from { return to == from }
+  size = size_at(file, offset - label_size)
+  start = offset - size - 2 * label_size
+  0 < size <= to <= stream.size
+    and has_data_at(file, start, stream[to - size..to])
+    and stream_precedes(file, start, stream, from, to - size)
+}
+
 // Positions
 
 // A place between two entries. `offset` is where that is in the file, and `used` counts only the

@@ -1,5 +1,5 @@
 // A restore's rules: which of the stream's bytes the tape is at, and what the mover does next.
-import ./layout { RecordSize }
+import ./layout { stream_follows, stream_precedes, RecordSize }
 import ./span { Span }
 
 pub type Restore {
@@ -120,9 +120,17 @@ pub fn Restore.resume(edit self, was_tape_moved: Bool, new_window: Span?) {
 }
 
 // The record that's held is the part of `stream` that the restore takes it for.
-spec fn Restore.agrees_with(self, stream: [u8]) -> Bool {
+pub spec fn Restore.agrees_with(self, stream: [u8]) -> Bool {
   @record.size == 0
     or (@record.size <= @head <= stream.size and @record == stream[@head - @record.size..@head])
+}
+
+// The restore is right about its tape, whose head is at this offset in `file`. That covers the held
+// record, and every record that it could reach by going forward or back.
+pub spec fn Restore.is_in_step(self, file: [u8], offset: Int, stream: [u8]) -> Bool {
+  @agrees_with(stream)
+    and stream_follows(file, offset, stream, @head)
+    and stream_precedes(file, offset, stream, @placed_at, @head)
 }
 
 pub proof fn what_is_sent_is_what_was_asked_for(restore: Restore, window: Span, stream: [u8]) {

@@ -1,4 +1,5 @@
 // Takes one step of a transfer, by doing to the tape or the data connection what its rules ask for.
+import io
 import server/listener { Connection }
 import ./backup { Backup }
 import ./link { Link }
@@ -66,6 +67,27 @@ pub fn step_restore(
     job.wanted.start == old job.wanted.start + count
   } else {
     job.wanted == old job.wanted
+  }
+
+  // A restore that's in step with its tape sends the stream's own bytes, and stays in step, whether
+  // it reads, skips or backs up.
+  claim never uses files except [files.read]
+  claim tape.name == old tape.name
+  claim before Link.send(_, _, bytes) {
+    every stream: List<u8> {
+      if (old job).agrees_with(stream) { appears_at(stream, bytes, old job.wanted.start) }
+    }
+  }
+
+  claim every file: List<u8> {
+    every stream: List<u8> {
+      if succeeds
+          and result is not :halt(_)
+          and io.holds(tape.name, file)
+          and (old job).is_in_step(file, old tape.head.offset, stream) {
+        job.is_in_step(file, tape.head.offset, stream)
+      }
+    }
   }
 
   match job.next_step(window) {
