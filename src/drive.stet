@@ -30,6 +30,14 @@ pub fn Drive.run(edit self, shelf: Shelf, request: TapeRequest) -> List<u8> fail
 }
 
 pub fn Drive.status(self) -> DriveStatus {
+  claim if @tape is some(tape) and tape.is_loaded {
+    result is :loaded(status)
+      and status.place.tape == tape.name
+      and status.place.offset == tape.head.offset
+  } else {
+    result is not :loaded(_)
+  }
+
   tape = @tape else return :closed
   if not tape.is_loaded { return :unloaded }
   :loaded(TapeStatus {

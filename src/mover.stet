@@ -39,8 +39,8 @@ pub type Mover {
   pub transfer: Transfer? = none,
   // Where the tape was when the mover last paused, and the window set since then that may say where
   // it is now.
-  paused_at: Place? = none,
-  new_window: Span? = none,
+  pub readonly paused_at: Place? = none,
+  pub readonly new_window: Span? = none,
 }
 
 pub fn Mover.new() -> Mover { Mover {} }
@@ -96,6 +96,31 @@ pub fn Mover.obey(edit self, command: Command, drive: DriveStatus) fails Refusal
     }
   }
 
+  // A window is set as it was asked for. Of those in one pause, the last that isn't empty is kept.
+  claim if succeeds and command is :set_window(offset, length) {
+    was_placed = old @new_window is some(earlier) and earlier.start < earlier.end
+    @window.start == offset
+      and @window.end == if length == u64.max_value() { length } else { offset + length }
+      and @new_window
+        == if was_placed and @window.start == @window.end { old @new_window } else { @window }
+  } else if command is not :stop {
+    @window == old @window and @new_window == old @new_window
+  }
+
+  claim command is :stop or @paused_at == old @paused_at
+
+  // A restore goes on from the place that the client has stated, if any, and holds no old record.
+  claim if succeeds
+      and command is :resume
+      and drive is :loaded(tape)
+      and (old self).stated_place(tape.place) is some(at) {
+    @transfer is some(:restore(job))
+      and job.head == at
+      and job.placed_at == at
+      and job.record.size == 0
+      and job.is_place_known == (@new_window is some(window) and window.start < window.end)
+  }
+
   if not is_allowed(command, @phase) { fail Refusal.illegal_state }
   match command {
     :set_record_size(size) => @record_size = RecordSize.of(size) else fail Refusal.illegal_args
@@ -112,6 +137,14 @@ pub fn Mover.obey(edit self, command: Command, drive: DriveStatus) fails Refusal
 
 spec fn Mover.has_same_place(self, drive: DriveStatus) -> Bool {
   drive is :loaded(tape) and @paused_at == tape.place
+}
+
+// Where a client that continues a restore is saying that the tape is in the stream, by the rules in
+// README.md. It says nothing if the place is known and the tape is where the mover paused.
+pub spec fn Mover.stated_place(self, place: Place) -> Int? {
+  some(:restore(job)) = @transfer else return none
+  if job.is_place_known and @paused_at == place { return none }
+  if @new_window is some(window) { window.start } else { job.head }
 }
 
 fn Mover.set_window(edit self, window: Span) {

@@ -62,6 +62,15 @@ fn Pump.started(self, mode: Mode, drive: Drive) -> Mover {
 
 // Does a little of a running mover's work. It waits only until the client sends something.
 pub fn Pump.step(edit self, edit drive: Drive, edit control: Connection) {
+  // A pause records where the tape really is, and forgets the windows that came before it.
+  claim if @mover.phase is :paused(_) and (old @mover).is_running() {
+    drive.tape is some(tape)
+      and @mover.paused_at is some(place)
+      and place.tape == tape.name
+      and place.offset == tape.head.offset
+      and @mover.new_window is none
+  }
+
   edit data = @link else panic("a running mover has a link")
   edit tape = drive.tape else panic("a running mover has a tape")
   if @mover.phase is :listening {

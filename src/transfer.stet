@@ -90,6 +90,12 @@ pub fn step_restore(
     }
   }
 
+  // Reading or skipping a record makes the tape's place known, and nothing here forgets it.
+  claim if succeeds and result is not :halt(_) {
+    job.placed_at == old job.placed_at
+      and job.is_place_known == (old job.is_place_known or tape.head != old tape.head)
+  }
+
   match job.next_step(window) {
     // The peer has nothing to say in a restore, so this only waits for it to close.
     :wait_for_read => if data.receive(edit control, 4096) is not :bytes(_) {
