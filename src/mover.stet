@@ -1,6 +1,6 @@
 // The mover's states, and what a client may ask in each. Nothing here touches a tape or a socket.
 import ./backup { Backup }
-import ./layout { RecordSize }
+import ./layout { stream_follows, RecordSize }
 import ./refusal { Refusal }
 import ./restore { Restore }
 import ./span { whole_stream, Span }
@@ -145,6 +145,20 @@ pub spec fn Mover.stated_place(self, place: Place) -> Int? {
   some(:restore(job)) = @transfer else return none
   if job.is_place_known and @paused_at == place { return none }
   if @new_window is some(window) { window.start } else { job.head }
+}
+
+pub spec fn Mover.is_in_step(self, file: [u8], offset: Int, stream: [u8]) -> Bool {
+  @transfer is some(:restore(job)) and job.is_in_step(file, offset, stream)
+}
+
+// Either what a client that continues is saying of the tape's place is true, or it's saying nothing
+// and the restore was in step when it paused.
+pub spec fn Mover.is_told_truth(self, place: Place, file: [u8], stream: [u8]) -> Bool {
+  if @stated_place(place) is some(at) {
+    stream_follows(file, place.offset, stream, at)
+  } else {
+    @paused_at is some(paused) and @is_in_step(file, paused.offset, stream)
+  }
 }
 
 fn Mover.set_window(edit self, window: Span) {

@@ -1,7 +1,9 @@
 // NDMP's mover interface. It joins a session's mover to its drive and its data connection.
+import io
 import net
 import server/listener { Connection }
 import ./drive { Drive }
+import ./layout { stream_follows }
 import ./link { Link }
 import ./mover { HaltReason, Mode, Mover }
 import ./refusal { Refusal }
@@ -29,6 +31,33 @@ pub fn Pump.run(
   control: net.Conn,
 ) -> List<u8> fails Refusal {
   claim if fails { identical(self, old self) }
+
+  // If the client tells the truth about its tape, a restore is in step with it when it starts, and
+  // whenever it's continued. No other request but a stop puts it out of step.
+  claim every file: List<u8> {
+    every stream: List<u8> {
+      if succeeds and drive.tape is some(tape) {
+        if request is :listen(:restore) | :connect(:restore, _) {
+          if stream_follows(file, tape.head.offset, stream, @mover.window.start) {
+            @mover.is_in_step(file, tape.head.offset, stream)
+          }
+        } else if request is :command(:resume)
+            and (old @mover).is_told_truth(tape.place(), file, stream) {
+          @mover.is_in_step(file, tape.head.offset, stream)
+        }
+      }
+    }
+  }
+
+  claim if request is :get_state | :command(:set_window(_, _) | :read(_, _)) {
+    every file: List<u8> {
+      every stream: List<u8> {
+        every offset: Size {
+          @mover.is_in_step(file, offset, stream) == (old @mover).is_in_step(file, offset, stream)
+        }
+      }
+    }
+  }
 
   match request {
     :get_state => reply.mover_state(@mover, @link?.address)
@@ -70,6 +99,33 @@ pub fn Pump.step(edit self, edit drive: Drive, edit control: Connection) {
       and place.offset == tape.head.offset
       and @mover.new_window is none
   }
+
+  // A restore that's in step with the drive's tape stays so, and sends the stream's bytes from the
+  // offset that's wanted next.
+  claim never uses files except [files.read, transfer.step_backup]
+  claim every file: List<u8> {
+    every stream: List<u8> {
+      if succeeds
+          and @mover.phase is not :halted(_)
+          and old drive.tape is some(was)
+          and io.holds(was.name, file)
+          and (old @mover).is_in_step(file, was.head.offset, stream) {
+        drive.tape is some(tape)
+          and tape.name == was.name
+          and @mover.is_in_step(file, tape.head.offset, stream)
+      }
+    }
+  }
+
+  claim before Link.send(_, _, bytes) {
+    old @mover.transfer is some(:restore(job)) and every stream: List<u8> {
+      if job.agrees_with(stream) { appears_at(stream, bytes, job.wanted.start) }
+    }
+  }
+
+  // A step keeps to the client's window.
+  claim before transfer.step_backup(_, window) { window == old @mover.window }
+  claim before transfer.step_restore(_, window) { window == old @mover.window }
 
   edit data = @link else panic("a running mover has a link")
   edit tape = drive.tape else panic("a running mover has a tape")

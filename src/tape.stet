@@ -72,7 +72,11 @@ pub fn Tape.is_writable(self) -> Bool { @medium is :writable(_) }
 // Which tape this is, and where its head stands.
 pub data Place { tape: Text, offset: Size }
 
-pub fn Tape.place(self) -> Place { Place { tape: @name, offset: @head.offset } }
+pub fn Tape.place(self) -> Place {
+  claim result.tape == @name and result.offset == @head.offset
+
+  Place { tape: @name, offset: @head.offset }
+}
 
 // A tape that was written with a larger capacity may hold more than this one allows.
 pub fn Tape.space_left(self) -> Size { max(@capacity - @head.used, 0) }
