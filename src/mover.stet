@@ -255,6 +255,9 @@ pub fn Mover.halt(edit self, reason: HaltReason) { @phase = :halted(reason) }
 pub data Progress { position: u64, bytes_moved: u64 = 0, bytes_left_to_read: u64 = 0 }
 
 pub fn Mover.progress(self) -> Progress {
+  claim if @transfer is some(:backup(job)) { result.position == job.start + job.written.size }
+  claim if @transfer is some(:restore(job)) { result.position == job.wanted.start }
+
   match @transfer {
     none => Progress { position: @window.start }
     some(:backup(job)) => Progress { position: job.position, bytes_moved: job.bytes_moved() }

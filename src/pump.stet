@@ -5,7 +5,7 @@ import server/listener { Connection }
 import ./drive { Drive }
 import ./layout { stream_follows }
 import ./link { Link }
-import ./mover { HaltReason, Mode, Mover }
+import ./mover { HaltReason, Mode, Mover, PauseReason }
 import ./refusal { Refusal }
 import ./reply { Notice }
 import ./request { MoverRequest }
@@ -123,9 +123,18 @@ pub fn Pump.step(edit self, edit drive: Drive, edit control: Connection) {
     }
   }
 
-  // A step keeps to the client's window.
+  // A step keeps to the client's window, and the mover pauses for the reason that the step gave.
   claim before transfer.step_backup(_, window) { window == old @mover.window }
   claim before transfer.step_restore(_, window) { window == old @mover.window }
+  claim if succeeds and (old @mover).is_running() {
+    every reason: PauseReason {
+      (@mover.phase == :paused(reason))
+        == (transfer.step_backup returned :pause(reason)
+          or transfer.step_restore returned :pause(reason))
+    }
+  }
+
+  claim if succeeds { @owes_notice == (@mover.phase is not :listening | :active) }
 
   edit data = @link else panic("a running mover has a link")
   edit tape = drive.tape else panic("a running mover has a tape")
@@ -157,6 +166,17 @@ pub fn Pump.step(edit self, edit drive: Drive, edit control: Connection) {
 pub fn Pump.settle(edit self, edit drive: Drive) -> Notice? {
   claim if result is not none {
     Drive.sync returned _ or @mover.phase is :halted(:media_error)
+  }
+
+  // The client is told once, with the mover's own reason and the offset of the next byte to move.
+  claim (result is not none) == old @owes_notice and not @owes_notice
+  claim identical(@mover, old @mover) or @mover.phase is :halted(:media_error)
+  claim if result is some(notice) {
+    match @mover.phase {
+      :paused(reason) => notice == reply.mover_paused(reason, @mover.progress().position)
+      :halted(reason) => notice == reply.mover_halted(reason)
+      else => false
+    }
   }
 
   if not replace(edit @owes_notice, false) { return none }

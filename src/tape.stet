@@ -81,11 +81,21 @@ pub fn Tape.place(self) -> Place {
 // A tape that was written with a larger capacity may hold more than this one allows.
 pub fn Tape.space_left(self) -> Size { max(@capacity - @head.used, 0) }
 
+pub spec fn Tape.has_room_for(self, size: Int) -> Bool {
+  @head.used + size <= @capacity and @head.file_number < max_marks
+}
+
 // Writing
 
 // As on a real tape, a write erases all that follows it. It's durable after `sync`.
 pub fn Tape.write_record(edit self, record: [u8]) {
   require 1 <= record.size <= max_record_size
+
+  // A record is taken whole or not at all, and only a tape with no room for it says that it's full.
+  claim (fails :end_of_media)
+    == ((old self).is_writable() and not (old self).has_room_for(record.size))
+  claim if succeeds { @head.used == old @head.used + record.size }
+  claim never fails :end_of_file
 
   if not @is_writable() { fail Refusal.permission }
   if record.size > @space_left() or @head.file_number >= max_marks { fail Refusal.end_of_media }

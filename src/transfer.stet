@@ -2,6 +2,7 @@
 import io
 import server/listener { Connection }
 import ./backup { Backup }
+import ./layout { has_entry_at }
 import ./link { Link }
 import ./mover { HaltReason, PauseReason }
 import ./refusal { Refusal }
@@ -35,6 +36,23 @@ pub fn step_backup(
     job.written == old job.written + old job.record
   } else {
     job.written == old job.written
+  }
+
+  // It pauses with EOW exactly when it has bytes that the window has no room for, and with EOM
+  // exactly when a record is due that the tape has no room for. Either way, the record waits.
+  claim if succeeds {
+    was = old job
+    is_inside = window.start <= was.position and was.position + was.record.size <= window.end
+    is_due =
+      is_inside and was.record.size > 0 and (was.record.size == was.record_size or was.has_ended)
+    is_full = (old tape).is_writable() and not (old tape).has_room_for(was.record.size)
+    (result is :pause(:end_of_window)) == (was.record.size > 0 and not is_inside)
+      and (result is :pause(:end_of_media)) == (is_due and is_full)
+      and result is not :pause(:seek | :end_of_file)
+  }
+
+  claim if succeeds and result is :pause(_) {
+    identical(job, old job) and identical(tape, old tape)
   }
 
   match job.next_step(window) {
@@ -94,6 +112,38 @@ pub fn step_restore(
   claim if succeeds and result is not :halt(_) {
     job.placed_at == old job.placed_at
       and job.is_place_known == (old job.is_place_known or tape.head != old tape.head)
+  }
+
+  // It pauses with SEEK exactly when the next byte that's wanted is outside the window, or before
+  // the place where the tape was put.
+  claim if succeeds {
+    next = old job.wanted.start
+    is_in_reach = window.start <= next < window.end and next >= old job.placed_at
+    (result is :pause(:seek)) == (next < old job.wanted.end and not is_in_reach)
+      and result is not :pause(:end_of_window)
+  }
+
+  // It only pauses with EOF or EOM if that byte is beyond a file mark or the tape's end, at the
+  // head.
+  claim every file: List<u8> {
+    every stream: List<u8> {
+      if succeeds
+          and result is :pause(reason)
+          and reason is not :seek
+          and io.holds(tape.name, file)
+          and (old job).is_in_step(file, old tape.head.offset, stream) {
+        job.head <= job.wanted.start < job.wanted.end
+          and if reason is :end_of_file {
+            has_entry_at(file, tape.head.offset, 0)
+          } else {
+            tape.head.offset == file.size
+          }
+      }
+    }
+  }
+
+  claim if succeeds and result is :pause(_) {
+    identical(job, old job) and identical(tape, old tape)
   }
 
   match job.next_step(window) {
