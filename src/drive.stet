@@ -1,4 +1,5 @@
 // A session's tape drive, which holds at most one tape, and NDMP's tape interface to it.
+import io
 import ./layout { max_record_size }
 import ./mover { DriveStatus, TapeStatus }
 import ./refusal { Refusal }
@@ -12,6 +13,31 @@ pub data Drive { tape: Tape? = none }
 
 // Carries out a request, and returns the fields that follow the error code in its reply.
 pub fn Drive.run(edit self, shelf: Shelf, request: TapeRequest) -> List<u8> fails Refusal {
+  // A request that's refused changes neither the drive nor the tape's file. IO_ERR isn't a refusal:
+  // it means that damage, the disk or a shutdown has stopped the work, perhaps partway.
+  claim if fails and not fails :io {
+    identical(self, old self) and io.Appender.add never called and io.Appender.cut_to never called
+  }
+
+  claim never uses files except [
+    files.read,
+    Tape.open,
+    io.Appender.add,
+    io.Appender.cut_to,
+    io.Appender.sync,
+  ]
+
+  // It's refused for its state exactly when that state is wrong for it.
+  claim (fails :device_opened) == (request is :open(_, _) and old @tape is not none)
+  claim (fails :device_not_open) == (request is not :open(_, _) and old @tape is none)
+  claim (fails :no_tape_loaded)
+    == (request is not :open(_, _) | :close and old @tape is some(tape) and not tape.is_loaded)
+  claim (fails :permission)
+    == (request is :write(_) | :operate(:write_marks, _)
+      and old @tape is some(tape)
+      and tape.is_loaded
+      and not tape.is_writable())
+
   match request {
     :open(device, is_writable) => {
       if @tape is not none { fail Refusal.device_opened }

@@ -79,6 +79,15 @@ pub fn Mover.obey(edit self, command: Command, drive: DriveStatus) fails Refusal
   claim if not is_allowed(command, old @phase) { fails :illegal_state }
   claim if fails { identical(self, old self) }
 
+  // This says the same without the table, and that nothing else is refused for the mover's state.
+  claim (fails :illegal_state) == not match old @phase {
+    :idle => command is :set_record_size(_) | :set_window(_, _) | :start(_)
+    :listening => command is :abort
+    :active => command is :abort or (command is :read(_, _) and old @transfer is some(:restore(_)))
+    :paused(_) => command is :set_window(_, _) | :resume | :close | :abort
+    :halted(_) => command is :stop
+  }
+
   // No command alters a backup's records, or ends it without halting first.
   claim if old @transfer is some(:backup(_)) and old @phase is not :idle | :halted(_) {
     identical(@transfer, old @transfer)

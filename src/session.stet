@@ -1,4 +1,5 @@
 // What the server knows of one client, and what each request does to that.
+import io
 import net
 import server/auth_throttle
 import server/config
@@ -33,6 +34,18 @@ pub fn Session.run(edit self, request: Request) -> List<u8> fails Refusal {
   // The client can only look at a tape that the mover is using.
   claim before Drive.run(_, _, command) {
     command is :get_state or old @pump.mover.phase is not :listening | :active
+  }
+
+  // No refused request changes the session or a tape, except that a wrong password ends the
+  // session.
+  claim if fails and not fails :io and request is not :sign_in(_, _) {
+    identical(self, old self) and io.Appender.add never called and io.Appender.cut_to never called
+  }
+
+  // A request to the tape leaves the mover alone, and one to the mover leaves the tape alone.
+  claim if request is not :mover(_) { identical(@pump, old @pump) }
+  claim if request is not :tape(_) or old @pump.mover.phase is :listening | :active {
+    identical(@drive, old @drive)
   }
 
   if request.needs_sign_in() and not @is_signed_in { fail Refusal.not_authorized }

@@ -22,6 +22,8 @@ pub type Tape {
   is_synced: Bool = true,
 }
   claim @name == file_name(@medium)
+  // The mark that's owed always fits, so a close or a rewind is never refused halfway.
+  claim if @owes_mark { @medium is :writable(_) and @head.file_number < max_marks }
 
 spec fn file_name(medium: Medium) -> Str {
   match medium {
@@ -114,6 +116,8 @@ pub fn Tape.write_marks(edit self, count: u32) {
 }
 
 fn Tape.write_entry(edit self, data: [u8]) {
+  proved require @head.file_number < max_marks
+
   @erase_rest()
   label = Label.of(data, @head.block_number)
   encoded = label.encode()
