@@ -6,7 +6,7 @@ import ./refusal { Refusal }
 import ./reply
 import ./request { TapeOperation, TapeRequest }
 import ./shelf { Shelf }
-import ./tape { Tape }
+import ./tape { has_left_file_alone, has_synced_every_change, Tape }
 import ./xdr
 
 pub data Drive { tape: Tape? = none }
@@ -15,10 +15,7 @@ pub data Drive { tape: Tape? = none }
 pub fn Drive.run(edit self, shelf: Shelf, request: TapeRequest) -> List<u8> fails Refusal {
   // A request that's refused changes neither the drive nor the tape's file. IO_ERR isn't a refusal:
   // it means that damage, the disk or a shutdown has stopped the work, perhaps partway.
-  claim if fails and not fails :io {
-    identical(self, old self) and io.Appender.add never called and io.Appender.cut_to never called
-  }
-
+  claim if fails and not fails :io { identical(self, old self) and has_left_file_alone() }
   claim never uses files except [
     files.read,
     Tape.open,
@@ -26,6 +23,10 @@ pub fn Drive.run(edit self, shelf: Shelf, request: TapeRequest) -> List<u8> fail
     io.Appender.cut_to,
     io.Appender.sync,
   ]
+
+  // Whatever a request has written or erased is on the disk before the client is told that it's
+  // done.
+  claim if succeeds { has_synced_every_change() }
 
   // It's refused for its state exactly when that state is wrong for it.
   claim (fails :device_opened) == (request is :open(_, _) and old @tape is not none)
@@ -93,6 +94,9 @@ pub fn Drive.close(edit self) {
 
 // Returns the part of `count` that couldn't be done.
 fn operate(edit tape: Tape, operation: TapeOperation, count: u32) -> u32 {
+  claim if fails and not fails :io { identical(tape, old tape) and has_left_file_alone() }
+  claim if succeeds { has_synced_every_change() }
+
   match operation {
     :forward_files => return tape.space_files(:forward, count)
     :back_files => return tape.space_files(:backward, count)
@@ -110,6 +114,9 @@ fn operate(edit tape: Tape, operation: TapeOperation, count: u32) -> u32 {
 // A write or a read of no bytes succeeds, and doesn't move the tape.
 fn write(edit tape: Tape, record: [u8]) -> u32 {
   claim if succeeds and result > 0 { Tape.write_record(record: record) returned _ }
+  claim if fails and not fails :io { identical(tape, old tape) and has_left_file_alone() }
+  claim if succeeds { result == record.size }
+  claim if succeeds { has_synced_every_change() }
   claim if succeeds {
     after Tape.write_record returned _ { Tape.sync returned _ }
   }

@@ -12,6 +12,10 @@ import ./pump { Network }
 import ./session { Setup }
 import ./shelf { Shelf }
 import ./talk
+import ./tape { Tape }
+
+// Only a tape's own methods change a file, so their claims about syncing cover every change.
+claim never uses files except [files.read, Tape.open, Tape.write_entry, Tape.sync]
 
 type Capacity = Int where 1 <= it <= 1 << 50
 

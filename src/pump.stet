@@ -9,6 +9,7 @@ import ./mover { HaltReason, Mode, Mover, PauseReason }
 import ./refusal { Refusal }
 import ./reply { Notice }
 import ./request { MoverRequest }
+import ./tape { has_synced_every_change }
 import ./transfer
 
 // Where the operator lets data connections be made.
@@ -136,6 +137,15 @@ pub fn Pump.step(edit self, edit drive: Drive, edit control: Connection) {
 
   claim if succeeds { @owes_notice == (@mover.phase is not :listening | :active) }
 
+  // A step can't leave a write that the next pause would fail to sync, or hide a sync that failed.
+  claim if succeeds and drive.tape is some(tape) and old drive.tape is some(was) {
+    if io.Appender.sync failed {
+      @mover.phase is :halted(:media_error)
+    } else if tape.is_synced {
+      (was.is_synced or io.Appender.sync returned _) and has_synced_every_change()
+    }
+  }
+
   edit data = @link else panic("a running mover has a link")
   edit tape = drive.tape else panic("a running mover has a tape")
   if @mover.phase is :listening {
@@ -167,6 +177,16 @@ pub fn Pump.settle(edit self, edit drive: Drive) -> Notice? {
   claim if result is not none {
     Drive.sync returned _ or @mover.phase is :halted(:media_error)
   }
+
+  // Unless it reports a media error, the disk has synced whatever the tape hadn't. Only then does
+  // the data connection close cleanly.
+  claim if result is not none
+      and @mover.phase is not :halted(:media_error)
+      and old drive.tape is some(tape) {
+    tape.is_synced or io.Appender.sync returned _
+  }
+
+  claim before Link.finish { Drive.sync returned _ }
 
   // The client is told once, with the mover's own reason and the offset of the next byte to move.
   claim (result is not none) == old @owes_notice and not @owes_notice

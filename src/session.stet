@@ -1,5 +1,4 @@
 // What the server knows of one client, and what each request does to that.
-import io
 import net
 import server/auth_throttle
 import server/config
@@ -10,6 +9,7 @@ import ./refusal { Refusal }
 import ./reply
 import ./request { Request }
 import ./shelf { Shelf }
+import ./tape { has_left_file_alone }
 
 // What the operator chose, which is the same for every session.
 pub data Setup { tokens: config.Tokens, shelf: Shelf, network: Network }
@@ -39,7 +39,7 @@ pub fn Session.run(edit self, request: Request) -> List<u8> fails Refusal {
   // No refused request changes the session or a tape, except that a wrong password ends the
   // session.
   claim if fails and not fails :io and request is not :sign_in(_, _) {
-    identical(self, old self) and io.Appender.add never called and io.Appender.cut_to never called
+    identical(self, old self) and has_left_file_alone()
   }
 
   // A request to the tape leaves the mover alone, and one to the mover leaves the tape alone.

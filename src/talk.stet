@@ -30,6 +30,13 @@ pub fn handle_connection(edit connection: Connection, setup: Setup) {
 }
 
 fn converse(edit connection: Connection, edit client: Session) {
+  // No request can see a pause or a halt, or change the tape, before the mover's records are
+  // synced.
+  claim before Session.run {
+    (after Session.step_mover returned _ { Session.settle_mover returned _ })
+      and (after respond returned _ { Session.settle_mover returned _ })
+  }
+
   var framer = Framer()
   connection.send(framer.notice(reply.connection_status(:connected, "")))
   while not client.is_over {

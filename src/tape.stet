@@ -19,11 +19,33 @@ pub type Tape {
   pub readonly is_loaded: Bool = true,
   medium: Medium,
   owes_mark: Bool = false,  // The last thing that moved the tape was the writing of a record.
-  is_synced: Bool = true,
+  pub readonly is_synced: Bool = true,
 }
   claim @name == file_name(@medium)
   // The mark that's owed always fits, so a close or a rewind is never refused halfway.
   claim if @owes_mark { @medium is :writable(_) and @head.file_number < max_marks }
+  claim @is_synced or @medium is :writable(_)
+  // A tape only counts itself as synced if the disk has just synced it, or nothing has changed. The
+  // exception is a sync that fails, which is reported, and unloads the tape for good.
+  claim every method {
+    if io.Appender.sync failed {
+      fails and not @is_loaded
+    } else if @is_synced {
+      io.Appender.sync returned _
+        or (old @is_synced and not io.Appender.add returned _ and not io.Appender.cut_to returned _)
+    }
+  }
+  claim every method { old @is_loaded or not @is_loaded }
+
+pub spec fn has_left_file_alone() -> Bool {
+  io.Appender.add never called and io.Appender.cut_to never called
+}
+
+// Each write and each cut so far was followed by a sync of the file, which succeeded.
+pub spec fn has_synced_every_change() -> Bool {
+  (after io.Appender.add returned _ { io.Appender.sync returned _ })
+    and (after io.Appender.cut_to returned _ { io.Appender.sync returned _ })
+}
 
 spec fn file_name(medium: Medium) -> Str {
   match medium {
@@ -98,6 +120,8 @@ pub fn Tape.write_record(edit self, record: [u8]) {
     == ((old self).is_writable() and not (old self).has_room_for(record.size))
   claim if succeeds { @head.used == old @head.used + record.size }
   claim never fails :end_of_file
+  claim if fails and not fails :io { identical(self, old self) and has_left_file_alone() }
+  claim if succeeds { not @is_synced }
 
   if not @is_writable() { fail Refusal.permission }
   if record.size > @space_left() or @head.file_number >= max_marks { fail Refusal.end_of_media }
@@ -105,6 +129,9 @@ pub fn Tape.write_record(edit self, record: [u8]) {
 }
 
 pub fn Tape.write_marks(edit self, count: u32) {
+  claim if succeeds { has_synced_every_change() }
+  claim if fails and not fails :io { identical(self, old self) and has_left_file_alone() }
+
   if not @is_writable() { fail Refusal.permission }
   if @head.file_number + Int(count) > max_marks { fail Refusal.end_of_media }
   for _ in 0..count {
@@ -117,6 +144,10 @@ pub fn Tape.write_marks(edit self, count: u32) {
 
 fn Tape.write_entry(edit self, data: [u8]) {
   proved require @head.file_number < max_marks
+  claim if succeeds { not @is_synced }
+  claim before io.Appender.add {
+    after io.Appender.cut_to returned _ { io.Appender.sync returned _ }
+  }
 
   @erase_rest()
   label = Label.of(data, @head.block_number)
@@ -144,6 +175,8 @@ fn Tape.erase_rest(edit self) {
 // If this fails, what was written since the last sync is lost, and the head's place with it. So
 // the tape is unloaded, and the client has to open it again.
 pub fn Tape.sync(edit self) {
+  claim if succeeds { @is_synced }
+
   if not @is_synced and edit @medium is :writable(log) {
     @is_synced = true
     log.sync() catch e {
@@ -155,6 +188,8 @@ pub fn Tape.sync(edit self) {
 
 // Ends the file that was being written, as a drive does before it rewinds or is closed.
 pub fn Tape.finish_file(edit self) {
+  claim if succeeds { has_synced_every_change() } else { fails :io }
+
   if @owes_mark { @write_marks(1) }
 }
 

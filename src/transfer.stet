@@ -8,7 +8,7 @@ import ./mover { HaltReason, PauseReason }
 import ./refusal { Refusal }
 import ./restore { Restore }
 import ./span { Span }
-import ./tape { Direction, Tape }
+import ./tape { has_synced_every_change, Direction, Tape }
 
 pub type Outcome = go_on | pause(PauseReason) | halt(HaltReason)
 
@@ -53,6 +53,13 @@ pub fn step_backup(
 
   claim if succeeds and result is :pause(_) {
     identical(job, old job) and identical(tape, old tape)
+  }
+
+  // A sync that fails halts the backup, and anything that's written is left for a later sync.
+  claim if io.Appender.sync failed {
+    succeeds and result is :halt(:media_error)
+  } else if tape.is_synced {
+    (old tape.is_synced or io.Appender.sync returned _) and has_synced_every_change()
   }
 
   match job.next_step(window) {
