@@ -27,6 +27,8 @@ pub fn Label.is_mark(self) -> Bool { @size == 0 }
 pub fn Label.entry_size(self) -> Int { @size + 2 * label_size }
 
 pub fn Label.encode(self) -> List<u8> {
+  claim result.size == label_size and size_at(result, 0) == @size
+
   var out = List<u8>()
   out.put_be32(u32(@size))
   out.put_be64(u64(@block_number))

@@ -120,6 +120,8 @@ pub fn Tape.write_record(edit self, record: [u8]) {
     == ((old self).is_writable() and not (old self).has_room_for(record.size))
   claim if succeeds { @head.used == old @head.used + record.size }
   claim never fails :end_of_file
+  claim if succeeds { Tape.write_entry(data: record) returned _ }
+  claim Tape.write_entry.calls.size <= 1
   claim if fails and not fails :io { identical(self, old self) and has_left_file_alone() }
   claim if succeeds { not @is_synced }
 
@@ -147,6 +149,15 @@ fn Tape.write_entry(edit self, data: [u8]) {
   claim if succeeds { not @is_synced }
   claim before io.Appender.add {
     after io.Appender.cut_to returned _ { io.Appender.sync returned _ }
+  }
+
+  // It adds one entry, in the form that reading expects, once all that followed the head is gone.
+  claim io.Appender.add.calls.size <= 1
+  claim if succeeds { io.Appender.add returned _ }
+  claim before io.Appender.add(log, bytes) {
+    log.size <= old @head.offset
+      and bytes.size == data.size + 2 * label_size
+      and has_data_at(bytes, 0, data)
   }
 
   @erase_rest()

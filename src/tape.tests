@@ -95,6 +95,18 @@ test "a tape agrees with a plain list" (steps: List<Step>) {
   }
 }
 
+// The claims about restores suppose this of a tape, so they'd say nothing if no real tape met it.
+test "what a tape writes is a stream to the claims, at its own place and no other" {
+  record_all(["abcd", "efgh", "ij"])
+  file = copy Fs.files.get("a.tape") else panic("no tape")
+  expect file.size == 170
+  claim layout.stream_follows(file, 0, "abcdefghij", 0)
+  claim layout.stream_follows(file, 44, "abcdefghij", 4)
+  claim layout.stream_precedes(file, 130, "abcdefghij", 0, 10)
+  claim not layout.stream_follows(file, 44, "abcdefghij", 0)
+  claim not layout.stream_follows(file, 0, "abcdefghiJ", 0)
+}
+
 test "a tape has to exist, and be free" {
   expect Tape.open("b.tape", capacity, each(true, false)) fails :no_device
   expect not Fs.files.has("b.tape")

@@ -38,6 +38,21 @@ pub fn step_backup(
     job.written == old job.written
   }
 
+  // It takes in just what the data connection gave, and only finishes once that has ended and all
+  // of it is written.
+  claim Link.receive.calls.size <= 1
+  claim if last Link.receive returned :bytes(bytes) {
+    job.received == old job.received + bytes
+  } else {
+    job.received == old job.received
+  }
+
+  claim job.has_ended == (old job.has_ended or Link.receive returned :ended)
+  claim if succeeds {
+    (result is :halt(:connection_closed))
+      == (old job.has_ended and old job.written == old job.received)
+  }
+
   // It pauses with EOW exactly when it has bytes that the window has no room for, and with EOM
   // exactly when a record is due that the tape has no room for. Either way, the record waits.
   claim if succeeds {
