@@ -23,13 +23,24 @@ pub type Session {
   drive: Drive = Drive {},
   pump: Pump = Pump(),
 }
+  // A session is only signed in once the server has accepted a password.
+  claim every method {
+    if @is_signed_in {
+      old @is_signed_in or auth_throttle.verify_token_text returned :valid(_)
+    }
+  }
 
-pub fn Session.new(setup: Setup, control: net.ConnId) -> Session { Session { setup, control } }
+pub fn Session.new(setup: Setup, control: net.ConnId) -> Session {
+  claim not result.is_signed_in
+
+  Session { setup, control }
+}
 
 // Carries out a request, and returns the fields that follow the error code in its reply.
 pub fn Session.run(edit self, request: Request) -> List<u8> fails Refusal {
   claim before Drive.run { old @is_signed_in }
   claim before Pump.run { old @is_signed_in }
+  claim before Shelf.devices { old @is_signed_in }
 
   // The client can only look at a tape that the mover is using.
   claim before Drive.run(_, _, command) {
@@ -75,6 +86,12 @@ fn Session.agree_version(edit self, version: u32) {
 
 // A wrong name or password ends the session, so each guess costs a connection.
 fn Session.sign_in(edit self, user: [u8], password: [u8]) {
+  claim if succeeds {
+    any auth_throttle.verify_token_text(_, token, _) returned :valid(owner) {
+      token.bytes == password and owner.bytes == user
+    }
+  }
+
   is_valid = password.utf8() is some(token)
     and auth_throttle.verify_token_text(@control, token, @setup.tokens) is :valid(owner)
     and owner.bytes == user

@@ -57,6 +57,10 @@ spec fn file_name(medium: Medium) -> Str {
 pub type Direction = forward | backward
 
 pub fn Tape.open(path: Path, capacity: Size, is_writable: Bool) -> Tape {
+  // A tape is never opened without its file's lock, and only a protected one shares that.
+  claim if succeeds { io.open_appender returned _ or io.File.lock returned _ }
+  claim before io.File.lock(shared: is_shared) { not is_shared or io.open_to_write failed }
+
   medium = open_medium(path, is_writable) catch e {
     fail match e.reason {
       :missing | :is_folder | :not_file | :invalid => Refusal.no_device
