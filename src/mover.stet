@@ -108,8 +108,7 @@ pub fn Mover.obey(edit self, command: Command, drive: DriveStatus) fails Refusal
   // A window is set as it was asked for. Of those in one pause, the last that isn't empty is kept.
   claim if succeeds and command is :set_window(offset, length) {
     was_placed = old @new_window is some(earlier) and earlier.start < earlier.end
-    @window.start == offset
-      and @window.end == if length == u64.max_value() { length } else { offset + length }
+    is_range(@window, offset, length)
       and @new_window
         == if was_placed and @window.start == @window.end { old @new_window } else { @window }
   } else if command is not :stop {
@@ -117,6 +116,13 @@ pub fn Mover.obey(edit self, command: Command, drive: DriveStatus) fails Refusal
   }
 
   claim command is :stop or @paused_at == old @paused_at
+
+  // A read asks for the bytes that the client named, and no other command changes what's wanted.
+  claim if succeeds and command is :read(offset, length) {
+    @transfer is some(:restore(job)) and is_range(job.wanted, offset, length)
+  } else if old @transfer is some(:restore(was)) and command is not :start(_) | :stop {
+    @transfer is some(:restore(job)) and job.wanted == was.wanted
+  }
 
   // A restore goes on from the place that the client has stated, if any, and holds no old record.
   claim if succeeds
@@ -128,6 +134,21 @@ pub fn Mover.obey(edit self, command: Command, drive: DriveStatus) fails Refusal
       and job.placed_at == at
       and job.record.size == 0
       and job.is_place_known == (@new_window is some(window) and window.start < window.end)
+  }
+
+  // A restore on a loaded tape can always start or continue at a record's boundary, unless that's
+  // before the end of a tape or file that it has just met. It can always continue where it was.
+  claim if drive is :loaded(tape) {
+    if command is :start(:restore) and old @phase is :idle {
+      succeeds == (@window.start % @record_size == 0)
+    } else if command is :resume
+        and old @phase is :paused(reason)
+        and old @transfer is some(:restore(job)) {
+      at = (old self).stated_place(tape.place) else job.head
+      if at == job.head or (at % @record_size == 0 and (at > job.head or reason is :seek)) {
+        succeeds and @phase is :active
+      }
+    }
   }
 
   if not is_allowed(command, @phase) { fail Refusal.illegal_state }
@@ -142,6 +163,11 @@ pub fn Mover.obey(edit self, command: Command, drive: DriveStatus) fails Refusal
     :abort => @halt(:aborted)
     :stop => self = Mover { record_size: @record_size }
   }
+}
+
+spec fn is_range(span: Span, offset: u64, length: u64) -> Bool {
+  span.start == offset
+    and span.end == if length == u64.max_value() { length } else { offset + length }
 }
 
 spec fn Mover.has_same_place(self, drive: DriveStatus) -> Bool {

@@ -33,8 +33,12 @@ pub fn Pump.run(
 ) -> List<u8> fails Refusal {
   claim if fails { identical(self, old self) }
 
+  // The mover gets the client's own command, and the drive as it is.
+  claim if request is :command(command) { Mover.obey(command: command) called }
+  claim before Mover.obey(_, _, status) { status == drive.status() }
+
   // If the client tells the truth about its tape, a restore is in step with it when it starts, and
-  // whenever it's continued. No other request but a stop puts it out of step.
+  // whenever it's continued.
   claim every file: List<u8> {
     every stream: List<u8> {
       if succeeds and drive.tape is some(tape) {
@@ -50,6 +54,7 @@ pub fn Pump.run(
     }
   }
 
+  // A new window or read changes nothing about that.
   claim if request is :get_state | :command(:set_window(_, _) | :read(_, _)) {
     every file: List<u8> {
       every stream: List<u8> {

@@ -1,5 +1,5 @@
 // Where a restore takes its tape to be in the stream, as a client sees it.
-import server/scenarios
+import server/scenarios { read_file_bytes, write_file }
 import ./client as ndmp { Client, ok }
 import ./scene { with_server }
 
@@ -196,6 +196,19 @@ test "a restore can go back from a short last record, and finds nothing beyond i
     client.read(offset, 4)
     expect client.news() == "paused EOF at {max(offset, 22)}"
     expect client.receive_data() == if offset == 21 { "v" } else { "" }
+  })
+}
+
+test "a tape that's cut between records ends early, and the next one's window shows the gap" {
+  with_reels(client => {
+    whole = read_file_bytes("tapes/b.tape") else panic("no tape")
+    write_file("tapes/b.tape", whole[..44])
+    client.start_on(:b, records: 0, window: (0, 99))
+    client.read(0, 12)
+    expect client.news() == "paused EOM at 4"
+    client.change_tape("c", :read)
+    expect client.resume_with(8, 99) == "abcd"
+    expect client.news() == "paused SEEK at 4"
   })
 }
 

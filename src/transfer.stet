@@ -168,6 +168,15 @@ pub fn step_restore(
     identical(job, old job) and identical(tape, old tape)
   }
 
+  // While bytes are wanted, a step that goes on either offers some, or moves the tape toward them.
+  claim if succeeds and result is :go_on and old job.wanted.start < old job.wanted.end {
+    if old job.wanted.start >= old job.head {
+      job.head > old job.head
+    } else {
+      job.head < old job.head or any Link.send(_, _, bytes) returned some(_) { bytes.size > 0 }
+    }
+  }
+
   match job.next_step(window) {
     // The peer has nothing to say in a restore, so this only waits for it to close.
     :wait_for_read => if data.receive(edit control, 4096) is not :bytes(_) {
