@@ -24,8 +24,7 @@ pub fn Drive.run(edit self, shelf: Shelf, request: TapeRequest) -> List<u8> fail
     io.Appender.sync,
   ]
 
-  // Whatever a request has written or erased is on the disk before the client is told that it's
-  // done.
+  // Whatever a request has written or erased is on the disk before the client is answered.
   claim if succeeds { has_synced_every_change() }
 
   // It's refused for its state exactly when that state is wrong for it.

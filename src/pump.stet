@@ -33,6 +33,9 @@ pub fn Pump.run(
 ) -> List<u8> fails Refusal {
   claim if fails { identical(self, old self) }
 
+  // A request that halts a running mover leaves its records to be synced.
+  claim if (old @mover).is_running() and not @mover.is_running() { @owes_notice }
+
   // The mover gets the client's own command, and the drive as it is.
   claim if request is :command(command) { Mover.obey(command: command) called }
   claim before Mover.obey(_, _, status) { status == drive.status() }

@@ -47,8 +47,7 @@ pub fn Session.run(edit self, request: Request) -> List<u8> fails Refusal {
     command is :get_state or old @pump.mover.phase is not :listening | :active
   }
 
-  // No refused request changes the session or a tape, except that a wrong password ends the
-  // session.
+  // No refused request changes the session or a tape, though a wrong password ends the session.
   claim if fails and not fails :io and request is not :sign_in(_, _) {
     identical(self, old self) and has_left_file_alone()
   }

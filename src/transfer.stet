@@ -103,8 +103,9 @@ pub fn step_restore(
 ) -> Outcome {
   // It sends only what the rules allow, and moves on by exactly as much as went out.
   claim before Link.send(_, _, bytes) { bytes == (old job).sendable(window) }
+  claim Link.send.calls.size <= 1
   claim if last Link.send returned some(count) {
-    job.wanted.start == old job.wanted.start + count
+    job.wanted.start == old job.wanted.start + count and job.wanted.end == old job.wanted.end
   } else {
     job.wanted == old job.wanted
   }
@@ -145,8 +146,7 @@ pub fn step_restore(
       and result is not :pause(:end_of_window)
   }
 
-  // It only pauses with EOF or EOM if that byte is beyond a file mark or the tape's end, at the
-  // head.
+  // It only pauses with EOF or EOM if a mark or the tape's end lies between the head and that byte.
   claim every file: List<u8> {
     every stream: List<u8> {
       if succeeds
