@@ -1,6 +1,15 @@
 # Notes
 
 ## Open questions
+- **How should the server tell that a tape was replaced under the same name?** It compares the first
+  record's size and checksum. A replacement that begins with the same record, and stands at the same
+  place in its file, passes for the old tape. The window that comes with it then doesn't give its
+  place, and the client can get wrong bytes. Giving each tape its own name avoids that. Ruling it out
+  would take an id in the file's layout, which the tapes that already exist don't have.
+- **Is a file that's cut exactly between two entries a damaged tape?** A crash can leave a sound tape
+  that looks the same, so a restore pauses there with EOM, and not with an error. A client that then
+  gives the next tape's window gets a SEEK for the missing bytes. One that gives no window is saying
+  that the next tape goes on from the cut, which counts as an untrue place.
 - **Should a rewind and a later window be believed?** A client that rewinds and sets window (16, 8)
   gets byte 16 if the tape was still at its start, since it hasn't moved. If an earlier read had
   advanced it, the same steps say that the tape's start is byte 16, and the client gets byte 0. That

@@ -56,6 +56,9 @@ seeks by itself, but pauses with SEEK for bytes before the place where you last 
 
 A tape that you move or change with no new window goes on where the last one stopped.
 
+A tape is known by its name and its first record. So if you replace or rewrite a tape's file in a
+pause, that's a change of tape, unless the new one begins with the same record.
+
 ## Messages
 | Interface | Built | Left out |
 |-|-|-|

@@ -59,6 +59,7 @@ pub fn Drive.status(self) -> DriveStatus {
   claim if @tape is some(tape) and tape.is_loaded {
     result is :loaded(status)
       and status.place.tape == tape.name
+      and status.place.first_label == tape.first_label
       and status.place.offset == tape.head.offset
   } else {
     result is not :loaded(_)

@@ -252,7 +252,9 @@ fn Mover.resume(edit self, drive: DriveStatus) {
 fn Mover.has_gone_past_end(self, place: Place) -> Bool {
   @phase is :paused(:end_of_media | :end_of_file)
     and @paused_at is some(end)
-    and (place.tape != end.tape or place.offset > end.offset)
+    and (place.tape != end.tape
+      or place.first_label != end.first_label
+      or place.offset > end.offset)
 }
 
 fn usable_tape(drive: DriveStatus, mode: Mode) -> TapeStatus {

@@ -199,6 +199,55 @@ test "a restore can go back from a short last record, and finds nothing beyond i
   })
 }
 
+test "another tape under the same name is a change of tape, though it stands at the same place" {
+  is_rewritten = each(false, true)
+  with_reels(client => {
+    client.start_on(:a, records: 0, window: (0, 8))
+    client.read_until_seek(8, 4)
+    if is_rewritten {
+      client.change_tape("a", :write)
+      for record in ["ijkl", "mnop", "qrst", "uvwx"] { expect client.write(record) == [ok, 4] }
+      expect client.mtio(:rew) == [ok, 0]
+    } else {
+      expect client.call(ndmp.tape_close) == [ok]
+      write_file("tapes/a.tape", read_file_bytes("tapes/c.tape") else panic("no tape"))
+      expect client.open("a", :read) == ok
+    }
+
+    expect client.resume_with(8, 16) == "ijkl"
+  })
+}
+
+test "the last tape's window is refused for the next tape, even under the same name" {
+  with_reels(client => {
+    client.start_on(:b, records: 0, window: (0, 99))
+    client.read(0, 12)
+    expect client.news() == "paused EOF at 8"
+    expect client.call(ndmp.tape_close) == [ok]
+    write_file("tapes/b.tape", read_file_bytes("tapes/c.tape") else panic("no tape"))
+    expect client.open("b", :read) == ok
+    expect client.set_window(0, 99) == ok
+    expect client.call(ndmp.mover_continue) == [ndmp.precondition]
+    expect client.resume_with(8, 99) == "abcdefghijkl"
+  })
+}
+
+test "a tape that's written, read, added to and opened again is still the same tape" {
+  with_server(capacity: 24, scene: () => {
+    var client = Client.signed_in("client")
+    expect client.open("a", :write) == ok
+    for record in ["abcd", "efgh"] { expect client.write(record) == [ok, 4] }
+    expect client.mtio(:rew) == [ok, 0]
+    expect client.set_window(0, 4) == ok
+    client.start_mover(:restore)
+    client.read_until_seek(4, 8)
+    expect client.mtio(:fsr, 2) == [ok, 0]
+    expect client.write("ijkl") == [ok, 4]
+    client.change_tape("a", :read)
+    expect client.resume_with(4, 8) == "efghijkl"
+  })
+}
+
 test "a tape that's cut between records ends early, and the next one's window shows the gap" {
   with_reels(client => {
     whole = read_file_bytes("tapes/b.tape") else panic("no tape")

@@ -14,6 +14,8 @@ type Medium = read_only(io.File) | writable(io.Appender)
 
 pub type Tape {
   pub readonly name: Text,
+  // This has the first record's checksum, so it tells apart tapes that have had the same name.
+  pub readonly first_label: List<u8> = [],
   pub readonly capacity: Size,
   pub readonly head: Position = Position {},
   pub readonly is_loaded: Bool = true,
@@ -70,7 +72,9 @@ pub fn Tape.open(path: Path, capacity: Size, is_writable: Bool) -> Tape {
     }
   }
 
-  Tape { name: path.display(), capacity, medium }
+  var tape = Tape { name: path.display(), capacity, medium }
+  if tape.file_size() >= label_size { tape.first_label = tape.read_bytes(0, label_size) }
+  tape
 }
 
 fn open_medium(path: Path, is_writable: Bool) -> Medium {
@@ -98,12 +102,14 @@ fn disk_failure(error: io.Error) -> Refusal {
 pub fn Tape.is_writable(self) -> Bool { @medium is :writable(_) }
 
 // Which tape this is, and where its head stands.
-pub data Place { tape: Text, offset: Size }
+pub data Place { tape: Text, first_label: List<u8> = [], offset: Size }
 
 pub fn Tape.place(self) -> Place {
-  claim result.tape == @name and result.offset == @head.offset
+  claim result.tape == @name
+    and result.first_label == @first_label
+    and result.offset == @head.offset
 
-  Place { tape: @name, offset: @head.offset }
+  Place { tape: @name, first_label: @first_label, offset: @head.offset }
 }
 
 // A tape that was written with a larger capacity may hold more than this one allows.
@@ -173,6 +179,8 @@ fn Tape.write_entry(edit self, data: [u8]) {
     panic("the callers refuse a read-only tape")
   }
 
+  prove @head == old @head
+  if @head.offset == 0 { @first_label = encoded }
   @head = @head.after(label)
   @owes_mark = not label.is_mark()
   @is_synced = false
@@ -180,6 +188,8 @@ fn Tape.write_entry(edit self, data: [u8]) {
 
 // The cut is synced at once, or a power loss could leave old records after new ones.
 fn Tape.erase_rest(edit self) {
+  claim if succeeds { @head == old @head }
+
   if edit @medium is :writable(log) and log.size > @head.offset {
     log.cut_to(@head.offset) catch e { fail disk_failure(e) }
     @is_synced = false
@@ -190,7 +200,7 @@ fn Tape.erase_rest(edit self) {
 // If this fails, what was written since the last sync is lost, and the head's place with it. So
 // the tape is unloaded, and the client has to open it again.
 pub fn Tape.sync(edit self) {
-  claim if succeeds { @is_synced }
+  claim if succeeds { @is_synced and @head == old @head }
 
   if not @is_synced and edit @medium is :writable(log) {
     @is_synced = true
