@@ -93,9 +93,12 @@ pub fn Mover.obey(edit self, command: Command, drive: DriveStatus) fails Refusal
     identical(@transfer, old @transfer)
   }
 
-  // A restore that starts with a window that isn't empty knows that its tape is at that offset.
-  claim if succeeds and command is :start(:restore) and @window.start < @window.end {
-    @transfer is some(:restore(job)) and job.is_place_known and job.head == @window.start
+  // A restore's tape starts at the window's offset, which is known unless the window is empty.
+  claim if succeeds and command is :start(:restore) {
+    @transfer is some(:restore(job))
+      and job.head == @window.start
+      and job.placed_at == @window.start
+      and job.is_place_known == (@window.start < @window.end)
   }
 
   // No window shifts a known place, and nor does a pause that leaves the tape where it was.

@@ -38,6 +38,9 @@ pub fn Pump.run(
 
   // The mover gets the client's own command, and the drive as it is.
   claim if request is :command(command) { Mover.obey(command: command) called }
+  claim if request is :listen(mode) | :connect(mode, _) { Mover.obey(command: :start(mode)) called }
+  claim (fails :illegal_state) == (Mover.obey failed :illegal_state)
+  claim if succeeds { Mover.obey never failed }
   claim before Mover.obey(_, _, status) { status == drive.status() }
 
   // If the client tells the truth about its tape, a restore is in step with it when it starts, and

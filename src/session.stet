@@ -47,6 +47,18 @@ pub fn Session.run(edit self, request: Request) -> List<u8> fails Refusal {
     command is :get_state or old @pump.mover.phase is not :listening | :active
   }
 
+  // Such requests are refused, and not just ignored.
+  claim if request is :tape(_) | :mover(_) | :tape_info {
+    (fails :not_authorized) == not old @is_signed_in
+  }
+
+  claim if request is :tape(command) and old @is_signed_in {
+    (fails :illegal_state)
+      == (command is not :get_state and old @pump.mover.phase is :listening | :active)
+  }
+
+  claim if succeeds { Drive.run never failed and Pump.run never failed }
+
   // No refused request changes the session or a tape, though a wrong password ends the session.
   claim if fails and not fails :io and request is not :sign_in(_, _) {
     identical(self, old self) and has_left_file_alone()
