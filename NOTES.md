@@ -59,6 +59,7 @@ Tapes
 - After an unload, or a sync that the disk fails, a tape has to be closed and opened again.
 - Damage gets IO_ERR, or halts the mover with MEDIA_ERROR. So does an entry that a crash has torn.
   Writing there makes the tape usable again.
+- A request that gets IO_ERR may have been partly done, so the tape may have moved or been erased.
 
 The mover
 - The record size starts at 10,240 and the window is endless. MOVER_STOP resets all but the record size.
@@ -75,7 +76,8 @@ The mover
 - A reset of the data connection halts a backup with CONNECT_ERROR. That, an abort and MOVER_CLOSE
   all drop the record that was waiting.
 - README.md says when a restore's window gives the tape's place. Such a window gets PRECONDITION_ERR,
-  at the start or the continue, if its offset is inside a record, or puts the next tape or file
-  before the end of the last one. So does an empty one that's set while the place isn't known.
+  at the start or the continue, if it puts the next tape or file before the end of the last one, or
+  if its offset is neither a multiple of the record size nor where the restore already had the tape.
+  So does an empty one that's set while the place isn't known.
 - A restore pauses with EOF at a file mark, and EOM after the last entry.
 - A record that's larger than the record size halts a restore with MEDIA_ERROR.

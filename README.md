@@ -74,25 +74,45 @@ gets ILLEGAL_ARGS_ERR. The server has only been tried with this project's own tw
 with a real backup product. NOTES.md lists the choices that a client would notice.
 
 ## What's proved
-- **Backups.** The bytes that a backup has taken in are those that it has written, in order, followed
-  by at most one waiting record. That record goes to the tape whole, only inside the window, and
-  counts as written exactly when the tape takes it. It's short only if the stream has ended.
-- **Restores.** A restore sends only bytes that are inside both the read and the window, and moves on
-  by exactly what was sent. They're the right bytes if the record came from the right place on the
-  tape. A restore that starts with a window that isn't empty takes its offset as the known place.
-  Setting a window never changes a known place, and nor does continuing with the tape where the mover
-  paused. Recording where it paused, placing a tape in any other case, and seeking are only tested.
-- **States.** A mover command that the table of states doesn't allow fails, and any mover request that
-  fails leaves the mover as it was. While the mover listens or is active, no tape request but
-  GET_STATE reaches the drive. No request reaches the drive or the mover before sign-in.
-- **Syncing.** TAPE_WRITE confirms a record, and the mover announces a pause or a halt other than a
-  media error, only after the tape's sync has succeeded.
+Each proof is about one request or one step of the mover. They're stated so that each one's result is
+what the next one needs, but that they join up over a whole job is only tested.
 
-Each record's checksum is checked whenever it's read.
+- **Backups.** The bytes that a backup has got from its data connection are those that it has
+  written, in order, followed by at most one waiting record. That record goes to the tape whole, as
+  one entry, only inside the window, and counts as written exactly when the tape takes it. It's short
+  only if the stream has ended. A backup finishes only when all of the stream is written.
+- **Restores.** Suppose that the records from where you put the tape to its next file mark are the
+  stream's bytes from the place that you gave. Then a restore sends the stream's own bytes for your
+  read, however it has read, skipped, backed up or paused, and whatever the records' sizes. It sends
+  only what's inside both the read and the window, and moves on by exactly what was sent. This also
+  supposes that the tape's file doesn't change until you next give its place. It doesn't cover a
+  record whose bytes are damaged, but each record's checksum is checked whenever it's read.
+- **A tape's place.** A pause records where the tape really is. A restore takes its tape to be where
+  "Where a restore takes the tape to be" says, and nothing else shifts a known place. A place at a
+  multiple of the record size is accepted, unless it's earlier than an EOF or EOM that the restore
+  has just paused at. Noticing a new tape under an old name is only tested, and so is refusing a place.
+- **Pauses.** A backup pauses with EOW exactly when it has bytes that the window has no room for, and
+  with EOM exactly when a record is due that the tape has no room for. A restore pauses with SEEK
+  exactly when the next byte is outside the window, or before where you put the tape. If you've told
+  the truth, it pauses with EOF or EOM only when a file mark or the end of the tape's file is in the
+  way of that byte. The notice is made from that reason and the next byte's offset. Its encoding is
+  only tested, and so is the count of how much a tape holds after it's been spaced or rewound.
+- **States.** A request to the tape or the mover is refused for its state exactly when that state is
+  wrong for it. No request that fails changes the session, or writes to or cuts a tape, apart from a
+  sign-in and one that gets IO_ERR, which may have been partly done. While the mover listens or is
+  active, no tape request changes the drive.
+- **Syncing.** A tape request succeeds only after the file's sync has, for all that it wrote or
+  erased. The mover announces a pause or a halt other than a media error only after the same for its
+  records. A tape only counts itself as synced if it is, or if a sync has failed. That fails the
+  request or halts the mover with MEDIA_ERROR, and unloads the tape. That a sync survives crashes and
+  bad disks is only tested.
+- **Access.** No request reaches the drive, the mover or the list of tapes before sign-in, which takes
+  a password that the server library accepts for that user. A tape is only opened once a lock on its
+  file has been taken. That the lock keeps others out is only tested.
 
-The rest is only tested. That includes the wire format, passwords, the tape file with its positioning,
-capacity and lock, the reason given for a pause, that a sync survives crashes and bad disks, and that
-a whole restore matches its backup.
+The rest is only tested. That includes the wire format, the sockets, a client's own spacing and
+rewinding, finding damage, and that a whole restore matches its backup. The drawn tests restore any
+parts of backups of many sizes, across tapes, with short last records and in any order.
 
 ## The code
 | In src/ | What it has |
