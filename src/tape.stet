@@ -156,7 +156,7 @@ pub fn Tape.write_marks(edit self, count: u32) {
 
 fn Tape.write_entry(edit self, data: [u8]) {
   proved require @head.file_number < max_marks
-  claim if succeeds { not @is_synced }
+  claim if succeeds { not @is_synced } else { fails :io }
   claim before io.Appender.add {
     after io.Appender.cut_to returned _ { io.Appender.sync returned _ }
   }
@@ -200,7 +200,7 @@ fn Tape.erase_rest(edit self) {
 // If this fails, what was written since the last sync is lost, and the head's place with it. So
 // the tape is unloaded, and the client has to open it again.
 pub fn Tape.sync(edit self) {
-  claim if succeeds { @is_synced and @head == old @head }
+  claim if succeeds { @is_synced and @head == old @head } else { fails :io }
 
   if not @is_synced and edit @medium is :writable(log) {
     @is_synced = true
