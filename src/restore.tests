@@ -261,6 +261,24 @@ test "a tape that's cut between records ends early, and the next one's window sh
   })
 }
 
+test "a restore doesn't go on from a tape that's cut between records, unless it's given a window" {
+  with_reels(client => {
+    whole = read_file_bytes("tapes/b.tape") else panic("no tape")
+    write_file("tapes/b.tape", whole[..44])
+    client.start_on(:b, records: 0, window: (0, 99))
+    client.read(0, 12)
+    expect client.news() == "paused EOM at 4"
+    client.change_tape("c", :read)
+    expect client.call(ndmp.mover_continue) == [ndmp.precondition]
+    expect client.receive_data() == "abcd"
+
+    // A whole copy of the tape has the rest.
+    client.change_tape("a", :read)
+    expect client.mtio(:fsr) == [ok, 0]
+    expect client.resume_with(4, 99) == "efghijkl"
+  })
+}
+
 // Any restore by a client that tells the truth
 
 type Offset = Int where 0 <= it < 30
