@@ -6,10 +6,10 @@
   place in its file, passes for the old tape. The window that comes with it then doesn't give its
   place, and the client can get wrong bytes. Giving each tape its own name avoids that. Ruling it out
   would take an id in the file's layout, which the tapes that already exist don't have.
-- **Is a file that's cut exactly between two entries a damaged tape?** A crash can leave a sound tape
-  that looks the same, so a restore pauses there with EOM, and not with an error. A client that then
-  gives the next tape's window gets a SEEK for the missing bytes. One that gives no window is saying
-  that the next tape goes on from the cut, which counts as an untrue place.
+- **Should a tape record where it ends?** A file that's been emptied, or cut just after a file mark,
+  looks like a sound tape. A restore pauses there with EOM, and a client that loads the next tape with
+  no window gets a gap and no error. Telling them apart would take an end entry in the file's layout,
+  and another way to make a blank tape. Giving each tape a window avoids it.
 - **Should a rewind and a later window be believed?** A client that rewinds and sets window (16, 8)
   gets byte 16 if the tape was still at its start, since it hasn't moved. If an earlier read had
   advanced it, the same steps say that the tape's start is byte 16, and the client gets byte 0. That

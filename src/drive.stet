@@ -61,6 +61,7 @@ pub fn Drive.status(self) -> DriveStatus {
       and status.place.tape == tape.name
       and status.place.first_label == tape.first_label
       and status.place.offset == tape.head.offset
+      and status.place.block_number == tape.head.block_number
   } else {
     result is not :loaded(_)
   }

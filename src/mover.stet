@@ -140,7 +140,8 @@ pub fn Mover.obey(edit self, command: Command, drive: DriveStatus) fails Refusal
   }
 
   // A restore on a loaded tape can always start or continue at a record's boundary, unless that's
-  // before the end of a tape or file that it has just met. It can always continue where it was.
+  // before the end of a tape or file that it has just met. It can always continue where it was,
+  // except that it takes a window to leave a tape that ended with no file mark.
   claim if drive is :loaded(tape) {
     if command is :start(:restore) and old @phase is :idle {
       succeeds == (@window.start % @record_size == 0)
@@ -148,7 +149,13 @@ pub fn Mover.obey(edit self, command: Command, drive: DriveStatus) fails Refusal
         and old @phase is :paused(reason)
         and old @transfer is some(:restore(job)) {
       at = (old self).stated_place(tape.place) else job.head
-      if at == job.head or (at % @record_size == 0 and (at > job.head or reason is :seek)) {
+      has_left_unmarked_end = reason is :end_of_media
+        and old @paused_at is some(end)
+        and end.block_number > 0
+        and end != tape.place
+      if has_left_unmarked_end and old @new_window is none {
+        fails :precondition
+      } else if at == job.head or (at % @record_size == 0 and (at > job.head or reason is :seek)) {
         succeeds and @phase is :active
       }
     }
@@ -237,6 +244,7 @@ fn Mover.begin_read(edit self, offset: u64, length: u64) {
 fn Mover.resume(edit self, drive: DriveStatus) {
   tape = usable_tape(drive, @mode() else panic("a paused mover has a transfer"))
   is_past_end = @has_gone_past_end(tape.place)
+  may_be_cut_short = @has_met_unmarked_end()
   if edit @transfer is some(:restore(job)) {
     was_tape_moved = @paused_at != tape.place
     head = job.head_after_pause(was_tape_moved, @new_window)
@@ -245,6 +253,9 @@ fn Mover.resume(edit self, drive: DriveStatus) {
     // The next tape or file can't begin before the last one ended. A client that says so has most
     // likely sent its old window again, and the mover would skip records if it believed that.
     if head < job.head and is_past_end { fail Refusal.precondition }
+
+    // Records may be missing from the last tape, so only the client knows where this one begins.
+    if may_be_cut_short and was_tape_moved and @new_window is none { fail Refusal.precondition }
     job.resume(was_tape_moved, @new_window)
   }
 
@@ -258,6 +269,12 @@ fn Mover.has_gone_past_end(self, place: Place) -> Bool {
     and (place.tape != end.tape
       or place.first_label != end.first_label
       or place.offset > end.offset)
+}
+
+// Whether a restore paused at a tape's end straight after a record. Closing a tape ends it with a
+// file mark, so this one's file may have been cut.
+fn Mover.has_met_unmarked_end(self) -> Bool {
+  @phase is :paused(:end_of_media) and @paused_at is some(end) and end.block_number > 0
 }
 
 fn usable_tape(drive: DriveStatus, mode: Mode) -> TapeStatus {

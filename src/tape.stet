@@ -102,14 +102,20 @@ fn disk_failure(error: io.Error) -> Refusal {
 pub fn Tape.is_writable(self) -> Bool { @medium is :writable(_) }
 
 // Which tape this is, and where its head stands.
-pub data Place { tape: Text, first_label: List<u8> = [], offset: Size }
+pub data Place { tape: Text, first_label: List<u8> = [], offset: Size, block_number: Size = 0 }
 
 pub fn Tape.place(self) -> Place {
   claim result.tape == @name
     and result.first_label == @first_label
     and result.offset == @head.offset
+    and result.block_number == @head.block_number
 
-  Place { tape: @name, first_label: @first_label, offset: @head.offset }
+  Place {
+    tape: @name,
+    first_label: @first_label,
+    offset: @head.offset,
+    block_number: @head.block_number,
+  }
 }
 
 // A tape that was written with a larger capacity may hold more than this one allows.
