@@ -218,6 +218,24 @@ test "another tape under the same name is a change of tape, though it stands at 
   })
 }
 
+test "tapes that begin with a file mark are told apart by their first records" {
+  with_reels(client => {
+    client.prepare("b", ["|", "abcd", "efgh"])
+    client.prepare("c", ["|", "ijkl", "mnop", "qrst", "uvwx"])
+    expect client.open("b", :read) == ok
+    expect client.mtio(:fsf) == [ok, 0]
+    expect client.set_window(0, 8) == ok
+    client.start_mover(:restore)
+    client.read_until_seek(8, 4)
+
+    expect client.call(ndmp.tape_close) == [ok]
+    write_file("tapes/b.tape", read_file_bytes("tapes/c.tape") else panic("no tape"))
+    expect client.open("b", :read) == ok
+    expect client.mtio(:fsf) == [ok, 0]
+    expect client.resume_with(8, 16) == "ijkl"
+  })
+}
+
 test "the last tape's window is refused for the next tape, even under the same name" {
   with_reels(client => {
     client.start_on(:b, records: 0, window: (0, 99))
