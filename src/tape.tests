@@ -95,6 +95,40 @@ test "a tape agrees with a plain list" (steps: List<Step>) {
   }
 }
 
+table Entry | data: Str {
+  mark      | ""
+  one       | "a"
+  other     | "b"
+}
+
+type Entries = List<Entry> where it.size <= 4
+
+// Writes over the tape, and returns its place at the start.
+fn place_after_writing(entries: [Entry]) -> Place {
+  var tape = open()
+  for entry in entries {
+    if entry is :mark { tape.write_marks(1) } else { tape.write_record(entry.data) }
+  }
+
+  tape.rewind()
+  tape.place()
+}
+
+fn first_record(entries: [Entry]) -> Entry? { entries.first_where(entry => entry is not :mark) }
+
+test "a tape is known by its first record, whether it's just been written or is opened again" (
+  earlier: Entries,
+  later: Entries,
+) {
+  // Writing nothing would leave the earlier tape.
+  (first, second) = (earlier + [Entry.mark], later + [Entry.mark])
+  first_place = place_after_writing(first)
+  expect open().place() == first_place
+  second_place = place_after_writing(second)
+  expect open().place() == second_place
+  expect (first_place == second_place) == (first_record(first) == first_record(second))
+}
+
 // The claims about restores suppose this of a tape, so they'd say nothing if no real tape met it.
 test "what a tape writes is a stream to the claims, at its own place and no other" {
   record_all(["abcd", "efgh", "ij"])
