@@ -4,8 +4,10 @@
 - **How should the server tell that a tape was replaced under the same name?** It compares the first
   record's size and checksum. A replacement that begins with the same record, and stands at the same
   place in its file, passes for the old tape. The window that comes with it then doesn't give its
-  place, and the client can get wrong bytes. Giving each tape its own name avoids that. Ruling it out
-  would take an id in the file's layout, which the tapes that already exist don't have.
+  place, and the client can get wrong bytes. Tapes with one volume label, or that begin with zeros, are
+  such a case. Giving each tape its own name avoids that. Ruling it out would take an id in the file's
+  layout, which the tapes that already exist don't have. The file's time wouldn't do, since a `touch`
+  or another client's append would then pass for a change of tape.
 - **Should a tape record where it ends?** A file that's been emptied, or cut just after a file mark,
   looks like a sound tape. A restore pauses there with EOM, and a client that loads the next tape with
   no window gets a gap and no error. Telling them apart would take an end entry in the file's layout,

@@ -14,7 +14,8 @@ type Medium = read_only(io.File) | writable(io.Appender)
 
 pub type Tape {
   pub readonly name: Text,
-  // This has the first record's checksum, so it tells apart tapes that have had the same name.
+  // The label of the first record, if there is one. It has the record's checksum, so it tells apart
+  // tapes that have had the same name. A file mark's label wouldn't.
   pub readonly first_label: List<u8> = [],
   pub readonly capacity: Size,
   pub readonly head: Position = Position {},
@@ -73,8 +74,19 @@ pub fn Tape.open(path: Path, capacity: Size, is_writable: Bool) -> Tape {
   }
 
   var tape = Tape { name: path.display(), capacity, medium }
-  if tape.file_size() >= label_size { tape.first_label = tape.read_bytes(0, label_size) }
+  tape.first_label = tape.read_first_label()
   tape
+}
+
+// A damaged label will do, so that a damaged tape can still be opened and written over.
+fn Tape.read_first_label(self) -> List<u8> {
+  for offset in 0..=@file_size() - label_size by 2 * label_size {
+    bytes = @read_bytes(offset, label_size)
+    is_mark = Label.decode(bytes) is some(label) and label.is_mark()
+    if not is_mark { return bytes }
+  }
+
+  []
 }
 
 fn open_medium(path: Path, is_writable: Bool) -> Medium {
@@ -186,7 +198,10 @@ fn Tape.write_entry(edit self, data: [u8]) {
   }
 
   prove @head == old @head
-  if @head.offset == 0 { @first_label = encoded }
+  if @head.used == 0 {
+    @first_label = if label.is_mark() { [] } else { encoded }
+  }
+
   @head = @head.after(label)
   @owes_mark = not label.is_mark()
   @is_synced = false
