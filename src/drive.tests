@@ -29,6 +29,14 @@ test "a client writes records and marks, and finds them again" {
   })
 }
 
+test "a tape that's only opened for reading isn't said to be write-protected" {
+  with_server(() => {
+    var client = Client.signed_in("client")
+    expect client.open("a", :read) == ok
+    expect client.call(ndmp.tape_get_state) == [0, ok, 0, 0, 0, 0, 0, 0, 10, 0, 10]
+  })
+}
+
 test "nothing about tapes is allowed before signing in" {
   with_server(() => {
     var client = Client("stranger")
