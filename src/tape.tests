@@ -1,5 +1,6 @@
 import file_details
 import system { FakeDisk }
+import ./reply
 
 fn disk_with_blank_tape() -> FakeDisk {
   var disk = FakeDisk.new()
@@ -162,6 +163,15 @@ test "a file that can't be written is a write-protected tape" {
   expect open() fails :write_protect
   var tape = open(is_writable: false)
   expect tape.read_record() == "abc"
+}
+
+test "a tape's state says that it's write-protected exactly when it can't be opened for writing" {
+  file_details.chmod("a.tape", each(0x100, 0x180))
+  var is_refused = false
+  _ = open() catch :write_protect { is_refused = true }
+
+  tape = open(is_writable: not is_refused and each(true, false))
+  expect reply.tape_state(tape).be32(0) == if is_refused { 0x10 } else { 0 }
 }
 
 test "a full tape takes a file mark, but not too many" {
