@@ -39,7 +39,7 @@ pub fn tape_info(devices: [Text]) -> List<u8> {
 const write_protect_flag: u32 = 0x10
 
 pub fn tape_state(tape: Tape) -> List<u8> {
-  flags: u32 = if tape.is_writable() { 0 } else { write_protect_flag }
+  flags: u32 = if tape.is_protected() { write_protect_flag } else { 0 }
   soft_errors: u32 = 0
   block_size: u32 = 0  // Records may have any size.
   block_number = u32.wrap(tape.head.block_number)

@@ -9,8 +9,9 @@ import ./refusal { Refusal }
 // from filling the disk.
 pub const max_marks = 100_000
 
-// Either kind holds the file's lock, which keeps out other sessions and other servers.
-type Medium = read_only(io.File) | writable(io.Appender)
+// Each kind holds the file's lock, which keeps out other sessions and other servers. A read-only
+// tape could have been opened for writing, and a protected one couldn't.
+type Medium = protected(io.File) | read_only(io.File) | writable(io.Appender)
 
 pub type Tape {
   pub readonly name: Text,
@@ -52,7 +53,7 @@ pub spec fn has_synced_every_change() -> Bool {
 
 spec fn file_name(medium: Medium) -> Str {
   match medium {
-    :read_only(file) => file.name
+    :protected(file) | :read_only(file) => file.name
     :writable(log) => log.file.name
   }
 }
@@ -99,7 +100,7 @@ fn open_medium(path: Path, is_writable: Bool) -> Medium {
   file = io.open_to_write(path, create: false) catch io.Error { reason: :denied | :read_only, .. } {
     protected = io.open(path)
     protected.lock(wait: 0s, shared: true)
-    return :read_only(protected)
+    return :protected(protected)
   }
 
   file.lock(wait: 0s)
@@ -112,6 +113,8 @@ fn disk_failure(error: io.Error) -> Refusal {
 }
 
 pub fn Tape.is_writable(self) -> Bool { @medium is :writable(_) }
+
+pub fn Tape.is_protected(self) -> Bool { @medium is :protected(_) }
 
 // Which tape this is, and where its head stands.
 pub data Place { tape: Text, first_label: List<u8> = [], offset: Size, block_number: Size = 0 }
@@ -310,7 +313,7 @@ fn Tape.file_size(self) -> Size {
 
 fn Tape.file(self) -> read io.File {
   match @medium {
-    :read_only(file) => file
+    :protected(file) | :read_only(file) => file
     :writable(log) => log.file
   }
 }
