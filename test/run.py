@@ -3,6 +3,7 @@
 import os
 import pathlib
 import random
+import resource
 import socket
 import struct
 import subprocess
@@ -17,6 +18,8 @@ from rehearse import BACKUP, RESTORE, opaque, span, words
 
 MIB = 1 << 20
 CAPACITY = 40 * MIB + 1000
+MAX_FILES = 400  # A client may need four, so this leaves room for fewer than 100.
+CONFIG_GET_SERVER_INFO = 0x108
 PORT = int(os.environ["PORT"])
 PASSWORD = os.urandom(16).hex()
 random.seed(1)
@@ -116,18 +119,33 @@ def a_reset_is_not_the_end_of_a_stream():
     assert client.news() == ("connection error", None)
 
 
+def idle_strangers_give_way_and_signed_in_clients_do_not():
+    waiting = sign_in()
+    strangers = [socket.create_connection(("127.0.0.1", PORT)) for _ in range(MAX_FILES // 4)]
+    for stranger in strangers:
+        stranger.sendall(words(0x80000018, 1, 0, 0, CONFIG_GET_SERVER_INFO, 0, 0))
+
+    # The listener takes 5 s to call a client idle.
+    time.sleep(7)
+    newcomers = [sign_in() for _ in range(10)]
+    for client in [waiting, *newcomers]:
+        client.call(ndmp.MOVER_GET_STATE)
+
+
 os.mkdir("tapes")
 server = subprocess.Popen(
     [os.environ["PROGRAM"], f"--listen=127.0.0.1:{PORT}", "--tapes=tapes", f"--capacity={CAPACITY}",
      "--data-servers=127.0.0.1"],
     env={**os.environ, "TOKENS": f"ann:{PASSWORD}"},
     stdout=subprocess.PIPE,
+    preexec_fn=lambda: resource.setrlimit(resource.RLIMIT_NOFILE, (MAX_FILES, MAX_FILES)),
 )
 try:
     assert server.stdout.readline().startswith(b"listening on")
     for check in [largest_records_span_tapes, largest_tape_requests, many_clients_at_once,
                   requests_interrupt_a_restore_to_a_slow_reader, a_restore_seeks_to_a_later_window,
-                  a_reset_is_not_the_end_of_a_stream]:
+                  a_reset_is_not_the_end_of_a_stream,
+                  idle_strangers_give_way_and_signed_in_clients_do_not]:
         began = time.monotonic()
         check()
         print(f"{check.__name__}: {time.monotonic() - began:.1f} s")
