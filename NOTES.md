@@ -46,7 +46,8 @@ Sessions
 - CONNECT_OPEN is optional. Before sign-in, only CONNECT requests, GET_SERVER_INFO and GET_AUTH_ATTR work.
 - A wrong password closes the connection. So does a message over 4 KiB before sign-in, or over
   1 MiB + 4 KiB after it, or one that takes over a minute to arrive.
-- A client may be silent for a minute before sign-in, and for as long as it likes afterward.
+- A client may be silent for a minute before sign-in, or for 5 seconds if the server is full and
+  another wants its place. After sign-in it may be silent for as long as it likes.
 - When a session ends, even at a shutdown, its tape is closed and its data connection is reset.
 
 Tapes

@@ -42,6 +42,9 @@ fn converse(edit connection: Connection, edit client: Session) {
   while not client.is_over {
     // A job may wait for hours for its next tape. TCP keepalive drops a client that has died.
     if client.is_signed_in { connection.idle_timeout = forever }
+
+    // A full server drops an idle stranger to make room, or strangers could keep every place.
+    connection.evict_when_full = if client.is_signed_in { :unused } else { :any_idle }
     connection.mark_idle()
 
     // The mover's steps and the client's requests take turns, so neither can hold up the other.
