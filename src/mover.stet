@@ -88,6 +88,41 @@ pub fn Mover.obey(edit self, command: Command, drive: DriveStatus) fails Refusal
     :halted(_) => command is :stop
   }
 
+  // The drive's state and an unfinished read refuse just the commands that they're wrong for.
+  claim if not fails :illegal_state {
+    needs_tape = command is :start(_) | :resume
+    needs_to_write =
+      command is :start(:backup) or (command is :resume and old @transfer is some(:backup(_)))
+    (fails :device_not_open) == (needs_tape and drive is :closed)
+      and (fails :no_tape_loaded) == (needs_tape and drive is :unloaded)
+      and (fails :permission)
+        == (needs_to_write and drive is :loaded(tape) and not tape.is_writable)
+      and (fails :read_in_progress)
+        == (command is :read(_, _)
+          and old @transfer is some(:restore(job))
+          and job.wanted.start < job.wanted.end)
+  }
+
+  // A backup starts at the window's offset, with the client's record size and nothing in hand.
+  claim if succeeds and command is :start(:backup) {
+    @transfer is some(:backup(job))
+      and job.start == @window.start
+      and job.record_size == old @record_size
+      and job.received.size == 0
+      and not job.has_ended
+  }
+
+  // A paused backup takes a window of whole records from where it stands, and goes on with any tape
+  // that it can write.
+  claim if old @phase is :paused(_) and old @transfer is some(:backup(job)) {
+    if command is :set_window(offset, length) and offset == job.position {
+      fits = i128(offset) + length <= u64.max_value() and length % job.record_size == 0
+      if fits or length == u64.max_value() { succeeds }
+    } else if command is :resume and drive is :loaded(tape) and tape.is_writable {
+      succeeds and @phase is :active
+    }
+  }
+
   // No command alters a backup's records, or ends it without halting first.
   claim if old @transfer is some(:backup(_)) and old @phase is not :idle | :halted(_) {
     identical(@transfer, old @transfer)
