@@ -12,6 +12,15 @@
   looks like a sound tape. A restore pauses there with EOM, and a client that loads the next tape with
   no window gets a gap and no error. Telling them apart would take an end entry in the file's layout,
   and another way to make a blank tape. Giving each tape a window avoids it.
+- **Who may make the data connection?** A listening mover takes whoever connects first, from any
+  address and with no sign-in. A stranger who gets there first receives the restore, or has their
+  bytes written over the tape, in spite of rule 7. NDMP has no sign-in there. Taking only the client's
+  address and `--data-servers` would narrow that, but a job from a third host would then need listing.
+- **Should a backup refuse to write over its own records?** A client that's asked for a tape and opens
+  the full one again is at its start, as with a real drive. The backup erases what it wrote there, and
+  ends with no error, in spite of rule 1. Refusing that would also refuse a deliberate overwrite.
+- **Should a backup have to start at a multiple of the record size?** It may start anywhere, but a
+  restore may not. So one that's made with window (3, 8) in records of 4 has to be restored as (0, 8).
 - **Should a rewind and a later window be believed?** A client that rewinds and sets window (16, 8)
   gets byte 16 if the tape was still at its start, since it hasn't moved. If an earlier read had
   advanced it, the same steps say that the tape's start is byte 16, and the client gets byte 0. That
@@ -47,11 +56,13 @@ Sessions
 - A wrong password closes the connection. So does a message over 4 KiB before sign-in, or over
   1 MiB + 4 KiB after it, or one that takes over a minute to arrive.
 - A client may be silent for a minute before sign-in, or for 5 seconds if the server is full and
-  another wants its place. After sign-in it may be silent for as long as it likes.
+  another wants its place. After sign-in it may be silent for as long as it likes. Strangers that
+  keep talking can still fill the server.
 - When a session ends, even at a shutdown, its tape is closed and its data connection is reset.
 
 Tapes
 - A client can't create a tape. A tape opens at its start, and the RAW mode is the same as RDWR.
+- A tape may be a link within the folder. One that leads outside gets WRITE_PROTECT_ERR or IO_ERR.
 - A record has 1 byte to 1 MiB. Only records' bytes use capacity, and each record or mark takes 40
   more on disk. A tape is also full after 100,000 file marks.
 - A write erases what follows it. One that doesn't fit gets EOM_ERR, and erases nothing.
@@ -78,9 +89,13 @@ The mover
   lost, though `bytes_moved` counts them.
 - A reset of the data connection halts a backup with CONNECT_ERROR. That, an abort and MOVER_CLOSE
   all drop the record that was waiting.
+- A restore halts with CONNECT_CLOSED when its peer closes or resets the data connection, even with
+  bytes left to send. Between reads, so does a peer's closing just its own side.
 - README.md says when a restore's window gives the tape's place. Such a window gets PRECONDITION_ERR,
   at the start or the continue, if it puts the next tape or file before the end of the last one, or
   if its offset is neither a multiple of the record size nor where the restore already had the tape.
   So does an empty one that's set while the place isn't known.
-- A restore pauses with EOF at a file mark, and EOM after the last entry.
+- A restore pauses with EOF at a file mark, and EOM after the last entry. A sound tape can lack its
+  last mark too, after a crash or if the client spaced back before it closed it. Going on from one
+  takes a window, just as from one that was cut.
 - A record that's larger than the record size halts a restore with MEDIA_ERROR.
