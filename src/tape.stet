@@ -374,6 +374,8 @@ pub fn Tape.pass_record(edit self, direction: Direction) -> layout.RecordSize {
 
 // Returns how many of the records it couldn't pass.
 pub fn Tape.space_records(edit self, direction: Direction, count: u32) -> u32 {
+  claim if fails { fails :io }
+
   var left = count
   while left > 0 {
     _ = @pass_record(direction) catch :end_of_file | :end_of_media { break }
@@ -386,6 +388,8 @@ pub fn Tape.space_records(edit self, direction: Direction, count: u32) -> u32 {
 
 // Stops just beyond the last mark that it passes, and returns how many it couldn't pass.
 pub fn Tape.space_files(edit self, direction: Direction, count: u32) -> u32 {
+  claim if fails { fails :io }
+
   var left = count
   while left > 0 {
     (label, next) = @peek(direction) catch :end_of_media { break }
