@@ -110,8 +110,9 @@ test "whatever fails, a confirmed record is kept, and nothing that it replaced c
     var reader = Client.signed_in("after")
     found = reader.contents("a").join(" ")
 
-    // If the session was canceled, before or after its reply, it has ended the file with a mark.
-    was_kept = found is "new" | "new |"
+    // If the session was canceled, before or after its reply, it has ended the file with a mark,
+    // which a power loss may have torn.
+    was_kept = found is "new" | "new |" | "new !"
     expect was_kept or (answer != [ok, 3] and found is "old too |" | "" | "!")
   })
 }
