@@ -103,6 +103,22 @@ pub fn Mover.obey(edit self, command: Command, drive: DriveStatus) fails Refusal
           and job.wanted.start < job.wanted.end)
   }
 
+  // Each command leads to its own state, so an abort can't pass for a job that finished.
+  claim if succeeds {
+    @phase == match command {
+      :set_record_size(_) | :set_window(_, _) | :read(_, _) => old @phase
+      :start(_) => Phase.listening
+      :resume => Phase.active
+      :close => Phase.halted(:connection_closed)
+      :abort => Phase.halted(:aborted)
+      :stop => Phase.idle
+    }
+  }
+
+  // The record size is the one that the client last set.
+  claim @record_size
+    == if succeeds and command is :set_record_size(size) { Int(size) } else { old @record_size }
+
   // A backup starts at the window's offset, with the client's record size and nothing in hand.
   claim if succeeds and command is :start(:backup) {
     @transfer is some(:backup(job))
