@@ -9,7 +9,7 @@ import ./mover { HaltReason, Mode, Mover, PauseReason }
 import ./refusal { Refusal }
 import ./reply { Notice }
 import ./request { MoverRequest }
-import ./tape { has_synced_every_change }
+import ./tape { has_synced_every_change, Tape }
 import ./transfer
 
 // Where the operator lets data connections be made.
@@ -42,6 +42,11 @@ pub fn Pump.run(
   claim (fails :illegal_state) == (Mover.obey failed :illegal_state)
   claim if succeeds { Mover.obey never failed }
   claim before Mover.obey(_, _, status) { status == drive.status() }
+
+  // No request alters the records of a backup that's under way.
+  claim if old @mover.transfer is some(:backup(_)) and old @mover.phase is not :idle | :halted(_) {
+    identical(@mover.transfer, old @mover.transfer)
+  }
 
   // If the client tells the truth about its tape, a restore is in step with it when it starts, and
   // whenever it's continued.
@@ -112,6 +117,25 @@ pub fn Pump.step(edit self, edit drive: Drive, edit control: Connection) {
       and place.offset == tape.head.offset
       and place.block_number == tape.head.block_number
       and @mover.new_window is none
+  }
+
+  // A backup only gains what its data connection gave, and only lets go of a record that the tape
+  // has taken. It's only said to have finished once all of its stream is written.
+  claim if succeeds and (old @mover).is_running() and old @mover.transfer is some(:backup(was)) {
+    @mover.transfer is some(:backup(job))
+      and (if last Link.receive returned :bytes(bytes) {
+        job.received == was.received + bytes
+      } else {
+        job.received == was.received
+      })
+      and (if Tape.write_record returned _ {
+        job.written == was.written + was.record
+      } else {
+        job.written == was.written
+      })
+      and (if @mover.phase is :halted(:connection_closed) {
+        job.has_ended and job.written == job.received
+      })
   }
 
   // A restore that's in step with the drive's tape stays so, and sends the stream's bytes from the
