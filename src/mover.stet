@@ -226,7 +226,7 @@ pub fn Mover.obey(edit self, command: Command, drive: DriveStatus) fails Refusal
   }
 }
 
-spec fn is_range(span: Span, offset: u64, length: u64) -> Bool {
+pub spec fn is_range(span: Span, offset: u64, length: u64) -> Bool {
   span.start == offset
     and span.end == if length == u64.max_value() { length } else { offset + length }
 }

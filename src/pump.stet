@@ -5,7 +5,7 @@ import server/listener { Connection }
 import ./drive { Drive }
 import ./layout { stream_follows }
 import ./link { Link }
-import ./mover { HaltReason, Mode, Mover, PauseReason }
+import ./mover { is_range, HaltReason, Mode, Mover, PauseReason }
 import ./refusal { Refusal }
 import ./reply { Notice }
 import ./request { MoverRequest }
@@ -46,6 +46,14 @@ pub fn Pump.run(
   // No request alters the records of a backup that's under way.
   claim if old @mover.transfer is some(:backup(_)) and old @mover.phase is not :idle | :halted(_) {
     identical(@mover.transfer, old @mover.transfer)
+  }
+
+  // Only a read changes which bytes a restore sends next, and then to those that the client named.
+  claim if succeeds and request is :command(:read(offset, length)) {
+    @mover.transfer is some(:restore(job)) and is_range(job.wanted, offset, length)
+  } else if old @mover.transfer is some(:restore(was))
+      and old @mover.phase is not :idle | :halted(_) {
+    @mover.transfer is some(:restore(job)) and job.wanted == was.wanted
   }
 
   // If the client tells the truth about its tape, a restore is in step with it when it starts, and
@@ -159,6 +167,16 @@ pub fn Pump.step(edit self, edit drive: Drive, edit control: Connection) {
     old @mover.transfer is some(:restore(job)) and every stream: List<u8> {
       if job.agrees_with(stream) { appears_at(stream, bytes, job.wanted.start) }
     }
+  }
+
+  // It moves on by exactly as much as went out, so no byte is skipped or sent twice.
+  claim if succeeds and old @mover.transfer is some(:restore(was)) {
+    @mover.transfer is some(:restore(job))
+      and if last Link.send returned some(count) {
+        job.wanted.start == was.wanted.start + count and job.wanted.end == was.wanted.end
+      } else {
+        job.wanted == was.wanted
+      }
   }
 
   // A step keeps to the client's window, and the mover pauses for the reason that the step gave.
