@@ -19,23 +19,6 @@
 - **Should a backup refuse to write over its own records?** A client that's asked for a tape and opens
   the full one again is at its start, as with a real drive. The backup erases what it wrote there, and
   ends with no error, in spite of rule 1. Refusing that would also refuse a deliberate overwrite.
-- **Should a backup have to start at a multiple of the record size?** It may start anywhere, but a
-  restore may not. So one that's made with window (3, 8) in records of 4 has to be restored as (0, 8).
-- **Should a rewind and a later window be believed?** A client that rewinds and sets window (16, 8)
-  gets byte 16 if the tape was still at its start, since it hasn't moved. If an earlier read had
-  advanced it, the same steps say that the tape's start is byte 16, and the client gets byte 0. That
-  counts as an untrue place, and not as a breach of rule 2.
-- **May a restore go from a tape's end to a tape that begins earlier in the stream?** It's refused,
-  even if it's true, since it looks just like an old window sent again. The client can space the new
-  tape forward to where the last one ended.
-- **Which of several windows in one pause gives the tape's place?** The last that isn't empty, so
-  that a client can correct one.
-- **Should the last record of a backup be padded?** Records have a fixed size, but a restore has to
-  match byte for byte. So a stream that ends partway through a record ends with a short one.
-- **Which reason does a restore give at a window's edge?** It gives SEEK, since it needs bytes that
-  are outside the window. A backup gives EOW.
-- **Does it match the NDMP text?** The numbers and rules were written from memory, with no copy of the
-  standard or other implementation to check against. Try a real backup product before relying on it.
 
 ## Rules that must always hold
 1. A backup puts every byte that I send on tape once, in order, however often it pauses.
@@ -49,6 +32,10 @@
 6. Once I'm told that a write is done, or that a backup has paused or finished, a crash can't lose it.
 7. Nobody touches a tape without signing in, or while I have it open. (Readers may share a
    write-protected one.)
+8. Nothing that I ask while my backup is paused erases a record that it wrote.
+9. Only my own address, or one that the operator lists, can send or receive my job's data.
+10. If I've told the truth about my tapes, a restore never gives wrong bytes, even if one was emptied,
+    cut or (old tapes aside) replaced.
 
 ## Other rules that a client would notice
 Sessions
@@ -81,9 +68,12 @@ The mover
   MOVER_CLOSE works only while it's paused.
 - `seek_position` is the stream offset of the next byte to move.
 - MOVER_CONNECT takes up to 64 addresses. One that `--data-servers` doesn't list counts as unreachable.
-- A backup starts at its window's offset. A window has to include the next offset to write, or end
-  there, and leave room for a whole number of records. Otherwise it's refused: with PRECONDITION_ERR
-  at the start, as is a record size over the capacity, and with ILLEGAL_ARGS_ERR in a pause.
+- A backup starts at its window's offset, which has to be a multiple of the record size. A window has
+  to include the next offset to write, or end there, and leave room for a whole number of records.
+  Otherwise it's refused: with PRECONDITION_ERR at the start, as is a record size over the capacity,
+  and with ILLEGAL_ARGS_ERR in a pause.
+- A stream that ends partway through a record ends with a short one, which isn't padded.
+- At a window's edge a backup pauses with EOW, and a restore with SEEK.
 - A backup pauses only when it has more to write, so one that just fills its window or tape doesn't.
 - A full or failing disk halts a backup with MEDIA_ERROR. Records since the last pause may then be
   lost, though `bytes_moved` counts them.
@@ -95,6 +85,11 @@ The mover
   at the start or the continue, if it puts the next tape or file before the end of the last one, or
   if its offset is neither a multiple of the record size nor where the restore already had the tape.
   So does an empty one that's set while the place isn't known.
+- A tape that begins before the last one ended is refused even if that's true, since it looks like an
+  old window sent again. The client can space it forward to where the last one ended.
+- A rewind and then window (16, 8) give byte 16 if the tape was still at its start, since it hasn't
+  moved. If a read had advanced it, they say that the tape's start is byte 16. That counts as an untrue
+  place, and not as a breach of rule 2.
 - A restore pauses with EOF at a file mark, and EOM after the last entry. A sound tape can lack its
   last mark too, after a crash or if the client spaced back before it closed it. Going on from one
   takes a window, just as from one that was cut.

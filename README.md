@@ -72,8 +72,9 @@ pause, that's a change of tape, unless the new one begins with the same record.
 | DATA, SCSI, FH, LOG | | All |
 
 A request that's left out gets NOT_SUPPORTED_ERR, and a version, a way to sign in or an address type
-gets ILLEGAL_ARGS_ERR. The server has only been tried with this project's own two clients, and not
-with a real backup product. NOTES.md lists the choices that a client would notice.
+gets ILLEGAL_ARGS_ERR. The protocol's numbers and rules were written from memory. The server has only
+been tried with this project's own two clients, and not with a real backup product. NOTES.md lists the
+choices that a client would notice.
 
 ## What's proved
 Each proof is about one request or one step of the mover. They're stated so that each one's result is
