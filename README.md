@@ -84,8 +84,8 @@ what the next one needs, but that they join up over a whole job is only tested.
   written, in order, followed by at most one waiting record. That record goes to the tape whole, as
   one entry, only inside the window, and counts as written exactly when the tape takes it. It's short
   only if the stream has ended. A backup finishes only when all of the stream is written. It starts
-  at your window's offset, with your record size. In a pause it takes any window of whole records
-  from where it stands, and goes on with any tape that it can write.
+  at your window's offset, with your record size, and only at a multiple of that. In a pause it takes
+  any window of whole records from where it stands, and goes on with any tape that it can write.
 - **Restores.** Suppose that the records from where you put the tape to its next file mark are the
   stream's bytes from the place that you gave. Then a restore sends the stream's own bytes for your
   read, however it has read, skipped, backed up or paused, and whatever the records' sizes. It sends

@@ -128,6 +128,9 @@ pub fn Mover.obey(edit self, command: Command, drive: DriveStatus) fails Refusal
       and not job.has_ended
   }
 
+  // Neither job starts inside a record, so a restore can start wherever its backup did.
+  claim if succeeds and command is :start(_) { @window.start % @record_size == 0 }
+
   // A paused backup takes a window of whole records from where it stands, and goes on with any tape
   // that it can write.
   claim if old @phase is :paused(_) and old @transfer is some(:backup(job)) {
@@ -268,6 +271,7 @@ fn Mover.set_window(edit self, window: Span) {
 
 fn Mover.start(edit self, mode: Mode, drive: DriveStatus) {
   tape = usable_tape(drive, mode)
+  check_record_boundary(@window.start, @record_size)
   match mode {
     :backup => {
       // A record that no tape can hold would have the client load one tape after another.
@@ -275,10 +279,7 @@ fn Mover.start(edit self, mode: Mode, drive: DriveStatus) {
       if not job.accepts(@window) or @record_size > tape.capacity { fail Refusal.precondition }
       @transfer = :backup(job)
     }
-    :restore => {
-      check_record_boundary(@window.start, @record_size)
-      @transfer = :restore(Restore(@record_size, @window))
-    }
+    :restore => @transfer = :restore(Restore(@record_size, @window))
   }
 
   @phase = :listening

@@ -210,6 +210,23 @@ test "the mover connects to the first data server that's allowed and answers" {
   })
 }
 
+test "a backup only starts at a multiple of the record size" {
+  length = each(0, 8, endless)
+  with_server(() => {
+    var client = Client.signed_in("client")
+    expect client.open("a", :write) == ok
+    expect client.call(ndmp.mover_set_record_size, words([4])) == [ok]
+    expect client.set_window(3, length) == ok
+    idle = client.call(ndmp.mover_get_state)
+    expect client.call(ndmp.mover_listen, words([0, 1])) == [ndmp.precondition, 0]
+    expect connect_for_backup(edit client, [9000]) == [ndmp.precondition]
+    expect client.call(ndmp.mover_get_state) == idle
+
+    expect client.set_window(4, length) == ok
+    client.start_mover(:backup)
+  })
+}
+
 test "a restore refuses the last tape's window for the next tape" {
   with_server(() => {
     var client = Client.signed_in("client")
