@@ -297,6 +297,19 @@ test "a restore doesn't go on from a tape that's cut between records, unless it'
   })
 }
 
+test "a restore doesn't go on from an emptied tape, unless it's given a window" {
+  with_reels(client => {
+    write_file("tapes/b.tape", "")
+    client.begin(:restore, "b")
+    client.read(0, 8)
+    expect client.news() == "paused EOM at 0"
+    client.change_tape("c", :read)
+    expect client.call(ndmp.mover_continue) == [ndmp.precondition]
+    expect client.resume_with(8, 8) == ""
+    expect client.news() == "paused SEEK at 0"
+  })
+}
+
 // Any restore by a client that tells the truth
 
 type Offset = Int where 0 <= it < 30
