@@ -195,7 +195,7 @@ pub fn Mover.obey(edit self, command: Command, drive: DriveStatus) fails Refusal
 
   // A restore on a loaded tape can always start or continue at a record's boundary, unless that's
   // before the end of a tape or file that it has just met. It can always continue where it was,
-  // except that it takes a window to leave a tape that ended with no file mark.
+  // except that it takes a window to leave a tape's end, since any tape may have lost records.
   claim if drive is :loaded(tape) {
     if command is :start(:restore) and old @phase is :idle {
       succeeds == (@window.start % @record_size == 0)
@@ -203,11 +203,8 @@ pub fn Mover.obey(edit self, command: Command, drive: DriveStatus) fails Refusal
         and old @phase is :paused(reason)
         and old @transfer is some(:restore(job)) {
       at = (old self).stated_place(tape.place) else job.head
-      has_left_unmarked_end = reason is :end_of_media
-        and old @paused_at is some(end)
-        and end.block_number > 0
-        and end != tape.place
-      if has_left_unmarked_end and old @new_window is none {
+      has_left_end = reason is :end_of_media and not (old self).has_same_place(drive)
+      if has_left_end and old @new_window is none {
         fails :precondition
       } else if at == job.head or (at % @record_size == 0 and (at > job.head or reason is :seek)) {
         succeeds and @phase is :active

@@ -231,15 +231,20 @@ test "a damaged record halts a restore, and isn't sent" {
   })
 }
 
-// Loads the next tape at each pause, with no window. Returns what's sent, and whether an error
-// stopped it.
-fn restore_until_error(edit client: Client, devices: [Str]) -> (Text, Bool) {
-  client.begin(:restore, devices[0])
+// Restores the two files of tape a and then tape b, and never sets a window. Returns what's sent,
+// and whether an error stopped it.
+fn restore_until_error(edit client: Client) -> (Text, Bool) {
+  client.begin(:restore, "a")
   client.read(0, endless)
   var news = client.news(), was_refused = false
-  for device in devices[1..] {
-    if was_refused or news == "halted MEDIA_ERROR" { break }
-    client.change_tape(device, :read)
+  if news.starts_with("paused EOF") {
+    expect client.mtio(:fsf) == [ok, 0]
+    client.resume()
+    news = client.news()
+  }
+
+  if news != "halted MEDIA_ERROR" {
+    client.change_tape("b", :read)
     was_refused = client.call(ndmp.mover_continue) != [ok]
     if not was_refused { news = client.news() }
   }
@@ -251,20 +256,17 @@ type Harm = cut | change
 
 test "wherever a tape is cut or changed, a restore gets an error before any wrong byte" {
   set_time_limit(120s)
-  (harm, at) = (each(Harm.all), each(0..128))
-
-  // An empty file is a blank tape, and not a damaged one. NOTES.md asks about that.
-  if harm is :cut and at == 0 { return }
+  (harm, at) = (each(Harm.all), each(0..210))
   with_server(() => {
     var client = Client.signed_in("client")
-    client.prepare("a", ["abcd", "efgh"])
-    client.prepare("b", ["ijkl"])
+    client.prepare("a", ["abcd", "efgh", "|", "ij"])
+    client.prepare("b", ["klmn"])
     var bytes = read_file_bytes("tapes/a.tape") else panic("no tape")
-    expect bytes.size == 128
+    expect bytes.size == 210
     if harm is :cut { bytes.truncate(at) } else { bytes[at] ^= 1 }
     write_file("tapes/a.tape", bytes)
 
-    (restored, has_failed) = restore_until_error(edit client, ["a", "b"])
+    (restored, has_failed) = restore_until_error(edit client)
     expect alphabet.starts_with(restored) and has_failed
   })
 }
