@@ -8,10 +8,6 @@
   such a case. Giving each tape its own name avoids that. Ruling it out would take an id in the file's
   layout, which the tapes that already exist don't have. The file's time wouldn't do, since a `touch`
   or another client's append would then pass for a change of tape.
-- **Should a tape record where it ends?** A file that's been emptied, or cut just after a file mark,
-  looks like a sound tape. A restore pauses there with EOM, and a client that loads the next tape with
-  no window gets a gap and no error. Telling them apart would take an end entry in the file's layout,
-  and another way to make a blank tape. Giving each tape a window avoids it.
 - **Who may make the data connection?** A listening mover takes whoever connects first, from any
   address and with no sign-in. A stranger who gets there first receives the restore, or has their
   bytes written over the tape, in spite of rule 7. NDMP has no sign-in there. Taking only the client's
@@ -91,6 +87,5 @@ The mover
   moved. If a read had advanced it, they say that the tape's start is byte 16. That counts as an untrue
   place, and not as a breach of rule 2.
 - A restore pauses with EOF at a file mark, and EOM after the last entry. A sound tape can lack its
-  last mark too, after a crash or if the client spaced back before it closed it. Going on from one
-  takes a window, just as from one that was cut.
+  last mark, after a crash or if the client spaced back before it closed it.
 - A record that's larger than the record size halts a restore with MEDIA_ERROR.

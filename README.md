@@ -54,9 +54,9 @@ the mover has read or skipped a record, and stays known until you move or change
 then, a new window only changes which bytes may be sent, and may begin inside a record. The mover
 seeks by itself, but pauses with SEEK for bytes before the place where you last put the tape.
 
-A tape that you move or change with no new window goes on where the last one stopped. But if the last
-one ended in a record, with no file mark after it, its file may have been cut short. MOVER_CONTINUE
-then gets PRECONDITION_ERR until you set a window.
+A tape that you move or change with no new window goes on where the last one stopped. But after an
+EOM pause, the last one's file may have been emptied or cut short. MOVER_CONTINUE then gets
+PRECONDITION_ERR until you set a window.
 
 A tape is known by its name and its first record. So if you replace or rewrite a tape's file in a
 pause, that's a change of tape, unless the new one begins with the same record.
@@ -95,9 +95,8 @@ what the next one needs, but that they join up over a whole job is only tested.
 - **A tape's place.** A pause records where the tape really is. A restore takes its tape to be where
   "Where a restore takes the tape to be" says, and nothing else shifts a known place. A place at a
   multiple of the record size is accepted, unless it's earlier than an EOF or EOM that the restore
-  has just paused at. A restore never goes on without a window from a tape's end that has no file
-  mark. Noticing a new tape under an old name is only tested, and so are refusing a place and keeping
-  count of the records since the last mark.
+  has just paused at. After an EOM pause, it never goes on with a moved or changed tape without a
+  window. Noticing a new tape under an old name is only tested, and so is refusing a place.
 - **Pauses.** A backup pauses with EOW exactly when it has bytes that the window has no room for, and
   with EOM exactly when a record is due that the tape has no room for. A restore pauses with SEEK
   exactly when the next byte is outside the window, or before where you put the tape. If you've told

@@ -61,7 +61,6 @@ pub fn Drive.status(self) -> DriveStatus {
       and status.place.tape == tape.name
       and status.place.first_label == tape.first_label
       and status.place.offset == tape.head.offset
-      and status.place.block_number == tape.head.block_number
       and status.is_writable == tape.is_writable()
       and status.capacity == tape.capacity
   } else if @tape is none {

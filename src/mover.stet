@@ -293,7 +293,6 @@ fn Mover.begin_read(edit self, offset: u64, length: u64) {
 fn Mover.resume(edit self, drive: DriveStatus) {
   tape = usable_tape(drive, @mode() else panic("a paused mover has a transfer"))
   is_past_end = @has_gone_past_end(tape.place)
-  may_be_cut_short = @has_met_unmarked_end()
   if edit @transfer is some(:restore(job)) {
     was_tape_moved = @paused_at != tape.place
     head = job.head_after_pause(was_tape_moved, @new_window)
@@ -303,8 +302,11 @@ fn Mover.resume(edit self, drive: DriveStatus) {
     // likely sent its old window again, and the mover would skip records if it believed that.
     if head < job.head and is_past_end { fail Refusal.precondition }
 
-    // Records may be missing from the last tape, so only the client knows where this one begins.
-    if may_be_cut_short and was_tape_moved and @new_window is none { fail Refusal.precondition }
+    // An emptied or cut file ends as a sound one does, so only the client knows what comes next.
+    if @phase is :paused(:end_of_media) and was_tape_moved and @new_window is none {
+      fail Refusal.precondition
+    }
+
     job.resume(was_tape_moved, @new_window)
   }
 
@@ -318,12 +320,6 @@ fn Mover.has_gone_past_end(self, place: Place) -> Bool {
     and (place.tape != end.tape
       or place.first_label != end.first_label
       or place.offset > end.offset)
-}
-
-// Whether a restore paused at a tape's end straight after a record. Closing a tape ends it with a
-// file mark, so this one's file may have been cut.
-fn Mover.has_met_unmarked_end(self) -> Bool {
-  @phase is :paused(:end_of_media) and @paused_at is some(end) and end.block_number > 0
 }
 
 fn usable_tape(drive: DriveStatus, mode: Mode) -> TapeStatus {

@@ -123,7 +123,6 @@ pub fn Pump.step(edit self, edit drive: Drive, edit control: Connection) {
       and place.tape == tape.name
       and place.first_label == tape.first_label
       and place.offset == tape.head.offset
-      and place.block_number == tape.head.block_number
       and @mover.new_window is none
   }
 

@@ -109,9 +109,13 @@ test "a restore goes on across a window, a file mark and a tape" {
     expect client.mtio(:fsf) == [ok, 0]
     client.resume()
     expect client.news() == "paused EOM at 8"
+    client.resume()
+    expect client.news() == "paused EOM at 8"
 
     client.change_tape("b", :read)
     expect client.mtio(:fsf) == [ok, 0]
+    expect client.call(ndmp.mover_continue) == [ndmp.precondition]
+    expect client.set_window(8, endless) == ok
     client.resume()
     expect client.news() == "paused EOF at 14"
     expect client.call(ndmp.mover_close) == [ok]

@@ -117,20 +117,14 @@ pub fn Tape.is_writable(self) -> Bool { @medium is :writable(_) }
 pub fn Tape.is_protected(self) -> Bool { @medium is :protected(_) }
 
 // Which tape this is, and where its head stands.
-pub data Place { tape: Text, first_label: List<u8> = [], offset: Size, block_number: Size = 0 }
+pub data Place { tape: Text, first_label: List<u8> = [], offset: Size }
 
 pub fn Tape.place(self) -> Place {
   claim result.tape == @name
     and result.first_label == @first_label
     and result.offset == @head.offset
-    and result.block_number == @head.block_number
 
-  Place {
-    tape: @name,
-    first_label: @first_label,
-    offset: @head.offset,
-    block_number: @head.block_number,
-  }
+  Place { tape: @name, first_label: @first_label, offset: @head.offset }
 }
 
 // A tape that was written with a larger capacity may hold more than this one allows.

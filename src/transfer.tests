@@ -66,6 +66,11 @@ fn restore_all(edit client: Client, devices: [Str], record_size: Int, window_siz
     } else {
       tape_index += 1
       client.change_tape(devices.get(tape_index) else break, :read)
+
+      // The backup left this tape blank, and it takes a window to go on from there.
+      if news.starts_with("paused EOM") {
+        expect client.set_window(restored.size, window_size) == ok
+      }
     }
 
     client.resume()
