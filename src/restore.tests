@@ -218,6 +218,33 @@ test "another tape under the same name is a change of tape, though it stands at 
   })
 }
 
+test "a tape is replaced by another that begins with the same record, but not by being touched" {
+  (source, wanted) = each(("b", "mnop"), ("a", "qrst"))
+  with_server(capacity: 100, scene: () => {
+    var client = Client.signed_in("client")
+    client.prepare("a", ["abcd", "efgh", "ijkl", "qrst"])
+    client.prepare("b", ["abcd", "mnop", "qrst", "uvwx"])
+    client.start_on(:a, records: 0, window: (0, 8))
+    client.read_until_seek(12, 4)
+    expect client.call(ndmp.tape_close) == [ok]
+    write_file("tapes/a.tape", read_file_bytes("tapes/{source}.tape") else panic("no tape"))
+    expect client.open("a", :read) == ok
+    expect client.resume_with(8, 16) == wanted
+  })
+}
+
+test "a tape that's copied over while it's open halts a restore" {
+  is_paused = each(true, false)
+  with_reels(client => {
+    client.start_on(:b, records: 0, window: (0, if is_paused { 0 } else { 8 }))
+    if is_paused { client.read_until_seek(0, 4) }
+    write_file("tapes/b.tape", read_file_bytes("tapes/c.tape") else panic("no tape"))
+    if is_paused { expect client.resume_with(0, 8) == "" } else { client.read(0, 4) }
+    expect client.receive_data() == ""
+    expect client.news() == "halted MEDIA_ERROR"
+  })
+}
+
 test "tapes that begin with a file mark are told apart by their first records" {
   with_reels(client => {
     client.prepare("b", ["|", "abcd", "efgh"])
