@@ -225,6 +225,17 @@ pub fn Client.read(edit self, offset: Int, length: Int) {
 // Fills a tape by hand. "|" stands for a file mark.
 pub fn Client.prepare(edit self, device: Str, entries: [Str]) {
   expect @open(device, :write) == ok
+  @write_and_close(entries)
+}
+
+// Like `prepare`, but keeps what the tape holds.
+pub fn Client.append(edit self, device: Str, entries: [Str]) {
+  expect @open(device, :write) == ok
+  expect @mtio(:fsf, 99)[0] == ok
+  @write_and_close(entries)
+}
+
+fn Client.write_and_close(edit self, entries: [Str]) {
   for entry in entries {
     expect (if entry == "|" { @mtio(:eof) } else { @write(entry) })[0] == ok
   }
@@ -243,6 +254,12 @@ pub fn Client.resume(edit self) { expect @call(mover_continue) == [ok] }
 pub fn Client.end_job(edit self) {
   expect @call(mover_stop) == [ok]
   expect @call(tape_close) == [ok]
+}
+
+pub fn Client.abort_job(edit self) {
+  expect @call(mover_abort) == [ok]
+  expect @news() == "halted ABORTED"
+  @end_job()
 }
 
 // Returns the mover's next notice, such as "paused EOM at 8" or "halted ABORTED".

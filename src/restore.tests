@@ -1,7 +1,7 @@
 // Where a restore takes its tape to be in the stream, as a client sees it.
 import server/scenarios { read_file_bytes, write_file }
 import ./client as ndmp { Client, ok }
-import ./scene { with_server }
+import ./scene { old_tape, with_server }
 
 with scenarios
 
@@ -337,6 +337,98 @@ test "a restore doesn't go on from an emptied tape, unless it's given a window" 
   })
 }
 
+// Which tapes are the same
+
+table Entry | text: Str {
+  one       | "abcd"
+  other     | "efgh"
+  mark      | "|"
+}
+
+type Entries = List<Entry> where 1 <= it.size <= 3
+
+// What happens to a tape in a pause.
+type Fate = touched | appended | rewritten | replaced | replaced_by_old
+
+fn first_record(entries: [Entry]) -> Entry? { entries.first_where(entry => entry is not :mark) }
+
+// Only a change of tape makes a window give its place, and so refuses one inside a record.
+fn Client.has_changed_tape(edit self) -> Bool {
+  expect @set_window(9, 8) == ok
+  answer = @call(ndmp.mover_continue)
+  expect answer == [ok] or answer == [ndmp.precondition]
+  answer != [ok]
+}
+
+test "a tape is another exactly when it was written anew, or is old and has another first record" (
+  earlier: Entries,
+  later: Entries,
+  is_old: Bool,
+) {
+  (first, second) = (earlier.map(entry => entry.text), later.map(entry => entry.text))
+  with_server(capacity: 100, scene: () => {
+    var client = Client.signed_in("client")
+    client.prepare("b", second)
+    for fate in Fate.all {
+      if is_old { write_file("tapes/a.tape", old_tape(first)) } else { client.prepare("a", first) }
+      client.start_on(:a, records: 0, window: (0, 4))
+      client.read_until_seek(20, 4)
+      expect client.call(ndmp.tape_close) == [ok]
+      match fate {
+        :touched =>
+          write_file("tapes/a.tape", read_file_bytes("tapes/a.tape") else panic("no tape"))
+        :appended => client.append("a", second)
+        :rewritten => client.prepare("a", second)
+        :replaced =>
+          write_file("tapes/a.tape", read_file_bytes("tapes/b.tape") else panic("no tape"))
+        :replaced_by_old => write_file("tapes/a.tape", old_tape(second))
+      }
+
+      expect client.open("a", :read) == ok
+      has_changed = client.has_changed_tape()
+      expect has_changed == match fate {
+        :touched => false
+        :appended => is_old and first_record(earlier) != first_record(earlier + later)
+        :rewritten | :replaced => true
+        :replaced_by_old => not is_old or first_record(earlier) != first_record(later)
+      }
+
+      if not has_changed { expect client.news() == "paused SEEK at 20" }
+      client.abort_job()
+    }
+  })
+}
+
+test "a tape whose first record is rewritten after a file mark is another tape" {
+  with_reels(client => {
+    client.prepare("a", ["|", "abcd"])
+    client.start_on(:a, records: 0, window: (0, 4))
+    client.read_until_seek(20, 4)
+    client.change_tape("a", :write)
+    expect client.mtio(:fsf) == [ok, 0]
+    expect client.write("efgh") == [ok, 4]
+    expect client.mtio(:rew) == [ok, 0]
+    expect client.has_changed_tape()
+  })
+}
+
+test "an old tape opens, takes appends and restores" {
+  with_server(capacity: 16, scene: () => {
+    var client = Client.signed_in("client")
+    write_file("tapes/a.tape", old_tape(["VOL1", "|", "abcd", "efgh"]))
+    client.append("a", ["ijkl"])
+    expect client.contents("a") == ["VOL1", "|", "abcd", "efgh", "ijkl", "|"]
+
+    expect client.open("a", :read) == ok
+    expect client.mtio(:fsf) == [ok, 0]
+    client.start_mover(:restore)
+    for offset in [6, 0] {
+      client.read(offset, 6)
+      expect client.receive_data() == stream[offset..offset + 6]
+    }
+  })
+}
+
 // Any restore by a client that tells the truth
 
 type Offset = Int where 0 <= it < 30
@@ -503,9 +595,7 @@ test "a truthful client gets the bytes that it asks for, in any order of windows
         }
       }
 
-      expect client.call(ndmp.mover_abort) == [ok]
-      expect client.news() == "halted ABORTED"
-      client.end_job()
+      client.abort_job()
     }
   })
 }

@@ -1,4 +1,5 @@
 // Runs the real main on a simulated network, disk and clock.
+import crc
 import server/scenarios
 import ./client
 import ./main
@@ -17,4 +18,18 @@ pub fn with_server<E>(scene: fn() fails E, capacity: Int = 10) {
     files: [("tapes/a.tape", ""), ("tapes/b.tape", ""), ("tapes/c.tape", ""), ("outside.tape", "")],
     () => scene() catch _ { panic("the server didn't answer") },
   )
+}
+
+// The file of an old tape, as the server wrote it before tapes had stamps. "|" is a file mark.
+pub fn old_tape(entries: [Str]) -> List<u8> {
+  var file = List<u8>(), block_number = 0
+  for entry in entries {
+    data = if entry == "|" { "" } else { entry }
+    fields = client.words([data.size, 0, block_number, crc.crc32(0, data)])
+    label = fields + client.words([crc.crc32(0, fields)])
+    file.append(concat([label, data, label]))
+    block_number = if entry == "|" { 0 } else { block_number + 1 }
+  }
+
+  file
 }
