@@ -1,13 +1,11 @@
 # Notes
 
 ## Open questions
-- **How should the server tell that a tape was replaced under the same name?** It compares the first
-  record's size and checksum. A replacement that begins with the same record, and stands at the same
-  place in its file, passes for the old tape. The window that comes with it then doesn't give its
-  place, and the client can get wrong bytes. Tapes with one volume label, or that begin with zeros, are
-  such a case. Giving each tape its own name avoids that. Ruling it out would take an id in the file's
-  layout, which the tapes that already exist don't have. The file's time wouldn't do, since a `touch`
-  or another client's append would then pass for a change of tape.
+- **Should copies of one tape become different tapes once they differ?** They share a start, and
+  appending doesn't make another tape, so they stay the same one. Say that a labeled tape is copied and
+  each copy gets part of a backup. If one then replaces the other in a restore's pause, under the same
+  name and at the same place, the client can get wrong bytes, in spite of rule 10. Comparing the stamps
+  beside the head would catch most of that, but rewriting a tape there would then change it too.
 - **Who may make the data connection?** A listening mover takes whoever connects first, from any
   address and with no sign-in. A stranger who gets there first receives the restore, or has their
   bytes written over the tape, in spite of rule 7. NDMP has no sign-in there. Taking only the client's

@@ -58,8 +58,21 @@ A tape that you move or change with no new window goes on where the last one sto
 EOM pause, the last one's file may have been emptied or cut short. MOVER_CONTINUE then gets
 PRECONDITION_ERR until you set a window.
 
-A tape is known by its name and its first record. So if you replace or rewrite a tape's file in a
-pause, that's a change of tape, unless the new one begins with the same record.
+## Which tapes are the same
+A tape gets a random stamp whenever it's written from its start, and is known by its name, that stamp
+and its first record. So if you move or copy another tape's file into place in a pause, or rewrite the
+tape, that's a change of tape, whatever its records. Touching the file or appending to the tape isn't.
+Close a tape before you replace its file. If you copy over an open one, reading it is an error.
+
+There are two limits, where a replacement that stands at the same place passes for the tape before it.
+Its window is then ignored, and you can get wrong bytes. Giving each tape its own name avoids both.
+
+- **Old tapes,** which were begun before tapes had stamps, still open, restore and take appends. But
+  until one is written from its start, it's known only by its name and its first record.
+- **Copies of one tape** stay the same tape, whatever is written to each after its first record. So
+  label each tape by itself, and don't copy a labeled one.
+
+Earlier versions of the server take a stamped entry for damage.
 
 ## Messages
 | Interface | Built | Left out |

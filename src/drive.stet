@@ -59,7 +59,7 @@ pub fn Drive.status(self) -> DriveStatus {
   claim if @tape is some(tape) and tape.is_loaded {
     result is :loaded(status)
       and status.place.tape == tape.name
-      and status.place.first_label == tape.first_label
+      and status.place.identity == tape.identity
       and status.place.offset == tape.head.offset
       and status.is_writable == tape.is_writable()
       and status.capacity == tape.capacity

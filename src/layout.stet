@@ -1,11 +1,15 @@
 // How a tape is laid out in its file. The file is a row of entries, so an empty file is a blank
-// tape. An entry is a record or a file mark, with the same label on both sides of its data, so that
-// the tape can move in either direction. A label has these big-endian numbers:
+// tape. An entry is a record or a file mark, with a label on each side of its data, so that the
+// tape can move in either direction. A label has these big-endian numbers:
 //
 //     4 bytes  the size of the data, which is 0 for a file mark
-//     8 bytes  how many records lie between the last file mark and this entry
+//     8 bytes  in the front label, a stamp, and in the back one, how many records lie between the
+//              last file mark and this entry
 //     4 bytes  the CRC-32 of the data
 //     4 bytes  the CRC-32 of the 16 bytes above
+//
+// An old tape's entries have no stamps, and have the back label on both sides.
+import clock
 import crc
 
 pub const max_record_size = 1 << 20
@@ -14,12 +18,23 @@ pub const label_size = 20
 pub type RecordSize = Int where 1 <= it <= max_record_size
 pub type DataSize = Int where 0 <= it <= max_record_size
 
-pub data Label { size: DataSize, block_number: Size, checksum: u32 }
+// A random number that tells entries apart from those that were written at any other time. Its top
+// bit is set, so that it can't be taken for a block number.
+pub type Stamp = u64 where it >= 1 << 63
 
-pub fn Label.of(data: [u8], block_number: Size) -> Label {
+pub fn new_stamp() -> Stamp { u64(clock.random_id(Int.max_value())) + (1 << 63) }
+
+pub type Tag = stamp(Stamp) | block_number(Size)
+pub data Label { size: DataSize, tag: Tag, checksum: u32 }
+
+pub fn Label.of(data: [u8], tag: Tag) -> Label {
   require data.size <= max_record_size
 
-  Label { size: data.size, block_number, checksum: crc.crc32(0, data) }
+  Label { size: data.size, tag, checksum: crc.crc32(0, data) }
+}
+
+pub fn Label.stamp(self) -> Stamp? {
+  if @tag is :stamp(stamp) { stamp } else { none }
 }
 
 pub fn Label.is_mark(self) -> Bool { @size == 0 }
@@ -31,7 +46,11 @@ pub fn Label.encode(self) -> List<u8> {
 
   var out = List<u8>()
   out.put_be32(u32(@size))
-  out.put_be64(u64(@block_number))
+  out.put_be64(match @tag {
+    :stamp(stamp) => stamp
+    :block_number(number) => u64(number)
+  })
+
   out.put_be32(@checksum)
   out.put_be32(crc.crc32(0, out))
   out
@@ -41,9 +60,10 @@ pub fn Label.decode(bytes: [u8]) -> Label? {
   claim if result is some(label) { label.size == size_at(bytes, 0) }
 
   if bytes.size != label_size or bytes.be32(16) != crc.crc32(0, bytes[..16]) { return none }
+  tag = try bytes.be64(4)
   Label {
     size: try DataSize.of(try bytes.be32(0)),
-    block_number: try Size.of(try bytes.be64(4)),
+    tag: if Stamp.of(tag) is some(stamp) { :stamp(stamp) } else { :block_number(try Size.of(tag)) },
     checksum: try bytes.be32(12),
   }
 }
@@ -110,18 +130,19 @@ pub fn Position.after(self, label: Label) -> Position {
   }
 }
 
-// Returns none if no such entry can lie before this position.
+// Returns none if no entry with this back label can lie before this position.
 pub fn Position.before(self, label: Label) -> Position? {
+  :block_number(block_number) = label.tag else return none
   Position {
     offset: try Size.of(@offset - label.entry_size()),
     used: try Size.of(@used - label.size),
     file_number: try Size.of(if label.is_mark() { @file_number - 1 } else { @file_number }),
-    block_number: label.block_number,
+    block_number,
   }
 }
 
 pub proof fn a_step_back_undoes_a_step_forward(position: Position, label: Label) {
-  require label.block_number == position.block_number
+  require label.tag == :block_number(position.block_number)
   require position.offset + position.used + position.file_number + position.block_number < 1 << 55
   claim position.after(label).before(label) == position
 }
@@ -137,6 +158,10 @@ test "a label reads back, unless a bit of it is flipped" (label: Label, bit: u8)
 expect Label.decode([0; label_size]) is none
 
 // Tapes outlive the program, so the layout mustn't change by accident.
-expect Label.of("123456789", 2)
+expect Label.of("123456789", :block_number(2))
   .encode()
   .starts_with([0, 0, 0, 9, 0, 0, 0, 0, 0, 0, 0, 2, 0xcb, 0xf4, 0x39, 0x26])
+
+expect Label.of("123456789", :stamp(0x8000_0000_0000_0102))
+  .encode()
+  .starts_with([0, 0, 0, 9, 0x80, 0, 0, 0, 0, 0, 1, 2, 0xcb, 0xf4, 0x39, 0x26])

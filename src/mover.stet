@@ -232,14 +232,18 @@ pub spec fn is_range(span: Span, offset: u64, length: u64) -> Bool {
 }
 
 spec fn Mover.has_same_place(self, drive: DriveStatus) -> Bool {
-  drive is :loaded(tape) and @paused_at == tape.place
+  drive is :loaded(tape) and @has_paused_at(tape.place)
+}
+
+spec fn Mover.has_paused_at(self, place: Place) -> Bool {
+  @paused_at is some(paused) and place.is_on_tape_of(paused) and place.offset == paused.offset
 }
 
 // Where a client that continues a restore is saying that the tape is in the stream, by the rules in
 // README.md. It says nothing if the place is known and the tape is where the mover paused.
 pub spec fn Mover.stated_place(self, place: Place) -> Int? {
   some(:restore(job)) = @transfer else return none
-  if job.is_place_known and @paused_at == place { return none }
+  if job.is_place_known and @has_paused_at(place) { return none }
   if @new_window is some(window) { window.start } else { job.head }
 }
 
@@ -293,8 +297,8 @@ fn Mover.begin_read(edit self, offset: u64, length: u64) {
 fn Mover.resume(edit self, drive: DriveStatus) {
   tape = usable_tape(drive, @mode() else panic("a paused mover has a transfer"))
   is_past_end = @has_gone_past_end(tape.place)
+  was_tape_moved = @has_left_pause(tape.place)
   if edit @transfer is some(:restore(job)) {
-    was_tape_moved = @paused_at != tape.place
     head = job.head_after_pause(was_tape_moved, @new_window)
     if head != job.head { check_record_boundary(head, @record_size) }
 
@@ -313,13 +317,17 @@ fn Mover.resume(edit self, drive: DriveStatus) {
   @phase = :active
 }
 
+// Whether the tape has been moved or changed since the mover paused.
+fn Mover.has_left_pause(self, place: Place) -> Bool {
+  paused = @paused_at else return true
+  not place.is_on_tape_of(paused) or place.offset != paused.offset
+}
+
 // Whether the mover paused at the end of a tape or a file, and has been given a later one.
 fn Mover.has_gone_past_end(self, place: Place) -> Bool {
   @phase is :paused(:end_of_media | :end_of_file)
     and @paused_at is some(end)
-    and (place.tape != end.tape
-      or place.first_label != end.first_label
-      or place.offset > end.offset)
+    and (not place.is_on_tape_of(end) or place.offset > end.offset)
 }
 
 fn usable_tape(drive: DriveStatus, mode: Mode) -> TapeStatus {

@@ -121,7 +121,7 @@ pub fn Pump.step(edit self, edit drive: Drive, edit control: Connection) {
     drive.tape is some(tape)
       and @mover.paused_at is some(place)
       and place.tape == tape.name
-      and place.first_label == tape.first_label
+      and place.identity == tape.identity
       and place.offset == tape.head.offset
       and @mover.new_window is none
   }

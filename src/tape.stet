@@ -2,7 +2,9 @@
 // fault.
 import io
 import tasks
-import ./layout { has_data_at, has_entry_at, label_size, max_record_size, size_at, Label, Position }
+import ./layout {
+  has_data_at, has_entry_at, label_size, max_record_size, size_at, Label, Position, Stamp,
+}
 import ./refusal { Refusal }
 
 // File marks use none of the capacity, so that a full tape can still be given one. This keeps them
@@ -13,11 +15,15 @@ pub const max_marks = 100_000
 // tape could have been opened for writing, and a protected one couldn't.
 type Medium = protected(io.File) | read_only(io.File) | writable(io.Appender)
 
+// What tells apart tapes that have had the same name: the stamp of the first entry, which an old or
+// blank tape lacks, and the front label of the first record, if there is one.
+pub data Identity { stamp: Stamp? = none, first_label: List<u8> = [] }
+
 pub type Tape {
   pub readonly name: Text,
-  // The label of the first record, if there is one. It has the record's checksum, so it tells apart
-  // tapes that have had the same name. A file mark's label wouldn't.
-  pub readonly first_label: List<u8> = [],
+  pub readonly identity: Identity = Identity {},
+  // The stamp for what's written. It's new at each opening, and at each write at the tape's start.
+  pub readonly stamp: Stamp,
   pub readonly capacity: Size,
   pub readonly head: Position = Position {},
   pub readonly is_loaded: Bool = true,
@@ -74,8 +80,8 @@ pub fn Tape.open(path: Path, capacity: Size, is_writable: Bool) -> Tape {
     }
   }
 
-  var tape = Tape { name: path.display(), capacity, medium }
-  tape.first_label = tape.read_first_label()
+  var tape = Tape { name: path.display(), stamp: layout.new_stamp(), capacity, medium }
+  tape.identity = Identity { stamp: tape.stamp_at(0), first_label: tape.read_first_label() }
   tape
 }
 
@@ -117,14 +123,27 @@ pub fn Tape.is_writable(self) -> Bool { @medium is :writable(_) }
 pub fn Tape.is_protected(self) -> Bool { @medium is :protected(_) }
 
 // Which tape this is, and where its head stands.
-pub data Place { tape: Text, first_label: List<u8> = [], offset: Size }
+pub data Place { tape: Text, identity: Identity = Identity {}, offset: Size }
 
 pub fn Tape.place(self) -> Place {
-  claim result.tape == @name
-    and result.first_label == @first_label
-    and result.offset == @head.offset
+  claim result.tape == @name and result.identity == @identity and result.offset == @head.offset
 
-  Place { tape: @name, first_label: @first_label, offset: @head.offset }
+  Place { tape: @name, identity: @identity, offset: @head.offset }
+}
+
+// A tape that had only file marks is still the same once it has a record, if its stamp shows that.
+pub fn Place.is_on_tape_of(self, earlier: Place) -> Bool {
+  claim if result {
+    @tape == earlier.tape and @identity.stamp == earlier.identity.stamp
+  }
+
+  claim if @tape == earlier.tape and @identity == earlier.identity { result }
+
+  was = earlier.identity
+  had_only_marks = was.stamp is not none and was.first_label.is_empty()
+  @tape == earlier.tape
+    and @identity.stamp == was.stamp
+    and (had_only_marks or @identity.first_label == was.first_label)
 }
 
 // A tape that was written with a larger capacity may hold more than this one allows.
@@ -186,17 +205,19 @@ fn Tape.write_entry(edit self, data: [u8]) {
   }
 
   @erase_rest()
-  label = Label.of(data, @head.block_number)
-  encoded = label.encode()
+  if @head.offset == 0 { @stamp = layout.new_stamp() }
+  label = Label.of(data, :block_number(@head.block_number))
+  front = Label { ..label, tag: :stamp(@stamp) }.encode()
   if edit @medium is :writable(log) {
-    log.add(concat([encoded, data, encoded])) catch e { fail disk_failure(e) }
+    log.add(concat([front, data, label.encode()])) catch e { fail disk_failure(e) }
   } else {
     panic("the callers refuse a read-only tape")
   }
 
   prove @head == old @head
+  if @head.offset == 0 { @identity.stamp = @stamp }
   if @head.used == 0 {
-    @first_label = if label.is_mark() { [] } else { encoded }
+    @identity.first_label = if label.is_mark() { [] } else { front }
   }
 
   @head = @head.after(label)
@@ -268,20 +289,22 @@ pub fn Tape.read_record(edit self) -> List<u8> {
   (label, next) = @peek(:forward)
   if label.is_mark() { fail Refusal.end_of_file }
   record = @read_bytes(@head.offset + label_size, label.size)
-  if Label.of(record, label.block_number) != label { fail @damage() }
+  if Label.of(record, label.tag) != label { fail @damage() }
   @move_to(next)
   record
 }
 
-// Returns the label of the entry beside the head, and the position on its far side.
+// Returns the back label of the entry beside the head, and the position on its far side.
 fn Tape.peek(self, direction: Direction) -> (Label, Position) {
   match direction {
     :forward => {
       if @head.offset == @file_size() { fail Refusal.end_of_media }
-      label = @read_label(@head.offset)
+      front = @read_label(@head.offset)
+      label = Label { ..front, tag: :block_number(@head.block_number) }
       next = @head.after(label)
       is_whole = @read_label(next.offset - label_size) == label
-      if not is_whole or label.block_number != @head.block_number { fail @damage() }
+      if not is_whole or (front.stamp() is none and front != label) { fail @damage() }
+      @check_not_replaced(front)
       (label, next)
     }
     :backward => {
@@ -290,6 +313,21 @@ fn Tape.peek(self, direction: Direction) -> (Label, Position) {
       (label, @head.before(label) else fail @damage())
     }
   }
+}
+
+// A copy over the file ignores its lock. An entry with the first one's stamp is this tape's, and
+// for any other it takes a look at the file's start to tell.
+fn Tape.check_not_replaced(self, front: Label) {
+  if front.stamp() != @identity.stamp and @stamp_at(0) != @identity.stamp {
+    Log.line("the tape {@name} was replaced while it was open")
+    fail Refusal.io
+  }
+}
+
+// Returns none unless a sound label with a stamp is there.
+fn Tape.stamp_at(self, offset: Size) -> Stamp? {
+  bytes = @file().read_exact(offset, label_size) catch e { fail disk_failure(e) }
+  (try Label.decode(try bytes)).stamp()
 }
 
 fn Tape.read_label(self, offset: Int) -> Label {

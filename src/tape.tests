@@ -1,6 +1,7 @@
 import file_details
 import system { FakeDisk }
 import ./reply
+import ./scene
 
 fn disk_with_blank_tape() -> FakeDisk {
   var disk = FakeDisk.new()
@@ -104,30 +105,28 @@ table Entry | data: Str {
 
 type Entries = List<Entry> where it.size <= 4
 
-// Writes over the tape, and returns its place at the start.
-fn place_after_writing(entries: [Entry]) -> Place {
-  var tape = open()
-  for entry in entries {
-    if entry is :mark { tape.write_marks(1) } else { tape.write_record(entry.data) }
+// Writes over the tape twice in one opening, and returns its place at the start after each time.
+fn places_after_writing(entries: [Entry]) -> List<Place> {
+  var tape = open(), places = List<Place>()
+  for _ in 0..2 {
+    for entry in entries {
+      if entry is :mark { tape.write_marks(1) } else { tape.write_record(entry.data) }
+    }
+
+    tape.rewind()
+    places.push(tape.place())
   }
 
-  tape.rewind()
-  tape.place()
+  places
 }
 
-fn first_record(entries: [Entry]) -> Entry? { entries.first_where(entry => entry is not :mark) }
-
-test "a tape is known by its first record, whether it's just been written or is opened again" (
-  earlier: Entries,
-  later: Entries,
+test "a tape is the same when it's opened again, and another when it's written from its start" (
+  entries: Entries,
 ) {
   // Writing nothing would leave the earlier tape.
-  (first, second) = (earlier + [Entry.mark], later + [Entry.mark])
-  first_place = place_after_writing(first)
-  expect open().place() == first_place
-  second_place = place_after_writing(second)
-  expect open().place() == second_place
-  expect (first_place == second_place) == (first_record(first) == first_record(second))
+  places = places_after_writing(entries + [Entry.mark])
+  expect open().place() == places[1]
+  expect not places[1].is_on_tape_of(places[0])
 }
 
 // The claims about restores suppose this of a tape, so they'd say nothing if no real tape met it.
@@ -182,8 +181,17 @@ test "a full tape takes a file mark, but not too many" {
   expect tape.head.file_number == 1
 }
 
+// Leaves these records and a file mark on the tape, in the old layout or the new.
+fn record_in_either_layout(records: [Str]) {
+  if each(false, true) {
+    Fs.files["a.tape"] = scene.old_tape(records + ["|"])
+  } else {
+    record_all(records)
+  }
+}
+
 test "a record that's changed or cut short at any byte is an error" {
-  record_all(["abc", "def"])
+  record_in_either_layout(["abc", "def"])
   at = each(43..86)
   is_cut = at > 43 and each(true, false)
   edit bytes = Fs.files.get("a.tape") else panic("no tape")
@@ -200,7 +208,7 @@ test "a record that's changed or cut short at any byte is an error" {
 }
 
 test "an entry that's missing, repeated or out of place is an error, though its labels are sound" {
-  record_all(["abc", "def", "ghi"])
+  record_in_either_layout(["abc", "def", "ghi"])
   bytes = copy Fs.files.get("a.tape") else panic("no tape")
   (first, second, third, mark) = (bytes[..43], bytes[43..86], bytes[86..129], bytes[129..])
   damaged = each(
