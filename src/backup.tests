@@ -1,7 +1,7 @@
 // What a client may write while its backup is paused.
 import server/scenarios { close, read_file_bytes, write_file }
 import ./client as ndmp { Client, ok, precondition }
-import ./scene { with_server }
+import ./scene { old_tape, with_server }
 
 with scenarios
 
@@ -76,5 +76,162 @@ test "a backup that's spaced back only goes on once it's spaced forward again" {
     expect client.mtio(:fsr) == [ok, 0]
     client.finish_backup()
     expect client.contents("a") == ["abcd", "efgh", "ijkl", "mnop", "|"]
+  })
+}
+
+// Anything that happens in a backup's pauses
+
+type Reel = a | b | c
+type Few = Int where 0 <= it <= 4
+
+// A number counts entries back from the tape's end. The last four steps happen to the file while
+// it's closed, and `overwrite` is another session's.
+type Action =
+  | resume
+  | label
+  | mark
+  | space_back
+  | go_to(Few)
+  | load(Reel)
+  | empty
+  | cut(Few)
+  | copy_of(Reel)
+  | overwrite(Few)
+
+type Actions = List<Action> where 12 <= it.size <= 30
+
+// All records are alike, so that their bytes can't tell the server whose they are.
+const record = "0000"
+
+// `is_kept` is true of the backup's records, and of what lies between two from one opening.
+data Entry { is_mark: Bool = false, is_kept: Bool = false }
+
+type Model {
+  tapes: List<List<Entry>>,
+  reel: Reel = :a,
+  at: Int = 0,
+  owes_mark: Bool = false,
+  first_kept: Int? = none,  // where the backup first wrote in this opening
+  position: Int = 0,
+}
+
+fn Model.tape(self) -> edit List<Entry> { @tapes[Int(@reel)] }
+
+fn Model.path(self) -> Text { "tapes/{@reel.name}.tape" }
+
+fn Model.back_from_end(self, count: Int) -> Int { max(@tape().size - count, 0) }
+
+fn Model.write(edit self, entry: Entry) {
+  edit entries = @tapes[Int(@reel)]
+  entries.truncate(@at)
+  entries.push(entry)
+  (@at, @owes_mark) = (@at + 1, not entry.is_mark)
+}
+
+fn Model.expect_record(edit self, edit client: Client) {
+  @position += 4
+  expect client.news() == "paused EOW at {@position}"
+  first = @first_kept else @at
+  @write(Entry {})
+  @first_kept = first
+  for index in first..@at { @tapes[Int(@reel)][index].is_kept = true }
+}
+
+fn Model.rewind(edit self) {
+  if @owes_mark { @write(Entry { is_mark: true }) }
+  @at = 0
+}
+
+fn Model.space_to(edit self, edit client: Client, at: Int) {
+  for entry in @tape()[..at] {
+    expect client.mtio(if entry.is_mark { :fsf } else { :fsr }) == [ok, 0]
+  }
+
+  @at = at
+}
+
+fn Model.act(edit self, edit client: Client, action: Action) {
+  answer = if @tape()[@at..].any(entry => entry.is_kept) { precondition } else { ok }
+  match action {
+    :resume => {
+      expect client.set_window(@position, 4) == ok
+      expect client.call(ndmp.mover_continue) == [answer]
+      if answer == ok { @expect_record(edit client) }
+    }
+    :label | :mark => {
+      is_mark = action is :mark
+      expect (if is_mark { client.mtio(:eof) } else { client.write(record) })[0] == answer
+      if answer == ok { @write(Entry { is_mark }) }
+    }
+    :space_back => if client.mtio(:bsr) == [ok, 0] { (@at, @owes_mark) = (@at - 1, false) }
+    :go_to(count) => {
+      expect client.mtio(:rew) == [ok, 0]
+      @rewind()
+      @space_to(edit client, @back_from_end(count))
+    }
+    else => {
+      @close(edit client)
+      @act_on_shelf(action)
+      expect client.open(@reel.name, :write) == ok
+    }
+  }
+}
+
+fn Model.close(edit self, edit client: Client) {
+  expect client.call(ndmp.tape_close) == [ok]
+  @rewind()
+  @first_kept = none
+}
+
+fn Model.act_on_shelf(edit self, action: Action) {
+  match action {
+    :load(reel) => @reel = reel
+    :empty => @cut(0)
+    :cut(count) => @cut(@back_from_end(count))
+    :copy_of(reel) => {
+      write_file(@path(), read_file_bytes("tapes/{reel.name}.tape") else panic("no tape"))
+      @tapes[Int(@reel)] = @tapes[Int(reel)]
+    }
+    :overwrite(count) => {
+      var other = Client.signed_in("other")
+      expect other.open(@reel.name, :write) == ok
+      @space_to(edit other, @back_from_end(count))
+      expect other.write(record) == [ok, 4]
+      @write(Entry {})
+      @close(edit other)
+      close(other.name)
+    }
+    else => panic("that takes an open tape")
+  }
+}
+
+fn Model.cut(edit self, size: Int) {
+  @tapes[Int(@reel)].truncate(size)
+  file = read_file_bytes(@path()) else panic("no tape")
+  write_file(@path(), file[..@tape().sum(entry => if entry.is_mark { 40 } else { 44 })])
+}
+
+test "a paused backup's client may write exactly where none of its records lie ahead" (
+  actions: Actions,
+) {
+  with_server(capacity: 1000, scene: () => {
+    // Tape a is blank, and b and c are old tapes that look the same.
+    used: List<Entry> = [Entry {}, Entry {}, Entry { is_mark: true }]
+    var client = Client.signed_in("client"), model = Model { tapes: [[], used, used] }
+    for name in ["b", "c"] {
+      write_file("tapes/{name}.tape", old_tape([record, record, "|"]))
+    }
+
+    expect client.set_window(0, 4) == ok
+    client.begin(:backup, "a")
+    client.send_data(record.repeat(actions.size + 2))
+    model.expect_record(edit client)
+    for action in actions { model.act(edit client, action) }
+
+    model.close(edit client)
+    for reel in Reel.all {
+      expect client.contents(reel.name).join(" ")
+        == model.tapes[Int(reel)].map(entry => if entry.is_mark { "|" } else { record }).join(" ")
+    }
   })
 }
