@@ -10,9 +10,6 @@
   address and with no sign-in. A stranger who gets there first receives the restore, or has their
   bytes written over the tape, in spite of rule 7. NDMP has no sign-in there. Taking only the client's
   address and `--data-servers` would narrow that, but a job from a third host would then need listing.
-- **Should a backup refuse to write over its own records?** A client that's asked for a tape and opens
-  the full one again is at its start, as with a real drive. The backup erases what it wrote there, and
-  ends with no error, in spite of rule 1. Refusing that would also refuse a deliberate overwrite.
 
 ## Rules that must always hold
 1. A backup puts every byte that I send on tape once, in order, however often it pauses.
@@ -68,6 +65,10 @@ The mover
   and with ILLEGAL_ARGS_ERR in a pause.
 - A stream that ends partway through a record ends with a short one, which isn't padded.
 - At a window's edge a backup pauses with EOW, and a restore with SEEK.
+- Before a paused backup's own records, a write of no bytes or no marks still succeeds, and a tape
+  that can't be written gets its usual error. Any other write gets PRECONDITION_ERR, even if it wouldn't fit.
+- If a tape is cut in a backup's pause, what's left of its records is still kept. So are the client's
+  labels and marks that lay between two of them, unless it had closed the tape between those two.
 - A backup pauses only when it has more to write, so one that just fills its window or tape doesn't.
 - A full or failing disk halts a backup with MEDIA_ERROR. Records since the last pause may then be
   lost, though `bytes_moved` counts them.

@@ -38,6 +38,16 @@ That prints:
 NDMP sends passwords and data in the clear, and a listening mover takes whoever connects to it
 first. So keep the server on a network that you trust.
 
+## A paused backup keeps its records
+While your backup is paused, its tape may stand before a record that it wrote, as when you open a
+full tape again. There, MOVER_CONTINUE, writing a record and writing file marks get PRECONDITION_ERR.
+Nothing is erased, and the mover stays paused. That holds for each tape that the backup has used, old
+or new, and for a link to it or a copy of it.
+
+You can still read and space there, and write anywhere after the backup's last record on that tape. A
+tape whose file has been emptied, or replaced by another tape, is accepted. Once the mover halts, you
+may overwrite anything. **Other sessions aren't held back:** they can overwrite any tape that you've closed.
+
 ## Where a restore takes the tape to be
 A tape doesn't record which part of the stream it holds, so the server can't check what you say of
 its place. If that's untrue, you get the wrong bytes with no error. A window that isn't empty is

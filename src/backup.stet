@@ -1,6 +1,6 @@
 // A backup's rules: how the stream is cut into records, and what the mover does next. A record
 // stays here until it's on a tape, so a pause can neither lose it nor split it.
-import ./layout { RecordSize }
+import ./layout { Extent, RecordSize, Stamp }
 import ./span { Span }
 
 pub type Backup {
@@ -9,6 +9,7 @@ pub type Backup {
   pub readonly position: u64,  // where `record` begins in the stream
   pub readonly record: List<u8> = [],
   pub readonly has_ended: Bool = false,
+  pub readonly extents: List<Extent> = [],  // where its records are, with one for each stamp
   pub readonly received: ProofOnly<List<u8>> = proof_only([]),
   pub readonly written: ProofOnly<List<u8>> = proof_only([]),
 }
@@ -70,9 +71,15 @@ pub fn Backup.receive(edit self, bytes: [u8]) {
 
 pub fn Backup.end_stream(edit self) { @has_ended = true }
 
-// Call this once `record` is on the tape.
-pub fn Backup.mark_written(edit self) {
+// Call this once `record` is on the tape, as the entry with this stamp at this offset.
+pub fn Backup.mark_written(edit self, stamp: Stamp, offset: Size) {
   claim @written == old @written + old @record
+
+  if edit @extents.last() is some(extent) and extent.stamp == stamp {
+    extent.last = offset
+  } else {
+    @extents.push(Extent { stamp, first: offset, last: offset })
+  }
 
   @written = proof_only(@written + @record)
   @position += u64(@record.size)
@@ -88,7 +95,7 @@ test "a record waits at the window's edge, and the last one may be short" {
   expect backup.next_step(first) == :receive(1)
   backup.receive("d")
   expect backup.next_step(first) == :write
-  backup.mark_written()
+  backup.mark_written(1 << 63, 0)
   expect backup.next_step(first) == :receive(4)
 
   backup.receive("e")
@@ -96,7 +103,7 @@ test "a record waits at the window's edge, and the last one may be short" {
   expect backup.next_step(first) == :pause_at_window
   second = Span { start: 4, end: 8 }
   expect backup.next_step(second) == :write and backup.record == "e"
-  backup.mark_written()
+  backup.mark_written(1 << 63, 44)
   expect backup.next_step(second) == :finish and backup.bytes_moved() == 5
 }
 

@@ -79,6 +79,57 @@ test "a backup that's spaced back only goes on once it's spaced forward again" {
   })
 }
 
+// Leaves a backup paused with "abcd efgh |" on tape a, and that tape closed.
+fn with_full_tape<E>(scene: fn(edit Client) fails E) {
+  with_server(() => {
+    var client = Client.signed_in("client")
+    client.begin(:backup, "a")
+    client.send_stream(12)
+    expect client.news() == "paused EOM at 8"
+    expect client.call(ndmp.tape_close) == [ok]
+    scene(edit client)
+  })
+}
+
+test "before a backup's records, requests that write nothing are answered as usual" {
+  with_full_tape(client => {
+    expect client.call(ndmp.mover_continue) == [ndmp.device_not_open]
+    expect client.open("a", :read) == ok
+    expect client.call(ndmp.mover_continue) == [ndmp.permission]
+    expect client.write("x") == [ndmp.permission, 0]
+
+    client.change_tape("a", :write)
+    expect client.write("") == [ok, 0]
+    expect client.mtio(:eof, 0) == [ok, 0]
+    expect client.request(ndmp.tape_read, ndmp.words([4])).body.ends_with("abcd")
+    expect client.mtio(:off) == [ok, 0]
+    expect client.call(ndmp.mover_continue) == [ndmp.no_tape_loaded]
+    expect client.call(ndmp.tape_close) == [ok]
+    expect client.contents("a") == ["abcd", "efgh", "|"]
+  })
+}
+
+test "a damaged label doesn't lay a backup's other records open" {
+  at = each(0, 44)
+  with_full_tape(client => {
+    var bytes = read_file_bytes("tapes/a.tape") else panic("no tape")
+    bytes[at] ^= 1
+    write_file("tapes/a.tape", bytes)
+    expect client.open("a", :write) == ok
+    client.expect_no_writing()
+  })
+}
+
+test "once the mover halts, its records may be overwritten" {
+  (code, news) = each((ndmp.mover_abort, "halted ABORTED"), (ndmp.mover_close, "halted CLOSED"))
+  with_full_tape(client => {
+    expect client.open("a", :write) == ok
+    expect client.call(code) == [ok]
+    expect client.news() == news
+    expect client.write("LBL1") == [ok, 4]
+  })
+}
+
 // Anything that happens in a backup's pauses
 
 type Reel = a | b | c

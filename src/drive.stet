@@ -1,6 +1,6 @@
 // A session's tape drive, which holds at most one tape, and NDMP's tape interface to it.
 import io
-import ./layout { max_record_size }
+import ./layout { max_record_size, Extent }
 import ./mover { DriveStatus, TapeStatus }
 import ./refusal { Refusal }
 import ./reply
@@ -76,6 +76,11 @@ pub fn Drive.status(self) -> DriveStatus {
     is_writable: tape.is_writable(),
     capacity: tape.capacity,
   })
+}
+
+// A drive that can't write at all erases nothing, and has its own refusal for a write.
+pub fn Drive.would_erase(self, extents: [Extent]) -> Bool {
+  @tape is some(tape) and tape.is_loaded and tape.is_writable() and tape.stands_before(extents)
 }
 
 pub fn Drive.sync(edit self) {

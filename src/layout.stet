@@ -110,6 +110,10 @@ pub spec fn stream_precedes(file: [u8], offset: Int, stream: [u8], from: Int, to
     and stream_precedes(file, start, stream, from, to - size)
 }
 
+// A row of entries that have one stamp. `first` and `last` are the offsets at which the outer two
+// begin. A write erases all that follows it, so what's left of a row is always its beginning.
+pub data Extent { stamp: Stamp, first: Size, last: Size }
+
 // Positions
 
 // A place between two entries. `offset` is where that is in the file, and `used` counts only the

@@ -76,6 +76,17 @@ pub fn Request.needs_sign_in(self) -> Bool {
   self is not :open(_) | :sign_in(_, _) | :close | :auth_attributes | :server_info
 }
 
+// Whether it writes where a paused backup's tape stands, or lets the backup do so. The mark that a
+// close or a rewind may add comes straight after a write, so there's nothing for it to erase.
+pub fn Request.leads_to_write(self) -> Bool {
+  match self {
+    :tape(:write(record)) => not record.is_empty()
+    :tape(:operate(:write_marks, count)) => count > 0
+    :mover(:command(:resume)) => true
+    else => false
+  }
+}
+
 pub fn parse(kind: Kind, body: [u8]) -> Request {
   var reader = xdr.Reader(body)
   match kind {

@@ -71,6 +71,7 @@ pub fn Session.run(edit self, request: Request) -> List<u8> fails Refusal {
   }
 
   if request.needs_sign_in() and not @is_signed_in { fail Refusal.not_authorized }
+  if request.leads_to_write() and @would_erase_backup() { fail Refusal.precondition }
   match request {
     :open(version) => @agree_version(version)
     :sign_in(user, password) => @sign_in(user, password)
@@ -87,6 +88,13 @@ pub fn Session.run(edit self, request: Request) -> List<u8> fails Refusal {
   }
 
   []
+}
+
+// Whether a backup is paused, and the tape stands before a record that it wrote.
+fn Session.would_erase_backup(self) -> Bool {
+  @pump.mover.phase is :paused(_)
+    and @pump.mover.transfer is some(:backup(job))
+    and @drive.would_erase(job.extents)
 }
 
 fn Session.agree_version(edit self, version: u32) {

@@ -3,7 +3,7 @@
 import io
 import tasks
 import ./layout {
-  has_data_at, has_entry_at, label_size, max_record_size, size_at, Label, Position, Stamp,
+  has_data_at, has_entry_at, label_size, max_record_size, size_at, Extent, Label, Position, Stamp,
 }
 import ./refusal { Refusal }
 
@@ -154,6 +154,21 @@ pub spec fn Tape.has_room_for(self, size: Int) -> Bool {
 }
 
 // Writing
+
+// Whether a write here would erase part of one of these extents. It goes by the stamps in the file,
+// so it holds for an old tape, and under any name.
+pub fn Tape.stands_before(self, extents: [Extent]) -> Bool {
+  if extents.is_empty() or @head.offset >= @file_size() { return false }
+  for extent in extents {
+    if extent.last < @head.offset { continue }
+
+    // It looks at both ends, since a cut may have taken the last, or damage may hide the nearest.
+    nearest = max(@head.offset, extent.first)
+    if @stamp_at(extent.last) == extent.stamp or @stamp_at(nearest) == extent.stamp { return true }
+  }
+
+  false
+}
 
 // As on a real tape, a write erases all that follows it. It's durable after `sync`.
 pub fn Tape.write_record(edit self, record: [u8]) {

@@ -84,8 +84,9 @@ pub fn step_backup(
       :broken => return :halt(:connection_error)
     }
     :write => {
+      offset = tape.head.offset
       tape.write_record(job.record) catch refusal { return at_tape_failure(refusal) }
-      job.mark_written()
+      job.mark_written(tape.stamp, offset)
     }
     :pause_at_window => return :pause(:end_of_window)
     :finish => return :halt(:connection_closed)
