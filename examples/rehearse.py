@@ -37,8 +37,8 @@ class Refused(Exception):
 
 
 class Client:
-    def __init__(self, address, user, password):
-        self.socket = socket.create_connection(address, timeout=60)
+    def __init__(self, address, user, password, source_address=None):
+        self.socket = socket.create_connection(address, timeout=60, source_address=source_address)
         self.input = self.socket.makefile("rb")
         self.sequence, self.notices = 0, []
         self.receive()  # the greeting

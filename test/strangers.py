@@ -1,12 +1,15 @@
 #!/usr/bin/env python3
 """Tries data connections from other addresses. A scene can't, since all its clients have one."""
 import contextlib
+import itertools
 import os
 import pathlib
+import signal
 import socket
 import struct
 import subprocess
 import sys
+import threading
 
 sys.dont_write_bytecode = True
 sys.path.insert(0, str(pathlib.Path(__file__).resolve().parent.parent / "examples"))
@@ -31,15 +34,15 @@ def server(*options):
         )
     try:
         assert process.stdout.readline().startswith(b"listening on")
-        yield
+        yield process
     finally:
         process.kill()
         process.wait()
 
 
-def listen(mode):
+def listen(mode, source="127.0.0.1"):
     """Returns a client whose mover listens with "abcd" on its tape, and the mover's port."""
-    client = ndmp.Client(("127.0.0.1", PORT), "ann", PASSWORD)
+    client = ndmp.Client(("127.0.0.1", PORT), "ann", PASSWORD, (source, 0))
     client.open("a", BACKUP)
     client.call(ndmp.TAPE_WRITE, opaque(b"abcd"))
     rewind(client)
@@ -102,6 +105,34 @@ def a_stranger_is_dropped_unless_it_is_listed():
             expect_served(*listen(mode), "127.0.0.2", mode)
 
 
+def only_the_client_and_listed_addresses_are_served():
+    hosts = ["127.0.0.1", "127.0.0.2", "127.0.0.21", "127.1.0.2"]
+    for listed in [[], ["127.0.0.1"], ["127.0.0.2:9"], ["127.0.0.21", "127.1.0.2:65535"]]:
+        with server(*([f"--data-servers={','.join(listed)}"] if listed else [])):
+            for own, mode in itertools.product(hosts, [BACKUP, RESTORE]):
+                allowed = {own} | {entry.split(":")[0] for entry in listed}
+                for peer in sorted(allowed):
+                    client, port = listen(mode, own)
+                    for stranger in sorted(set(hosts) - allowed):
+                        expect_dropped(client, port, stranger)
+                    expect_served(client, port, peer, mode)
+
+
+def strangers_in_the_queue_do_not_hold_up_a_read():
+    with server() as process:
+        client, port = listen(RESTORE)
+
+        # While the server is stopped, the connections and the request all have to wait.
+        process.send_signal(signal.SIGSTOP)
+        os.waitpid(process.pid, os.WUNTRACED)
+        for _ in range(100):
+            connect(port, "127.0.0.2").close()
+        threading.Timer(0.5, process.send_signal, [signal.SIGCONT]).start()
+        expect_served(client, port, "127.0.0.1", RESTORE)
+
+
 os.mkdir("tapes")
 pathlib.Path("tapes/a.tape").touch()
 a_stranger_is_dropped_unless_it_is_listed()
+only_the_client_and_listed_addresses_are_served()
+strangers_in_the_queue_do_not_hold_up_a_read()
