@@ -6,10 +6,6 @@
   each copy gets part of a backup. If one then replaces the other in a restore's pause, under the same
   name and at the same place, the client can get wrong bytes, in spite of rule 10. Comparing the stamps
   beside the head would catch most of that, but rewriting a tape there would then change it too.
-- **Who may make the data connection?** A listening mover takes whoever connects first, from any
-  address and with no sign-in. A stranger who gets there first receives the restore, or has their
-  bytes written over the tape, in spite of rule 7. NDMP has no sign-in there. Taking only the client's
-  address and `--data-servers` would narrow that, but a job from a third host would then need listing.
 
 ## Rules that must always hold
 1. A backup puts every byte that I send on tape once, in order, however often it pauses.
@@ -59,6 +55,7 @@ The mover
   MOVER_CLOSE works only while it's paused.
 - `seek_position` is the stream offset of the next byte to move.
 - MOVER_CONNECT takes up to 64 addresses. One that `--data-servers` doesn't list counts as unreachable.
+- A listening mover resets a stranger's connection. A host's name in `--data-servers` matches nobody.
 - A backup starts at its window's offset, which has to be a multiple of the record size. A window has
   to include the next offset to write, or end there, and leave room for a whole number of records.
   Otherwise it's refused: with PRECONDITION_ERR at the start, as is a record size over the capacity,

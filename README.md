@@ -33,10 +33,14 @@ That prints:
 | `--listen HOST:PORT` | Where clients connect. The mover listens on the same host, at a free port |
 | `--tapes FOLDER` | The folder of tapes. A file that the server may not write is write-protected |
 | `--capacity BYTES` | How many bytes of records a tape holds. The default is 1 GiB |
-| `--data-servers IP[:PORT],…` | Where MOVER_CONNECT may connect. The default is nowhere |
+| `--data-servers IP[:PORT],…` | Where MOVER_CONNECT may connect, and who besides the client may connect to a listening mover. The default is none |
 
-NDMP sends passwords and data in the clear, and a listening mover takes whoever connects to it
-first. So keep the server on a network that you trust.
+A listening mover takes a connection only from the IP address that the client's own connection comes
+from, or one that `--data-servers` lists, whatever its port. So a data server on a third host needs
+listing. Any other connection is dropped and logged, and the mover goes on listening.
+
+A data connection has no sign-in, so anyone at an allowed address is trusted. NDMP also sends passwords
+and data in the clear, so keep the server on a network that you trust.
 
 ## A paused backup keeps its records
 While your backup is paused, its tape may stand before a record that it wrote, as when you open a

@@ -1,6 +1,6 @@
 // The mover's data connection. A session has one task, so each wait here gives way as soon as a
 // request arrives on the control connection. A wait that gives way has lost nothing.
-import addr
+import addr { Addr }
 import net { Conn, LocalPort }
 import sockets { Sockets }
 import tasks
@@ -10,11 +10,13 @@ import ./refusal { Refusal }
 // NDMP version 4 has only IPv4 addresses.
 pub data Address { ip: u32, port: u16 }
 
-// `socket` is a listener until a peer connects.
-pub type Link { pub readonly address: Address, socket: Conn }
+// `socket` is a listener until a peer connects from one of the `trusted` addresses.
+pub type Link { pub readonly address: Address, socket: Conn, trusted: List<Addr> = [] }
 
-// Listens at a free port. The address has the IP at which the client reached this server.
-pub fn Link.listen(host: Host, control: Conn) -> Link {
+// Listens at a free port, for the client or a data server. The address has the IP at which the
+// client reached this server.
+pub fn Link.listen(host: Host, data_servers: [Url], control: Conn) -> Link {
+  client = peer_ip(control) else fail Refusal.connect
   local = Sockets.local_address(control)?.endpoint() else fail Refusal.connect
   :v4(ip) = local.address.unmapped() else fail Refusal.not_supported
   socket = net.listen(host, 0) catch e {
@@ -23,8 +25,14 @@ pub fn Link.listen(host: Host, control: Conn) -> Link {
   }
 
   port = LocalPort.of_conn(socket) else panic("a TCP listener has a port")
-  Link { address: Address { ip, port: u16(port) }, socket }
+  trusted = data_servers.filter_map(server => listed_ip(server)) + [client]
+  Link { address: Address { ip, port: u16(port) }, socket, trusted }
 }
+
+fn peer_ip(socket: Conn) -> Addr? { (try Sockets.peer_address(socket)?.endpoint()).address }
+
+// Returns none for a host's name, which `dial` never matches either.
+fn listed_ip(server: Url) -> Addr? { addr.parse((try net.destination(server)).host) }
 
 // Connects to the first of the addresses that the operator allows and that answers.
 pub fn Link.connect(allowed: [Url], addresses: [Address]) -> Link {
@@ -42,27 +50,52 @@ pub fn Link.connect(allowed: [Url], addresses: [Address]) -> Link {
 }
 
 fn dial(allowed: [Url], address: Address) -> Conn {
-  destination = net.check_allowed_host(allowed, "{addr.Addr.v4(address.ip)}", address.port)
+  destination = net.check_allowed_host(allowed, "{Addr.v4(address.ip)}", address.port)
   net.connect(destination.host, destination.port)
 }
 
 pub type Arrival = connected | not_yet | broken
 
-// The first peer to connect takes the listener's place.
+// How long a stream of strangers can keep a request waiting.
+const max_time_on_strangers = 250ms
+
+// The first trusted peer to connect takes the listener's place.
 pub fn Link.accept(edit self, edit control: Connection) -> Arrival {
   var accepted = until_request(edit control, () => Net.accept(@socket))
 
-  // A client may connect and at once send a request that needs the mover to be active.
-  if accepted is :canceled { accepted = tasks.limit_waits(1ms, () => Net.accept(@socket)) }
-  match take accepted {
-    :ok(peer) => {
-      Net.reset_on_close(peer)
-      @socket = peer
-      :connected
+  // A client may connect and at once send a request that needs the mover to be active. So this
+  // looks through the listener's queue first, where strangers may be ahead of it.
+  if accepted is :canceled { accepted = @accept_queued() }
+  deadline = Clock.monotonic() + max_time_on_strangers
+  loop {
+    match take accepted {
+      :ok(peer) => if @admit(peer) { return :connected }
+      :canceled | :timed_out => return :not_yet
+      :closed | :malformed => return :broken
     }
-    :canceled | :timed_out => :not_yet
-    :closed | :malformed => :broken
+
+    if not tasks.yield_now() or Clock.monotonic() > deadline { return :not_yet }
+    accepted = @accept_queued()
   }
+}
+
+fn Link.accept_queued(self) -> Net.accept { tasks.limit_waits(1ms, () => Net.accept(@socket)) }
+
+// A stranger is reset, so that a data server that wasn't listed can't think that its job is done.
+fn Link.admit(edit self, take peer: Conn) -> Bool {
+  Net.reset_on_close(peer)
+  ip = peer_ip(peer) else {
+    Log.line("dropped a data connection that has no address")
+    return false
+  }
+
+  if not @trusted.has(ip) {
+    Log.line("dropped a data connection from {ip}, which isn't the client or in --data-servers")
+    return false
+  }
+
+  @socket = peer
+  true
 }
 
 // There are no bytes if the wait gave way.

@@ -23,7 +23,7 @@ data Options is cli.Cli {
   listen: net.Address,           // where clients connect
   tapes: cli.File,               // the folder that has a file NAME.tape for each tape
   capacity: Capacity = 1 << 30,  // how many bytes of records a tape holds
-  data_servers: cli.Setting?,    // the IPv4 addresses that the mover may connect to
+  data_servers: cli.Setting?,    // the IPv4 addresses that the mover may call, or be called from
 }
 
 // The exit code is 2 for a bad option, and 1 for any other failure.

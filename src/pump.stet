@@ -93,7 +93,7 @@ pub fn Pump.run(
     }
     :listen(mode) => {
       started = @started(mode, drive)
-      @link = Link.listen(network.listen_host, control)
+      @link = Link.listen(network.listen_host, network.data_servers, control)
       @mover = started
       reply.address(@link?.address)
     }
