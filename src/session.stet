@@ -71,7 +71,7 @@ pub fn Session.run(edit self, request: Request) -> List<u8> fails Refusal {
   }
 
   if request.needs_sign_in() and not @is_signed_in { fail Refusal.not_authorized }
-  if request.leads_to_write() and @would_erase_backup() { fail Refusal.precondition }
+  @protect_backup(request)
   match request {
     :open(version) => @agree_version(version)
     :sign_in(user, password) => @sign_in(user, password)
@@ -90,11 +90,19 @@ pub fn Session.run(edit self, request: Request) -> List<u8> fails Refusal {
   []
 }
 
-// Whether a backup is paused, and the tape stands before a record that it wrote.
-fn Session.would_erase_backup(self) -> Bool {
-  @pump.mover.phase is :paused(_)
-    and @pump.mover.transfer is some(:backup(job))
-    and @drive.would_erase(job.extents)
+// Refuses a request that would erase a record of a backup that's paused.
+fn Session.protect_backup(self, request: Request) fails Refusal {
+  claim never uses files except [files.read]
+  claim if fails {
+    (fails :io or fails :precondition) and @pump.mover.phase is :paused(_)
+  }
+
+  if request.leads_to_write()
+      and @pump.mover.phase is :paused(_)
+      and @pump.mover.transfer is some(:backup(job))
+      and @drive.would_erase(job.extents) {
+    fail Refusal.precondition
+  }
 }
 
 fn Session.agree_version(edit self, version: u32) {

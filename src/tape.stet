@@ -19,6 +19,16 @@ type Medium = protected(io.File) | read_only(io.File) | writable(io.Appender)
 // blank tape lacks, and the front label of the first record, if there is one.
 pub data Identity { stamp: Stamp? = none, first_label: List<u8> = [] }
 
+// An entry with this front label has been written at this position.
+fn Identity.note_entry(edit self, at: Position, front: Label) {
+  claim if at.offset == 0 { @stamp == front.stamp() } else { @stamp == old @stamp }
+
+  if at.offset == 0 { @stamp = front.stamp() }
+  if at.used == 0 {
+    @first_label = if front.is_mark() { [] } else { front.encode() }
+  }
+}
+
 pub type Tape {
   pub readonly name: Text,
   pub readonly identity: Identity = Identity {},
@@ -158,6 +168,9 @@ pub spec fn Tape.has_room_for(self, size: Int) -> Bool {
 // Whether a write here would erase part of one of these extents. It goes by the stamps in the file,
 // so it holds for an old tape, and under any name.
 pub fn Tape.stands_before(self, extents: [Extent]) -> Bool {
+  claim never uses files except [files.read]
+  claim if fails { fails :io }
+
   if extents.is_empty() or @head.offset >= @file_size() { return false }
   for extent in extents {
     if extent.last < @head.offset { continue }
@@ -222,19 +235,15 @@ fn Tape.write_entry(edit self, data: [u8]) {
   @erase_rest()
   if @head.offset == 0 { @stamp = layout.new_stamp() }
   label = Label.of(data, :block_number(@head.block_number))
-  front = Label { ..label, tag: :stamp(@stamp) }.encode()
+  front = Label { ..label, tag: :stamp(@stamp) }
   if edit @medium is :writable(log) {
-    log.add(concat([front, data, label.encode()])) catch e { fail disk_failure(e) }
+    log.add(concat([front.encode(), data, label.encode()])) catch e { fail disk_failure(e) }
   } else {
     panic("the callers refuse a read-only tape")
   }
 
   prove @head == old @head
-  if @head.offset == 0 { @identity.stamp = @stamp }
-  if @head.used == 0 {
-    @identity.first_label = if label.is_mark() { [] } else { front }
-  }
-
+  @identity.note_entry(@head, front)
   @head = @head.after(label)
   @owes_mark = not label.is_mark()
   @is_synced = false
