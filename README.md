@@ -112,7 +112,13 @@ what the next one needs, but that they join up over a whole job is only tested.
   one entry, only inside the window, and counts as written exactly when the tape takes it. It's short
   only if the stream has ended. A backup finishes only when all of the stream is written. It starts
   at your window's offset, with your record size, and only at a multiple of that. In a pause it takes
-  any window of whole records from where it stands, and goes on with any tape that it can write.
+  any window of whole records from where it stands, and the mover's own rules let it go on with any
+  tape that it can write.
+- **A paused backup's records.** A backup notes where its latest record from each opening of a tape
+  went. In a pause, a write or a continue only goes ahead once the tape has been searched for those,
+  and the search finds any whose label is still in the file ahead. That a record's label has the stamp
+  that was noted is only tested. So are tapes that were cut or damaged, that the mark which a close
+  adds erases nothing, and that no other write is refused.
 - **Restores.** Suppose that the records from where you put the tape to its next file mark are the
   stream's bytes from the place that you gave. Then a restore sends the stream's own bytes for your
   read, however it has read, skipped, backed up or paused, and whatever the records' sizes. It sends
@@ -141,7 +147,9 @@ what the next one needs, but that they join up over a whole job is only tested.
   bad disks is only tested.
 - **Access.** No request reaches the drive, the mover or the list of tapes before sign-in, which takes
   a password that the server library accepts for that user. A tape is only opened once a lock on its
-  file has been taken. That the lock keeps others out is only tested.
+  file has been taken. A listening mover moves no data until a peer connects from an address that it
+  trusts, and it trusts just the client's and the listed ones. That the lock keeps others out is only
+  tested, and so is reading those addresses from the sockets and the list.
 
 The rest is only tested. That includes the wire format, the sockets, a client's own spacing and
 rewinding, finding damage, and that a whole restore matches its backup. The drawn tests restore any

@@ -74,6 +74,10 @@ pub fn Backup.end_stream(edit self) { @has_ended = true }
 // Call this once `record` is on the tape, as the entry with this stamp at this offset.
 pub fn Backup.mark_written(edit self, stamp: Stamp, offset: Size) {
   claim @written == old @written + old @record
+  claim @extents.last() is some(extent) and extent.stamp == stamp and extent.last == offset
+  claim every index, was in old @extents {
+    index < @extents.size and (@extents[index] == was or was.stamp == stamp)
+  }
 
   if edit @extents.last() is some(extent) and extent.stamp == stamp {
     extent.last = offset

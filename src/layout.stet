@@ -86,6 +86,12 @@ pub spec fn has_data_at(file: [u8], offset: Int, data: [u8]) -> Bool {
     and file[offset + label_size..offset + label_size + data.size] == data
 }
 
+pub spec fn has_stamp_at(file: [u8], offset: Int, stamp: Stamp) -> Bool {
+  0 <= offset <= file.size - label_size
+    and Label.decode(file[offset..offset + label_size]) is some(label)
+    and label.tag == :stamp(stamp)
+}
+
 // The records from this offset to the next file mark, or to the tape's end, are the bytes of
 // `stream` from `at` on. A client says just this when it gives a tape's place.
 pub spec fn stream_follows(file: [u8], offset: Int, stream: [u8], at: Int) -> Bool {

@@ -11,11 +11,20 @@ import ./refusal { Refusal }
 pub data Address { ip: u32, port: u16 }
 
 // `socket` is a listener until a peer connects from one of the `trusted` addresses.
-pub type Link { pub readonly address: Address, socket: Conn, trusted: List<Addr> = [] }
+pub type Link { pub readonly address: Address, socket: Conn, pub readonly trusted: List<Addr> = [] }
 
 // Listens at a free port, for the client or a data server. The address has the IP at which the
 // client reached this server.
 pub fn Link.listen(host: Host, data_servers: [Url], control: Conn) -> Link {
+  // It trusts the client's address and the listed ones, and no other.
+  claim if succeeds {
+    every ip: Addr {
+      result.trusted.has(ip)
+        == (peer_ip(control) returned some(ip)
+          or data_servers.any(server => listed_ip(server) == ip))
+    }
+  }
+
   client = peer_ip(control) else fail Refusal.connect
   local = Sockets.local_address(control)?.endpoint() else fail Refusal.connect
   :v4(ip) = local.address.unmapped() else fail Refusal.not_supported
@@ -61,6 +70,13 @@ const max_time_on_strangers = 250ms
 
 // The first trusted peer to connect takes the listener's place.
 pub fn Link.accept(edit self, edit control: Connection) -> Arrival {
+  // Only a peer at a trusted address becomes the data connection. Until then the listener stays.
+  claim if succeeds and result is :connected {
+    any peer_ip(peer) returned some(ip) { peer.id() == @socket.id() and @trusted.has(ip) }
+  } else {
+    identical(self, old self)
+  }
+
   var accepted = until_request(edit control, () => Net.accept(@socket))
 
   // A client may connect and at once send a request that needs the mover to be active. So this

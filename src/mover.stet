@@ -132,7 +132,7 @@ pub fn Mover.obey(edit self, command: Command, drive: DriveStatus) fails Refusal
   claim if succeeds and command is :start(_) { @window.start % @record_size == 0 }
 
   // A paused backup takes a window of whole records from where it stands, and goes on with any tape
-  // that it can write.
+  // that it can write. The session has already refused one that stands before its records.
   claim if old @phase is :paused(_) and old @transfer is some(:backup(job)) {
     if command is :set_window(offset, length) and offset == job.position {
       fits = i128(offset) + length <= u64.max_value() and length % job.record_size == 0

@@ -116,6 +116,13 @@ fn Pump.started(self, mode: Mode, drive: Drive) -> Mover {
 
 // Does a little of a running mover's work. It waits only until the client sends something.
 pub fn Pump.step(edit self, edit drive: Drive, edit control: Connection) {
+  // A listening mover moves no data, and only goes on once its link has accepted a peer.
+  claim if old @mover.phase is :listening {
+    Link.send never called
+      and Link.receive never called
+      and (@mover.phase is not :active or Link.accept returned :connected)
+  }
+
   // A pause records where the tape really is, and forgets the windows that came before it.
   claim if @mover.phase is :paused(_) and (old @mover).is_running() {
     drive.tape is some(tape)

@@ -9,7 +9,7 @@ import ./refusal { Refusal }
 import ./reply
 import ./request { Request }
 import ./shelf { Shelf }
-import ./tape { has_left_file_alone }
+import ./tape { has_left_file_alone, Tape }
 
 // What the operator chose, which is the same for every session.
 pub data Setup { tokens: config.Tokens, shelf: Shelf, network: Network }
@@ -64,6 +64,17 @@ pub fn Session.run(edit self, request: Request) -> List<u8> fails Refusal {
     identical(self, old self) and has_left_file_alone()
   }
 
+  // In a backup's pause, a write or a continue only goes ahead once the tape has been searched for
+  // that backup's records, and none was found.
+  claim before Tape.write_record { (old self).is_clear_of_backup() }
+  claim before Drive.run(_, _, command) {
+    if command is :operate(:write_marks, count) and count > 0 { (old self).is_clear_of_backup() }
+  }
+
+  claim before Pump.run(_, command) {
+    if command is :command(:resume) { (old self).is_clear_of_backup() }
+  }
+
   // A request to the tape leaves the mover alone, and one to the mover leaves the tape alone.
   claim if request is not :mover(_) { identical(@pump, old @pump) }
   claim if request is not :tape(_) or old @pump.mover.phase is :listening | :active {
@@ -88,6 +99,20 @@ pub fn Session.run(edit self, request: Request) -> List<u8> fails Refusal {
   }
 
   []
+}
+
+spec fn Session.is_clear_of_backup(self) -> Bool {
+  if @pump.mover.phase is :paused(_)
+      and @pump.mover.transfer is some(:backup(job))
+      and @drive.tape is some(tape)
+      and tape.is_loaded
+      and tape.is_writable() {
+    any Tape.stands_before(searched, extents) returned false {
+      searched.place() == tape.place() and extents == job.extents
+    }
+  } else {
+    true
+  }
 }
 
 // Refuses a request that would erase a record of a backup that's paused.

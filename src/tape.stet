@@ -3,7 +3,8 @@
 import io
 import tasks
 import ./layout {
-  has_data_at, has_entry_at, label_size, max_record_size, size_at, Extent, Label, Position, Stamp,
+  has_data_at, has_entry_at, has_stamp_at, label_size, max_record_size, size_at, Extent, Label,
+  Position, Stamp,
 }
 import ./refusal { Refusal }
 
@@ -170,6 +171,19 @@ pub spec fn Tape.has_room_for(self, size: Int) -> Bool {
 pub fn Tape.stands_before(self, extents: [Extent]) -> Bool {
   claim never uses files except [files.read]
   claim if fails { fails :io }
+
+  // It never misses an extent whose last entry is still ahead, and never objects past them all.
+  claim every file: List<u8> {
+    if succeeds and not result and io.holds(@name, file) {
+      every extent in extents {
+        extent.last < @head.offset or not has_stamp_at(file, extent.last, extent.stamp)
+      }
+    }
+  }
+
+  claim if succeeds and result {
+    any extent in extents { @head.offset <= extent.last }
+  }
 
   if extents.is_empty() or @head.offset >= @file_size() { return false }
   for extent in extents {
@@ -350,6 +364,14 @@ fn Tape.check_not_replaced(self, front: Label) {
 
 // Returns none unless a sound label with a stamp is there.
 fn Tape.stamp_at(self, offset: Size) -> Stamp? {
+  claim every file: List<u8> {
+    every stamp: Stamp {
+      if succeeds and io.holds(@name, file) {
+        (result == stamp) == has_stamp_at(file, offset, stamp)
+      }
+    }
+  }
+
   bytes = @file().read_exact(offset, label_size) catch e { fail disk_failure(e) }
   (try Label.decode(try bytes)).stamp()
 }

@@ -38,6 +38,15 @@ pub fn step_backup(
     job.written == old job.written
   }
 
+  // It notes where each record went, and with which stamp.
+  claim if Tape.write_record returned _ {
+    job.extents.last() is some(extent)
+      and extent.stamp == tape.stamp
+      and extent.last == old tape.head.offset
+  } else {
+    job.extents == old job.extents
+  }
+
   // It takes in just what the data connection gave, and only finishes once that has ended and all
   // of it is written.
   claim Link.receive.calls.size <= 1
