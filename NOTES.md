@@ -1,11 +1,7 @@
 # Notes
 
 ## Open questions
-- **Should copies of one tape become different tapes once they differ?** They share a start, and
-  appending doesn't make another tape, so they stay the same one. Say that a labeled tape is copied and
-  each copy gets part of a backup. If one then replaces the other in a restore's pause, under the same
-  name and at the same place, the client can get wrong bytes, in spite of rule 10. Comparing the stamps
-  beside the head would catch most of that, but rewriting a tape there would then change it too.
+None.
 
 ## Rules that must always hold
 1. A backup puts every byte that I send on tape once, in order, however often it pauses.
@@ -22,7 +18,12 @@
 8. Nothing that I ask while my backup is paused erases a record that it wrote.
 9. Only my own address, or one that the operator lists, can send or receive my job's data.
 10. If I've told the truth about my tapes, a restore never gives wrong bytes, even if one was emptied,
-    cut or (old tapes aside) replaced.
+    cut or replaced. The exceptions are old tapes, and copies of one tape under one name, which stay
+    the same tape.
+11. Each tape in the library is in exactly one place, and no place has two. A crash can't undo a move
+    that I was told is done.
+12. A drive reads and writes only the tape that the robot reports in it.
+13. The robot never moves an open tape.
 
 ## Other rules that a client would notice
 Sessions
@@ -32,10 +33,11 @@ Sessions
 - A client may be silent for a minute before sign-in, or for 5 seconds if the server is full and
   another wants its place. After sign-in it may be silent for as long as it likes. Strangers that
   keep talking can still fill the server.
-- When a session ends, even at a shutdown, its tape is closed and its data connection is reset.
+- When a session ends, even at a shutdown, its tape and the robot are closed, and its data connection
+  is reset.
 
 Tapes
-- A client can't create a tape. A tape opens at its start, and the RAW mode is the same as RDWR.
+- A client can't create a tape. One that's opened by name is at its start. RAW is the same as RDWR.
 - A tape may be a link within the folder. One that leads outside gets WRITE_PROTECT_ERR or IO_ERR.
 - A record has 1 byte to 1 MiB. Only records' bytes use capacity, and each record or mark takes 40
   more on disk. A tape is also full after 100,000 file marks.
@@ -44,7 +46,8 @@ Tapes
 - A read at a file mark gets EOF_ERR and stays before the mark. After the last entry it gets EOM_ERR.
   A read of less than a record skips the rest.
 - Spacing that meets an end of the tape, or a mark while it counts records, succeeds with a residual count.
-- After an unload, or a sync that the disk fails, a tape has to be closed and opened again.
+- After an unload, or a sync that the disk fails, a tape has to be closed and opened again. In a
+  library's drive, the robot has to reload it too.
 - Damage gets IO_ERR, or halts the mover with MEDIA_ERROR. So does an entry that a crash has torn.
   Writing there makes the tape usable again.
 - A request that gets IO_ERR may have been partly done, so the tape may have moved or been erased.
@@ -85,3 +88,28 @@ The mover
 - A restore pauses with EOF at a file mark, and EOM after the last entry. A sound tape can lack its
   last mark, after a crash or if the client spaced back before it closed it.
 - A record that's larger than the record size halts a restore with MEDIA_ERROR.
+
+The library
+- Only a file, or a link to one, takes a slot. A tape that's gone stays in its place, and can be moved,
+  until INITIALIZE ELEMENT STATUS or a restart. Meanwhile its drive's open gets IO_ERR.
+- A new tape takes a slot even if it's open. One that's named like a drive takes one too, but isn't
+  listed as a device, and only opens through a drive.
+- A link has its own barcode and place. Neither it nor its tape is moved while the other is open, and
+  nor is a tape that's open in a server that uses the folder without the library.
+- A library doesn't start if it can't save its places. A move or an INITIALIZE ELEMENT STATUS that
+  can't gets IO_ERR and changes nothing, though a restart before the next save may find it done.
+- If a restart takes away the slot that a drive's tape came from, the robot gives no source for it.
+- A copy of a closed drive's tape may replace it. If the drive's place isn't between two of the copy's
+  entries, at the same block number, that counts as a cut. So does a damaged label just before the
+  place, or a session that ends by a panic while it has the drive.
+
+The robot
+- Without a library, its requests and CONFIG_GET_SCSI_INFO get NOT_SUPPORTED_ERR.
+- Data is cut to the shorter of the command's length and the request's `datain_len`. The request's
+  flags, timeout and outgoing data are ignored, and so are bytes after the command's end.
+- These are unsupported fields: any reserved bit, LUN or control bit, INQUIRY's other pages, a mode page
+  other than 1Dh (even 3Fh), changeable or saved mode values, an arm other than 0, INVERT, an element
+  type over 4, and DVCID.
+- READ ELEMENT STATUS goes in order of address, from any start, and may find no elements. An empty
+  element's barcode is zeros.
+- A tape needn't be unloaded before it's moved out of a drive.
