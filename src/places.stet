@@ -1,0 +1,88 @@
+// Which tape is where in a library, and the rules that change that. Nothing here touches a file.
+pub const max_drives = 16
+pub const max_slots = 1000
+
+// The addresses of a library's elements.
+pub const arm = 0
+pub const first_drive = 256
+pub const first_slot = 1024
+
+pub const barcode_size = 32
+
+pub data Shape { drives: Size = 0, slots: Size = 0 }
+  where drives <= max_drives and slots <= max_slots
+
+pub fn Shape.has_drive(self, address: Int) -> Bool {
+  first_drive <= address < first_drive + @drives
+}
+
+pub fn Shape.has_slot(self, address: Int) -> Bool { first_slot <= address < first_slot + @slots }
+
+pub fn Shape.has_place(self, address: Int) -> Bool { @has_drive(address) or @has_slot(address) }
+
+pub fn is_barcode(name: Str) -> Bool {
+  1 <= name.size <= barcode_size and name.bytes.all(byte => byte is '!'..='~')
+}
+
+// `source` is the slot that a drive's tape last came from.
+pub data Cartridge { name: Text, source: Int? = none }
+
+pub type Places {
+  pub readonly shape: Shape,
+  pub readonly tapes: Map<Int, Cartridge> = Map(),  // by address, so no place has two
+}
+
+pub fn Places.new(shape: Shape) -> Places { Places { shape } }
+
+pub fn Places.address_of(self, name: Str) -> Int? {
+  for address, tape in @tapes {
+    if tape.name == name { return address }
+  }
+
+  none
+}
+
+// Puts a tape in a place, unless there's no such place, it's full, or the tape already has one.
+pub fn Places.admit(edit self, address: Int, tape: Cartridge) {
+  if @shape.has_place(address) and not @tapes.has(address) and @address_of(tape.name) is none {
+    has_source = tape.source is some(slot) and @shape.has_slot(slot)
+    @tapes[address] = if has_source { tape } else { Cartridge { name: tape.name } }
+  }
+}
+
+pub type Obstacle = no_such_place | empty_source | full_destination | open_tape
+
+pub fn Places.move(edit self, from: Int, to: Int) fails Obstacle {
+  if not @shape.has_place(from) or not @shape.has_place(to) { fail Obstacle.no_such_place }
+  var tape = copy @tapes.get(from) else fail Obstacle.empty_source
+  if @tapes.has(to) { fail Obstacle.full_destination }
+
+  if @shape.has_slot(to) { tape.source = none } else if @shape.has_slot(from) { tape.source = from }
+  @tapes.swap_remove(from)
+  @tapes[to] = tape
+}
+
+// Lets go of the closed tapes that weren't found, and gives slots to the new ones.
+pub fn Places.restock(edit self, found: [Text], open: [Text]) {
+  present = Set.of(found)
+  @tapes.retain((_, tape) => present.has(tape.name) or open.has(tape.name))
+
+  newcomers = @outsiders(found).filter(name => is_barcode(name)).sorted()
+  for index, slot in @free_slots().first_items(newcomers.size) {
+    @admit(slot, Cartridge { name: newcomers[index] })
+  }
+}
+
+// Those of these tapes that have no place.
+pub fn Places.outsiders(self, names: [Text]) -> List<Text> {
+  inside = Set.of(@tapes.map((_, tape) => copy tape.name))
+  names.filter(name => not inside.has(name))
+}
+
+// An empty slot isn't free while a drive's tape may go back to it.
+fn Places.free_slots(self) -> List<Int> {
+  kept = @tapes.filter_map((_, tape) => tape.source)
+  List
+    .filled_by(@shape.slots, index => first_slot + index)
+    .filter(slot => not @tapes.has(slot) and not kept.has(slot))
+}
