@@ -1,34 +1,60 @@
 // vtape --listen HOST:PORT --tapes FOLDER [--capacity BYTES] [--data-servers IP[:PORT],...]
+//       [--drives N --slots M]
 //
 // An NDMP version 4 tape and mover server, which keeps each virtual tape in a file. The variable
 // TOKENS lists who may sign in, as USER:PASSWORD pairs with commas between them.
 import cli
+import io
 import net
 import settings
 import tasks
 import server/config
 import server/listener
+import ./ledger
+import ./library
+import ./places { max_drives, max_slots, Shape }
 import ./pump { Network }
 import ./session { Setup }
 import ./shelf { Shelf }
 import ./talk
 import ./tape { Tape }
 
-// Only a tape's own methods change a file, so their claims about syncing cover every change.
-claim never uses files except [files.read, Tape.open, Tape.write_entry, Tape.sync]
+// Only a tape's own methods change a file, so their claims about syncing cover every change. The
+// exception is a library's saved places.
+claim never uses files except [
+  files.read,
+  Tape.open,
+  Tape.write_entry,
+  Tape.sync,
+  io.lock,
+  ledger.save,
+]
 
 type Capacity = Int where 1 <= it <= 1 << 50
+type DriveCount = Int where 1 <= it <= max_drives
+type SlotCount = Int where 1 <= it <= max_slots
 
 data Options is cli.Cli {
-  listen: net.Address,           // where clients connect
-  tapes: cli.File,               // the folder that has a file NAME.tape for each tape
+  listen: net.Address,  // where clients connect
+  tapes: cli.File,  // the folder that has a file NAME.tape for each tape
   capacity: Capacity = 1 << 30,  // how many bytes of records a tape holds
-  data_servers: cli.Setting?,    // the IPv4 addresses that the mover may call, or be called from
+  data_servers: cli.Setting?,  // the IPv4 addresses that the mover may call, or be called from
+  drives: DriveCount?,  // with --slots, makes the folder a library that has this many drives
+  slots: SlotCount?,  // how many slots that library has
+}
+
+fn Options.library_shape(self) -> Shape? {
+  match (@drives, @slots) {
+    (some(drives), some(slots)) => Shape { drives, slots }
+    (none, none) => none
+    else => fail cli.invalid("vtape", "a library takes both --drives and --slots")
+  }
 }
 
 // The exit code is 2 for a bad option, and 1 for any other failure.
 pub fn main() {
   options = cli.read<Options>("vtape")
+  shape = options.library_shape()
   shelf = Shelf { folder: options.tapes.path(), capacity: options.capacity }
   data_servers = if options.data_servers is some(list) {
     settings.parse_hosts(list.setting())
@@ -40,6 +66,9 @@ pub fn main() {
   network = Network { listen_host: options.listen.host, data_servers }
   setup = Setup { tokens: config.tokens_from_env("TOKENS"), shelf, network }
   Log.line("tapes found: {shelf.devices().size}")
+
+  _lock = if shape is none { none } else { some(ledger.lock(shelf.folder)) }
+  if shape is some(chosen) { _ = library.start(shelf, chosen) }
 
   has_listened = listener.serve(
     options.listen.host,

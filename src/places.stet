@@ -1,4 +1,6 @@
 // Which tape is where in a library, and the rules that change that. Nothing here touches a file.
+import bytes { Bytes }
+
 pub const max_drives = 16
 pub const max_slots = 1000
 
@@ -26,6 +28,7 @@ pub fn is_barcode(name: Str) -> Bool {
 
 // `source` is the slot that a drive's tape last came from.
 pub data Cartridge { name: Text, source: Int? = none }
+pub Cartridge is Bytes
 
 pub type Places {
   pub readonly shape: Shape,

@@ -20,6 +20,27 @@ pub fn with_server<E>(scene: fn() fails E, capacity: Int = 10) {
   )
 }
 
+pub fn library_options(drives: Int = 2, slots: Int = 4) -> List<Text> {
+  [
+    "--listen=127.0.0.1:8090",
+    "--tapes=tapes",
+    "--capacity=12",
+    "--drives={drives}",
+    "--slots={slots}",
+  ]
+}
+
+// The library has two drives and four slots, with blank tapes a, b and c in 1024, 1025 and 1026.
+pub fn with_library<E>(scene: fn() fails E) {
+  settings = library_options() + ["TOKENS=ann:{client.password}"]
+  scenarios.run(
+    main.main,
+    settings: settings.map(setting => setting[..]),
+    files: [("tapes/a.tape", ""), ("tapes/b.tape", ""), ("tapes/c.tape", "")],
+    () => scene() catch _ { panic("the server didn't answer") },
+  )
+}
+
 // The file of an old tape, as the server wrote it before tapes had stamps. "|" is a file mark.
 pub fn old_tape(entries: [Str]) -> List<u8> {
   var file = List<u8>(), block_number = 0

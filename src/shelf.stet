@@ -8,9 +8,20 @@ pub data Shelf { folder: Path, capacity: Size }
 pub fn Shelf.open(self, device: [u8], is_writable: Bool) -> Tape {
   // A name with a slash makes the path invalid, so it can't lead out of the folder.
   name = device.utf8() else fail Refusal.no_device
-  Tape.open("{@folder}/{name}.tape", @capacity, is_writable)
+  Tape.open(@path(name), @capacity, is_writable)
 }
+
+fn Shelf.path(self, name: Str) -> Path { "{@folder}/{name}.tape" }
 
 pub fn Shelf.devices(self) -> List<Text> {
   io.list_names(@folder).filter_map(name => copy try name.strip_suffix(".tape"))
+}
+
+// The devices that are files, and so not folders or links to nothing.
+pub fn Shelf.tapes(self) -> List<Text> { @devices().filter(name => is_file(@path(name))) }
+
+fn is_file(path: Path) -> Bool {
+  // These are a link that leaves the folder, and a loop of links.
+  stat = io.stat(path) catch io.Error { reason: :denied | :invalid, .. } { return false }
+  stat?.kind == :file
 }
