@@ -1,5 +1,6 @@
 // An NDMP client for scenes. It has the protocol's numbers and encoding written out again, so that
 // it shares no mistake with the server.
+import codec
 import net
 import server/scenarios { connect_to, write_bytes, write_bytes_until }
 
@@ -56,6 +57,10 @@ pub fn words(numbers: [Int]) -> List<u8> { numbers.flat_map(n => copy u32(n).be_
 
 pub fn opaque(bytes: [u8]) -> List<u8> {
   concat([words([bytes.size]), bytes, "\0".repeat((4 - bytes.size % 4) % 4)])
+}
+
+pub fn hex(digits: Str) -> List<u8> {
+  codec.from_hex(digits.words().list().join("")) else panic("not hexadecimal")
 }
 
 pub const password = "0123456789abcdef"
