@@ -10,7 +10,12 @@ pub const connect_close = 0x902
 pub const config_get_connection_type = 0x102
 pub const config_get_auth_attr = 0x103
 pub const config_get_tape_info = 0x106
+pub const config_get_scsi_info = 0x107
 pub const config_get_server_info = 0x108
+pub const scsi_open = 0x200
+pub const scsi_close = 0x201
+pub const scsi_get_state = 0x202
+pub const scsi_execute_cdb = 0x206
 pub const tape_open = 0x300
 pub const tape_close = 0x301
 pub const tape_get_state = 0x302
@@ -279,4 +284,62 @@ pub fn Client.news(edit self) -> Text {
     }
     else => panic("not a notice from the mover")
   }
+}
+
+// The robot
+
+pub fn Client.open_robot(edit self) -> Int { @call(scsi_open, opaque("robot"))[0] }
+
+pub fn Client.with_robot(name: Str) -> Client {
+  var client = Client.signed_in(name)
+  expect client.open_robot() == ok
+  client
+}
+
+// Returns "good", a sense code such as "3B/0E", or NDMP's error as in "error 6", and then the data.
+pub fn Client.scsi(edit self, cdb: Str, max_size: Int = 1 << 20) -> (Text, List<u8>) {
+  body = @request(scsi_execute_cdb, words([1, 0, max_size]) + opaque(hex(cdb)) + words([0])).body
+  if word_at(body, 0) != ok { return ("error {word_at(body, 0)}", []) }
+  if word_at(body, 1) == 0 {
+    data = body[16..16 + word_at(body, 3)]
+    expect body == words([ok, 0, 0]) + opaque(data) + words([0])
+    return ("good", data)
+  }
+
+  (code, qualifier) = (body[32].hex(2), body[33].hex(2))
+  sense = hex("70 00 05 00000000 0A 00000000 {code} {qualifier} 00000000")
+  expect body == words([ok, 2, 0, 0]) + opaque(sense)
+  ("{code}/{qualifier}".upper_ascii(), [])
+}
+
+pub fn Client.scsi_data(edit self, cdb: Str, max_size: Int = 1 << 20) -> List<u8> {
+  (status, data) = @scsi(cdb, max_size)
+  expect status == "good"
+  data
+}
+
+pub fn Client.try_move(edit self, from: Int, to: Int) -> Text {
+  @scsi("A5 00 0000 {from.hex(4)} {to.hex(4)} 00000000", max_size: 0).0
+}
+
+pub fn Client.move(edit self, from: Int, to: Int) { expect @try_move(from, to) == "good" }
+
+pub fn Client.take_inventory(edit self) { expect @scsi_data("07 00000000 00").is_empty() }
+
+// Lists the full elements, as in "256=a<1024 1025=b", where a has come from slot 1024.
+pub fn Client.places(edit self) -> Text {
+  report = @scsi_data("B8 10 0000 FFFF 00 FFFFFF 0000")
+  var found = List<Text>(), rest = report[8..]
+  while not rest.is_empty() {
+    end = 8 + word_at(rest, 1)
+    for element in rest[8..end].chunks(52) {
+      source = if element[9] == 0x80 { "<{element.load_be16(10)}" } else { "" }
+      barcode = element[12..44].trim_end().utf8_lossy()
+      if (element[2] & 1) == 1 { found.push("{element.load_be16(0)}={barcode}{source}") }
+    }
+
+    rest = rest[end..]
+  }
+
+  found.join(" ")
 }

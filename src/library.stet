@@ -1,13 +1,50 @@
 // A tape library, which all sessions share.
+import io
+import semaphore
+import tasks
 import ./ledger
-import ./places { is_barcode, Places, Shape }
+import ./places { is_barcode, Obstacle, Places, Shape }
+import ./refusal { Refusal }
 import ./shelf { Shelf }
 
+// A panic in one of these methods would end the server, so they only store what's decided outside.
+pub shared port Library = State { view, set_places, take_robot, release }
+
+// Saving the places waits, so whatever acts on them takes its turn.
+pub shared port Turn = semaphore.Semaphore
+
+pub type State { pub readonly places: Places, robot_holder: tasks.Notify? = none }
+
+// With no library, there are no places.
+pub fn State.new(take places: Places = Places(Shape {})) -> State { State { places } }
+
+fn State.view(self) -> State { self }
+
+fn State.set_places(edit self, take places: Places) { @places = places }
+
+fn State.take_robot(edit self, key: tasks.Notify) -> Bool {
+  if @robot_holder is none { @robot_holder = key }
+  @robot_holder == key
+}
+
+fn State.release(edit self, key: tasks.Notify) {
+  if @robot_holder == key { @robot_holder = none }
+}
+
+// A session's hold on the robot, which is released however the session ends.
+pub unique type Hold { key: tasks.Notify } cleanup Library.release(key)
+
+pub fn hold_robot() -> Hold fails Refusal {
+  hold = Hold { key: tasks.Notify.new() }
+  if not Library.take_robot(hold.key) { fail Refusal.device_busy }
+  hold
+}
+
 // Call this while holding the ledger's lock.
-pub fn start(shelf: Shelf, shape: Shape) -> Places {
-  var places = ledger.load(shelf.folder, shape)
+pub fn start(shelf: Shelf) -> State {
+  var places = ledger.load(shelf.folder, shelf.library else return State())
   restock(edit places, shelf, open: [])
-  places
+  State(places)
 }
 
 // Brings the places up to date with the folder, and saves them.
@@ -22,4 +59,33 @@ fn restock(edit places: Places, shelf: Shelf, open: [Text]) {
       Log.line("the tape {name} stays outside the library, since its name can't be a barcode")
     }
   }
+}
+
+pub fn take_inventory(shelf: Shelf) fails Refusal {
+  in_turn(state => {
+    var places = state.places
+    restock(edit places, shelf, open: []) catch e { fail disk_failure(e) }
+    Library.set_places(places)
+  })
+}
+
+pub fn move(shelf: Shelf, from: Int, to: Int) fails Obstacle | Refusal {
+  in_turn(state => {
+    var places = state.places
+    places.move(from, to)
+    ledger.save(shelf.folder, places) catch e { fail disk_failure(e) }
+    Library.set_places(places)
+  })
+}
+
+// Nothing else changes the places while `act` runs. Only a shutdown ends the wait for that.
+fn in_turn<R: Owned, E>(act: fn(State) -> R fails E | Refusal) -> R fails E | Refusal {
+  semaphore.with_permit(Turn, () => act(Library.view())) catch tasks.CancelReason(_) {
+    fail Refusal.io
+  }
+}
+
+fn disk_failure(error: io.Error) -> Refusal {
+  Log.line("the library failed: {error}")
+  :io
 }

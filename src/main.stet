@@ -6,12 +6,13 @@
 import cli
 import io
 import net
+import semaphore
 import settings
 import tasks
 import server/config
 import server/listener
 import ./ledger
-import ./library
+import ./library { Library, Turn }
 import ./places { max_drives, max_slots, Shape }
 import ./pump { Network }
 import ./session { Setup }
@@ -54,8 +55,12 @@ fn Options.library_shape(self) -> Shape? {
 // The exit code is 2 for a bad option, and 1 for any other failure.
 pub fn main() {
   options = cli.read<Options>("vtape")
-  shape = options.library_shape()
-  shelf = Shelf { folder: options.tapes.path(), capacity: options.capacity }
+  shelf = Shelf {
+    folder: options.tapes.path(),
+    capacity: options.capacity,
+    library: options.library_shape(),
+  }
+
   data_servers = if options.data_servers is some(list) {
     settings.parse_hosts(list.setting())
       else fail cli.invalid("vtape", "--data-servers isn't a list of addresses")
@@ -67,16 +72,16 @@ pub fn main() {
   setup = Setup { tokens: config.tokens_from_env("TOKENS"), shelf, network }
   Log.line("tapes found: {shelf.devices().size}")
 
-  _lock = if shape is none { none } else { some(ledger.lock(shelf.folder)) }
-  if shape is some(chosen) { _ = library.start(shelf, chosen) }
-
-  has_listened = listener.serve(
-    options.listen.host,
-    options.listen.port,
-    talk.options,
-    port => Console.line("listening on {options.listen.line_with_port(port)}"),
-    connection => talk.handle_connection(edit connection, setup),
-    talk.send_goodbye,
-  )
-  if not has_listened { tasks.quit(1) }
+  _lock = if shelf.library is none { none } else { some(ledger.lock(shelf.folder)) }
+  with Library = library.start(shelf), Turn = semaphore.Semaphore.new(1) {
+    has_listened = listener.serve(
+      options.listen.host,
+      options.listen.port,
+      talk.options,
+      port => Console.line("listening on {options.listen.line_with_port(port)}"),
+      connection => talk.handle_connection(edit connection, setup),
+      talk.send_goodbye,
+    )
+    if not has_listened { tasks.quit(1) }
+  }
 }

@@ -47,6 +47,24 @@ pub fn tape_state(tape: Tape) -> List<u8> {
     + quads([u64(tape.capacity), u64(tape.space_left())])
 }
 
+// There's one model, with one device, which has no attributes or capabilities.
+pub fn scsi_info(device: Str) -> List<u8> {
+  words([1]) + opaque("virtual library") + words([1]) + opaque(device) + zeros(2)
+}
+
+// The controller, the target and the LUN.
+pub fn scsi_state() -> List<u8> { zeros(3) }
+
+const good_status: u32 = 0
+const check_condition: u32 = 2
+
+// A command's reply has its status, how many bytes the device took, its data and its sense.
+pub fn scsi_data(data: [u8]) -> List<u8> { words([good_status, 0]) + opaque(data) + opaque([]) }
+
+pub fn scsi_refusal(sense: [u8]) -> List<u8> {
+  words([check_condition, 0]) + opaque([]) + opaque(sense)
+}
+
 pub fn mover_state(mover: Mover, data_address: Address?) -> List<u8> {
   mode: u32 = match mover.mode() {
     some(:backup) => 0

@@ -13,7 +13,12 @@ pub table Kind               | code: u32 | words_before: Size | words_after: Siz
   config_get_connection_type | 0x102     | 0                  | 1
   config_get_auth_attr       | 0x103     | 0                  | 1
   config_get_tape_info       | 0x106     | 0                  | 1
+  config_get_scsi_info       | 0x107     | 0                  | 1
   config_get_server_info     | 0x108     | 0                  | 4
+  scsi_open                  | 0x200     | 0                  | 0
+  scsi_close                 | 0x201     | 0                  | 0
+  scsi_get_state             | 0x202     | 0                  | 3
+  scsi_execute_cdb           | 0x206     | 0                  | 4
   tape_open                  | 0x300     | 0                  | 0
   tape_close                 | 0x301     | 0                  | 0
   tape_get_state             | 0x302     | 1                  | 9
@@ -34,6 +39,10 @@ pub table Kind               | code: u32 | words_before: Size | words_after: Siz
 
 pub fn Kind.of_code(code: u32) -> Kind? { Kind.all.first_where(kind => kind.code == code) }
 
+pub fn Kind.needs_library(self) -> Bool {
+  self is :config_get_scsi_info | :scsi_open | :scsi_close | :scsi_get_state | :scsi_execute_cdb
+}
+
 pub const text_auth: u32 = 1
 pub const local_address: u32 = 0
 pub const tcp_address: u32 = 1
@@ -48,6 +57,14 @@ pub type Request =
   | tape_info
   | tape(TapeRequest)
   | mover(MoverRequest)
+  | robot(RobotRequest)
+
+pub type RobotRequest =
+  | info
+  | open(device: List<u8>)
+  | close
+  | get_state
+  | execute(cdb: List<u8>, max_size: u32)
 
 pub type MoverRequest = get_state | listen(Mode) | connect(Mode, List<Address>) | command(Command)
 
@@ -103,6 +120,11 @@ pub fn parse(kind: Kind, body: [u8]) -> Request {
     :config_get_server_info => :server_info
     :config_get_connection_type => :connection_types
     :config_get_tape_info => :tape_info
+    :config_get_scsi_info => :robot(:info)
+    :scsi_open => :robot(:open(reader.opaque()))
+    :scsi_close => :robot(:close)
+    :scsi_get_state => :robot(:get_state)
+    :scsi_execute_cdb => :robot(read_scsi_command(edit reader))
     :tape_open => :tape(:open(reader.opaque(), read_case(edit reader, OpenMode.all) is not :read))
     :tape_close => :tape(:close)
     :tape_get_state => :tape(:get_state)
@@ -128,6 +150,12 @@ fn check_auth_type(auth_type: u32) {
 
 fn read_case<T: Copy + Owned>(edit reader: xdr.Reader, cases: [T]) -> T {
   cases.get(reader.word()) else fail Refusal.illegal_args
+}
+
+fn read_scsi_command(edit reader: xdr.Reader) -> RobotRequest {
+  (_flags, _timeout, max_size) = (reader.word(), reader.word(), reader.word())
+  (cdb, _data_out) = (reader.opaque(), reader.opaque())
+  :execute(cdb, max_size)
 }
 
 // Reads a mode and the type of an address. There's no data service here, so that has to be TCP.

@@ -7,7 +7,8 @@ import ./drive { Drive }
 import ./pump { Network, Pump }
 import ./refusal { Refusal }
 import ./reply
-import ./request { Request }
+import ./request { Kind, Request }
+import ./robot { Robot }
 import ./shelf { Shelf }
 import ./tape { has_left_file_alone, Tape }
 
@@ -22,6 +23,7 @@ pub type Session {
   pub readonly is_over: Bool = false,
   drive: Drive = Drive {},
   pump: Pump = Pump(),
+  robot: Robot = Robot(),
 }
   // A session is only signed in once the server has accepted a password.
   claim every method {
@@ -34,6 +36,10 @@ pub fn Session.new(setup: Setup, control: net.ConnId) -> Session {
   claim not result.is_signed_in
 
   Session { setup, control }
+}
+
+pub fn Session.supports(self, kind: Kind) -> Bool {
+  not kind.needs_library() or @setup.shelf.library is not none
 }
 
 // Carries out a request, and returns the fields that follow the error code in its reply.
@@ -96,6 +102,7 @@ pub fn Session.run(edit self, request: Request) -> List<u8> fails Refusal {
       return @drive.run(@setup.shelf, command)
     }
     :mover(command) => return @pump.run(command, @drive, @setup.network, @control)
+    :robot(command) => return @robot.run(@setup.shelf, command)
   }
 
   []

@@ -1,9 +1,10 @@
 // The folder of tapes. The device that a client calls NAME is the file NAME.tape.
 import io
+import ./places { Shape }
 import ./refusal { Refusal }
 import ./tape { Tape }
 
-pub data Shelf { folder: Path, capacity: Size }
+pub data Shelf { folder: Path, capacity: Size, library: Shape? }
 
 pub fn Shelf.open(self, device: [u8], is_writable: Bool) -> Tape {
   // A name with a slash makes the path invalid, so it can't lead out of the folder.

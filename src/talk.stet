@@ -70,6 +70,7 @@ fn send_notice(edit connection: Connection, edit client: Session, edit framer: F
 
 fn respond(edit client: Session, edit framer: Framer, received: Message) -> List<u8> {
   kind = Kind.of_code(received.code) else return framer.rejection(received, :not_supported)
+  if not client.supports(kind) { return framer.rejection(received, :not_supported) }
   fields = client.run(request.parse(kind, received.body)) catch refusal {
     if refusal is :xdr_decode { return framer.rejection(received, refusal) }
     return framer.reply(received, reply.failure(kind, refusal))
