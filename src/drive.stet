@@ -1,6 +1,7 @@
 // A session's tape drive, which holds at most one tape, and NDMP's tape interface to it.
 import io
 import ./layout { max_record_size, Extent }
+import ./library { Hold }
 import ./mover { DriveStatus, TapeStatus }
 import ./refusal { Refusal }
 import ./reply
@@ -9,7 +10,7 @@ import ./shelf { Shelf }
 import ./tape { has_left_file_alone, has_synced_every_change, Tape }
 import ./xdr
 
-pub data Drive { tape: Tape? = none }
+pub data Drive { tape: Tape? = none, hold: Hold? = none }
 
 // Carries out a request, and returns the fields that follow the error code in its reply.
 pub fn Drive.run(edit self, shelf: Shelf, request: TapeRequest) -> List<u8> fails Refusal {
@@ -41,7 +42,7 @@ pub fn Drive.run(edit self, shelf: Shelf, request: TapeRequest) -> List<u8> fail
   match request {
     :open(device, is_writable) => {
       if @tape is not none { fail Refusal.device_opened }
-      @tape = shelf.open(device, is_writable)
+      @open(shelf, device, is_writable)
       []
     }
     :close => {
@@ -95,9 +96,19 @@ fn Drive.loaded(self) -> edit Tape fails Refusal {
   tape
 }
 
+fn Drive.open(edit self, shelf: Shelf, device: [u8], is_writable: Bool) {
+  if shelf.library is none {
+    @tape = shelf.open(device, is_writable)
+  } else {
+    (tape, hold) = library.open(shelf, device, is_writable)
+    self = Drive { tape, hold }
+  }
+}
+
 // The tape is released even if its last file mark can't be written.
 pub fn Drive.close(edit self) {
   var tape = @tape.take() else fail Refusal.device_not_open
+  _hold = @hold.take()
   tape.finish_file()
 }
 

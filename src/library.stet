@@ -6,14 +6,19 @@ import ./ledger
 import ./places { is_barcode, Obstacle, Places, Shape }
 import ./refusal { Refusal }
 import ./shelf { Shelf }
+import ./tape { Tape }
 
 // A panic in one of these methods would end the server, so they only store what's decided outside.
-pub shared port Library = State { view, set_places, take_robot, release }
+pub shared port Library = State { view, set_places, take_robot, lend, release }
 
 // Saving the places waits, so whatever acts on them takes its turn.
 pub shared port Turn = semaphore.Semaphore
 
-pub type State { pub readonly places: Places, robot_holder: tasks.Notify? = none }
+pub type State {
+  pub readonly places: Places,
+  robot_holder: tasks.Notify? = none,
+  open_tapes: Map<tasks.Notify, Text> = Map(),
+}
 
 // With no library, there are no places.
 pub fn State.new(take places: Places = Places(Shape {})) -> State { State { places } }
@@ -27,11 +32,14 @@ fn State.take_robot(edit self, key: tasks.Notify) -> Bool {
   @robot_holder == key
 }
 
+fn State.lend(edit self, key: tasks.Notify, name: Str) { @open_tapes[key] = name }
+
 fn State.release(edit self, key: tasks.Notify) {
   if @robot_holder == key { @robot_holder = none }
+  @open_tapes.swap_remove(key)
 }
 
-// A session's hold on the robot, which is released however the session ends.
+// A session's hold on the robot or a tape, which is released however the session ends.
 pub unique type Hold { key: tasks.Notify } cleanup Library.release(key)
 
 pub fn hold_robot() -> Hold fails Refusal {
@@ -64,7 +72,7 @@ fn restock(edit places: Places, shelf: Shelf, open: [Text]) {
 pub fn take_inventory(shelf: Shelf) fails Refusal {
   in_turn(state => {
     var places = state.places
-    restock(edit places, shelf, open: []) catch e { fail disk_failure(e) }
+    restock(edit places, shelf, state.open_tapes.values()) catch e { fail disk_failure(e) }
     Library.set_places(places)
   })
 }
@@ -73,12 +81,32 @@ pub fn move(shelf: Shelf, from: Int, to: Int) fails Obstacle | Refusal {
   in_turn(state => {
     var places = state.places
     places.move(from, to)
+    if state.is_open(shelf, places.tapes[to].name) { fail Obstacle.open_tape }
     ledger.save(shelf.folder, places) catch e { fail disk_failure(e) }
     Library.set_places(places)
   })
 }
 
-// Nothing else changes the places while `act` runs. Only a shutdown ends the wait for that.
+// A file's lock isn't enough to go by, since an open tape's file may be replaced, and readers share
+// the lock of a protected one.
+fn State.is_open(self, shelf: Shelf, name: Str) -> Bool {
+  @open_tapes.any((_, open) => open == name or shelf.are_linked(open, name))
+    or shelf.is_locked(name)
+}
+
+// The tape can't be moved, or leave the library, until the hold is dropped.
+pub fn open(shelf: Shelf, device: [u8], is_writable: Bool) -> (Tape, Hold) fails Refusal {
+  name = device.utf8() else fail Refusal.no_device
+  in_turn(state => {
+    if state.places.is_in_drive(name) { fail Refusal.device_busy }
+    tape = shelf.open(name, is_writable)
+    hold = Hold { key: tasks.Notify.new() }
+    Library.lend(hold.key, name)
+    (tape, hold)
+  })
+}
+
+// No other session opens or moves a tape while `act` runs. Only a shutdown ends the wait for that.
 fn in_turn<R: Owned, E>(act: fn(State) -> R fails E | Refusal) -> R fails E | Refusal {
   semaphore.with_permit(Turn, () => act(Library.view())) catch tasks.CancelReason(_) {
     fail Refusal.io

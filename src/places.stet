@@ -37,12 +37,16 @@ pub type Places {
 
 pub fn Places.new(shape: Shape) -> Places { Places { shape } }
 
-pub fn Places.address_of(self, name: Str) -> Int? {
+fn Places.address_of(self, name: Str) -> Int? {
   for address, tape in @tapes {
     if tape.name == name { return address }
   }
 
   none
+}
+
+pub fn Places.is_in_drive(self, name: Str) -> Bool {
+  @address_of(name) is some(address) and @shape.has_drive(address)
 }
 
 // Puts a tape in a place, unless there's no such place, it's full, or the tape already has one.

@@ -26,3 +26,14 @@ fn is_file(path: Path) -> Bool {
   stat = io.stat(path) catch io.Error { reason: :denied | :invalid, .. } { return false }
   stat?.kind == :file
 }
+
+// Whether two names lead to one file. A name that can't be looked up can't be opened either.
+pub fn Shelf.are_linked(self, first: Str, second: Str) -> Bool {
+  io.is_same_file(@path(first), @path(second)) catch _ { false }
+}
+
+// Whether a session of any server has this tape to itself.
+pub fn Shelf.is_locked(self, name: Str) -> Bool {
+  _ = @open(name, is_writable: false) catch refusal { return refusal is :device_busy }
+  false
+}
