@@ -1,7 +1,7 @@
 // A session's tape drive, which holds at most one tape, and NDMP's tape interface to it.
 import io
 import ./layout { max_record_size, Extent }
-import ./library { Hold }
+import ./library { Loan }
 import ./mover { DriveStatus, TapeStatus }
 import ./refusal { Refusal }
 import ./reply
@@ -10,7 +10,9 @@ import ./shelf { Shelf }
 import ./tape { has_left_file_alone, has_synced_every_change, Tape }
 import ./xdr
 
-pub data Drive { tape: Tape? = none, hold: Hold? = none }
+// In a library, this has either a tape that was opened by name, or the one in a drive of the
+// library.
+pub data Drive { tape: Tape? = none, loan: Loan? = none }
 
 // Carries out a request, and returns the fields that follow the error code in its reply.
 pub fn Drive.run(edit self, shelf: Shelf, request: TapeRequest) -> List<u8> fails Refusal {
@@ -49,7 +51,7 @@ pub fn Drive.run(edit self, shelf: Shelf, request: TapeRequest) -> List<u8> fail
       @close()
       []
     }
-    :get_state => reply.tape_state(@loaded())
+    :get_state => reply.tape_state(@loaded(), rewinds: @loan?.drive is none)
     :operate(operation, count) => xdr.words([operate(edit @loaded(), operation, count)])
     :write(record) => xdr.words([write(edit @loaded(), record)])
     :read(count) => xdr.opaque(read_up_to(edit @loaded(), count))
@@ -100,16 +102,24 @@ fn Drive.open(edit self, shelf: Shelf, device: [u8], is_writable: Bool) {
   if shelf.library is none {
     @tape = shelf.open(device, is_writable)
   } else {
-    (tape, hold) = library.open(shelf, device, is_writable)
-    self = Drive { tape, hold }
+    (tape, loan) = library.open(shelf, device, is_writable)
+    self = Drive { tape, loan }
   }
 }
 
 // The tape is released even if its last file mark can't be written.
 pub fn Drive.close(edit self) {
   var tape = @tape.take() else fail Refusal.device_not_open
-  _hold = @hold.take()
-  tape.finish_file()
+  tape.finish_file() catch refusal {
+    @end_loan(tape)
+    fail refusal
+  }
+
+  @end_loan(tape)
+}
+
+fn Drive.end_loan(edit self, tape: Tape) {
+  if @loan.take() is some(loan) { loan.end(tape) }
 }
 
 // Returns the part of `count` that couldn't be done.

@@ -6,16 +6,20 @@ import ./ledger
 import ./places { is_barcode, Obstacle, Places, Shape }
 import ./refusal { Refusal }
 import ./shelf { Shelf }
-import ./tape { Tape }
+import ./tape { Bookmark, Tape }
 
 // A panic in one of these methods would end the server, so they only store what's decided outside.
-pub shared port Library = State { view, set_places, take_robot, lend, release }
+pub shared port Library = State { view, set_places, set_stance, take_robot, lend, release }
 
 // Saving the places waits, so whatever acts on them takes its turn.
 pub shared port Turn = semaphore.Semaphore
 
+// How a closed drive's tape was left. It's lost if it can't be put back where it stood.
+type Stance = at_start | past_start(Bookmark) | unloaded | lost
+
 pub type State {
   pub readonly places: Places,
+  stances: Map<Int, Stance> = Map(),  // by address, and at the start if there is none
   robot_holder: tasks.Notify? = none,
   open_tapes: Map<tasks.Notify, Text> = Map(),
 }
@@ -26,6 +30,8 @@ pub fn State.new(take places: Places = Places(Shape {})) -> State { State { plac
 fn State.view(self) -> State { self }
 
 fn State.set_places(edit self, take places: Places) { @places = places }
+
+fn State.set_stance(edit self, drive: Int, take stance: Stance) { @stances[drive] = stance }
 
 fn State.take_robot(edit self, key: tasks.Notify) -> Bool {
   if @robot_holder is none { @robot_holder = key }
@@ -84,6 +90,7 @@ pub fn move(shelf: Shelf, from: Int, to: Int) fails Obstacle | Refusal {
     if state.is_open(shelf, places.tapes[to].name) { fail Obstacle.open_tape }
     ledger.save(shelf.folder, places) catch e { fail disk_failure(e) }
     Library.set_places(places)
+    if places.shape.has_drive(to) { Library.set_stance(to, :at_start) }
   })
 }
 
@@ -94,16 +101,59 @@ fn State.is_open(self, shelf: Shelf, name: Str) -> Bool {
     or shelf.is_locked(name)
 }
 
-// The tape can't be moved, or leave the library, until the hold is dropped.
-pub fn open(shelf: Shelf, device: [u8], is_writable: Bool) -> (Tape, Hold) fails Refusal {
+// While this lasts, its tape can't be moved or leave the library. `drive` is where that tape is,
+// unless it was opened by name.
+pub type Loan { hold: Hold, pub readonly drive: Int? }
+
+pub fn open(shelf: Shelf, device: [u8], is_writable: Bool) -> (Tape, Loan) fails Refusal {
   name = device.utf8() else fail Refusal.no_device
-  in_turn(state => {
-    if state.places.is_in_drive(name) { fail Refusal.device_busy }
-    tape = shelf.open(name, is_writable)
-    hold = Hold { key: tasks.Notify.new() }
-    Library.lend(hold.key, name)
-    (tape, hold)
+  in_turn(state => match state.places.shape.drive_named(name) {
+    some(drive) => state.open_drive(shelf, drive, is_writable)
+    none => state.open_by_name(shelf, name, is_writable)
   })
+}
+
+fn State.open_by_name(self, shelf: Shelf, name: Str, is_writable: Bool) -> (Tape, Loan) {
+  if @places.is_in_drive(name) { fail Refusal.device_busy }
+  (shelf.open(name, is_writable), lend(name, drive: none))
+}
+
+fn State.open_drive(self, shelf: Shelf, drive: Int, is_writable: Bool) -> (Tape, Loan) {
+  name = @places.tapes.get(drive)?.name else fail Refusal.no_tape_loaded
+  if @open_tapes.values().has(name) { fail Refusal.device_busy }
+  stance = @stances.get(drive) else Stance.at_start
+  if stance is :unloaded { fail Refusal.no_tape_loaded }
+  if stance is :lost { fail lost_place(name) }
+
+  // The drive still exists if its tape's file doesn't.
+  var tape = shelf.open(name, is_writable) catch :no_device { fail lost_place(name) }
+
+  // It stays lost unless the tape is put back now, and closed in good order later.
+  Library.set_stance(drive, :lost)
+  if stance is :past_start(bookmark) {
+    tape.return_to(bookmark) catch _ { fail lost_place(name) }
+  }
+
+  (tape, lend(name, drive))
+}
+
+fn lost_place(name: Str) -> Refusal {
+  Log.line("the tape {name} isn't as it was left in its drive")
+  :io
+}
+
+fn lend(name: Str, drive: Int?) -> Loan {
+  hold = Hold { key: tasks.Notify.new() }
+  Library.lend(hold.key, name)
+  Loan { hold, drive }
+}
+
+// Leaves a drive's tape where it stands, for the next session.
+pub fn Loan.end(take self, tape: Tape) { Library.set_stance(@drive else return, stance_of(tape)) }
+
+fn stance_of(tape: Tape) -> Stance {
+  if not tape.is_loaded { return :unloaded }
+  if tape.head.offset == 0 { :at_start } else { :past_start(tape.bookmark()) }
 }
 
 // No other session opens or moves a tape while `act` runs. Only a shutdown ends the wait for that.

@@ -1,7 +1,9 @@
 // A library's tapes and drives, as a client sees them.
-import server/scenarios { close, remove_file, wait, write_file }
-import ./client as ndmp { Client, ok }
-import ./scene { with_library }
+import server/scenarios {
+  checkpoint, close, kill, read_file_bytes, remove_file, set_disk_fault, wait, write_file,
+}
+import ./client as ndmp { Client, ok, opaque, words }
+import ./scene { old_tape, with_library }
 
 with scenarios
 
@@ -53,5 +55,160 @@ test "a tape that was opened outside the library isn't moved until it's closed" 
     expect client.try_move(1027, 256) == "53/02"
     client.close_tape()
     client.move(1027, 256)
+  })
+}
+
+// Drives
+
+// Returns the tape's flags, file number and block number.
+fn Client.tape_state(edit self) -> (Int, Int, Int) {
+  state = @call(ndmp.tape_get_state)
+  expect state[1] == ok
+  (state[2], state[3], state[6])
+}
+
+const no_rewind = 8
+
+fn file_of(tape: Str) -> List<u8> { read_file_bytes("tapes/{tape}.tape") else panic("no tape") }
+
+test "drives are listed first, don't rewind, and outrank tapes of their names" {
+  with_library(() => {
+    var client = Client.with_robot("client")
+    for name in ["drive1", "drive2"] { write_file("tapes/{name}.tape", old_tape([name])) }
+    client.take_inventory()
+    drives = ["drive0", "drive1"].flat_map(name => opaque(name) + words([0, 0]))
+    tapes = ["a", "b", "c", "drive2"].flat_map(name => opaque(name) + words([1, 0]))
+    expect client.request(ndmp.config_get_tape_info).body
+      == words([ok, 1]) + opaque("virtual tape") + words([6]) + drives + tapes
+
+    expect client.open("drive1", :read) == ndmp.no_tape_loaded
+    expect client.open("drive00", :read) == ndmp.no_device
+    client.move(1027, 256)
+    expect client.contents("drive0") == ["drive1"]
+    expect client.open("drive2", :read) == ok
+    expect client.tape_state() == (0, 0, 0)
+    client.change_tape("drive0", :read)
+    expect client.tape_state() == (no_rewind, 0, 1)
+  })
+}
+
+test "a drive's tape stays where it was closed, for any session, until it's unloaded" {
+  with_library(() => {
+    var client = Client.with_robot("client"), second = Client.signed_in("second")
+    client.move(1024, 256)
+    client.prepare("drive0", ["LBL1"])
+    expect client.open("a", :read) == ndmp.device_busy
+    client.take_inventory()
+
+    expect second.open("drive0", :write) == ok
+    expect second.tape_state() == (no_rewind, 1, 0)
+    expect second.write("abcd") == [ok, 4]
+    expect second.mtio(:off) == [ok, 0]
+    expect client.open("drive0", :read) == ndmp.device_busy
+    second.close_tape()
+    for drive in ["drive0", "drive1"] { expect client.open(drive, :read) == ndmp.no_tape_loaded }
+    client.move(256, 1024)
+    expect client.contents("a") == ["LBL1", "|", "abcd", "|"]
+  })
+}
+
+test "a restart keeps the places, and puts each drive's tape at its start" {
+  with_library(() => {
+    var before = Client.with_robot("before")
+    before.move(1024, 256)
+    before.move(1025, 1027)
+    before.prepare("drive0", ["LBL1"])
+    kill()
+    for name in ["d", "e"] { write_file("tapes/{name}.tape", "") }
+    since = checkpoint()
+    scenarios.start([])
+
+    var client = Client.with_robot("after")
+    expect client.places() == "256=a<1024 1025=d 1026=c 1027=b"
+    expect since.was_logged("tape e stays outside") and client.contents("e").is_empty()
+    expect client.contents("drive0") == ["LBL1", "|"]
+    remove_file("tapes/c.tape")
+    client.take_inventory()
+    expect client.places() == "256=a<1024 1025=d 1026=e 1027=b"
+  })
+}
+
+test "a drive whose tape is emptied doesn't open until the tape is moved" {
+  with_library(() => {
+    var client = Client.with_robot("client")
+    client.move(1024, 256)
+    client.prepare("drive0", ["LBL1"])
+    whole = file_of("a")
+    write_file("tapes/a.tape", "")
+    for _ in 0..2 { expect client.open("drive0", :write) == ndmp.io_error }
+    write_file("tapes/a.tape", whole)
+    expect client.open("drive0", :read) == ndmp.io_error
+
+    write_file("tapes/a.tape", "")
+    client.move(256, 257)
+    expect client.contents("drive1").is_empty()
+  })
+}
+
+test "a drive opens at its place only if the same tape still reaches that" {
+  with_library(() => {
+    // Tapes b and c are copies of a. The drive's place will be inside b's last entry.
+    var client = Client.with_robot("client")
+    client.prepare("a", ["LBL1", "|", "abcd"])
+    twin = file_of("a")
+    client.prepare("a", ["LBL1"])
+    for name in ["b", "c"] { write_file("tapes/{name}.tape", file_of("a")) }
+    client.append("a", ["abcd"])
+    client.append("b", ["abcde"])
+    client.append("c", ["wxyz", "|", "more"])
+
+    whole = file_of("a")
+    broken: List<List<u8>> = [twin, file_of("b"), copy whole[..84], copy whole[..whole.size - 1]]
+    for file in [whole, file_of("c")] + broken {
+      write_file("tapes/a.tape", whole)
+      client.move(1024, 256)
+      expect client.contents("drive0").size == 4
+      write_file("tapes/a.tape", file)
+      if broken.has(file) {
+        expect client.open("drive0", :write) == ndmp.io_error
+      } else {
+        expect client.open("drive0", :write) == ok
+        expect client.tape_state() == (no_rewind, 2, 0)
+        client.close_tape()
+      }
+
+      expect file_of("a") == file
+      client.move(256, 1024)
+    }
+  })
+}
+
+test "a drive's tape may be replaced while it stands at its start" {
+  with_library(() => {
+    var client = Client.with_robot("client")
+    client.move(1024, 256)
+    expect client.open("drive0", :write) == ok
+    expect client.write("LBL1") == [ok, 4]
+    expect client.mtio(:rew) == [ok, 0]
+    client.close_tape()
+    remove_file("tapes/a.tape")
+    expect client.open("drive0", :write) == ndmp.io_error
+    write_file("tapes/a.tape", old_tape(["abcd"]))
+    expect client.contents("drive0") == ["abcd"]
+  })
+}
+
+test "a close that the disk fails frees the drive, and doesn't rewind it unseen" {
+  is_full = each(true, false)
+  with_library(() => {
+    var client = Client.with_robot("client")
+    client.move(1024, 256)
+    expect client.open("drive0", :write) == ok
+    expect client.write("LBL1") == [ok, 4]
+    set_disk_fault(if is_full { :full } else { :error })
+    expect client.call(ndmp.tape_close) == [ndmp.io_error]
+    set_disk_fault(:ok)
+    expect client.open("drive0", :write) == if is_full { ok } else { ndmp.no_tape_loaded }
+    if is_full { expect client.tape_state() == (no_rewind, 0, 1) }
   })
 }

@@ -22,6 +22,12 @@ pub fn Shape.has_slot(self, address: Int) -> Bool { first_slot <= address < firs
 
 pub fn Shape.has_place(self, address: Int) -> Bool { @has_drive(address) or @has_slot(address) }
 
+pub fn Shape.drive_names(self) -> List<Text> { List.filled_by(@drives, index => "drive{index}") }
+
+pub fn Shape.drive_named(self, device: Str) -> Int? {
+  first_drive + try @drive_names().find_where(name => name == device)
+}
+
 pub fn is_barcode(name: Str) -> Bool {
   1 <= name.size <= barcode_size and name.bytes.all(byte => byte is '!'..='~')
 }

@@ -30,16 +30,22 @@ pub fn connection_types() -> List<u8> { words([1, tcp_address]) }
 
 const rewind_attribute: u32 = 1
 
-// There's one model of drive, with a device for each tape. Each rewinds when it's closed.
-pub fn tape_info(devices: [Text]) -> List<u8> {
-  entries = devices.flat_map(device => opaque(device) + words([rewind_attribute, 0]))
-  words([1]) + opaque("virtual tape") + words([u32(devices.size)]) + entries
+// There's one model. A library's drives come first, and outrank tapes of the same names. Each other
+// tape is a device too, which rewinds when it's closed.
+pub fn tape_info(drives: [Text], tapes: [Text]) -> List<u8> {
+  entries = drives.map(name => opaque(name) + words([0, 0]))
+    + tapes
+      .filter(name => not drives.has(name))
+      .map(name => opaque(name) + words([rewind_attribute, 0]))
+  words([1]) + opaque("virtual tape") + words([u32(entries.size)]) + entries.flatten()
 }
 
+const no_rewind_flag: u32 = 0x08
 const write_protect_flag: u32 = 0x10
 
-pub fn tape_state(tape: Tape) -> List<u8> {
-  flags: u32 = if tape.is_protected() { write_protect_flag } else { 0 }
+pub fn tape_state(tape: Tape, rewinds: Bool = true) -> List<u8> {
+  var flags: u32 = if tape.is_protected() { write_protect_flag } else { 0 }
+  if not rewinds { flags |= no_rewind_flag }
   soft_errors: u32 = 0
   block_size: u32 = 0  // Records may have any size.
   block_number = u32.wrap(tape.head.block_number)

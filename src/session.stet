@@ -96,7 +96,7 @@ pub fn Session.run(edit self, request: Request) -> List<u8> fails Refusal {
     :auth_attributes => return reply.auth_attributes()
     :server_info => return reply.server_info()
     :connection_types => return reply.connection_types()
-    :tape_info => return reply.tape_info(@devices())
+    :tape_info => return reply.tape_info(@setup.shelf.drive_names(), @devices())
     :tape(command) => {
       if @is_moving() and command is not :get_state { fail Refusal.illegal_state }
       return @drive.run(@setup.shelf, command)

@@ -14,6 +14,8 @@ pub fn Shelf.open(self, device: [u8], is_writable: Bool) -> Tape {
 
 fn Shelf.path(self, name: Str) -> Path { "{@folder}/{name}.tape" }
 
+pub fn Shelf.drive_names(self) -> List<Text> { @library?.drive_names() else [] }
+
 pub fn Shelf.devices(self) -> List<Text> {
   io.list_names(@folder).filter_map(name => copy try name.strip_suffix(".tape"))
 }

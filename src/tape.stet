@@ -484,6 +484,21 @@ fn let_others_run() {
   if not tasks.yield_now() { fail Refusal.io }
 }
 
+// Where a tape stood when it was closed.
+pub type Bookmark { place: Place, head: Position }
+
+pub fn Tape.bookmark(self) -> Bookmark { Bookmark { place: @place(), head: @head } }
+
+// Fails if the file has since been replaced by another tape, or cut before that place. A copy may
+// have other entries than the tape had, and a write inside one of those could never be read back.
+pub fn Tape.return_to(edit self, bookmark: Bookmark) {
+  if not @place().is_on_tape_of(bookmark.place) { fail Refusal.io }
+  @move_to(bookmark.head)
+  @move_to(@peek(:backward).1)
+  @move_to(@peek(:forward).1)
+  if @head != bookmark.head { fail Refusal.io }
+}
+
 pub fn Tape.rewind(edit self) {
   @finish_file()
   @move_to(Position {})
