@@ -212,3 +212,101 @@ test "a close that the disk fails frees the drive, and doesn't rewind it unseen"
     if is_full { expect client.tape_state() == (no_rewind, 0, 1) }
   })
 }
+
+// Jobs
+
+// Leaves a backup paused at the end of tape a, in drive0.
+fn with_full_drive<E>(scene: fn(edit Client) fails E) {
+  with_library(() => {
+    var client = Client.with_robot("client")
+    client.move(1024, 256)
+    client.begin(:backup, "drive0")
+    expect client.try_move(256, 1024) == "53/02"
+    client.send_data("abcdefghijklmnop")
+    close(client.data_name())
+    expect client.news() == "paused EOM at 12"
+    scene(edit client)
+  })
+}
+
+fn Client.swap_a_for_b(edit self, access: ndmp.Access) {
+  @close_tape()
+  @move(256, 1024)
+  @move(1025, 256)
+  expect @open("drive0", access) == ok
+}
+
+test "a backup and a restore go over two tapes through the robot" {
+  with_full_drive(client => {
+    expect client.mtio(:off) == [ok, 0]
+    client.swap_a_for_b(:write)
+    client.resume()
+    expect client.news() == "halted CLOSED"
+    client.end_job()
+    client.move(256, 1025)
+    expect client.contents("a") == ["abcd", "efgh", "ijkl", "|"]
+    expect client.contents("b") == ["mnop", "|"]
+
+    client.move(1024, 256)
+    client.begin(:restore, "drive0")
+    client.move(1026, 257)  // The robot works while the mover is active.
+    client.read(0, 16)
+    expect client.news() == "paused EOF at 12"
+    expect client.mtio(:off) == [ok, 0]
+    client.swap_a_for_b(:read)
+    client.resume()
+    expect client.receive_data() == "abcdefghijklmnop"
+  })
+}
+
+test "a paused backup's records are kept in any drive, and under the tape's own name" {
+  with_full_drive(client => {
+    client.change_tape("drive0", :write)
+    client.resume()
+    expect client.news() == "paused EOM at 12"
+    client.close_tape()
+    client.move(256, 257)
+    expect client.open("drive1", :write) == ok
+    expect client.call(ndmp.mover_continue) == [ndmp.precondition]
+    expect client.places() == "257=a<1024 1025=b 1026=c"
+
+    client.close_tape()
+    client.move(257, 1024)
+    expect client.open("a", :write) == ok
+    expect client.write("LBL1") == [ndmp.precondition, 0]
+    client.close_tape()
+    expect client.contents("a") == ["abcd", "efgh", "ijkl", "|"]
+  })
+}
+
+test "a restore goes by the tape, and not by the drive that it's in" {
+  is_changed = each(true, false)
+  with_library(() => {
+    var client = Client.with_robot("client")
+    client.prepare("a", ["LBL1"])
+    write_file("tapes/b.tape", file_of("a"))
+    client.append("a", ["abcd", "efgh"])
+    client.append("b", ["ijkl", "mnop"])
+    client.move(1024, 256)
+    expect client.open("drive0", :read) == ok
+    expect client.mtio(:fsf) == [ok, 0]
+    expect client.set_window(0, 8) == ok
+    client.start_mover(:restore)
+    client.read(12, 4)
+    expect client.news() == "paused SEEK at 12"
+
+    if is_changed {
+      client.swap_a_for_b(:read)
+    } else {
+      client.close_tape()
+      client.move(256, 257)
+      expect client.open("drive1", :read) == ok
+    }
+
+    expect client.mtio(:fsf) == [ok, 0]
+    expect client.set_window(8, 8) == ok
+    client.resume()
+    expect client.receive_data() == if is_changed { "mnop" } else { "" }
+    if not is_changed { expect client.news() == "paused EOF at 12" }
+  })
+}
