@@ -310,3 +310,261 @@ test "a restore goes by the tape, and not by the drive that it's in" {
     if not is_changed { expect client.news() == "paused EOF at 12" }
   })
 }
+
+// Sessions that act at the same time
+
+test "an open and a move of one tape take turns, however slowly the move is saved" {
+  (device, from, to, refusal) =
+    each(("a", 1024, 257, ndmp.device_busy), ("drive0", 256, 1025, ndmp.no_tape_loaded))
+  delay = each(0s, 1s, 2s)
+  with_library(() => {
+    var client = Client.with_robot("client")
+    client.move(1025, 256)
+    set_disk_fault(:slow(2s), optional: true)
+    (moved, opened) = simulate(
+      only: [],
+      () => tasks.all(
+        () => {
+          _ = tasks.sleep(1s)
+          client.try_move(from, to)
+        },
+        () => {
+          var second = Client.signed_in("second")
+          _ = tasks.sleep(delay)
+          second.open(device, :write)
+        },
+      ),
+    )
+
+    expect (moved == "good" and opened == refusal) or (moved == "53/02" and opened == ok)
+  })
+}
+
+// Anything that two sessions and the operator do
+
+table Element | address: Int {
+  drive0      | 256
+  drive1      | 257
+  slot0       | 1024
+  slot1       | 1025
+  slot2       | 1026
+  slot3       | 1027
+}
+
+fn Element.is_drive(self) -> Bool { @address < 1024 }
+
+type Reel = a | b | c | d | e
+type Who = Int where 0 <= it <= 1
+
+// `load` and `use` are the moves and opens that are likely to work.
+type Action =
+  | move(Element, Element)
+  | load(Reel, Who)
+  | open_name(Who, Reel)
+  | open_drive(Who, Who)
+  | use(Who)
+  | write(Who)
+  | unload(Who)
+  | close(Who)
+  | add_or_remove(Reel)
+  | take_inventory
+  | restart
+
+type Actions = List<Action> where 20 <= it.size <= 40
+
+// `entries` is none if the tape has no file.
+data ModelTape {
+  entries: List<Text>? = none,
+  place: Element? = none,
+  source: Element? = none,
+  at: Int = 0,
+  is_unloaded: Bool = false,
+  owes_mark: Bool = false,
+  user: Who? = none,
+}
+
+fn ModelTape.write(edit self, entry: Str) {
+  edit entries = @entries else panic("an open tape has a file")
+  entries.truncate(@at)
+  entries.push(entry)
+  (@at, @owes_mark) = (@at + 1, entry != "|")
+}
+
+fn ModelTape.is_in_drive(self) -> Bool { @place is some(element) and element.is_drive() }
+
+type Model { tapes: List<ModelTape>, clients: List<Client> = [], count: Int = 0 }
+
+fn Model.find(self, element: Element) -> Int? { @tapes.find_where(tape => tape.place == element) }
+
+fn Model.connect(edit self) {
+  @clients = [Client.with_robot("first-{@count}"), Client.signed_in("second-{@count}")]
+  @take_inventory()
+}
+
+fn Model.take_inventory(edit self) {
+  for edit tape in @tapes {
+    if tape.entries is none { tape = ModelTape {} }
+  }
+
+  for slot in Element.all[2..] {
+    if @tapes.any(tape => tape.place == slot or tape.source == slot) { continue }
+    new = @tapes.find_where(tape => tape.entries is not none and tape.place is none) else return
+    @tapes[new].place = slot
+  }
+}
+
+fn Model.move(edit self, from: Element, to: Element) {
+  answer = @clients[0].try_move(from.address, to.address)
+  expect answer == match @find(from) {
+    none => "3B/0E"
+    some(_) if @find(to) is not none => "3B/0D"
+    some(index) => if @tapes[index].user is none { "good" } else { "53/02" }
+  }
+
+  if answer == "good" and @find(from) is some(index) {
+    edit tape = @tapes[index]
+    source = if from.is_drive() { tape.source } else { some(from) }
+    tape = ModelTape {
+      entries: tape.entries,
+      place: to,
+      source: if to.is_drive() { source } else { none },
+    }
+  }
+}
+
+fn Model.open_name(edit self, who: Who, reel: Reel) {
+  @close(who)
+  answer = @clients[who].open(reel.name, :write)
+  edit tape = @tapes[Int(reel)]
+  if tape.is_in_drive() or tape.user is not none {
+    expect answer == ndmp.device_busy
+  } else {
+    expect answer == if tape.entries is none { ndmp.no_device } else { ok }
+  }
+
+  if answer == ok { (tape.user, tape.at) = (some(who), 0) }
+}
+
+fn Model.open_drive(edit self, who: Who, drive: Element) {
+  @close(who)
+  answer = @clients[who].open(drive.name, :write)
+  expect answer == match @tapes.first_where(tape => tape.place == drive) {
+    some(tape) if tape.user is not none => ndmp.device_busy
+    some(tape) if not tape.is_unloaded => if tape.entries is some(entries)
+        and entries.size >= tape.at {
+      ok
+    } else {
+      ndmp.io_error
+    }
+    else => ndmp.no_tape_loaded
+  }
+
+  if answer == ok and @find(drive) is some(index) { @tapes[index].user = who }
+}
+
+// Each record is one letter, which differs from step to step.
+fn Model.write(edit self, who: Who) {
+  record = "{Char(u8(65 + @count))}"
+  edit tape = @tapes.first_where(each => each.user == who) else return
+  used = (tape.entries else [])[..tape.at].count(entry => entry != "|")
+  answer = if tape.is_unloaded {
+    ndmp.no_tape_loaded
+  } else if used == 12 {
+    ndmp.eom_error
+  } else {
+    ok
+  }
+
+  expect @clients[who].write(record)[0] == answer
+  if answer == ok { tape.write(record) }
+}
+
+fn Model.unload(edit self, who: Who) {
+  edit tape = @tapes.first_where(each => each.user == who) else return
+  expect @clients[who].mtio(:off)[0] == if tape.is_unloaded { ndmp.no_tape_loaded } else { ok }
+  if tape.owes_mark { tape.write("|") }
+  (tape.is_unloaded, tape.at) = (true, 0)
+}
+
+fn Model.close(edit self, who: Who) {
+  edit tape = @tapes.first_where(each => each.user == who) else return
+  @clients[who].close_tape()
+  if tape.owes_mark { tape.write("|") }
+  tape.user = none
+}
+
+fn Model.add_or_remove(edit self, reel: Reel) {
+  edit tape = @tapes[Int(reel)]
+  if tape.entries is none {
+    write_file("tapes/{reel.name}.tape", "")
+    tape.entries = []
+  } else if tape.user is none {
+    remove_file("tapes/{reel.name}.tape")
+    tape.entries = none
+  }
+}
+
+fn Model.restart(edit self) {
+  kill()
+  scenarios.start([])
+  for edit tape in @tapes {
+    tape = ModelTape { entries: tape.entries, place: tape.place, source: tape.source }
+  }
+
+  @connect()
+}
+
+fn Model.act(edit self, action: Action) {
+  @count += 1
+  match action {
+    :move(from, to) => @move(from, to)
+    :load(reel, drive) => @move(@tapes[Int(reel)].place else return, Element.all[drive])
+    :open_name(who, reel) => @open_name(who, reel)
+    :open_drive(who, drive) => @open_drive(who, Element.all[drive])
+    :use(who) => {
+      @open_drive(who, Element.all[who])
+      @write(who)
+    }
+    :write(who) => @write(who)
+    :unload(who) => @unload(who)
+    :close(who) => @close(who)
+    :add_or_remove(reel) => @add_or_remove(reel)
+    :take_inventory => {
+      @clients[0].take_inventory()
+      @take_inventory()
+    }
+    :restart => @restart()
+  }
+}
+
+fn Model.places(self) -> Text {
+  full = Element.all.filter_map(element => {
+    index = try @find(element)
+    source = if @tapes[index].source is some(slot) { "<{slot.address}" } else { "" }
+    "{element.address}={Reel.all[index].name}{source}"
+  })
+
+  full.join(" ")
+}
+
+test "a library agrees with a plain list of tapes" (actions: Actions) {
+  with_library(() => {
+    blank = ModelTape { entries: [] }
+    var model = Model { tapes: [blank, blank, blank, ModelTape {}, ModelTape {}] }
+    model.connect()
+    for action in actions {
+      model.act(action)
+      expect model.clients[0].places() == model.places()
+    }
+
+    // Each record is on the tape that it was meant for, as a server with no library reads it.
+    kill()
+    scenarios.start(["--listen=127.0.0.1:8090", "--tapes=tapes"])
+    var reader = Client.signed_in("reader")
+    for reel in Reel.all {
+      if model.tapes[Int(reel)].entries is some(entries) {
+        expect reader.contents(reel.name) == entries
+      }
+    }
+  })
+}
