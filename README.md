@@ -3,6 +3,7 @@
 An NDMP version 4 tape and mover server that keeps each virtual tape in an ordinary file, so that
 you can rehearse tape jobs without a drive. At a window's edge or a tape's end the mover pauses and
 says which it was. Given a new window or tape, it goes on without losing or repeating a record.
+The tapes can also be a library, with drives and a robot.
 
 ## Running it
 A tape is a file `NAME.tape`, which clients open as the device `NAME`. An empty file is a blank tape.
@@ -34,6 +35,7 @@ That prints:
 | `--tapes FOLDER` | The folder of tapes. A file that the server may not write is write-protected |
 | `--capacity BYTES` | How many bytes of records a tape holds. The default is 1 GiB |
 | `--data-servers IP[:PORT],…` | Where MOVER_CONNECT may connect, and who besides the client may connect to a listening mover. The default is none |
+| `--drives N --slots M` | Together, they make the folder a library, with 1 to 16 drives and 1 to 1,000 slots |
 
 A listening mover takes a connection only from the IP address that the client's own connection comes
 from, or one that `--data-servers` lists, whatever its port. So a data server on a third host needs
@@ -41,6 +43,71 @@ listing. Any other connection is dropped and logged, and the mover goes on liste
 
 A data connection has no sign-in, so anyone at an allowed address is trusted. NDMP also sends passwords
 and data in the clear, so keep the server on a network that you trust.
+
+## A library, with drives and a robot
+With `--drives` and `--slots`, a client can keep to a drive, and have the robot change its tapes:
+
+    stet build
+    mkdir -p data/library && touch data/library/mon.tape data/library/tue.tape
+    export PASSWORD=$(python3 -c 'import secrets; print(secrets.token_hex(16))')
+    TOKENS=ann:$PASSWORD tmp/main --listen 127.0.0.1:10001 --tapes data/library --capacity 1000000 \
+      --drives 2 --slots 4 &
+
+Once it's listening, this backs a file up over both tapes in `drive0`, and restores it:
+
+    head -c 1500000 /dev/urandom > data/sample
+    examples/robot.py 127.0.0.1:10001 ann data/sample mon tue
+
+At each change of tape, it unloads and closes the drive, moves that tape to its slot and the next one
+to the drive, opens the drive, and continues. It prints:
+
+    loaded mon from slot 1024
+    backup paused at byte 655360: edge of window
+    backup paused at byte 983040: end of tape
+    loaded tue from slot 1025
+    backup paused at byte 1310720: edge of window
+    loaded mon from slot 1024
+    restore paused at byte 655360: edge of window
+    restore paused at byte 983040: file mark
+    loaded tue from slot 1025
+    restore paused at byte 1310720: edge of window
+    all 1500000 bytes match
+
+**Places.** The arm is element 0, drives count from 256, and slots from 1024. A tape's barcode is its
+name. At start and at INITIALIZE ELEMENT STATUS, closed tapes whose files are gone leave. New tapes
+then fill the lowest empty slots in byte order of name, skipping those that the drives' tapes came
+from. A tape stays outside, and is logged, if there's no room or its name isn't 1 to 32 printable
+ASCII characters without spaces.
+
+The places are saved in the folder, as `library.places`. If you restart with fewer drives or slots, a
+tape whose element is gone counts as new. The server says why and doesn't start if another is running
+the library, or if that file is damaged. Delete the file, and every tape counts as new.
+
+**The robot** is the SCSI device `robot`, which one session has at a time, whatever its tape and mover
+are doing. It's a medium changer with TEST UNIT READY, INQUIRY, MODE SENSE(6) for page 1Dh, INITIALIZE
+ELEMENT STATUS, MOVE MEDIUM and READ ELEMENT STATUS. A refused command gets NO_ERR, CHECK CONDITION and
+ILLEGAL REQUEST, with the first of these codes that applies:
+
+| Code | Meaning |
+|-|-|
+| 20/00 | The command is unknown |
+| 24/00 | It's short, or has a field that isn't supported |
+| 21/01 | The source or destination is no slot or drive |
+| 3B/0E | The source is empty |
+| 3B/0D | The destination is full |
+| 53/02 | A session has the tape open |
+
+**The drives** are `drive0`, `drive1` and so on, which outrank tapes of those names. One session has
+each at a time. A tape in a drive gets DEVICE_BUSY_ERR under its own name, and any other still opens
+by name, at its start.
+
+- A drive's tape is at its start after a move or a restart. Otherwise it stays where it was closed,
+  for any session.
+- An empty drive's open gets NO_TAPE_LOADED_ERR. So does an unloaded one's, until the robot reloads it
+  or the server restarts.
+- If a closed drive's tape stands past its start, and its file is replaced by another tape or cut
+  before that place, opening gets IO_ERR until a move or a restart.
+- The rules below hold through drives. They go by the tape, and never by the drive's name.
 
 ## A paused backup keeps its records
 While your backup is paused, its tape may stand before a record that it wrote, as when you open a
@@ -92,14 +159,15 @@ Earlier versions of the server take a stamped entry for damage.
 | Interface | Built | Left out |
 |-|-|-|
 | CONNECT | OPEN, CLIENT_AUTH (text), CLOSE | SERVER_AUTH, MD5 and anonymous sign-in, versions 2 and 3 |
-| CONFIG | GET_SERVER_INFO, GET_AUTH_ATTR, GET_CONNECTION_TYPE, GET_TAPE_INFO | Host, backup type, file system and SCSI information, and extensions |
+| CONFIG | GET_SERVER_INFO, GET_AUTH_ATTR, GET_CONNECTION_TYPE, GET_TAPE_INFO, and in a library GET_SCSI_INFO | Host, backup type and file system information, and extensions |
+| SCSI | In a library: OPEN, CLOSE, GET_STATE, EXECUTE_CDB | RESET_DEVICE |
 | TAPE | OPEN, CLOSE, GET_STATE, MTIO (all eight operations), WRITE, READ | EXECUTE_CDB |
 | MOVER | GET_STATE, LISTEN, CONNECT, SET_RECORD_SIZE, SET_WINDOW, READ, CONTINUE, CLOSE, ABORT, STOP | Data connections other than TCP over IPv4 |
 | NOTIFY | CONNECTION_STATUS, MOVER_PAUSED, MOVER_HALTED | The notice of a shutdown |
-| DATA, SCSI, FH, LOG | | All |
+| DATA, FH, LOG | | All |
 
 A request that's left out gets NOT_SUPPORTED_ERR, and a version, a way to sign in or an address type
-gets ILLEGAL_ARGS_ERR. The protocol's numbers and rules were written from memory. The server has only
+gets ILLEGAL_ARGS_ERR. NDMP's and SCSI's numbers and rules were written from memory. The server has only
 been tried with this project's own two clients, and not with a real backup product. NOTES.md lists the
 choices that a client would notice.
 
@@ -163,3 +231,5 @@ parts of backups of many sizes, across tapes, with short last records and in any
 | shelf, drive, tape, layout | The tape interface, down to the bytes in the file |
 | mover, backup, restore, span | The mover's rules, which do no I/O |
 | pump, transfer, link | The mover interface, which applies those rules to a tape and a data connection |
+| robot, scsi | The SCSI interface, and a medium changer's commands |
+| library, places, ledger | What a library's sessions share, the rules for its places, and their file |

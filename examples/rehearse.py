@@ -75,6 +75,9 @@ class Client:
     def open(self, tape, mode):
         self.call(TAPE_OPEN, opaque(tape.encode()) + words(mode == BACKUP))
 
+    def close(self):
+        self.call(TAPE_CLOSE)
+
     def listen(self, mode):
         """Starts the mover, and returns its data connection."""
         _, _, ip, port, _ = struct.unpack(">II4sII", self.call(MOVER_LISTEN, words(mode, TCP)))
@@ -82,7 +85,7 @@ class Client:
 
     def end_job(self):
         self.call(MOVER_STOP)
-        self.call(TAPE_CLOSE)
+        self.close()
 
 
 def run_job(client, mode, stream, tapes, window_size, report):
@@ -108,7 +111,7 @@ def run_job(client, mode, stream, tapes, window_size, report):
             if reason == "edge of window":
                 client.call(MOVER_SET_WINDOW, span(offset, window_size))
             elif tapes:
-                client.call(TAPE_CLOSE)
+                client.close()
                 client.open(tapes.pop(0), mode)
             else:
                 client.call(MOVER_ABORT)
@@ -129,10 +132,14 @@ def rehearse(client, stream, tapes, record_size, window_size, report=print):
     report(f"all {len(stream)} bytes match")
 
 
-if __name__ == "__main__":
+def main(connect, usage):
     if len(sys.argv) < 5 or "PASSWORD" not in os.environ:
-        sys.exit(__doc__)
+        sys.exit(usage)
     host, port = sys.argv[1].rsplit(":", 1)
-    session = Client((host, int(port)), sys.argv[2], os.environ["PASSWORD"])
+    session = connect((host, int(port)), sys.argv[2], os.environ["PASSWORD"])
     with open(sys.argv[3], "rb") as file:
         rehearse(session, file.read(), sys.argv[4:], record_size=65536, window_size=10 * 65536)
+
+
+if __name__ == "__main__":
+    main(Client, __doc__)
