@@ -213,7 +213,15 @@ what the next one needs, but that they join up over a whole job is only tested.
   records. A tape only counts itself as synced if it is, or if a sync has failed. That fails the
   request or halts the mover with MEDIA_ERROR, and unloads the tape. That a sync survives crashes and
   bad disks is only tested.
-- **Access.** No request reaches the drive, the mover or the list of tapes before sign-in, which takes
+- **The library.** Its places never have a tape twice, two tapes in one place, or one anywhere but in a
+  slot or a drive. A move takes one tape to an empty place and disturbs no other. It's saved before
+  you're told, and before any session can see it. An inventory leaves each tape that it finds, or
+  that's open, where it was. A drive opens only the tape that the places have in it, and that tape
+  isn't opened by name. Each tape that's opened is noted, and the robot moves none that's noted. It's
+  only tested that opens and moves take turns, that a note lasts until the close, that links are
+  noticed, that the saved places read back after a crash, and that the robot's report matches them.
+  So are which slots new tapes get, and where a drive's tape stands when it's opened.
+- **Access.** No request reaches a drive, the robot, the mover or the list of tapes before sign-in. That takes
   a password that the server library accepts for that user. A tape is only opened once a lock on its
   file has been taken. A listening mover moves no data until a peer connects from an address that it
   trusts, and it trusts just the client's and the listed ones. That the lock keeps others out is only

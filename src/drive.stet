@@ -34,7 +34,8 @@ pub fn Drive.run(edit self, shelf: Shelf, request: TapeRequest) -> List<u8> fail
   claim (fails :device_opened) == (request is :open(_, _) and old @tape is not none)
   claim (fails :device_not_open) == (request is not :open(_, _) and old @tape is none)
   claim (fails :no_tape_loaded)
-    == (request is not :open(_, _) | :close and old @tape is some(tape) and not tape.is_loaded)
+    == (library.open failed :no_tape_loaded
+      or (request is not :open(_, _) | :close and old @tape is some(tape) and not tape.is_loaded))
   claim (fails :permission)
     == (request is :write(_) | :operate(:write_marks, _)
       and old @tape is some(tape)

@@ -84,14 +84,30 @@ pub fn take_inventory(shelf: Shelf) fails Refusal {
 }
 
 pub fn move(shelf: Shelf, from: Int, to: Int) fails Obstacle | Refusal {
-  in_turn(state => {
-    var places = state.places
-    places.move(from, to)
-    if state.is_open(shelf, places.tapes[to].name) { fail Obstacle.open_tape }
-    ledger.save(shelf.folder, places) catch e { fail disk_failure(e) }
-    Library.set_places(places)
-    if places.shape.has_drive(to) { Library.set_stance(to, :at_start) }
-  })
+  in_turn(state => state.move(shelf, from, to))
+}
+
+fn State.move(self, shelf: Shelf, from: Int, to: Int) fails Obstacle | Refusal {
+  // A move is saved before it's reported, and before any session can see it.
+  claim if succeeds { io.save returned _ and Library.set_places called }
+  claim before Library.set_places(places) {
+    io.save returned _ and places.is_after_move(@places, from, to)
+  }
+
+  claim before ledger.save(_, places) { places.is_after_move(@places, from, to) }
+  claim if fails { Library.set_places never called }
+
+  // No session has the tape open.
+  claim before ledger.save {
+    @places.tapes.get(from) is some(tape) and every _, name in @open_tapes { name != tape.name }
+  }
+
+  var places = @places
+  places.move(from, to)
+  if @is_open(shelf, places.tapes[to].name) { fail Obstacle.open_tape }
+  ledger.save(shelf.folder, places) catch e { fail disk_failure(e) }
+  Library.set_places(places)
+  if places.shape.has_drive(to) { Library.set_stance(to, :at_start) }
 }
 
 // A file's lock isn't enough to go by, since an open tape's file may be replaced, and readers share
@@ -114,11 +130,35 @@ pub fn open(shelf: Shelf, device: [u8], is_writable: Bool) -> (Tape, Loan) fails
 }
 
 fn State.open_by_name(self, shelf: Shelf, name: Str, is_writable: Bool) -> (Tape, Loan) {
+  // A tape in a drive is never opened by name, and one that's opened is noted as open.
+  claim before Shelf.open(_, device) {
+    device == name.bytes and every address, tape in @places.tapes {
+      tape.name != name or not @places.shape.has_drive(address)
+    }
+  }
+
+  claim if succeeds { Library.lend(name: name) called }
+
   if @places.is_in_drive(name) { fail Refusal.device_busy }
   (shelf.open(name, is_writable), lend(name, drive: none))
 }
 
 fn State.open_drive(self, shelf: Shelf, drive: Int, is_writable: Bool) -> (Tape, Loan) {
+  // It opens only the tape that the places have in this drive, and notes that as open.
+  claim before Shelf.open(_, device) {
+    @places.tapes.get(drive) is some(held) and device == held.name.bytes
+  }
+
+  claim if succeeds {
+    @places.tapes.get(drive) is some(held) and Library.lend(name: held.name) called
+  }
+
+  // A drive that's free has no tape loaded exactly when it's empty or was unloaded.
+  claim if not fails :device_busy {
+    (fails :no_tape_loaded)
+      == (not @places.tapes.has(drive) or @stances.get(drive) is some(:unloaded))
+  }
+
   name = @places.tapes.get(drive)?.name else fail Refusal.no_tape_loaded
   if @open_tapes.values().has(name) { fail Refusal.device_busy }
   stance = @stances.get(drive) else Stance.at_start

@@ -40,6 +40,11 @@ pub type Places {
   pub readonly shape: Shape,
   pub readonly tapes: Map<Int, Cartridge> = Map(),  // by address, so no place has two
 }
+  // Each tape is in a slot or a drive that exists, and in no other.
+  claim every address, _ in @tapes { @shape.has_place(address) }
+  claim every first, tape in @tapes {
+    every second, other in @tapes { first == second or tape.name != other.name }
+  }
 
 pub fn Places.new(shape: Shape) -> Places { Places { shape } }
 
@@ -65,7 +70,32 @@ pub fn Places.admit(edit self, address: Int, tape: Cartridge) {
 
 pub type Obstacle = no_such_place | empty_source | full_destination | open_tape
 
+// One tape has gone to an empty place, and no other is lost or disturbed.
+pub spec fn Places.is_after_move(self, was: Places, from: Int, to: Int) -> Bool {
+  was.tapes.has(from)
+    and not was.tapes.has(to)
+    and not @tapes.has(from)
+    and @tapes.has(to)
+    and @tapes[to].name == was.tapes[from].name
+    and every other: Int {
+      other == from or other == to or @tapes.get(other) == was.tapes.get(other)
+    }
+}
+
 pub fn Places.move(edit self, from: Int, to: Int) fails Obstacle {
+  // It's refused for the first thing that's wrong, and then changes nothing.
+  claim if not (@shape.has_place(from) and @shape.has_place(to)) {
+    fails :no_such_place
+  } else if not (old @tapes).has(from) {
+    fails :empty_source
+  } else if (old @tapes).has(to) {
+    fails :full_destination
+  } else {
+    succeeds
+  }
+
+  claim if succeeds { @is_after_move(old self, from, to) } else { identical(self, old self) }
+
   if not @shape.has_place(from) or not @shape.has_place(to) { fail Obstacle.no_such_place }
   var tape = copy @tapes.get(from) else fail Obstacle.empty_source
   if @tapes.has(to) { fail Obstacle.full_destination }
@@ -77,6 +107,11 @@ pub fn Places.move(edit self, from: Int, to: Int) fails Obstacle {
 
 // Lets go of the closed tapes that weren't found, and gives slots to the new ones.
 pub fn Places.restock(edit self, found: [Text], open: [Text]) {
+  // A tape that's still there, or is open, keeps its place.
+  claim every address, tape in old @tapes {
+    if found.has(tape.name) or open.has(tape.name) { @tapes.get(address) == tape }
+  }
+
   present = Set.of(found)
   @tapes.retain((_, tape) => present.has(tape.name) or open.has(tape.name))
 

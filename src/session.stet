@@ -46,6 +46,7 @@ pub fn Session.supports(self, kind: Kind) -> Bool {
 pub fn Session.run(edit self, request: Request) -> List<u8> fails Refusal {
   claim before Drive.run { old @is_signed_in }
   claim before Pump.run { old @is_signed_in }
+  claim before Robot.run { old @is_signed_in }
   claim before Shelf.devices { old @is_signed_in }
 
   // The client can only look at a tape that the mover is using.
@@ -54,7 +55,7 @@ pub fn Session.run(edit self, request: Request) -> List<u8> fails Refusal {
   }
 
   // Such requests are refused, and not just ignored.
-  claim if request is :tape(_) | :mover(_) | :tape_info {
+  claim if request is :tape(_) | :mover(_) | :robot(_) | :tape_info {
     (fails :not_authorized) == not old @is_signed_in
   }
 
@@ -63,7 +64,9 @@ pub fn Session.run(edit self, request: Request) -> List<u8> fails Refusal {
       == (command is not :get_state and old @pump.mover.phase is :listening | :active)
   }
 
-  claim if succeeds { Drive.run never failed and Pump.run never failed }
+  claim if succeeds {
+    Drive.run never failed and Pump.run never failed and Robot.run never failed
+  }
 
   // No refused request changes the session or a tape, though a wrong password ends the session.
   claim if fails and not fails :io and request is not :sign_in(_, _) {

@@ -492,6 +492,11 @@ pub fn Tape.bookmark(self) -> Bookmark { Bookmark { place: @place(), head: @head
 // Fails if the file has since been replaced by another tape, or cut before that place. A copy may
 // have other entries than the tape had, and a write inside one of those could never be read back.
 pub fn Tape.return_to(edit self, bookmark: Bookmark) {
+  claim never uses files except [files.read]
+  claim if succeeds {
+    @head == bookmark.head and @place().is_on_tape_of(bookmark.place)
+  }
+
   if not @place().is_on_tape_of(bookmark.place) { fail Refusal.io }
   @move_to(bookmark.head)
   @move_to(@peek(:backward).1)
