@@ -183,6 +183,20 @@ test "a drive opens at its place only if the same tape still reaches that" {
   })
 }
 
+test "a cut at a drive's place is no error, even if it takes the tape's first record" {
+  with_library(() => {
+    var client = Client.with_robot("client")
+    client.prepare("a", ["|", "abcd"])
+    client.move(1024, 256)
+    expect client.open("drive0", :read) == ok
+    expect client.mtio(:fsf) == [ok, 0]
+    client.close_tape()
+    write_file("tapes/a.tape", file_of("a")[..40])
+    expect client.open("drive0", :read) == ok
+    expect client.tape_state() == (no_rewind, 1, 0)
+  })
+}
+
 test "a drive's tape may be replaced while it stands at its start" {
   with_library(() => {
     var client = Client.with_robot("client")

@@ -494,10 +494,13 @@ pub fn Tape.bookmark(self) -> Bookmark { Bookmark { place: @place(), head: @head
 pub fn Tape.return_to(edit self, bookmark: Bookmark) {
   claim never uses files except [files.read]
   claim if succeeds {
-    @head == bookmark.head and @place().is_on_tape_of(bookmark.place)
+    @head == bookmark.head
+      and (@place().is_on_tape_of(bookmark.place) or bookmark.place.is_on_tape_of(@place()))
   }
 
-  if not @place().is_on_tape_of(bookmark.place) { fail Refusal.io }
+  // A cut beyond the place may have taken the first record, and left the tape as it was earlier.
+  (now, was) = (@place(), bookmark.place)
+  if not now.is_on_tape_of(was) and not was.is_on_tape_of(now) { fail Refusal.io }
   @move_to(bookmark.head)
   @move_to(@peek(:backward).1)
   @move_to(@peek(:forward).1)
