@@ -112,7 +112,8 @@ pub fn Places.restock(edit self, found: [Text], open: [Text]) {
     if found.has(tape.name) or open.has(tape.name) { @tapes.get(address) == tape }
   }
 
-  present = Set.of(found)
+  inside = @names()
+  present = Set.of(found.filter(name => inside.has(name)))
   @tapes.retain((_, tape) => present.has(tape.name) or open.has(tape.name))
 
   newcomers = @outsiders(found).filter(name => is_barcode(name)).sorted()
@@ -122,10 +123,19 @@ pub fn Places.restock(edit self, found: [Text], open: [Text]) {
 }
 
 // Those of these tapes that have no place.
-pub fn Places.outsiders(self, names: [Text]) -> List<Text> {
-  inside = Set.of(@tapes.map((_, tape) => copy tape.name))
-  names.filter(name => not inside.has(name))
+pub fn Places.outsiders(self, names: [Text]) -> List<Str> {
+  from names
+
+  inside = @names()
+  var outside = List<Str>()
+  for name in names {
+    if not inside.has(name) { outside.push(name) }
+  }
+
+  outside
 }
+
+fn Places.names(self) -> Set<Text> { Set.of(@tapes.map((_, tape) => copy tape.name)) }
 
 // An empty slot isn't free while a drive's tape may go back to it.
 fn Places.free_slots(self) -> List<Int> {

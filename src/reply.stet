@@ -33,11 +33,14 @@ const rewind_attribute: u32 = 1
 // There's one model. A library's drives come first, and outrank tapes of the same names. Each other
 // tape is a device too, which rewinds when it's closed.
 pub fn tape_info(drives: [Text], tapes: [Text]) -> List<u8> {
-  entries = drives.map(name => opaque(name) + words([0, 0]))
-    + tapes
-      .filter(name => not drives.has(name))
-      .map(name => opaque(name) + words([rewind_attribute, 0]))
-  words([1]) + opaque("virtual tape") + words([u32(entries.size)]) + entries.flatten()
+  count = drives.size + tapes.count(name => not drives.has(name))
+  var out = words([1]) + opaque("virtual tape") + words([u32(count)])
+  for name in drives { out.append(opaque(name) + words([0, 0])) }
+  for name in tapes {
+    if not drives.has(name) { out.append(opaque(name) + words([rewind_attribute, 0])) }
+  }
+
+  out
 }
 
 const no_rewind_flag: u32 = 0x08

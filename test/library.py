@@ -25,6 +25,8 @@ LOG = pathlib.Path("log")
 LARGEST = ["--drives=16", "--slots=1000"]
 NAMES = [f"{index:032}" for index in range(1000)]
 NO_TAPE_LOADED = 10
+CONFIG_GET_TAPE_INFO = 0x106
+INITIALIZE_ELEMENT_STATUS = bytes([7, 0, 0, 0, 0, 0])
 random.seed(1)
 
 
@@ -124,6 +126,15 @@ def a_kill_undoes_no_move():
                     told = asked
 
 
+def a_huge_folder_fits_in_a_session():
+    blank("huge", (f"{index:032}" for index in range(100_000)))
+    with server("huge", *LARGEST) as (_, login):
+        robot = RobotClient(*login)
+        robot.execute(INITIALIZE_ELEMENT_STATUS)
+        assert list(robot.places()) == NAMES
+        assert robot.call(CONFIG_GET_TAPE_INFO)[20:24] == words(100_016)
+
+
 def every_drive_writes_the_tape_that_the_robot_reports():
     blank("busy", NAMES)
     with server("busy", *LARGEST) as (_, login):
@@ -165,6 +176,6 @@ def every_drive_writes_the_tape_that_the_robot_reports():
 
 for check in [the_example_prints_what_the_readme_shows, only_files_with_barcodes_take_slots,
               a_tape_is_open_through_a_link_or_another_server, a_kill_undoes_no_move,
-              every_drive_writes_the_tape_that_the_robot_reports]:
+              a_huge_folder_fits_in_a_session, every_drive_writes_the_tape_that_the_robot_reports]:
     check()
     print(check.__name__)
