@@ -90,8 +90,8 @@ The mover
 - A record that's larger than the record size halts a restore with MEDIA_ERROR.
 
 The library
-- Only a file, or a link to one, takes a slot. A tape that's gone stays in its place, and can be moved,
-  until INITIALIZE ELEMENT STATUS or a restart. Meanwhile its drive's open gets IO_ERR.
+- Only a file, or a link to one in the folder, counts as a tape. One that's gone stays in its place, and
+  can be moved, until INITIALIZE ELEMENT STATUS or a restart. Meanwhile its drive's open gets IO_ERR.
 - A new tape takes a slot even if it's open. One that's named like a drive takes one too, but isn't
   listed as a device, and only opens through a drive.
 - A link has its own barcode and place. Neither it nor its tape is moved while the other is open, and
@@ -99,9 +99,9 @@ The library
 - A library doesn't start if it can't save its places. A move or an INITIALIZE ELEMENT STATUS that
   can't gets IO_ERR and changes nothing, though a restart before the next save may find it done.
 - If a restart takes away the slot that a drive's tape came from, the robot gives no source for it.
-- A copy of a closed drive's tape may replace it. If the drive's place isn't between two of the copy's
-  entries, at the same block number, that counts as a cut. So does a damaged label just before the
-  place, or a session that ends by a panic while it has the drive.
+- A copy of a closed drive's tape may replace it, and the drive keeps its counts of files and space. If
+  its place isn't between two of the copy's entries, at the same block number, that counts as a cut. So
+  does a damaged label just before the place, or a session that ends by a panic while it has the drive.
 
 The robot
 - Without a library, its requests and CONFIG_GET_SCSI_INFO get NOT_SUPPORTED_ERR.

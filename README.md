@@ -221,11 +221,11 @@ what the next one needs, but that they join up over a whole job is only tested.
   only tested that opens and moves take turns, that a note lasts until the close, that links are
   noticed, that the saved places read back after a crash, and that the robot's report matches them.
   So are which slots new tapes get, and where a drive's tape stands when it's opened.
-- **Access.** No request reaches a drive, the robot, the mover or the list of tapes before sign-in. That takes
-  a password that the server library accepts for that user. A tape is only opened once a lock on its
-  file has been taken. A listening mover moves no data until a peer connects from an address that it
-  trusts, and it trusts just the client's and the listed ones. That the lock keeps others out is only
-  tested, and so is reading those addresses from the sockets and the list.
+- **Access.** No request reaches a drive, the robot, the mover or the list of tapes before sign-in,
+  which takes a password that the server library accepts for that user. A tape is only opened once a
+  lock on its file has been taken. A listening mover moves no data until a peer connects from an
+  address that it trusts, and it trusts just the client's and the listed ones. That the lock keeps
+  others out is only tested, and so is reading those addresses from the sockets and the list.
 
 The rest is only tested. That includes the wire format, the sockets, a client's own spacing and
 rewinding, finding damage, and that a whole restore matches its backup. The drawn tests restore any
