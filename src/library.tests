@@ -456,7 +456,9 @@ fn Model.open_name(edit self, who: Who, reel: Reel) {
     expect answer == if tape.entries is none { ndmp.no_device } else { ok }
   }
 
-  if answer == ok { (tape.user, tape.at) = (some(who), 0) }
+  if answer == ok {
+    (tape.user, tape.at, tape.is_unloaded) = (some(who), 0, false)
+  }
 }
 
 fn Model.open_drive(edit self, who: Who, drive: Element) {
