@@ -1,7 +1,9 @@
 # Notes
 
 ## Open questions
-None.
+- May I blank an earlier tape of my backup while that backup is active again? Rule 8 only names a
+  pause, but the robot also works between pauses, and the job would then report success with part of
+  its stream on no tape, against rule 1. For now the move gets 27/00 until the mover halts.
 
 ## Rules that must always hold
 1. A backup puts every byte that I send on tape once, in order, however often it pauses.
@@ -24,6 +26,10 @@ None.
     that I was told is done.
 12. A drive reads and writes only the tape that the robot reports in it.
 13. The robot never moves an open tape.
+14. Once I'm told that a move to the blanking slot is done, the tape is blank, and a crash can't bring
+    its records back.
+15. A move that gets CHECK CONDITION moves nothing and erases nothing.
+16. A move to any place but the blanking slot never alters a tape.
 
 ## Other rules that a client would notice
 Sessions
@@ -97,7 +103,7 @@ The library
 - A link has its own barcode and place. Neither it nor its tape is moved while the other is open, and
   nor is a tape that's open in a server that uses the folder without the library.
 - A library doesn't start if it can't save its places. A move or an INITIALIZE ELEMENT STATUS that
-  can't gets IO_ERR and changes nothing, though a restart before the next save may find it done.
+  can't gets IO_ERR and changes no place, though a restart before the next save may find it done.
 - If a restart takes away the slot that a drive's tape came from, the robot gives no source for it.
 - A copy of a closed drive's tape may replace it, and the drive keeps its counts of files and space. If
   its place isn't between two of the copy's entries, at the same block number, that counts as a cut. So
@@ -113,3 +119,14 @@ The robot
 - READ ELEMENT STATUS goes in order of address, from any start, and may find no elements. An empty
   element's barcode is zeros.
 - A tape needn't be unloaded before it's moved out of a drive.
+
+The blanking slot
+- Rule 8 outranks blanking: a tape that has a record of my paused backup gets 27/00, and so does a
+  link to it or a copy of it. Another session may blank it, as it may overwrite it.
+- A tape whose file is gone, or now leads outside the folder, gets 27/00, and no file is made. So does
+  a write-protected tape that's already blank.
+- The file is emptied in place, so every link to it is blank too, wherever the robot has that.
+- A tape is blanked before its move is saved. So IO_ERR or a crash may leave it blank where it was,
+  which in a drive counts as a cut, but never whole in the blanking slot.
+- A restart that makes a slot the blanking slot also takes it away as a source. A source that was lost
+  to the blanking slot doesn't come back at a restart without the option.
