@@ -1,5 +1,5 @@
 // vtape --listen HOST:PORT --tapes FOLDER [--capacity BYTES] [--data-servers IP[:PORT],...]
-//       [--drives N --slots M]
+//       [--drives N --slots M [--blank-slot ADDRESS]]
 //
 // An NDMP version 4 tape and mover server, which keeps each virtual tape in a file. The variable
 // TOKENS lists who may sign in, as USER:PASSWORD pairs with commas between them.
@@ -42,11 +42,22 @@ data Options is cli.Cli {
   data_servers: cli.Setting?,  // the IPv4 addresses that the mover may call, or be called from
   drives: DriveCount?,  // with --slots, makes the folder a library that has this many drives
   slots: SlotCount?,  // how many slots that library has
+  blank_slot: Int?,  // the address of a slot that blanks each tape that's moved to it
 }
 
 fn Options.library_shape(self) -> Shape? {
   match (@drives, @slots) {
-    (some(drives), some(slots)) => Shape { drives, slots }
+    (some(drives), some(slots)) => {
+      shape = Shape { drives, slots, blank_slot: @blank_slot }
+      if @blank_slot is some(address) and not shape.has_slot(address) {
+        fail cli.invalid("vtape", "--blank-slot isn't the address of one of the library's slots")
+      }
+
+      shape
+    }
+    (none, none) if @blank_slot is not none => {
+      fail cli.invalid("vtape", "--blank-slot takes a library, with --drives and --slots")
+    }
     (none, none) => none
     else => fail cli.invalid("vtape", "a library takes both --drives and --slots")
   }

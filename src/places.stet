@@ -11,7 +11,7 @@ pub const first_slot = 1024
 
 pub const barcode_size = 32
 
-pub data Shape { drives: Size = 0, slots: Size = 0 }
+pub data Shape { drives: Size = 0, slots: Size = 0, blank_slot: Int? = none }
   where drives <= max_drives and slots <= max_slots
 
 pub fn Shape.has_drive(self, address: Int) -> Bool {
@@ -19,6 +19,10 @@ pub fn Shape.has_drive(self, address: Int) -> Bool {
 }
 
 pub fn Shape.has_slot(self, address: Int) -> Bool { first_slot <= address < first_slot + @slots }
+
+// A slot that a new tape may take, or that a drive's tape may be sent back to. A client returns a
+// tape to its source unasked, so that's never the blanking slot.
+fn Shape.has_home(self, address: Int) -> Bool { @has_slot(address) and @blank_slot != address }
 
 pub fn Shape.has_place(self, address: Int) -> Bool { @has_drive(address) or @has_slot(address) }
 
@@ -32,7 +36,7 @@ pub fn is_barcode(name: Str) -> Bool {
   1 <= name.size <= barcode_size and name.bytes.all(byte => byte is '!'..='~')
 }
 
-// `source` is the slot that a drive's tape last came from.
+// `source` is the slot that a drive's tape last came from, unless that's the blanking slot.
 pub data Cartridge { name: Text, source: Int? = none }
 pub Cartridge is Bytes
 
@@ -63,7 +67,7 @@ pub fn Places.is_in_drive(self, name: Str) -> Bool {
 // Puts a tape in a place, unless there's no such place, it's full, or the tape already has one.
 pub fn Places.admit(edit self, address: Int, tape: Cartridge) {
   if @shape.has_place(address) and not @tapes.has(address) and @address_of(tape.name) is none {
-    has_source = tape.source is some(slot) and @shape.has_slot(slot)
+    has_source = tape.source is some(slot) and @shape.has_home(slot)
     @tapes[address] = if has_source { tape } else { Cartridge { name: tape.name } }
   }
 }
@@ -100,7 +104,7 @@ pub fn Places.move(edit self, from: Int, to: Int) fails Obstacle {
   var tape = copy @tapes.get(from) else fail Obstacle.empty_source
   if @tapes.has(to) { fail Obstacle.full_destination }
 
-  if @shape.has_slot(to) { tape.source = none } else if @shape.has_slot(from) { tape.source = from }
+  if @shape.has_slot(to) { tape.source = none } else if @shape.has_home(from) { tape.source = from }
   @tapes.swap_remove(from)
   @tapes[to] = tape
 }
@@ -142,5 +146,5 @@ fn Places.free_slots(self) -> List<Int> {
   kept = @tapes.filter_map((_, tape) => tape.source)
   List
     .filled_by(@shape.slots, index => first_slot + index)
-    .filter(slot => not @tapes.has(slot) and not kept.has(slot))
+    .filter(slot => @shape.has_home(slot) and not @tapes.has(slot) and not kept.has(slot))
 }

@@ -31,8 +31,8 @@ pub fn library_options(drives: Int = 2, slots: Int = 4) -> List<Text> {
 }
 
 // The library has two drives and four slots, with blank tapes a, b and c in 1024, 1025 and 1026.
-pub fn with_library<E>(scene: fn() fails E) {
-  settings = library_options() + ["TOKENS=ann:{client.password}"]
+pub fn with_library<E>(scene: fn() fails E, options: [Text] = []) {
+  settings = library_options() + options + ["TOKENS=ann:{client.password}"]
   scenarios.run(
     main.main,
     settings: settings.map(setting => setting[..]),
