@@ -1,6 +1,10 @@
 // The blanking slot, as a client sees it.
-import server/scenarios { checkpoint, kill, run_command, start, write_file }
-import ./client as ndmp { Client }
+import file_details
+import server/scenarios {
+  checkpoint, close, kill, power_loss, read_file_bytes, remove_file, run_command, set_disk_fault,
+  start, write_file,
+}
+import ./client as ndmp { Client, ok }
 import ./scene { library_options, with_library }
 
 with scenarios
@@ -12,7 +16,7 @@ const all_of_a: List<Text> = ["abcd", "efgh", "ijkl", "|"]
 fn with_two_tapes<E>(scene: fn(edit Client) fails E, options: [Text] = blank_slot) {
   with_library(options: options, scene: () => {
     var client = Client.with_robot("client")
-    scenarios.remove_file("tapes/c.tape")
+    remove_file("tapes/c.tape")
     client.take_inventory()
     client.prepare("a", ["abcd", "efgh", "ijkl"])
     client.prepare("b", ["LBL1"])
@@ -74,5 +78,149 @@ test "a slot that a restart makes the blanking slot is no longer a tape's source
     expect client.places() == "256=a<1027 257=b<1025"
     client = restart("after")
     expect client.places() == "256=a 257=b<1025"
+  })
+}
+
+fn is_blank(tape: Str) -> Bool { read_file_bytes("tapes/{tape}.tape")?.size == 0 }
+
+test "a move to the blanking slot blanks that tape alone, and logs it" {
+  with_two_tapes(client => {
+    since = checkpoint()
+    client.move(1024, 1027)
+    expect client.places() == "1025=b 1027=a"
+    expect is_blank("a") and since.was_logged("tape a was blanked")
+    expect client.contents("a").is_empty() and client.contents("b") == ["LBL1", "|"]
+  })
+}
+
+test "a drive's tape is blanked, goes back at its start, and takes a whole backup" {
+  with_two_tapes(client => {
+    client.move(1025, 256)
+    expect client.open("drive0", :read) == ok
+    expect client.mtio(:fsf) == [ok, 0]
+    client.close_tape()
+    client.move(256, 1027)
+    client.move(1027, 256)
+    expect client.places() == "256=b 1024=a"
+
+    expect client.open("drive0", :write) == ok
+    expect client.tape_state() is (_, 0, 0)
+    expect client.call(ndmp.tape_read, ndmp.words([4]))[0] == ndmp.eom_error
+    client.start_mover(:backup)
+    client.send_data("mnopqrstuvwx")
+    close(client.data_name())
+    expect client.news() == "halted CLOSED"
+    client.end_job()
+    client.move(256, 1025)
+    expect client.contents("b") == ["mnop", "qrst", "uvwx", "|"]
+  })
+}
+
+test "only a move blanks" {
+  with_two_tapes(client => {
+    client.move(1024, 1027)
+    kill()
+    client = restart("second")
+    expect client.places() == "1025=b 1027=a" and is_blank("a")
+    client.prepare("a", ["LBL2"])
+    expect client.try_move(1027, 1027) == "3B/0D"
+    client.take_inventory()
+    client = restart("third")
+    client.move(1027, 1024)
+    expect client.contents("a") == ["LBL2", "|"]
+  })
+}
+
+test "a damaged tape is blanked too" {
+  with_two_tapes(client => {
+    write_file("tapes/a.tape", "x".repeat(21))
+    expect client.contents("a") == ["!"]
+    client.move(1024, 1027)
+    expect client.contents("a").is_empty()
+  })
+}
+
+// Refusals
+
+fn write_protect(tape: Str) {
+  scenarios.main_host().run_function(() => {
+    file_details.chmod("tapes/{tape}.tape", 0o444) catch e { panic("{e}") }
+  })
+}
+
+test "any move's refusals come first, and erase nothing" {
+  is_protected = each(false, true)
+  with_two_tapes(client => {
+    if is_protected { write_protect("a") }
+    var second = Client.signed_in("second")
+    expect second.open("a", :read) == ok
+    expect client.try_move(1024, 1027) == "53/02"
+    expect client.try_move(1026, 1027) == "3B/0E"
+    expect client.try_move(1028, 1027) == "21/01"
+    second.close_tape()
+    expect client.scsi("A5 00 0000 0400 0403 0000 01 00").0 == "24/00"
+    client.move(1025, 1027)
+    expect client.try_move(1024, 1027) == "3B/0D"
+    expect client.places() == "1024=a 1027=b" and client.contents("a") == all_of_a
+  })
+}
+
+test "a write-protected tape can go anywhere but the blanking slot" {
+  with_two_tapes(client => {
+    write_protect("a")
+    expect client.try_move(1024, 1027) == "27/00"
+    client.move(1024, 1026)
+    expect client.contents("a") == all_of_a
+
+    // A refusal leaves a drive's tape where it stood, and saves nothing.
+    client.move(1026, 256)
+    expect client.contents("drive0") == all_of_a
+    expect client.try_move(256, 1027) == "27/00"
+    expect client.open("drive0", :read) == ok
+    expect client.tape_state() is (_, 1, 0)
+    client = restart("after")
+    expect client.places() == "256=a<1026 1025=b"
+  })
+}
+
+test "a tape whose file is gone isn't blanked, or made again" {
+  with_two_tapes(client => {
+    remove_file("tapes/a.tape")
+    expect client.try_move(1024, 1027) == "27/00"
+    expect client.places() == "1024=a 1025=b" and read_file_bytes("tapes/a.tape") is none
+  })
+}
+
+// Bad disks and crashes
+
+test "a move that's tried again after the disk failed it blanks the tape for good" {
+  good_syncs = each(0..4)
+  with_two_tapes(client => {
+    set_disk_fault(:error_after(good_syncs))
+    expect client.try_move(1024, 1027) == "error {ndmp.io_error}"
+    set_disk_fault(:ok)
+    expect client.places() == "1024=a 1025=b" and is_blank("a")
+    client.move(1024, 1027)
+    power_loss()
+    client = restart("after")
+    expect client.places() == "1025=b 1027=a" and is_blank("a")
+  })
+}
+
+test "whatever fails, a confirmed move leaves the tape blank, and any other whole or blank" {
+  with_two_tapes(client => {
+    answer = simulate(() => client.try_move(1024, 1027) catch _ { "no answer" })
+    expect answer is "good" | "error 7" | "no answer"
+
+    power_loss()
+    client = restart("after")
+    if client.places() == "1025=b 1027=a" {
+      expect is_blank("a")
+    } else {
+      expect answer != "good" and client.places() == "1024=a 1025=b"
+      expect is_blank("a") or client.contents("a") == all_of_a
+    }
+
+    expect client.contents("b") == ["LBL1", "|"]
   })
 }

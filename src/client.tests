@@ -165,6 +165,15 @@ pub fn Client.open(edit self, device: Str, access: Access) -> Int {
   @call(tape_open, opaque(device) + words([Int(access)]))[0]
 }
 
+pub fn Client.close_tape(edit self) { expect @call(tape_close) == [ok] }
+
+// Returns the tape's flags, file number and block number.
+pub fn Client.tape_state(edit self) -> (Int, Int, Int) {
+  state = @call(tape_get_state)
+  expect state[1] == ok
+  (state[2], state[3], state[6])
+}
+
 // Returns the error and the residual count.
 pub fn Client.mtio(edit self, operation: Mtio, count: Int = 1) -> List<Int> {
   @call(tape_mtio, words([Int(operation), count]))

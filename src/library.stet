@@ -104,10 +104,27 @@ fn State.move(self, shelf: Shelf, from: Int, to: Int) fails Obstacle | Refusal {
 
   var places = @places
   places.move(from, to)
-  if @is_open(shelf, places.tapes[to].name) { fail Obstacle.open_tape }
+  moved = places.tapes[to].name
+  if @is_open(shelf, moved) { fail Obstacle.open_tape }
+
+  // This comes before the save, so that no crash leaves the tape in that slot with its records.
+  if places.shape.blank_slot == to { blank(shelf, moved) }
   ledger.save(shelf.folder, places) catch e { fail disk_failure(e) }
   Library.set_places(places)
   if places.shape.has_drive(to) { Library.set_stance(to, :at_start) }
+}
+
+fn blank(shelf: Shelf, name: Str) fails Obstacle | Refusal {
+  var tape = shelf.open(name, is_writable: true) catch refusal {
+    match refusal {
+      :device_busy => fail Obstacle.open_tape
+      :write_protect | :no_device => fail Obstacle.protected_tape
+      else => fail refusal
+    }
+  }
+
+  tape.blank()
+  Log.line("the tape {name} was blanked")
 }
 
 // A file's lock isn't enough to go by, since an open tape's file may be replaced, and readers share

@@ -7,8 +7,6 @@ import ./scene { old_tape, with_library }
 
 with scenarios
 
-fn Client.close_tape(edit self) { expect @call(ndmp.tape_close) == [ok] }
-
 test "a refused command gets the first code that applies, and moves nothing" {
   with_library(() => {
     var client = Client.with_robot("client"), second = Client.signed_in("second")
@@ -59,13 +57,6 @@ test "a tape that was opened outside the library isn't moved until it's closed" 
 }
 
 // Drives
-
-// Returns the tape's flags, file number and block number.
-fn Client.tape_state(edit self) -> (Int, Int, Int) {
-  state = @call(ndmp.tape_get_state)
-  expect state[1] == ok
-  (state[2], state[3], state[6])
-}
 
 const no_rewind = 8
 

@@ -72,7 +72,7 @@ pub fn Places.admit(edit self, address: Int, tape: Cartridge) {
   }
 }
 
-pub type Obstacle = no_such_place | empty_source | full_destination | open_tape
+pub type Obstacle = no_such_place | empty_source | full_destination | open_tape | protected_tape
 
 // One tape has gone to an empty place, and no other is lost or disturbed.
 pub spec fn Places.is_after_move(self, was: Places, from: Int, to: Int) -> Bool {

@@ -9,6 +9,7 @@ pub table Sense     | code: u16 {
   source_empty      | 0x3b0e
   destination_full  | 0x3b0d
   removal_prevented | 0x5302
+  write_protected   | 0x2700
 }
 
 pub table sense_of(obstacle: Obstacle) -> Sense {
@@ -16,6 +17,7 @@ pub table sense_of(obstacle: Obstacle) -> Sense {
   :empty_source     => :source_empty
   :full_destination => :destination_full
   :open_tape        => :removal_prevented
+  :protected_tape   => :write_protected
 }
 
 pub fn Sense.encode(self) -> List<u8> {

@@ -274,6 +274,16 @@ fn Tape.erase_rest(edit self) {
   }
 }
 
+// Empties the file for good. One that looks empty is cut and synced too, since whatever emptied it
+// may not have reached the disk.
+pub fn Tape.blank(edit self) {
+  :writable(log) = edit @medium else panic("a tape is opened for writing before it's blanked")
+  log.cut_to(0) catch e { fail disk_failure(e) }
+  @move_to(Position {})
+  (@identity, @is_synced) = (Identity {}, false)
+  @sync()
+}
+
 // If this fails, what was written since the last sync is lost, and the head's place with it. So
 // the tape is unloaded, and the client has to open it again.
 pub fn Tape.sync(edit self) {
