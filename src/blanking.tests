@@ -191,6 +191,91 @@ test "a tape whose file is gone isn't blanked, or made again" {
   })
 }
 
+// Jobs
+
+// Leaves a backup paused with "mnop qrst uvwx |" on tape a, which is closed in drive0.
+fn with_paused_backup<E>(scene: fn(edit Client) fails E) {
+  with_two_tapes(client => {
+    client.move(1024, 256)
+    client.begin(:backup, "drive0")
+    client.send_data("mnopqrstuvwxyz01")
+    expect client.news() == "paused EOM at 12"
+    expect client.try_move(256, 1027) == "53/02"
+    client.close_tape()
+    scene(edit client)
+  })
+}
+
+test "a backup's client may blank its next tape, but none that it has written until it halts" {
+  with_paused_backup(client => {
+    expect client.try_move(256, 1027) == "27/00"
+    client.move(256, 1024)
+    expect client.try_move(1024, 1027) == "27/00"
+    client.move(1025, 1027)
+    client.move(1027, 256)
+    expect client.open("drive0", :write) == ok
+    client.resume()
+    expect client.try_move(1024, 1027) == "27/00"
+
+    client.send_data("23456789ABCD")
+    expect client.news() == "paused EOM at 24"
+    client.close_tape()
+    for from in [256, 1024] { expect client.try_move(from, 1027) == "27/00" }
+    client.move(256, 1025)
+    expect client.contents("a") == ["mnop", "qrst", "uvwx", "|"]
+    expect client.contents("b") == ["yz01", "2345", "6789", "|"]
+
+    expect client.call(ndmp.mover_abort) == [ok]
+    client.move(1024, 1027)
+    expect is_blank("a")
+  })
+}
+
+test "a paused backup's records aren't blanked through a link, or for a damaged label" {
+  at = each(0, 88)
+  with_paused_backup(client => {
+    var bytes = read_file_bytes("tapes/a.tape") else panic("no tape")
+    bytes[at] ^= 1
+    write_file("tapes/a.tape", bytes)
+    scenarios.main_host().run_function(() => {
+      file_details.make_symlink("a.tape", at: "tapes/link.tape") catch e { panic("{e}") }
+    })
+
+    client.take_inventory()
+    for from in [256, 1026] { expect client.try_move(from, 1027) == "27/00" }
+    expect read_file_bytes("tapes/a.tape") == bytes
+  })
+}
+
+test "another session may blank a paused backup's tape, which the backup then accepts" {
+  with_paused_backup(client => {
+    expect client.call(ndmp.scsi_close) == [ok]
+    var second = Client.with_robot("second")
+    second.move(256, 1027)
+    expect is_blank("a")
+    expect client.open("a", :write) == ok
+    client.resume()
+  })
+}
+
+test "a restore doesn't skip a tape that's blanked in its pause" {
+  with_two_tapes(client => {
+    expect client.set_window(0, 4) == ok
+    client.begin(:restore, "a")
+    client.read(0, 8)
+    expect client.news() == "paused SEEK at 4"
+    client.close_tape()
+    client.move(1024, 1027)
+    expect client.open("a", :read) == ok
+    expect client.set_window(4, 4) == ok
+    client.resume()
+    expect client.news() == "paused EOM at 4"
+    client.change_tape("b", :read)
+    expect client.call(ndmp.mover_continue) == [ndmp.precondition]
+    expect client.receive_data() == "abcd"
+  })
+}
+
 // Bad disks and crashes
 
 test "a move that's tried again after the disk failed it blanks the tape for good" {

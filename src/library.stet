@@ -2,6 +2,7 @@
 import io
 import semaphore
 import tasks
+import ./layout { Extent }
 import ./ledger
 import ./places { is_barcode, Obstacle, Places, Shape }
 import ./refusal { Refusal }
@@ -83,11 +84,11 @@ pub fn take_inventory(shelf: Shelf) fails Refusal {
   })
 }
 
-pub fn move(shelf: Shelf, from: Int, to: Int) fails Obstacle | Refusal {
-  in_turn(state => state.move(shelf, from, to))
+pub fn move(shelf: Shelf, from: Int, to: Int, kept: [Extent]) fails Obstacle | Refusal {
+  in_turn(state => state.move(shelf, from, to, kept))
 }
 
-fn State.move(self, shelf: Shelf, from: Int, to: Int) fails Obstacle | Refusal {
+fn State.move(self, shelf: Shelf, from: Int, to: Int, kept: [Extent]) fails Obstacle | Refusal {
   // A move is saved before it's reported, and before any session can see it.
   claim if succeeds { io.save returned _ and Library.set_places called }
   claim before Library.set_places(places) {
@@ -108,13 +109,13 @@ fn State.move(self, shelf: Shelf, from: Int, to: Int) fails Obstacle | Refusal {
   if @is_open(shelf, moved) { fail Obstacle.open_tape }
 
   // This comes before the save, so that no crash leaves the tape in that slot with its records.
-  if places.shape.blank_slot == to { blank(shelf, moved) }
+  if places.shape.blank_slot == to { blank(shelf, moved, kept) }
   ledger.save(shelf.folder, places) catch e { fail disk_failure(e) }
   Library.set_places(places)
   if places.shape.has_drive(to) { Library.set_stance(to, :at_start) }
 }
 
-fn blank(shelf: Shelf, name: Str) fails Obstacle | Refusal {
+fn blank(shelf: Shelf, name: Str, kept: [Extent]) fails Obstacle | Refusal {
   var tape = shelf.open(name, is_writable: true) catch refusal {
     match refusal {
       :device_busy => fail Obstacle.open_tape
@@ -123,6 +124,7 @@ fn blank(shelf: Shelf, name: Str) fails Obstacle | Refusal {
     }
   }
 
+  if tape.stands_before(kept) { fail Obstacle.protected_tape }
   tape.blank()
   Log.line("the tape {name} was blanked")
 }

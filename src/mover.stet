@@ -1,6 +1,6 @@
 // The mover's states, and what a client may ask in each. Nothing here touches a tape or a socket.
 import ./backup { Backup }
-import ./layout { stream_follows, RecordSize }
+import ./layout { stream_follows, Extent, RecordSize }
 import ./refusal { Refusal }
 import ./restore { Restore }
 import ./span { whole_stream, Span }
@@ -54,6 +54,11 @@ pub fn Mover.mode(self) -> Mode? {
 
 // While this is true the tape is the mover's, and the client can't move or change it.
 pub fn Mover.is_running(self) -> Bool { @phase is :listening | :active }
+
+// Where the records are of a backup that hasn't halted.
+pub fn Mover.kept_records(self) -> List<Extent> {
+  if @phase is not :halted(_) and @transfer is some(:backup(job)) { job.extents } else { [] }
+}
 
 pub type Command =
   | set_record_size(u32)

@@ -1,4 +1,5 @@
 // A session's use of the library's robot, through NDMP's SCSI interface.
+import ./layout { Extent }
 import ./library { Hold, Library }
 import ./places { Obstacle }
 import ./refusal { Refusal }
@@ -13,8 +14,10 @@ pub type Robot { hold: Hold? = none }
 
 pub fn Robot.new() -> Robot { Robot {} }
 
-// Carries out a request, and returns the fields that follow the error code in its reply.
-pub fn Robot.run(edit self, shelf: Shelf, request: RobotRequest) -> List<u8> fails Refusal {
+// Carries out a request, and returns the fields that follow the error code in its reply. It blanks
+// no tape that has any of the `kept` records.
+pub fn Robot.run(edit self, shelf: Shelf, request: RobotRequest, kept: [Extent]) -> List<u8>
+    fails Refusal {
   if request is not :info | :open(_) and @hold is none { fail Refusal.device_not_open }
   match request {
     :info => reply.scsi_info(device_name)
@@ -30,13 +33,16 @@ pub fn Robot.run(edit self, shelf: Shelf, request: RobotRequest) -> List<u8> fai
     }
     :get_state => reply.scsi_state()
     :execute(cdb, max_size) => {
-      data = execute(shelf, cdb) catch Sense(sense) { return reply.scsi_refusal(sense.encode()) }
+      data = execute(shelf, cdb, kept) catch Sense(sense) {
+        return reply.scsi_refusal(sense.encode())
+      }
+
       reply.scsi_data(data.first_items(max_size))
     }
   }
 }
 
-fn execute(shelf: Shelf, cdb: [u8]) -> List<u8> fails Sense | Refusal {
+fn execute(shelf: Shelf, cdb: [u8], kept: [Extent]) -> List<u8> fails Sense | Refusal {
   command = scsi.parse(cdb)
   var data = List<u8>()
   match command.action {
@@ -45,7 +51,7 @@ fn execute(shelf: Shelf, cdb: [u8]) -> List<u8> fails Sense | Refusal {
     :report_shape => data = scsi.mode_data(Library.view().places.shape)
     :report_elements(query) => data = scsi.element_status(Library.view().places, query)
     :restock => library.take_inventory(shelf)
-    :move(from, to) => library.move(shelf, from, to) catch Obstacle(obstacle) {
+    :move(from, to) => library.move(shelf, from, to, kept) catch Obstacle(obstacle) {
       fail scsi.sense_of(obstacle)
     }
   }

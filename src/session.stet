@@ -105,7 +105,7 @@ pub fn Session.run(edit self, request: Request) -> List<u8> fails Refusal {
       return @drive.run(@setup.shelf, command)
     }
     :mover(command) => return @pump.run(command, @drive, @setup.network, @control)
-    :robot(command) => return @robot.run(@setup.shelf, command)
+    :robot(command) => return @robot.run(@setup.shelf, command, @pump.mover.kept_records())
   }
 
   []
