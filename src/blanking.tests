@@ -1,5 +1,6 @@
 // The blanking slot, as a client sees it.
 import file_details
+import tasks
 import server/scenarios {
   checkpoint, close, kill, power_loss, read_file_bytes, remove_file, run_command, set_disk_fault,
   start, write_file,
@@ -273,6 +274,32 @@ test "a restore doesn't skip a tape that's blanked in its pause" {
     client.change_tape("b", :read)
     expect client.call(ndmp.mover_continue) == [ndmp.precondition]
     expect client.receive_data() == "abcd"
+  })
+}
+
+// Sessions that act at the same time
+
+test "a write that races a blanking either stops it or lands on the blank tape" {
+  delay = each(0s, 1s, 2s, 6s)
+  with_two_tapes(client => {
+    set_disk_fault(:slow(2s))
+    (moved, _) = simulate(
+      only: [],
+      () => tasks.all(
+        () => {
+          _ = tasks.sleep(1s)
+          client.try_move(1024, 1027)
+        },
+        () => {
+          var second = Client.signed_in("second")
+          _ = tasks.sleep(delay)
+          second.append("a", ["|"])
+        },
+      ),
+    )
+
+    found = client.contents("a")
+    expect (moved == "good" and found == ["|"]) or (moved == "53/02" and found == all_of_a + ["|"])
   })
 }
 

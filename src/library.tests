@@ -361,10 +361,11 @@ fn Element.is_drive(self) -> Bool { @address < 1024 }
 type Reel = a | b | c | d | e
 type Who = Int where 0 <= it <= 1
 
-// `load` and `use` are the moves and opens that are likely to work.
+// `load`, `blank` and `use` are the moves and opens that are likely to work.
 type Action =
   | move(Element, Element)
   | load(Reel, Who)
+  | blank(Reel)
   | open_name(Who, Reel)
   | open_drive(Who, Who)
   | use(Who)
@@ -397,7 +398,12 @@ fn ModelTape.write(edit self, entry: Str) {
 
 fn ModelTape.is_in_drive(self) -> Bool { @place is some(element) and element.is_drive() }
 
-type Model { tapes: List<ModelTape>, clients: List<Client> = [], count: Int = 0 }
+type Model {
+  tapes: List<ModelTape>,
+  blank_slot: Element?,
+  clients: List<Client> = [],
+  count: Int = 0,
+}
 
 fn Model.find(self, element: Element) -> Int? { @tapes.find_where(tape => tape.place == element) }
 
@@ -412,6 +418,7 @@ fn Model.take_inventory(edit self) {
   }
 
   for slot in Element.all[2..] {
+    if slot == @blank_slot { continue }
     if @tapes.any(tape => tape.place == slot or tape.source == slot) { continue }
     new = @tapes.find_where(tape => tape.entries is not none and tape.place is none) else return
     @tapes[new].place = slot
@@ -423,16 +430,18 @@ fn Model.move(edit self, from: Element, to: Element) {
   expect answer == match @find(from) {
     none => "3B/0E"
     some(_) if @find(to) is not none => "3B/0D"
-    some(index) => if @tapes[index].user is none { "good" } else { "53/02" }
+    some(index) if @tapes[index].user is not none => "53/02"
+    some(index) if to == @blank_slot and @tapes[index].entries is none => "27/00"
+    some(_) => "good"
   }
 
   if answer == "good" and @find(from) is some(index) {
     edit tape = @tapes[index]
     source = if from.is_drive() { tape.source } else { some(from) }
     tape = ModelTape {
-      entries: tape.entries,
+      entries: if to == @blank_slot { some([]) } else { tape.entries },
       place: to,
-      source: if to.is_drive() { source } else { none },
+      source: if to.is_drive() and source != @blank_slot { source } else { none },
     }
   }
 }
@@ -526,6 +535,7 @@ fn Model.act(edit self, action: Action) {
   match action {
     :move(from, to) => @move(from, to)
     :load(reel, drive) => @move(@tapes[Int(reel)].place else return, Element.all[drive])
+    :blank(reel) => @move(@tapes[Int(reel)].place else return, @blank_slot else Element.slot3)
     :open_name(who, reel) => @open_name(who, reel)
     :open_drive(who, drive) => @open_drive(who, Element.all[drive])
     :use(who) => {
@@ -555,9 +565,11 @@ fn Model.places(self) -> Text {
 }
 
 test "a library agrees with a plain list of tapes" (actions: Actions) {
-  with_library(() => {
+  blank_slot: Element? = each(none, some(Element.slot0), some(Element.slot3))
+  options: List<Text> = if blank_slot is some(slot) { ["--blank-slot={slot.address}"] } else { [] }
+  with_library(options: options, scene: () => {
     blank = ModelTape { entries: [] }
-    var model = Model { tapes: [blank, blank, blank, ModelTape {}, ModelTape {}] }
+    var model = Model { tapes: [blank, blank, blank, ModelTape {}, ModelTape {}], blank_slot }
     model.connect()
     for action in actions {
       model.act(action)

@@ -126,6 +126,31 @@ def a_kill_undoes_no_move():
                     told = asked
 
 
+def a_full_tape_is_blanked_in_place_and_nothing_outside_is():
+    blank("blanking", NAMES[:998])
+    full, escaped, hard = (pathlib.Path(f"blanking/{NAMES[index]}.tape") for index in [0, 1, 998])
+    os.link(full, hard)
+    outside = pathlib.Path("precious")
+    outside.write_bytes(b"precious")
+    with server("blanking", *LARGEST, "--blank-slot=2023") as (_, login), \
+            server("blanking") as (_, plain_login):
+        robot, other = RobotClient(*login), ndmp.Client(*plain_login)
+        escaped.unlink()
+        escaped.symlink_to("../precious")
+        assert try_move(robot, 1025, 2023) == "27/00" and outside.read_bytes() == b"precious"
+
+        other.open(NAMES[0], BACKUP)
+        other.call(ndmp.TAPE_WRITE, opaque(random.randbytes(1 << 20)))
+        assert try_move(robot, 1024, 2023) == "53/02"
+        other.close()
+        assert full.stat().st_size == (1 << 20) + 80
+        os.truncate(full, 1 << 30)
+        robot.move(1024, 2023)
+        assert full.stat().st_size == 0 and full.samefile(hard)
+    with server("blanking", *LARGEST, "--blank-slot=2023") as (_, login):
+        assert RobotClient(*login).places()[NAMES[0]] == 2023
+
+
 def a_huge_folder_fits_in_a_session():
     blank("huge", (f"{index:032}" for index in range(100_000)))
     with server("huge", *LARGEST) as (_, login):
@@ -176,6 +201,7 @@ def every_drive_writes_the_tape_that_the_robot_reports():
 
 for check in [the_example_prints_what_the_readme_shows, only_files_with_barcodes_take_slots,
               a_tape_is_open_through_a_link_or_another_server, a_kill_undoes_no_move,
+              a_full_tape_is_blanked_in_place_and_nothing_outside_is,
               a_huge_folder_fits_in_a_session, every_drive_writes_the_tape_that_the_robot_reports]:
     check()
     print(check.__name__)
