@@ -7,7 +7,7 @@ import ./ledger
 import ./places { is_barcode, Obstacle, Places, Shape }
 import ./refusal { Refusal }
 import ./shelf { Shelf }
-import ./tape { Bookmark, Tape }
+import ./tape { has_emptied_file, has_left_file_alone, Bookmark, Tape }
 
 // A panic in one of these methods would end the server, so they only store what's decided outside.
 pub shared port Library = State { view, set_places, set_stance, take_robot, lend, release }
@@ -101,6 +101,32 @@ fn State.move(self, shelf: Shelf, from: Int, to: Int, kept: [Extent]) fails Obst
   // No session has the tape open.
   claim before ledger.save {
     @places.tapes.get(from) is some(tape) and every _, name in @open_tapes { name != tape.name }
+  }
+
+  // A move to the blanking slot is only saved, or done, once its tape is empty on the disk.
+  spec is_blanking = @places.shape.blank_slot == to
+  claim before ledger.save {
+    if is_blanking { has_emptied_file() }
+  }
+
+  claim if succeeds and is_blanking { has_emptied_file() }
+
+  // No other move alters a tape, and a refused one isn't saved either.
+  claim if not is_blanking { has_left_file_alone() }
+  claim if fails Obstacle(_) { has_left_file_alone() and ledger.save never called }
+  claim never uses files except [
+    files.read,
+    Tape.open,
+    io.Appender.cut_to,
+    io.Appender.sync,
+    ledger.save,
+  ]
+
+  // The only tape that it opens is the one that's moved, which no session has open.
+  claim before Shelf.open(_, device) {
+    @places.tapes.get(from) is some(tape)
+      and device == tape.name.bytes
+      and every _, name in @open_tapes { name != tape.name }
   }
 
   var places = @places

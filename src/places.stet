@@ -49,6 +49,8 @@ pub type Places {
   claim every first, tape in @tapes {
     every second, other in @tapes { first == second or tape.name != other.name }
   }
+  // A client that sends a tape back to its source never blanks it.
+  claim every _, tape in @tapes { tape.source is none or tape.source != @shape.blank_slot }
 
 pub fn Places.new(shape: Shape) -> Places { Places { shape } }
 
@@ -114,6 +116,11 @@ pub fn Places.restock(edit self, found: [Text], open: [Text]) {
   // A tape that's still there, or is open, keeps its place.
   claim every address, tape in old @tapes {
     if found.has(tape.name) or open.has(tape.name) { @tapes.get(address) == tape }
+  }
+
+  // No new tape takes the blanking slot.
+  claim if @shape.blank_slot is some(slot) and @tapes.has(slot) {
+    @tapes.get(slot) == (old @tapes).get(slot)
   }
 
   inside = @names()

@@ -1,5 +1,6 @@
 // A session's use of the library's robot, through NDMP's SCSI interface.
 import ./layout { Extent }
+import ./ledger
 import ./library { Hold, Library }
 import ./places { Obstacle }
 import ./refusal { Refusal }
@@ -7,6 +8,7 @@ import ./reply
 import ./request { RobotRequest }
 import ./scsi { Sense }
 import ./shelf { Shelf }
+import ./tape { has_left_file_alone }
 
 const device_name = "robot"
 
@@ -43,6 +45,11 @@ pub fn Robot.run(edit self, shelf: Shelf, request: RobotRequest, kept: [Extent])
 }
 
 fn execute(shelf: Shelf, cdb: [u8], kept: [Extent]) -> List<u8> fails Sense | Refusal {
+  // A command that gets CHECK CONDITION moves nothing and erases nothing.
+  claim if fails Sense(_) {
+    has_left_file_alone() and ledger.save never called and Library.set_places never called
+  }
+
   command = scsi.parse(cdb)
   var data = List<u8>()
   match command.action {

@@ -84,6 +84,15 @@ pub fn Session.run(edit self, request: Request) -> List<u8> fails Refusal {
     if command is :command(:resume) { (old self).is_clear_of_backup() }
   }
 
+  // Until a backup halts, a tape is only blanked once all of it has been searched in the same way.
+  claim before Tape.blank(tape) {
+    if old @pump.mover.phase is not :halted(_) and old @pump.mover.transfer is some(:backup(job)) {
+      any Tape.stands_before(searched, extents) returned false {
+        searched.name == tape.name and searched.head.offset == 0 and extents == job.extents
+      }
+    }
+  }
+
   // A request to the tape leaves the mover alone, and one to the mover leaves the tape alone.
   claim if request is not :mover(_) { identical(@pump, old @pump) }
   claim if request is not :tape(_) or old @pump.mover.phase is :listening | :active {

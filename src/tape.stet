@@ -68,6 +68,13 @@ pub spec fn has_synced_every_change() -> Bool {
     and (after io.Appender.cut_to returned _ { io.Appender.sync returned _ })
 }
 
+// A file was cut to nothing and then synced, and nothing was added to it.
+pub spec fn has_emptied_file() -> Bool {
+  io.Appender.cut_to(size: 0) returned _
+    and (after io.Appender.cut_to returned _ { io.Appender.sync returned _ })
+    and io.Appender.add never called
+}
+
 spec fn file_name(medium: Medium) -> Str {
   match medium {
     :protected(file) | :read_only(file) => file.name
@@ -277,6 +284,8 @@ fn Tape.erase_rest(edit self) {
 // Empties the file for good. One that looks empty is cut and synced too, since whatever emptied it
 // may not have reached the disk.
 pub fn Tape.blank(edit self) {
+  claim if succeeds { has_emptied_file() } else { fails :io }
+
   :writable(log) = edit @medium else panic("a tape is opened for writing before it's blanked")
   log.cut_to(0) catch e { fail disk_failure(e) }
   @move_to(Position {})
