@@ -36,6 +36,7 @@ That prints:
 | `--capacity BYTES` | How many bytes of records a tape holds. The default is 1 GiB |
 | `--data-servers IP[:PORT],…` | Where MOVER_CONNECT may connect, and who besides the client may connect to a listening mover. The default is none |
 | `--drives N --slots M` | Together, they make the folder a library, with 1 to 16 drives and 1 to 1,000 slots |
+| `--blank-slot ADDRESS` | Makes one of a library's slots, such as 1027, blank each tape that's moved to it. The default is none |
 
 A listening mover takes a connection only from the IP address that the client's own connection comes
 from, or one that `--data-servers` lists, whatever its port. So a data server on a third host needs
@@ -75,9 +76,9 @@ to the drive, opens the drive, and continues. It prints:
 
 **Places.** The arm is element 0, drives count from 256, and slots from 1024. A tape's barcode is its
 name. At start and at INITIALIZE ELEMENT STATUS, closed tapes whose files are gone leave. New tapes
-then fill the lowest empty slots in byte order of name, skipping those that the drives' tapes came
-from. A tape stays outside, and is logged, if there's no room or its name isn't 1 to 32 printable
-ASCII characters without spaces.
+then fill the lowest empty slots in byte order of name, skipping the blanking slot and those that the
+drives' tapes came from. A tape stays outside, and is logged, if there's no room or its name isn't 1 to
+32 printable ASCII characters without spaces.
 
 The places are saved in the folder, as `library.places`. If you restart with fewer drives or slots, a
 tape whose element is gone counts as new. The server says why and doesn't start if another is running
@@ -96,6 +97,7 @@ ILLEGAL REQUEST, with the first of these codes that applies:
 | 3B/0E | The source is empty |
 | 3B/0D | The destination is full |
 | 53/02 | A session has the tape open |
+| 27/00 | The destination is the blanking slot, and the tape may not be blanked: it's write-protected, its file is gone, or it has records of your own backup, which hasn't halted |
 
 **The drives** are `drive0`, `drive1` and so on, which outrank tapes of those names. One session has
 each at a time. A tape in a drive gets DEVICE_BUSY_ERR under its own name, and any other still opens
@@ -109,15 +111,26 @@ by name, at its start.
   before that place, opening gets IO_ERR until a move or a restart.
 - The rules below hold through drives. They go by the tape, and never by the drive's name.
 
+**The blanking slot** is the one that `--blank-slot` names. A move there, from a slot or a drive, empties
+the tape's file, even if it's damaged, and logs the tape's name. That can't be undone. The tape keeps
+its barcode, and can be moved on or opened by name like any other.
+
+- Only a move blanks. A tape that's in the slot at a start, or is written by name there, keeps what it holds.
+- The robot gives no source for a drive's tape that last came from that slot.
+- If the disk fails, the move gets IO_ERR. After that, or a crash before the answer, the tape is either
+  whole or blank.
+
 ## A paused backup keeps its records
 While your backup is paused, its tape may stand before a record that it wrote, as when you open a
 full tape again. There, MOVER_CONTINUE, writing a record and writing file marks get PRECONDITION_ERR.
 Nothing is erased, and the mover stays paused. That holds for each tape that the backup has used, old
-or new, and for a link to it or a copy of it.
+or new, and for a link to it or a copy of it. Moving such a tape to the blanking slot gets 27/00,
+in a pause or after you continue.
 
 You can still read and space there, and write anywhere after the backup's last record on that tape. A
 tape whose file has been emptied, or replaced by another tape, is accepted. Once the mover halts, you
-may overwrite anything. **Other sessions aren't held back:** they can overwrite any tape that you've closed.
+may overwrite anything. **Other sessions aren't held back:** they can overwrite or blank any tape that
+you've closed.
 
 ## Where a restore takes the tape to be
 A tape doesn't record which part of the stream it holds, so the server can't check what you say of
@@ -221,6 +234,14 @@ what the next one needs, but that they join up over a whole job is only tested.
   only tested that opens and moves take turns, that a note lasts until the close, that links are
   noticed, that the saved places read back after a crash, and that the robot's report matches them.
   So are which slots new tapes get, and where a drive's tape stands when it's opened.
+- **Blanking.** A move to the blanking slot is only saved, or reported as done, once its tape's file
+  has been cut to nothing and then synced. It opens no other tape. A move to any other place neither
+  writes to nor cuts a tape. Nor does a command that gets CHECK CONDITION, and that changes no place.
+  An inventory puts no tape in the blanking slot, and the places never have it as a tape's source.
+  Until your backup halts, your session only blanks a tape once the search above, from the tape's
+  start, has found none of its records. It's only tested that a blanked tape stays blank after a
+  crash, that a failed move leaves it whole or blank, and which tapes get 27/00. So are reading the
+  option, and the log.
 - **Access.** No request reaches a drive, the robot, the mover or the list of tapes before sign-in,
   which takes a password that the server library accepts for that user. A tape is only opened once a
   lock on its file has been taken. A listening mover moves no data until a peer connects from an
