@@ -185,72 +185,74 @@ been tried with this project's own two clients, and not with a real backup produ
 choices that a client would notice.
 
 ## What's proved
-Each proof is about one request or one step of the mover. They're stated so that each one's result is
-what the next one needs, but that they join up over a whole job is only tested.
+Each proof is about one request or one step of the mover. That they join up over a whole job is only
+tested. So is reading your request, and turning its result into the reply or notice that you get. For
+the robot, that includes which places a move names, and whether you're told that it worked or failed.
 
-- **Backups.** The bytes that a backup has got from its data connection are those that it has
-  written, in order, followed by at most one waiting record. That record goes to the tape whole, as
-  one entry, only inside the window, and counts as written exactly when the tape takes it. It's short
-  only if the stream has ended. A backup finishes only when all of the stream is written. It starts
-  at your window's offset, with your record size, and only at a multiple of that. In a pause it takes
-  any window of whole records from where it stands, and the mover's own rules let it go on with any
-  tape that it can write.
-- **A paused backup's records.** A backup notes where its latest record from each opening of a tape
-  went. In a pause, a write or a continue only goes ahead once the tape has been searched for those,
-  and the search finds any whose label is still in the file ahead. That a record's label has the stamp
-  that was noted is only tested. So are tapes that were cut or damaged, that the mark which a close
-  adds erases nothing, and that no other write is refused.
-- **Restores.** Suppose that the records from where you put the tape to its next file mark are the
-  stream's bytes from the place that you gave. Then a restore sends the stream's own bytes for your
-  read, however it has read, skipped, backed up or paused, and whatever the records' sizes. It sends
-  only what's inside both the read and the window, and moves on by exactly what was sent. This also
-  supposes that the tape's file doesn't change until you next give its place. It doesn't cover a
-  record whose bytes are damaged, but each record's checksum is checked whenever it's read.
+- **Backups.** Each byte that a backup has received was written once, in order, or is in the one
+  record that's waiting. A record goes to the tape whole, only inside the window, and counts as
+  written exactly when the tape takes it. It's short only if the stream has ended. A backup finishes
+  only when all of the stream is written. It starts at your window's offset, with your record size,
+  and only at a multiple of that. In a pause it accepts any window of whole records from where it
+  stands, and any tape that it can write, unless the next rule refuses that tape.
+  - Only tested: that a write leaves the tape's earlier records alone.
+- **A paused backup's records.** A backup notes where its last record went, for each time that a tape
+  was opened. In a pause, a write or a continue only goes ahead once the rest of the tape has been
+  searched for those records. The search finds any that's still there with the stamp that was noted.
+  - Only tested: that a record is written with that stamp, tapes that were cut or damaged, that the
+    mark which a close adds erases nothing, and that no other write is refused.
+- **Restores.** A restore sends the stream's own bytes for your read, however it has read, skipped,
+  gone back or paused, and whatever the records' sizes. That supposes two things: the records from
+  where you put the tape to its next file mark are the stream's bytes from the place that you gave,
+  and the tape's file doesn't change until the restore next takes a place from you. It sends only
+  what's inside both the read and the window, and moves on by exactly what was sent.
+  - Only tested: finding damage. Each record's checksum is checked whenever it's read.
 - **A tape's place.** A pause records where the tape really is. A restore takes its tape to be where
   "Where a restore takes the tape to be" says, and nothing else shifts a known place. A place at a
   multiple of the record size is accepted, unless it's earlier than an EOF or EOM that the restore
-  has just paused at. After an EOM pause, it never goes on with a moved or changed tape without a
-  window. Noticing a new tape under an old name is only tested, and so is refusing a place.
+  has just paused at. After an EOM pause, it never goes on with a moved or changed tape without a window.
+  - Only tested: noticing that a tape has changed under the same name. **That has a known bug:** a tape
+    that's rewritten after its first record in a pause can pass for unchanged, and give wrong bytes.
+    REVIEWS.md has the steps.
 - **Pauses.** A backup pauses with EOW exactly when it has bytes that the window has no room for, and
   with EOM exactly when a record is due that the tape has no room for. A restore pauses with SEEK
   exactly when the next byte is outside the window, or before where you put the tape. If you've told
   the truth, it pauses with EOF or EOM only when a file mark or the end of the tape's file is in the
-  way of that byte. The notice is made from that reason and the next byte's offset. Its encoding is
-  only tested, and so is the count of how much a tape holds after it's been spaced or rewound.
+  way of that byte. The notice is made from that reason and the next byte's offset.
+  - Only tested: the count of how much a tape holds after it's been spaced or rewound.
 - **States.** A request to the tape or the mover is refused for its state exactly when that state is
   wrong for it. No request that fails changes the session, or writes to or cuts a tape, apart from a
   sign-in and one that gets IO_ERR, which may have been partly done. While the mover listens or is
   active, no tape request changes the drive.
-- **Syncing.** A tape request succeeds only after the file's sync has, for all that it wrote or
-  erased. The mover announces a pause or a halt other than a media error only after the same for its
-  records. A tape only counts itself as synced if it is, or if a sync has failed. That fails the
-  request or halts the mover with MEDIA_ERROR, and unloads the tape. That a sync survives crashes and
-  bad disks is only tested.
-- **The library.** Its places never have a tape twice, two tapes in one place, or one anywhere but in a
-  slot or a drive. A move takes one tape to an empty place and disturbs no other. It's saved before
-  you're told, and before any session can see it. An inventory leaves each tape that it finds, or
-  that's open, where it was. A drive opens only the tape that the places have in it, and that tape
-  isn't opened by name. Each tape that's opened is noted, and the robot moves none that's noted. It's
-  only tested that opens and moves take turns, that a note lasts until the close, that links are
-  noticed, that the saved places read back after a crash, and that the robot's report matches them.
-  So are which slots new tapes get, and where a drive's tape stands when it's opened.
-- **Blanking.** A move to the blanking slot is only saved, or reported as done, once its tape's file
-  has been cut to nothing and then synced. It opens no other tape. A move to any other place neither
-  writes to nor cuts a tape. Nor does a command that gets CHECK CONDITION, and that changes no place.
-  An inventory puts no tape in the blanking slot, and the places never have it as a tape's source.
-  Until your backup halts, your session only blanks a tape once the search above, from the tape's
-  start, has found none of its records. It's only tested that a blanked tape stays blank after a
-  crash, that a failed move leaves it whole or blank, and which tapes get 27/00. So are reading the
-  option, and the log.
+- **Syncing.** A tape request succeeds only once all that it wrote or erased is synced to the disk. The
+  mover announces a pause, or a halt other than a media error, only once its records are synced. A
+  sync that fails unloads the tape, and fails the request or halts the mover with MEDIA_ERROR.
+  - Only tested: that what's synced survives crashes and bad disks.
+- **The library.** No tape is in two places, no place has two tapes, and each place is a slot or a
+  drive. A move takes one tape to an empty place and disturbs no other. It's saved before it succeeds,
+  and before any session can see it. INITIALIZE ELEMENT STATUS leaves each tape that it finds in the
+  folder, or finds open, where it was. A drive opens only the tape that's in it, and that tape isn't
+  opened by name. Each tape that's opened is noted as open, and the robot moves none that's noted.
+  - Only tested: finding which tapes are in the folder or open, that a tape stays noted until it's
+    closed, that links are noticed, and that opens and moves take turns. So are reading the places
+    back after a crash, the robot's report of them, which slots new tapes get, and where a drive's
+    tape stands when it's opened.
+- **Blanking.** A move to the blanking slot is only saved, and only succeeds, once its tape's file has
+  been emptied and synced. It opens no other tape. A move to any other place neither writes to nor
+  cuts a tape. A command that the robot refuses with one of its codes moves nothing and erases nothing.
+  No new tape takes the blanking slot, and it's never a tape's source. Until your backup halts, your
+  session only blanks a tape once the search above, from the tape's start, has found none of its records.
+  - Only tested: that a blanked tape stays blank after a crash, that a failed move leaves it whole or
+    blank, which tapes get 27/00, reading the option, and the log.
 - **Access.** No request reaches a drive, the robot, the mover or the list of tapes before sign-in,
   which takes a password that the server library accepts for that user. A tape is only opened once a
   lock on its file has been taken. A listening mover moves no data until a peer connects from an
-  address that it trusts, and it trusts just the client's and the listed ones. That the lock keeps
-  others out is only tested, and so is reading those addresses from the sockets and the list.
+  address that it trusts, and it trusts just the client's and the listed ones.
+  - Only tested: that the lock keeps others out, and reading those addresses from the sockets and the list.
 
-The rest is only tested. That includes the wire format, the sockets, a client's own spacing and
-rewinding, finding damage, and that a whole restore matches its backup. The drawn tests restore any
-parts of backups of many sizes, across tapes, with short last records and in any order.
+The rest is only tested. That includes the sockets, a client's own spacing and rewinding, and that a
+whole restore matches its backup. Tests with random input restore any parts of backups of many sizes,
+across tapes, with short last records and in any order.
 
 ## The code
 | In src/ | What it has |
