@@ -1,9 +1,9 @@
 // A library's tapes and drives, as a client sees them.
 import server/scenarios {
-  checkpoint, close, kill, read_file_bytes, remove_file, set_disk_fault, wait, write_file,
+  checkpoint, close, kill, remove_file, set_disk_fault, wait, write_file,
 }
 import ./client as ndmp { Client, ok, opaque, words }
-import ./scene { old_tape, with_library }
+import ./scene { file_of, old_tape, with_library }
 
 with scenarios
 
@@ -59,8 +59,6 @@ test "a tape that was opened outside the library isn't moved until it's closed" 
 // Drives
 
 const no_rewind = 8
-
-fn file_of(tape: Str) -> List<u8> { read_file_bytes("tapes/{tape}.tape") else panic("no tape") }
 
 test "drives are listed first, don't rewind, and outrank tapes of their names" {
   with_library(() => {

@@ -54,3 +54,7 @@ pub fn old_tape(entries: [Str]) -> List<u8> {
 
   file
 }
+
+pub fn file_of(tape: Str) -> List<u8> {
+  scenarios.read_file_bytes("tapes/{tape}.tape") else panic("no tape")
+}
