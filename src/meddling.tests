@@ -1,7 +1,7 @@
 // What other programs do to the file of a tape that's open.
 import server/scenarios { close, write_file }
-import ./client as ndmp { Client, ok }
-import ./scene { file_of, with_server }
+import ./client as ndmp { Client, endless, ok }
+import ./scene { file_of, old_tape, tape_file, with_server }
 
 with scenarios
 
@@ -37,5 +37,108 @@ test "a backup halts if a tape is copied over its label before it starts" {
     expect client.news() == "halted MEDIA_ERROR"
     client.end_job()
     expect client.contents("a") == ["LBL2", "|"]
+  })
+}
+
+// Any copy, at any point in a backup
+
+type Start = blank | labeled | old_labeled
+
+fn Start.file(self) -> List<u8> {
+  match self {
+    :blank => []
+    :labeled => tape_file(["LBL1", "|"], stamp: 1)
+    :old_labeled => old_tape(["|", "LBL1", "|"])
+  }
+}
+
+// A twin is a copy of the tape as it was before the backup, with a record of its own after that.
+type Source = blank | stranger | old_stranger | twin
+
+// It has the size that's asked for, if that leaves room for a record.
+fn Source.file(self, start: Start, size: Int) -> List<u8> {
+  base: List<u8> = if self is :twin { start.file() } else { [] }
+  record = "x".repeat(max(size - base.size - 40, 1))
+  match self {
+    :blank => []
+    :stranger | :twin => base + tape_file([record], stamp: 2)
+    :old_stranger => old_tape([record])
+  }
+}
+
+type Few = Int where 0 <= it <= 3
+type Growth = Int where -1 <= it <= 1
+
+// What a backup meets after its first records.
+type Limit = end_of_stream | end_of_window | end_of_tape
+
+// The copy comes before the mover starts, once it has written some of those records, or in the
+// pause after them.
+type Timing = before_start | after(Few) | in_pause(Answer)
+type Answer = same_window | new_window | next_tape | unload_for_next_tape
+
+data Mishap { start: Start, records: Few, limit: Limit, source: Source, growth: Growth, at: Timing }
+
+fn Mishap.copy_over(self) -> List<u8> {
+  file = @source.file(@start, file_of("a").size + @growth)
+  write_file("tapes/a.tape", file)
+  file
+}
+
+// Leaves out copies that only add to the tape, a tape that's full while blank, and a pause that
+// never comes.
+fn Mishap.is_possible(self) -> Bool {
+  written = match @at {
+    :before_start => 0
+    :after(count) => min(count, @records)
+    :in_pause(_) => @records
+  }
+
+  only_adds = written == 0 and (@source is :twin or (@source is :blank and @start is :blank))
+  not only_adds
+    and not (@start is :blank and @records == 0 and @limit is :end_of_tape)
+    and not (@at is :in_pause(_) and @limit is :end_of_stream)
+}
+
+test "whatever is copied over a backup's open tape, and whenever, its next notice is a media error" (
+  mishap: Mishap,
+) {
+  if not mishap.is_possible() { return }
+  size = 4 * mishap.records
+  used = size + if mishap.start is :blank { 0 } else { 4 }
+  with_server(capacity: if mishap.limit is :end_of_tape { used } else { 100 }, scene: () => {
+    var client = Client.signed_in("client"), copied = List<u8>()
+    write_file("tapes/a.tape", mishap.start.file())
+    expect client.open("a", :write) == ok
+    expect client.mtio(:fsf, 9)[0] == ok
+    if mishap.at is :before_start { copied = mishap.copy_over() }
+    expect client.set_window(0, if mishap.limit is :end_of_window { size } else { endless }) == ok
+    client.start_mover(:backup)
+
+    early = if mishap.at is :after(count) { min(count, mishap.records) } else { 0 }
+    client.send_data("abcd".repeat(early))
+    if mishap.at is :after(_) { copied = mishap.copy_over() }
+    extra = if mishap.limit is :end_of_stream { 0 } else { 1 }
+    client.send_data("abcd".repeat(mishap.records - early + extra))
+    close(client.data_name())
+
+    if mishap.at is :in_pause(answer) {
+      expect client.news().starts_with("paused")
+      if answer is :unload_for_next_tape { expect client.mtio(:off) == [ok, 0] }
+      copied = mishap.copy_over()
+      if answer is not :same_window { expect client.set_window(size, endless) == ok }
+      if answer is :next_tape | :unload_for_next_tape {
+        _ = client.call(ndmp.tape_close)
+        expect client.open("b", :write) == ok
+      }
+
+      client.resume()
+    }
+
+    expect client.news() == "halted MEDIA_ERROR"
+
+    // The tape that was copied in is left whole.
+    _ = client.call(ndmp.tape_close)
+    expect file_of("a") == copied and file_of("b").is_empty()
   })
 }

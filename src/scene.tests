@@ -42,17 +42,24 @@ pub fn with_library<E>(scene: fn() fails E, options: [Text] = []) {
 }
 
 // The file of an old tape, as the server wrote it before tapes had stamps. "|" is a file mark.
-pub fn old_tape(entries: [Str]) -> List<u8> {
+pub fn old_tape(entries: [Str]) -> List<u8> { tape_file(entries, stamp: none) }
+
+pub fn tape_file(entries: [Str], stamp: u32?) -> List<u8> {
   var file = List<u8>(), block_number = 0
   for entry in entries {
     data = if entry == "|" { "" } else { entry }
-    fields = client.words([data.size, 0, block_number, crc.crc32(0, data)])
-    label = fields + client.words([crc.crc32(0, fields)])
-    file.append(concat([label, data, label]))
+    back = label(data, 0, block_number)
+    front = if stamp is some(number) { label(data, 1 << 31, number) } else { back }
+    file.append(concat([front, data, back]))
     block_number = if entry == "|" { 0 } else { block_number + 1 }
   }
 
   file
+}
+
+fn label(data: Str, tag_high: Int, tag_low: Int) -> List<u8> {
+  fields = client.words([data.size, tag_high, tag_low, crc.crc32(0, data)])
+  fields + client.words([crc.crc32(0, fields)])
 }
 
 pub fn file_of(tape: Str) -> List<u8> {
