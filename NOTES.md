@@ -30,6 +30,7 @@
     its records back.
 15. A move that gets CHECK CONDITION moves nothing and erases nothing.
 16. A move to any place but the blanking slot never alters a tape.
+17. A backup never reports a pause or success on an open tape that another has replaced.
 
 ## Other rules that a client would notice
 Sessions
@@ -56,6 +57,8 @@ Tapes
   library's drive, the robot has to reload it too.
 - Damage gets IO_ERR, or halts the mover with MEDIA_ERROR. So does an entry that a crash has torn.
   Writing there makes the tape usable again.
+- Once another tape is copied over an open one, a write gets IO_ERR and leaves the copy alone. So does
+  the mark that a close would add, and so may a write after damage to an open tape's first or last entry.
 - A request that gets IO_ERR may have been partly done, so the tape may have moved or been erased.
 
 The mover
@@ -76,6 +79,9 @@ The mover
 - If a tape is cut in a backup's pause, what's left of its records is still kept. So are the client's
   labels and marks that lay between two of them, unless it had closed the tape between those two.
 - A backup pauses only when it has more to write, so one that just fills its window or tape doesn't.
+- If the tape that a backup paused on is copied over or emptied before it's closed, the backup halts
+  with MEDIA_ERROR when it's continued, even on another tape. A backup also halts so, in place of a
+  pause or success, if its open tape's file has been cut, renamed or removed.
 - A full or failing disk halts a backup with MEDIA_ERROR. Records since the last pause may then be
   lost, though `bytes_moved` counts them.
 - A reset of the data connection halts a backup with CONNECT_ERROR. That, an abort and MOVER_CLOSE

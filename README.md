@@ -156,7 +156,8 @@ PRECONDITION_ERR until you set a window.
 A tape gets a random stamp whenever it's written from its start, and is known by its name, that stamp
 and its first record. So if you move or copy another tape's file into place in a pause, or rewrite the
 tape, that's a change of tape, whatever its records. Touching the file or appending to the tape isn't.
-Close a tape before you replace its file. If you copy over an open one, reading it is an error.
+Close a tape before you replace its file. If you copy over an open one, reading or writing it is an
+error, and a backup halts with MEDIA_ERROR before it next pauses or finishes.
 
 There are two limits, where a replacement that stands at the same place passes for the tape before it.
 Its window is then ignored, and you can get wrong bytes. Giving each tape its own name avoids both.

@@ -1,7 +1,5 @@
 // A library's tapes and drives, as a client sees them.
-import server/scenarios {
-  checkpoint, close, kill, remove_file, set_disk_fault, wait, write_file,
-}
+import server/scenarios { checkpoint, close, kill, remove_file, set_disk_fault, wait, write_file }
 import ./client as ndmp { Client, ok, opaque, words }
 import ./scene { file_of, old_tape, with_library }
 

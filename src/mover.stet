@@ -55,6 +55,15 @@ pub fn Mover.mode(self) -> Mode? {
 // While this is true the tape is the mover's, and the client can't move or change it.
 pub fn Mover.is_running(self) -> Bool { @phase is :listening | :active }
 
+pub fn Mover.is_paused_in(self, mode: Mode) -> Bool { @phase is :paused(_) and @mode() == mode }
+
+// MOVER_CLOSE halts a backup for the same reason, but with some of its stream unwritten.
+pub fn Mover.has_finished_backup(self) -> Bool {
+  @phase is :halted(:connection_closed)
+    and @transfer is some(:backup(job))
+    and job.next_step(@window) is :finish
+}
+
 // Where the records are of a backup that hasn't halted.
 pub fn Mover.kept_records(self) -> List<Extent> {
   if @phase is not :halted(_) and @transfer is some(:backup(job)) { job.extents } else { [] }

@@ -18,10 +18,16 @@ pub data Network { listen_host: Host, data_servers: List<Url> }
 pub type Pump {
   pub readonly mover: Mover = Mover(),
   link: Link? = none,
-  owes_notice: Bool = false,  // The mover has paused or halted, and the client hasn't been told.
+  owes_notice: Bool = false,    // The mover has paused or halted, and the client hasn't been told.
+  has_lost_tape: Bool = false,  // The tape that a backup paused on was overwritten, and closed.
 }
 
 pub fn Pump.new() -> Pump { Pump {} }
+
+// They differ in nothing but whether a backup's tape has been found overwritten.
+pub spec fn Pump.is_same_job_as(self, other: Pump) -> Bool {
+  identical(self, Pump { ..other, has_lost_tape: @has_lost_tape })
+}
 
 // Carries out a request, and returns the fields that follow the error code in its reply.
 pub fn Pump.run(
@@ -112,6 +118,16 @@ fn Pump.started(self, mode: Mode, drive: Drive) -> Mover {
   var started = @mover
   started.obey(:start(mode), drive.status())
   started
+}
+
+// Call this before the drive's tape is closed, since that's a paused backup's last look at it.
+pub fn Pump.note_closing(edit self, drive: Drive) {
+  if @mover.is_paused_in(:backup)
+      and @mover.paused_at is some(paused)
+      and drive.tape is some(tape)
+      and tape.place().is_on_tape_of(paused) {
+    tape.check_not_overwritten() catch _ { @has_lost_tape = true }
+  }
 }
 
 // Does a little of a running mover's work. It waits only until the client sends something.
@@ -215,6 +231,8 @@ pub fn Pump.step(edit self, edit drive: Drive, edit control: Connection) {
       :not_yet => {}
       :broken => @mover.halt(:connection_error)
     }
+  } else if @has_lost_tape {
+    @mover.halt(:media_error)
   } else {
     window = @mover.window
     edit current = @mover.transfer else panic("a running mover has a transfer")
@@ -261,10 +279,11 @@ pub fn Pump.settle(edit self, edit drive: Drive) -> Notice? {
   }
 
   if not replace(edit @owes_notice, false) { return none }
-  drive.sync() catch _ { @mover.halt(:media_error) }
+  @secure_tape(edit drive) catch _ { @mover.halt(:media_error) }
   match @mover.phase {
     :paused(reason) => reply.mover_paused(reason, @mover.progress().position)
     :halted(reason) => {
+      @has_lost_tape = false
       if @link.take() is some(data) and ends_cleanly(@mover, reason) { data.finish() }
       reply.mover_halted(reason)
     }
@@ -272,11 +291,20 @@ pub fn Pump.settle(edit self, edit drive: Drive) -> Notice? {
   }
 }
 
+// Makes the tape what the notice will say that it is.
+fn Pump.secure_tape(self, edit drive: Drive) {
+  if edit drive.tape is some(tape) {
+    if @mover.is_paused_in(:backup) or @mover.has_finished_backup() { tape.confirm() }
+  }
+
+  drive.sync()
+}
+
 // A backup's sender sees a clean close only if all that it sent is on tape. A restore's receiver
 // also does after an abort, which is how a client ends one that has nothing left to send.
 fn ends_cleanly(mover: Mover, reason: HaltReason) -> Bool {
-  if mover.transfer is some(:backup(job)) {
-    reason is :connection_closed and job.next_step(mover.window) is :finish
+  if mover.transfer is some(:backup(_)) {
+    mover.has_finished_backup()
   } else {
     reason is :connection_closed | :aborted
   }

@@ -94,7 +94,7 @@ pub fn Session.run(edit self, request: Request) -> List<u8> fails Refusal {
   }
 
   // A request to the tape leaves the mover alone, and one to the mover leaves the tape alone.
-  claim if request is not :mover(_) { identical(@pump, old @pump) }
+  claim if request is not :mover(_) { @pump.is_same_job_as(old @pump) }
   claim if request is not :tape(_) or old @pump.mover.phase is :listening | :active {
     identical(@drive, old @drive)
   }
@@ -111,6 +111,7 @@ pub fn Session.run(edit self, request: Request) -> List<u8> fails Refusal {
     :tape_info => return reply.tape_info(@setup.shelf.drive_names(), @devices())
     :tape(command) => {
       if @is_moving() and command is not :get_state { fail Refusal.illegal_state }
+      if command is :close { @pump.note_closing(@drive) }
       return @drive.run(@setup.shelf, command)
     }
     :mover(command) => return @pump.run(command, @drive, @setup.network, @control)

@@ -30,6 +30,18 @@ fn Identity.note_entry(edit self, at: Position, front: Label) {
   }
 }
 
+// All that followed this position has been erased.
+fn Identity.note_erasure(edit self, at: Position) {
+  if at.offset == 0 { @stamp = none }
+  if at.used == 0 { @first_label = [] }
+}
+
+// Bytes near the end of a tape's file, which show that it's as this opening left it. They're the
+// front label of the last entry if it wrote that, and otherwise the file's last bytes.
+data Tail { offset: Size = 0, bytes: List<u8> = [], is_own: Bool = false }
+
+const max_tail_size = 4096
+
 pub type Tape {
   pub readonly name: Text,
   pub readonly identity: Identity = Identity {},
@@ -39,6 +51,7 @@ pub type Tape {
   pub readonly head: Position = Position {},
   pub readonly is_loaded: Bool = true,
   medium: Medium,
+  tail: Tail = Tail {},
   owes_mark: Bool = false,  // The last thing that moved the tape was the writing of a record.
   pub readonly is_synced: Bool = true,
 }
@@ -100,7 +113,13 @@ pub fn Tape.open(path: Path, capacity: Size, is_writable: Bool) -> Tape {
 
   var tape = Tape { name: path.display(), stamp: layout.new_stamp(), capacity, medium }
   tape.identity = Identity { stamp: tape.stamp_at(0), first_label: tape.read_first_label() }
+  tape.tail = tape.read_tail(tape.file_size())
   tape
+}
+
+fn Tape.read_tail(self, end: Size) -> Tail {
+  offset = max(end - max_tail_size, 0)
+  Tail { offset, bytes: @read_bytes(offset, end - offset) }
 }
 
 // A damaged label will do, so that a damaged tape can still be opened and written over.
@@ -253,18 +272,21 @@ fn Tape.write_entry(edit self, data: [u8]) {
       and has_data_at(bytes, 0, data)
   }
 
+  @check_not_overwritten()
   @erase_rest()
   if @head.offset == 0 { @stamp = layout.new_stamp() }
   label = Label.of(data, :block_number(@head.block_number))
   front = Label { ..label, tag: :stamp(@stamp) }
+  tail = Tail { offset: @head.offset, bytes: front.encode(), is_own: true }
   if edit @medium is :writable(log) {
-    log.add(concat([front.encode(), data, label.encode()])) catch e { fail disk_failure(e) }
+    log.add(concat([tail.bytes, data, label.encode()])) catch e { fail disk_failure(e) }
   } else {
     panic("the callers refuse a read-only tape")
   }
 
   prove @head == old @head
   @identity.note_entry(@head, front)
+  @tail = tail
   @head = @head.after(label)
   @owes_mark = not label.is_mark()
   @is_synced = false
@@ -274,11 +296,15 @@ fn Tape.write_entry(edit self, data: [u8]) {
 fn Tape.erase_rest(edit self) {
   claim if succeeds { @head == old @head }
 
-  if edit @medium is :writable(log) and log.size > @head.offset {
+  if @medium is not :writable(found) or found.size <= @head.offset { return }
+  tail = @read_tail(@head.offset)
+  if edit @medium is :writable(log) {
     log.cut_to(@head.offset) catch e { fail disk_failure(e) }
-    @is_synced = false
-    @sync()
   }
+
+  @identity.note_erasure(@head)
+  (@tail, @is_synced) = (tail, false)
+  @sync()
 }
 
 // Empties the file for good. One that looks empty is cut and synced too, since whatever emptied it
@@ -289,7 +315,7 @@ pub fn Tape.blank(edit self) {
   :writable(log) = edit @medium else panic("a tape is opened for writing before it's blanked")
   log.cut_to(0) catch e { fail disk_failure(e) }
   @move_to(Position {})
-  (@identity, @is_synced) = (Identity {}, false)
+  (@identity, @tail, @is_synced) = (Identity {}, Tail {}, false)
   @sync()
 }
 
@@ -301,10 +327,32 @@ pub fn Tape.sync(edit self) {
   if not @is_synced and edit @medium is :writable(log) {
     @is_synced = true
     log.sync() catch e {
-      (@is_loaded, @owes_mark, @head) = (false, false, Position {})
+      (@is_loaded, @owes_mark, @head, @tail) = (false, false, Position {}, Tail {})
       fail disk_failure(e)
     }
   }
+}
+
+// Syncs the tape, and fails unless its file is still as this opening left it. It syncs even if
+// nothing was written, since that's what finds a file that was moved or has another size.
+pub fn Tape.confirm(edit self) {
+  if @is_writable() { @is_synced = false }
+  @sync()
+  @check_not_overwritten()
+}
+
+// A copy over the file ignores its lock, and may leave its size as it was.
+pub fn Tape.check_not_overwritten(self) {
+  claim never uses files except [files.read]
+  claim if fails { fails :io }
+
+  tail = @file().read_exact(@tail.offset, @tail.bytes.size) catch e { fail disk_failure(e) }
+
+  // Finding the first record may take a long search, which an entry of its own makes needless.
+  is_intact = tail == @tail.bytes
+    and @stamp_at(0) == @identity.stamp
+    and (@tail.is_own or @read_first_label() == @identity.first_label)
+  if not is_intact { fail @replacement() }
 }
 
 // Ends the file that was being written, as a drive does before it rewinds or is closed.
@@ -375,10 +423,12 @@ fn Tape.peek(self, direction: Direction) -> (Label, Position) {
 // A copy over the file ignores its lock. An entry with the first one's stamp is this tape's, and
 // for any other it takes a look at the file's start to tell.
 fn Tape.check_not_replaced(self, front: Label) {
-  if front.stamp() != @identity.stamp and @stamp_at(0) != @identity.stamp {
-    Log.line("the tape {@name} was replaced while it was open")
-    fail Refusal.io
-  }
+  if front.stamp() != @identity.stamp and @stamp_at(0) != @identity.stamp { fail @replacement() }
+}
+
+fn Tape.replacement(self) -> Refusal {
+  Log.line("the tape {@name} was replaced while it was open")
+  :io
 }
 
 // Returns none unless a sound label with a stamp is there.
