@@ -1,4 +1,7 @@
 // What other programs do to the file of a tape that's open.
+import file_details
+import io
+import system { FileTime }
 import server/scenarios { close, write_file }
 import ./client as ndmp { Client, endless, ok }
 import ./scene { file_of, old_tape, tape_file, with_server }
@@ -140,5 +143,46 @@ test "whatever is copied over a backup's open tape, and whenever, its next notic
     // The tape that was copied in is left whole.
     _ = client.call(ndmp.tape_close)
     expect file_of("a") == copied and file_of("b").is_empty()
+  })
+}
+
+// Touches
+
+// Gives the file a time that it hasn't had, however little has passed since it was written.
+fn touch(tape: Str) {
+  scenarios.main_host().run_function(() => {
+    stat = (io.stat("tapes/{tape}.tape") catch e { panic("{e}") }) else panic("no tape")
+    time = FileTime.from_seconds(stat.modified.seconds + 1)
+    file_details.set_times("tapes/{tape}.tape", time, time) catch e { panic("{e}") }
+  })
+}
+
+test "a backup goes on to a tape that was touched after it was opened" {
+  with_server(capacity: 12, scene: () => {
+    var client = Client.signed_in("client")
+    client.begin(:backup, "a")
+    client.send_data("abcdefghijklmnop")
+    close(client.data_name())
+    expect client.news() == "paused EOM at 12"
+    client.change_tape("b", :write)
+    touch("b")
+    client.resume()
+    expect client.news() == "halted CLOSED"
+    client.end_job()
+    expect client.contents("b") == ["mnop", "|"]
+  })
+}
+
+test "a tape that's touched stays locked, and takes a write" {
+  with_server(() => {
+    var client = Client.signed_in("client"), second = Client.signed_in("second")
+    client.prepare("a", ["LBL1"])
+    expect client.open("a", :write) == ok
+    expect client.mtio(:fsf) == [ok, 0]
+    touch("a")
+    expect second.open("a", :write) == ndmp.device_busy
+    expect client.write("abcd") == [ok, 4]
+    client.close_tape()
+    expect client.contents("a") == ["LBL1", "|", "abcd", "|"]
   })
 }
