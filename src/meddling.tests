@@ -4,7 +4,7 @@ import io
 import system { FileTime }
 import server/scenarios { close, write_file }
 import ./client as ndmp { Client, endless, ok }
-import ./scene { file_of, old_tape, tape_file, with_server }
+import ./scene { file_of, old_tape, tape_file, with_library, with_server }
 
 with scenarios
 
@@ -184,5 +184,73 @@ test "a tape that's touched stays locked, and takes a write" {
     expect client.write("abcd") == [ok, 4]
     client.close_tape()
     expect client.contents("a") == ["LBL1", "|", "abcd", "|"]
+  })
+}
+
+// In a job, the touch comes once the mover has started.
+type Step = reopen(ndmp.Access) | write | read | operate(ndmp.Mtio) | job(ndmp.Job)
+type Steps = List<(Step, Bool)> where 3 <= it.size <= 12
+
+// Returns every answer. It touches the tape at each step that says so, if `may_touch`.
+fn answers(steps: Steps, device: Str, tape: Str, may_touch: Bool) -> List<Text> {
+  var client = Client.signed_in("client-{tape}"), found = List<Text>()
+  expect client.open(device, :write) == ok
+  for (step, is_touched) in steps {
+    is_running = step is :job(job) and client.try_job(job)
+    if is_touched and may_touch { touch(tape) }
+    found.push(match step {
+      :reopen(access) => "{client.call(ndmp.tape_close)} {client.open(device, access)}"
+      :write => "{client.write("one")}"
+      :read => "{client.call(ndmp.tape_read, ndmp.words([4]))}"
+      :operate(operation) => "{client.mtio(operation)}"
+      :job(job) => if is_running { client.run_job(job) } else { "refused" }
+    })
+  }
+
+  found.push("{client.call(ndmp.tape_close)} {file_of(tape).size}")
+  found
+}
+
+fn Client.try_job(edit self, job: ndmp.Job) -> Bool {
+  if @mtio(:tur)[0] != ok or (job is :backup and @write("")[0] != ok) { return false }
+  @start_mover(job)
+  true
+}
+
+fn Client.run_job(edit self, job: ndmp.Job) -> Text {
+  if job is :backup {
+    @send_data("abcde")
+    close(@data_name())
+  } else {
+    @read(0, endless)
+  }
+
+  news = @news()
+  data = if job is :restore { @receive_data() } else { "" }
+  if news.starts_with("paused") {
+    expect @call(ndmp.mover_abort) == [ok]
+    expect @news() == "halted ABORTED"
+  }
+
+  if job is :restore { close(@data_name()) }
+  expect @call(ndmp.mover_stop) == [ok]
+  "{news} {data}"
+}
+
+test "touching a tape's file changes no answer, whenever it's done" (
+  start: Start,
+  steps: Steps,
+  is_in_drive: Bool,
+) {
+  with_library(() => {
+    var client = Client.with_robot("client")
+    for tape in ["a", "b"] { write_file("tapes/{tape}.tape", start.file()) }
+    if is_in_drive {
+      client.move(1024, 256)
+      client.move(1025, 257)
+    }
+
+    expect answers(steps, if is_in_drive { "drive0" } else { "a" }, "a", may_touch: true)
+      == answers(steps, if is_in_drive { "drive1" } else { "b" }, "b", may_touch: false)
   })
 }

@@ -119,6 +119,21 @@ def a_reset_is_not_the_end_of_a_stream():
     assert client.news() == ("connection error", None)
 
 
+def a_touch_that_races_an_open_changes_nothing():
+    client = sign_in()
+    blank("touched")
+    touching = "import os\nprint(flush=True)\nfor _ in range(10 ** 7): os.utime('tapes/touched.tape')"
+    with subprocess.Popen([sys.executable, "-c", touching], stdout=subprocess.PIPE) as toucher:
+        try:
+            toucher.stdout.readline()
+            for _ in range(200):
+                client.open("touched", BACKUP)
+                assert client.call(ndmp.TAPE_WRITE, opaque(b"abcd")) == words(4)
+                client.close()
+        finally:
+            toucher.kill()
+
+
 def idle_strangers_give_way_and_signed_in_clients_do_not():
     waiting = sign_in()
     strangers = [socket.create_connection(("127.0.0.1", PORT)) for _ in range(MAX_FILES // 4)]
@@ -144,7 +159,7 @@ try:
     assert server.stdout.readline().startswith(b"listening on")
     for check in [largest_records_span_tapes, largest_tape_requests, many_clients_at_once,
                   requests_interrupt_a_restore_to_a_slow_reader, a_restore_seeks_to_a_later_window,
-                  a_reset_is_not_the_end_of_a_stream,
+                  a_reset_is_not_the_end_of_a_stream, a_touch_that_races_an_open_changes_nothing,
                   idle_strangers_give_way_and_signed_in_clients_do_not]:
         began = time.monotonic()
         check()
