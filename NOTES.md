@@ -57,6 +57,8 @@ Tapes
   library's drive, the robot has to reload it too.
 - Damage gets IO_ERR, or halts the mover with MEDIA_ERROR. So does an entry that a crash has torn.
   Writing there makes the tape usable again.
+- Touching a tape's file changes no answer. So until an open tape is written, a file that's copied over
+  it passes for a touch if it has the same size, stamp, first record and last 4 KiB.
 - Once another tape is copied over an open one, a write gets IO_ERR and leaves the copy alone. So does
   the mark that a close would add, and so may a write after damage to an open tape's first or last entry.
 - A request that gets IO_ERR may have been partly done, so the tape may have moved or been erased.

@@ -137,7 +137,7 @@ fn open_medium(path: Path, is_writable: Bool) -> Medium {
   // Only the operator makes tapes, and open_appender would create one that's missing.
   stat = io.stat(path) else fail io.error(path, :missing)
   if stat.kind is not :file { fail io.error(path, :not_file) }
-  if is_writable { return :writable(io.open_appender(path, wait: 0s)) }
+  if is_writable { return :writable(open_log(path)) }
 
   // Only a file that may be written can be locked by one holder, so readers share any other.
   file = io.open_to_write(path, create: false) catch io.Error { reason: :denied | :read_only, .. } {
@@ -148,6 +148,21 @@ fn open_medium(path: Path, is_writable: Bool) -> Medium {
 
   file.lock(wait: 0s)
   :read_only(file)
+}
+
+const max_opening_tries = 10_000
+
+// Until its first write, an appender takes a touch for a change of the file. So that write comes at
+// once, and has no bytes, and `check_not_overwritten` looks for real changes. If a touch still
+// comes first, it tries again.
+fn open_log(path: Path) -> io.Appender {
+  for _ in 0..max_opening_tries {
+    var log = io.open_appender(path, wait: 0s)
+    log.add([]) catch io.Error { reason: :changed, .. } { continue }
+    return log
+  }
+
+  fail io.error(path, :changed)
 }
 
 fn disk_failure(error: io.Error) -> Refusal {
