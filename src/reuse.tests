@@ -1,7 +1,7 @@
 // Tapes that are written again, and what's then restored from them.
-import server/scenarios { close, kill, power_loss, start }
+import server/scenarios { close, kill, power_loss, start, write_file }
 import ./client as ndmp { Client, endless, ok }
-import ./scene { with_server }
+import ./scene { tape_file, with_server }
 
 with scenarios
 
@@ -79,5 +79,77 @@ test "a backup that's aborted while it listens erases nothing" {
     expect client.call(ndmp.mover_listen, ndmp.words([0, 1]))[0] == ok
     client.abort_job()
     expect client.contents("a") == ["old1", "old2", "|"]
+  })
+}
+
+table Entry | text: Str {
+  record    | "old"
+  mark      | "|"
+}
+
+type Entries = List<Entry> where it.size <= 4
+type Few = Int where 0 <= it <= 2
+
+fn texts(entries: [Entry]) -> List<Str> { entries.map(entry => entry.text) }
+
+fn Client.space_over(edit self, entries: [Str]) {
+  for entry in entries {
+    expect @mtio(if entry == "|" { :fsf } else { :fsr }) == [ok, 0]
+  }
+}
+
+// How a backup stops after its records, and what happens next.
+type Stop = end_of_stream | end_of_tape | end_of_window | abort
+type Sequel = close | rewind | unload | power_loss
+
+test "a backup's end or EOM leaves just what came before it and its records, however few" (
+  before: Entries,
+  after: Entries,
+  records: Few,
+  stop: Stop,
+  sequel: Sequel,
+) {
+  (kept, rest) = (["LBL1"] + texts(before), texts(after))
+  kept_size = kept.sum(entry => if entry == "|" { 0 } else { entry.size })
+  capacity = if stop is :end_of_tape { kept_size + 4 * records + 3 } else { 100 }
+  with_server(capacity: capacity, scene: () => {
+    var client = Client.signed_in("client")
+    write_file("tapes/a.tape", tape_file(kept + rest, stamp: 1))
+    expect client.open("a", :write) == ok
+    client.space_over(kept)
+    expect client.set_window(0, if stop is :end_of_window { 4 * records } else { endless }) == ok
+    client.start_mover(:backup)
+    will_pause = stop is :end_of_tape | :end_of_window
+    client.send_data("abcd".repeat(if will_pause { records + 1 } else { records }))
+    if stop is :abort {
+      expect client.call(ndmp.mover_abort) == [ok]
+    } else {
+      close(client.data_name())
+    }
+
+    expect client.news() == match stop {
+      :end_of_stream => "halted CLOSED"
+      :end_of_tape => "paused EOM at {4 * records}"
+      :end_of_window => "paused EOW at {4 * records}"
+      :abort => "halted ABORTED"
+    }
+
+    match sequel {
+      :close => client.close_tape()
+      :rewind => expect client.mtio(:rew) == [ok, 0]
+      :unload => expect client.mtio(:off) == [ok, 0]
+      :power_loss => {}
+    }
+
+    power_loss()
+    start([])
+    var reader = Client.signed_in("reader"), expected = kept + List.filled(records, "abcd"[..])
+    if records == 0 and stop is :end_of_window | :abort {
+      expected.extend(rest)
+    } else if sequel is not :power_loss {
+      expected.push("|")
+    }
+
+    expect reader.contents("a").join(" ") == expected.join(" ")
   })
 }
