@@ -80,6 +80,10 @@ The mover
   that can't be written gets its usual error. Any other write gets PRECONDITION_ERR, even if it wouldn't fit.
 - If a tape is cut in a backup's pause, what's left of its records is still kept. So are the client's
   labels and marks that lay between two of them, unless it had closed the tape between those two.
+- A backup that pauses with EOM, or finishes its stream, leaves its tape as if it had just written
+  there, even if it wrote nothing. All that followed is erased for good before the notice. A close, a
+  rewind or an unload straight afterwards adds a file mark, if the tape can take one, and does so again
+  after each such pause. No other pause or halt erases anything.
 - A backup pauses only when it has more to write, so one that just fills its window or tape doesn't.
 - If the tape that a backup paused on is copied over or emptied before it's closed, the backup halts
   with MEDIA_ERROR when it's continued, even on another tape. A backup also halts so, in place of a

@@ -42,7 +42,8 @@ A listening mover takes a connection only from the IP address that the client's 
 from, or one that `--data-servers` lists, whatever its port. So a data server on a third host needs
 listing. Any other connection is dropped and logged, and the mover goes on listening.
 
-A data connection has no sign-in, so anyone at an allowed address is trusted. NDMP also sends passwords
+A data connection has no sign-in, so anyone at an allowed address is trusted. Even one that only connects
+and closes is an empty backup, which erases the tape from where it stands. NDMP also sends passwords
 and data in the clear, so keep the server on a network that you trust.
 
 ## A library, with drives and a robot

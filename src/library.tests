@@ -276,7 +276,9 @@ test "a paused backup's records are kept in any drive, and under the tape's own 
     expect client.open("a", :write) == ok
     expect client.write("LBL1") == [ndmp.precondition, 0]
     client.close_tape()
-    expect client.contents("a") == ["abcd", "efgh", "ijkl", "|"]
+
+    // It was closed after each of two EOM pauses.
+    expect client.contents("a") == ["abcd", "efgh", "ijkl", "|", "|"]
   })
 }
 

@@ -26,6 +26,7 @@ claim never uses files except [
   files.read,
   Tape.open,
   Tape.write_entry,
+  Tape.end_at_head,
   Tape.blank,
   Tape.sync,
   io.lock,

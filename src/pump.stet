@@ -294,7 +294,11 @@ pub fn Pump.settle(edit self, edit drive: Drive) -> Notice? {
 // Makes the tape what the notice will say that it is.
 fn Pump.secure_tape(self, edit drive: Drive) {
   if edit drive.tape is some(tape) {
-    if @mover.is_paused_in(:backup) or @mover.has_finished_backup() { tape.confirm() }
+    if @mover.is_paused_in(:backup) or @mover.has_finished_backup() {
+      // Even if it wrote nothing here, older records mustn't pass for the rest of its stream.
+      if @mover.phase is not :paused(:end_of_window) { tape.end_at_head() }
+      tape.confirm()
+    }
   }
 
   drive.sync()

@@ -52,7 +52,7 @@ pub type Tape {
   pub readonly is_loaded: Bool = true,
   medium: Medium,
   tail: Tail = Tail {},
-  owes_mark: Bool = false,  // The last thing that moved the tape was the writing of a record.
+  owes_mark: Bool = false,  // A record was written, or a backup ended, and it hasn't moved since.
   pub readonly is_synced: Bool = true,
 }
   claim @name == file_name(@medium)
@@ -287,7 +287,6 @@ fn Tape.write_entry(edit self, data: [u8]) {
       and has_data_at(bytes, 0, data)
   }
 
-  @check_not_overwritten()
   @erase_rest()
   if @head.offset == 0 { @stamp = layout.new_stamp() }
   label = Label.of(data, :block_number(@head.block_number))
@@ -311,6 +310,7 @@ fn Tape.write_entry(edit self, data: [u8]) {
 fn Tape.erase_rest(edit self) {
   claim if succeeds { @head == old @head }
 
+  @check_not_overwritten()
   if @medium is not :writable(found) or found.size <= @head.offset { return }
   tail = @read_tail(@head.offset)
   if edit @medium is :writable(log) {
@@ -320,6 +320,12 @@ fn Tape.erase_rest(edit self) {
   @identity.note_erasure(@head)
   (@tail, @is_synced) = (tail, false)
   @sync()
+}
+
+// Leaves the tape as if a record had just been written here.
+pub fn Tape.end_at_head(edit self) {
+  @erase_rest()
+  @owes_mark = @is_writable() and @head.file_number < max_marks
 }
 
 // Empties the file for good. One that looks empty is cut and synced too, since whatever emptied it

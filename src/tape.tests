@@ -236,3 +236,16 @@ test "a failed sync unloads the tape, and keeps only what was synced" {
   expect not tape.is_loaded
   expect Fs.files.get("a.tape")?.size == 43
 }
+
+test "a tape that's ended at its head is given a mark, unless it has too many" {
+  set_time_limit(120s)
+  marks = each(0, 1, max_marks)
+  Fs.files["a.tape"] = scene.old_tape(List.filled(marks, "|"[..]) + ["old"])
+  var tape = open()
+  expect tape.space_files(:forward, u32(marks)) == 0
+  tape.end_at_head()
+  tape.confirm()
+  expect Fs.files.get("a.tape")?.size == 40 * marks
+  tape.finish_file()
+  expect Fs.files.get("a.tape")?.size == 40 * min(marks + 1, max_marks)
+}
