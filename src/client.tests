@@ -244,22 +244,22 @@ pub fn Client.read(edit self, offset: Int, length: Int) {
 // Fills a tape by hand. "|" stands for a file mark.
 pub fn Client.prepare(edit self, device: Str, entries: [Str]) {
   expect @open(device, :write) == ok
-  @write_and_close(entries)
+  @write_all(entries)
+  @close_tape()
 }
 
 // Like `prepare`, but keeps what the tape holds.
 pub fn Client.append(edit self, device: Str, entries: [Str]) {
   expect @open(device, :write) == ok
   expect @mtio(:fsf, 99)[0] == ok
-  @write_and_close(entries)
+  @write_all(entries)
+  @close_tape()
 }
 
-fn Client.write_and_close(edit self, entries: [Str]) {
+pub fn Client.write_all(edit self, entries: [Str]) {
   for entry in entries {
     expect (if entry == "|" { @mtio(:eof) } else { @write(entry) })[0] == ok
   }
-
-  expect @call(tape_close) == [ok]
 }
 
 pub fn Client.change_tape(edit self, device: Str, access: Access) {
@@ -268,6 +268,13 @@ pub fn Client.change_tape(edit self, device: Str, access: Access) {
 }
 
 pub fn Client.resume(edit self) { expect @call(mover_continue) == [ok] }
+
+// Continues with a new window, and returns what's sent.
+pub fn Client.resume_with(edit self, offset: Int, length: Int) -> Text {
+  expect @set_window(offset, length) == ok
+  @resume()
+  @receive_data()
+}
 
 // Stops a mover that has halted, and closes its tape.
 pub fn Client.end_job(edit self) {

@@ -55,13 +55,6 @@ fn Client.read_until_seek(edit self, offset: Int, length: Int) {
   expect @news() == "paused SEEK at {offset}"
 }
 
-// Continues with a new window, and returns what's sent.
-fn Client.resume_with(edit self, offset: Int, length: Int) -> Text {
-  expect @set_window(offset, length) == ok
-  @resume()
-  @receive_data()
-}
-
 test "a new window leaves the tape's place alone, whatever was read before" {
   earlier_length = each(0, 1, 8)
   (offset, wanted) = each((16, "qrst"), (13, "nopqr"))

@@ -1,7 +1,7 @@
 // Tapes that are written again, and what's then restored from them.
 import server/scenarios { close, kill, power_loss, start, write_file }
 import ./client as ndmp { Client, endless, ok }
-import ./scene { tape_file, with_server }
+import ./scene { tape_file, with_library, with_server }
 
 with scenarios
 
@@ -151,5 +151,78 @@ test "a backup's end or EOM leaves just what came before it and its records, how
     }
 
     expect reader.contents("a").join(" ") == expected.join(" ")
+  })
+}
+
+// Tapes that are rewritten in a restore's pause
+
+fn Client.open_after_label(edit self, device: Str, access: ndmp.Access) {
+  expect @open(device, access) == ok
+  expect @mtio(:fsf) == [ok, 0]
+}
+
+// Starts a restore with the window (0, 4), and has it pause for the record at this offset.
+fn Client.pause_for(edit self, offset: Int, earlier_length: Int = 0) {
+  expect @set_window(0, 4) == ok
+  @start_mover(:restore)
+  if earlier_length > 0 { @read(0, earlier_length) }
+  expect @receive_data().size == earlier_length
+  @read(offset, 4)
+  expect @news() == "paused SEEK at {offset}"
+}
+
+fn Client.rewrite_after_label(edit self) {
+  @open_after_label("a", :write)
+  @write_all(["efgh", "ijkl"])
+  @close_tape()
+}
+
+test "a tape that's rewritten after its label is a change of tape, by name or in a drive" {
+  (earlier_length, device) = (each(0, 1), each("a", "drive0"))
+  with_library(() => {
+    var client = Client.with_robot("client"), second = Client.signed_in("second")
+    client.prepare("a", ["LBL1", "|", "abcd"])
+    if device == "drive0" { client.move(1024, 256) }
+    client.open_after_label(device, :read)
+    client.pause_for(4, earlier_length)
+    client.close_tape()
+    if device == "drive0" {
+      client.move(256, 1024)
+      second.rewrite_after_label()
+      client.move(1024, 256)
+    } else {
+      client.rewrite_after_label()
+    }
+
+    client.open_after_label(device, :read)
+    expect client.resume_with(4, 8) == "efgh"
+  })
+}
+
+test "a tape that's rewritten after its label, and never closed, is a change of tape" {
+  with_server(capacity: 100, scene: () => {
+    var client = Client.signed_in("client")
+    expect client.open("a", :write) == ok
+    client.write_all(["LBL1", "|", "abcd"])
+    expect client.mtio(:rew) == [ok, 0] and client.mtio(:fsf) == [ok, 0]
+    client.pause_for(4)
+    client.write_all(["efgh", "ijkl"])
+    expect client.mtio(:rew) == [ok, 0] and client.mtio(:fsf) == [ok, 0]
+    expect client.resume_with(4, 8) == "efgh"
+  })
+}
+
+test "a write further along isn't a change of tape" {
+  with_server(capacity: 100, scene: () => {
+    var client = Client.signed_in("client")
+    client.prepare("a", ["LBL1", "|", "abcd", "efgh", "ijkl", "|", "more"])
+    client.open_after_label("a", :read)
+    client.pause_for(8)
+    client.change_tape("a", :write)
+    expect client.mtio(:fsf, 2) == [ok, 0]
+    client.write_all(["next"])
+    client.close_tape()
+    client.open_after_label("a", :read)
+    expect client.resume_with(8, 4) == "ijkl"
   })
 }
