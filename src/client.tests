@@ -276,6 +276,14 @@ pub fn Client.resume_with(edit self, offset: Int, length: Int) -> Text {
   @receive_data()
 }
 
+// Only a change of tape makes a window give its place, and so refuses one inside a record.
+pub fn Client.has_changed_tape(edit self) -> Bool {
+  expect @set_window(9, 8) == ok
+  answer = @call(mover_continue)
+  expect answer == [ok] or answer == [precondition]
+  answer != [ok]
+}
+
 // Stops a mover that has halted, and closes its tape.
 pub fn Client.end_job(edit self) {
   expect @call(mover_stop) == [ok]

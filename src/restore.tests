@@ -345,14 +345,6 @@ type Fate = touched | appended | rewritten | replaced | replaced_by_old
 
 fn first_record(entries: [Entry]) -> Entry? { entries.first_where(entry => entry is not :mark) }
 
-// Only a change of tape makes a window give its place, and so refuses one inside a record.
-fn Client.has_changed_tape(edit self) -> Bool {
-  expect @set_window(9, 8) == ok
-  answer = @call(ndmp.mover_continue)
-  expect answer == [ok] or answer == [ndmp.precondition]
-  answer != [ok]
-}
-
 test "a tape is another exactly when it was written anew, or is old and has another first record" (
   earlier: Entries,
   later: Entries,

@@ -1,7 +1,7 @@
 // Tapes that are written again, and what's then restored from them.
 import server/scenarios { close, kill, power_loss, start, write_file }
 import ./client as ndmp { Client, endless, ok }
-import ./scene { tape_file, with_library, with_server }
+import ./scene { file_of, tape_file, with_library, with_server }
 
 with scenarios
 
@@ -224,5 +224,105 @@ test "a write further along isn't a change of tape" {
     client.close_tape()
     client.open_after_label("a", :read)
     expect client.resume_with(8, 4) == "ijkl"
+  })
+}
+
+type NewEntries = List<Entry> where 1 <= it.size <= 2
+type Index = Int where 0 <= it <= 5
+type Writer = same_opening | new_opening | other_session
+
+// Someone spaces over this many entries, or all there are, and writes some more.
+data Rewrite { writer: Writer, at: Index, entries: NewEntries }
+
+type Rewrites = List<Rewrite> where it.size <= 2
+type Pauses = List<Rewrites> where 1 <= it.size <= 3
+
+// Each entry has its text, and a number that no other has had.
+type Model { entries: List<(Text, Int)> = [], count: Int = 0 }
+
+fn Model.go_to(self, edit client: Client, at: Int) {
+  expect client.mtio(:rew) == [ok, 0]
+  client.space_over(@entries.first_items(at).map(entry => entry.0[..]))
+}
+
+fn Model.write(edit self, edit client: Client, at: Int, entries: [Str]) {
+  @go_to(edit client, at)
+  client.write_all(entries)
+  expect client.mtio(:rew) == [ok, 0]
+  @entries.truncate(at)
+  for entry in if entries.last() == "|" { copy entries } else { entries + ["|"] } {
+    @count += 1
+    @entries.push((entry, @count))
+  }
+}
+
+test "a tape is another exactly when an entry beside its place was erased and written again" (
+  entries: Entries,
+  index: Index,
+  pauses: Pauses,
+) {
+  with_server(capacity: 100, scene: () => {
+    var client = Client.signed_in("client"), other = Client.signed_in("other"), model = Model {}
+    expect client.open("a", :write) == ok
+    model.write(edit client, 0, ["LBL1"] + texts(entries))
+    var place = min(index, model.entries.size)
+    model.go_to(edit client, place)
+    client.pause_for(20)
+    for rewrites in pauses {
+      sides = copy model.entries[max(place - 1, 0)..min(place + 1, model.entries.size)]
+      for rewrite in rewrites {
+        written = texts(rewrite.entries)
+        if rewrite.writer is :other_session {
+          client.close_tape()
+          expect other.open("a", :write) == ok
+          model.write(edit other, rewrite.at, written)
+          other.close_tape()
+          expect client.open("a", :write) == ok
+        } else {
+          if rewrite.writer is :new_opening { client.change_tape("a", :write) }
+          model.write(edit client, rewrite.at, written)
+        }
+      }
+
+      place = min(place, model.entries.size)
+      model.go_to(edit client, place)
+      has_changed = client.has_changed_tape()
+      expect has_changed == sides.any(side => not model.entries.has(side))
+      if has_changed { expect client.resume_with(0, 4) == "" }
+      expect client.news() == "paused SEEK at 20"
+    }
+  })
+}
+
+test "a rewritten tape is refused the last one's window, wherever its entries now end" {
+  (later, is_another) = each(("abcd", true), ("ef", true), ("efghijkl", true), ("", false))
+  with_server(capacity: 100, scene: () => {
+    var client = Client.signed_in("client")
+    client.prepare("a", ["LBL1", "|", "abcd"])
+    client.open_after_label("a", :write)
+    client.start_mover(:restore)
+    client.read(0, 8)
+    expect client.news() == "paused EOF at 4"
+    expect client.mtio(:bsr) == [ok, 0]
+    expect client.write(later)[0] == ok
+    client.close_tape()
+    client.open_after_label("a", :read)
+    expect client.set_window(0, endless) == ok
+    expect client.call(ndmp.mover_continue) == [if is_another { ndmp.precondition } else { ok }]
+  })
+}
+
+test "damage beside a tape's place isn't a change of tape" {
+  at = each(0, 24, 44, 68)
+  with_server(capacity: 100, scene: () => {
+    var client = Client.signed_in("client")
+    client.prepare("a", ["LBL1", "|", "abcd", "efgh"])
+    client.open_after_label("a", :read)
+    expect client.mtio(:fsr) == [ok, 0]
+    client.pause_for(20)
+    var file = file_of("a")
+    file[84 + at] ^= 1
+    write_file("tapes/a.tape", file)
+    expect not client.has_changed_tape()
   })
 }
