@@ -20,8 +20,8 @@
 8. Nothing that I ask while my backup is paused erases a record that it wrote.
 9. Only my own address, or one that the operator lists, can send or receive my job's data.
 10. If I've told the truth about my tapes, a restore never gives wrong bytes, even if one was emptied,
-    cut or replaced. The exceptions are old tapes, and copies of one tape under one name, which stay
-    the same tape.
+    cut, replaced or reused. The exceptions are old tapes, and copies of one tape under one name, which
+    can pass for the same tape.
 11. Each tape in the library is in exactly one place, and no place has two. A crash can't undo a move
     that I was told is done.
 12. A drive reads and writes only the tape that the robot reports in it.
@@ -100,6 +100,9 @@ The mover
   So does an empty one that's set while the place isn't known.
 - A tape that begins before the last one ended is refused even if that's true, since it looks like an
   old window sent again. The client can space it forward to where the last one ended.
+- A cut just at a paused restore's place isn't a change of tape, and nor is damage to one entry beside
+  it. But it is one if the entry before the place is cut or damaged, and no sound one follows the place.
+  If the disk can't read those entries, the pause is a MEDIA_ERROR, or the continue gets IO_ERR.
 - A rewind and then window (16, 8) give byte 16 if the tape was still at its start, since it hasn't
   moved. If a read had advanced it, they say that the tape's start is byte 16. That counts as an untrue
   place, and not as a breach of rule 2.

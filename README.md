@@ -156,7 +156,10 @@ PRECONDITION_ERR until you set a window.
 ## Which tapes are the same
 A tape gets a random stamp whenever it's written from its start, and is known by its name, that stamp
 and its first record. So if you move or copy another tape's file into place in a pause, or rewrite the
-tape, that's a change of tape, whatever its records. Touching the file or appending to the tape isn't.
+tape, that's a change of tape, whatever its records. It's one too if the record or mark on either side
+of the place where a restore paused is erased and written again in that pause, by any session and with
+any bytes. A write further along isn't, and nor is an append. Touching the file changes nothing.
+
 Close a tape before you replace its file. If you copy over an open one, reading or writing it is an
 error, and a backup halts with MEDIA_ERROR before it next pauses or finishes.
 
@@ -164,9 +167,9 @@ There are two limits, where a replacement that stands at the same place passes f
 Its window is then ignored, and you can get wrong bytes. Giving each tape its own name avoids both.
 
 - **Old tapes,** which were begun before tapes had stamps, still open, restore and take appends. But
-  until one is written from its start, it's known only by its name and its first record.
-- **Copies of one tape** stay the same tape, whatever is written to each after its first record. So
-  label each tape by itself, and don't copy a labeled one.
+  where its entries are old, one is known only by its name and its first record.
+- **Copies of one tape** stay the same tape at a place whose entries on both sides were copied,
+  whatever is written to each further along. So label each tape by itself, and don't copy a labeled one.
 
 Earlier versions of the server take a stamped entry for damage.
 
@@ -213,9 +216,7 @@ the robot, that includes which places a move names, and whether you're told that
   "Where a restore takes the tape to be" says, and nothing else shifts a known place. A place at a
   multiple of the record size is accepted, unless it's earlier than an EOF or EOM that the restore
   has just paused at. After an EOM pause, it never goes on with a moved or changed tape without a window.
-  - Only tested: noticing that a tape has changed under the same name. **That has a known bug:** a tape
-    that's rewritten after its first record in a pause can pass for unchanged, and give wrong bytes.
-    REVIEWS.md has the steps.
+  - Only tested: noticing that a tape has changed under the same name.
 - **Pauses.** A backup pauses with EOW exactly when it has bytes that the window has no room for, and
   with EOM exactly when a record is due that the tape has no room for. A restore pauses with SEEK
   exactly when the next byte is outside the window, or before where you put the tape. If you've told

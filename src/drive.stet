@@ -59,7 +59,7 @@ pub fn Drive.run(edit self, shelf: Shelf, request: TapeRequest) -> List<u8> fail
   }
 }
 
-pub fn Drive.status(self) -> DriveStatus {
+pub fn Drive.status(self, is_rewritten: Bool = false) -> DriveStatus {
   claim if @tape is some(tape) and tape.is_loaded {
     result is :loaded(status)
       and status.place.tape == tape.name
@@ -67,6 +67,7 @@ pub fn Drive.status(self) -> DriveStatus {
       and status.place.offset == tape.head.offset
       and status.is_writable == tape.is_writable()
       and status.capacity == tape.capacity
+      and status.is_rewritten == is_rewritten
   } else if @tape is none {
     result is :closed
   } else {
@@ -79,6 +80,7 @@ pub fn Drive.status(self) -> DriveStatus {
     place: tape.place(),
     is_writable: tape.is_writable(),
     capacity: tape.capacity,
+    is_rewritten,
   })
 }
 

@@ -28,7 +28,17 @@ pub type Transfer = backup(Backup) | restore(Restore)
 
 // What the mover's rules need to know of the drive.
 pub type DriveStatus = closed | unloaded | loaded(TapeStatus)
-pub data TapeStatus { place: Place, is_writable: Bool, capacity: Size }
+
+pub data TapeStatus {
+  place: Place,
+  is_writable: Bool,
+  capacity: Size,
+  is_rewritten: Bool = false,  // An entry beside the place where a restore paused has been.
+}
+
+fn TapeStatus.is_tape_of(self, paused: Place) -> Bool {
+  @place.is_on_tape_of(paused) and not @is_rewritten
+}
 
 const default_record_size = 10_240
 
@@ -199,7 +209,7 @@ pub fn Mover.obey(edit self, command: Command, drive: DriveStatus) fails Refusal
   claim if succeeds
       and command is :resume
       and drive is :loaded(tape)
-      and (old self).stated_place(tape.place) is some(at) {
+      and (old self).stated_place(tape) is some(at) {
     @transfer is some(:restore(job))
       and job.head == at
       and job.placed_at == at
@@ -216,7 +226,7 @@ pub fn Mover.obey(edit self, command: Command, drive: DriveStatus) fails Refusal
     } else if command is :resume
         and old @phase is :paused(reason)
         and old @transfer is some(:restore(job)) {
-      at = (old self).stated_place(tape.place) else job.head
+      at = (old self).stated_place(tape) else job.head
       has_left_end = reason is :end_of_media and not (old self).has_same_place(drive)
       if has_left_end and old @new_window is none {
         fails :precondition
@@ -246,18 +256,21 @@ pub spec fn is_range(span: Span, offset: u64, length: u64) -> Bool {
 }
 
 spec fn Mover.has_same_place(self, drive: DriveStatus) -> Bool {
-  drive is :loaded(tape) and @has_paused_at(tape.place)
+  drive is :loaded(tape) and @has_paused_at(tape)
 }
 
-spec fn Mover.has_paused_at(self, place: Place) -> Bool {
-  @paused_at is some(paused) and place.is_on_tape_of(paused) and place.offset == paused.offset
+spec fn Mover.has_paused_at(self, tape: TapeStatus) -> Bool {
+  @paused_at is some(paused)
+    and tape.place.is_on_tape_of(paused)
+    and tape.place.offset == paused.offset
+    and not tape.is_rewritten
 }
 
 // Where a client that continues a restore is saying that the tape is in the stream, by the rules in
 // README.md. It says nothing if the place is known and the tape is where the mover paused.
-pub spec fn Mover.stated_place(self, place: Place) -> Int? {
+pub spec fn Mover.stated_place(self, tape: TapeStatus) -> Int? {
   some(:restore(job)) = @transfer else return none
-  if job.is_place_known and @has_paused_at(place) { return none }
+  if job.is_place_known and @has_paused_at(tape) { return none }
   if @new_window is some(window) { window.start } else { job.head }
 }
 
@@ -267,9 +280,9 @@ pub spec fn Mover.is_in_step(self, file: [u8], offset: Int, stream: [u8]) -> Boo
 
 // Either what a client that continues is saying of the tape's place is true, or it's saying nothing
 // and the restore was in step when it paused.
-pub spec fn Mover.is_told_truth(self, place: Place, file: [u8], stream: [u8]) -> Bool {
-  if @stated_place(place) is some(at) {
-    stream_follows(file, place.offset, stream, at)
+pub spec fn Mover.is_told_truth(self, tape: TapeStatus, file: [u8], stream: [u8]) -> Bool {
+  if @stated_place(tape) is some(at) {
+    stream_follows(file, tape.place.offset, stream, at)
   } else {
     @paused_at is some(paused) and @is_in_step(file, paused.offset, stream)
   }
@@ -310,8 +323,8 @@ fn Mover.begin_read(edit self, offset: u64, length: u64) {
 
 fn Mover.resume(edit self, drive: DriveStatus) {
   tape = usable_tape(drive, @mode() else panic("a paused mover has a transfer"))
-  is_past_end = @has_gone_past_end(tape.place)
-  was_tape_moved = @has_left_pause(tape.place)
+  is_past_end = @has_gone_past_end(tape)
+  was_tape_moved = @has_left_pause(tape)
   if edit @transfer is some(:restore(job)) {
     head = job.head_after_pause(was_tape_moved, @new_window)
     if head != job.head { check_record_boundary(head, @record_size) }
@@ -332,16 +345,16 @@ fn Mover.resume(edit self, drive: DriveStatus) {
 }
 
 // Whether the tape has been moved or changed since the mover paused.
-fn Mover.has_left_pause(self, place: Place) -> Bool {
+fn Mover.has_left_pause(self, tape: TapeStatus) -> Bool {
   paused = @paused_at else return true
-  not place.is_on_tape_of(paused) or place.offset != paused.offset
+  not tape.is_tape_of(paused) or tape.place.offset != paused.offset
 }
 
 // Whether the mover paused at the end of a tape or a file, and has been given a later one.
-fn Mover.has_gone_past_end(self, place: Place) -> Bool {
+fn Mover.has_gone_past_end(self, tape: TapeStatus) -> Bool {
   @phase is :paused(:end_of_media | :end_of_file)
     and @paused_at is some(end)
-    and (not place.is_on_tape_of(end) or place.offset > end.offset)
+    and (not tape.is_tape_of(end) or tape.place.offset > end.offset)
 }
 
 fn usable_tape(drive: DriveStatus, mode: Mode) -> TapeStatus {

@@ -9,7 +9,7 @@ import ./mover { is_range, HaltReason, Mode, Mover, PauseReason }
 import ./refusal { Refusal }
 import ./reply { Notice }
 import ./request { MoverRequest }
-import ./tape { has_synced_every_change, Tape }
+import ./tape { has_synced_every_change, Landmark, Tape }
 import ./transfer
 
 // Where the operator lets data connections be made.
@@ -19,6 +19,7 @@ pub type Pump {
   pub readonly mover: Mover = Mover(),
   link: Link? = none,
   owes_notice: Bool = false,    // The mover has paused or halted, and the client hasn't been told.
+  landmark: Landmark? = none,   // where a restore last paused
   has_lost_tape: Bool = false,  // The tape that a backup paused on was overwritten, and closed.
 }
 
@@ -43,11 +44,16 @@ pub fn Pump.run(
   claim if (old @mover).is_running() and not @mover.is_running() { @owes_notice }
 
   // The mover gets the client's own command, and the drive as it is.
-  claim if request is :command(command) { Mover.obey(command: command) called }
+  claim if request is :command(command) {
+    Mover.obey(command: command) called or (fails :io and Tape.is_rewritten_at failed)
+  }
+
   claim if request is :listen(mode) | :connect(mode, _) { Mover.obey(command: :start(mode)) called }
   claim (fails :illegal_state) == (Mover.obey failed :illegal_state)
   claim if succeeds { Mover.obey never failed }
-  claim before Mover.obey(_, _, status) { status == drive.status() }
+  claim before Mover.obey(_, _, status) {
+    status == drive.status(is_rewritten: Tape.is_rewritten_at returned true)
+  }
 
   // No request alters the records of a backup that's under way.
   claim if old @mover.transfer is some(:backup(_)) and old @mover.phase is not :idle | :halted(_) {
@@ -72,7 +78,8 @@ pub fn Pump.run(
             @mover.is_in_step(file, tape.head.offset, stream)
           }
         } else if request is :command(:resume)
-            and (old @mover).is_told_truth(tape.place(), file, stream) {
+            and drive.status(is_rewritten: Tape.is_rewritten_at returned true) is :loaded(status)
+            and (old @mover).is_told_truth(status, file, stream) {
           @mover.is_in_step(file, tape.head.offset, stream)
         }
       }
@@ -93,7 +100,8 @@ pub fn Pump.run(
   match request {
     :get_state => reply.mover_state(@mover, @link?.address)
     :command(command) => {
-      @mover.obey(command, drive.status())
+      is_rewritten = command is :resume and @is_tape_rewritten(drive)
+      @mover.obey(command, drive.status(is_rewritten))
       if command is :abort | :close { @owes_notice = true }
       []
     }
@@ -111,6 +119,13 @@ pub fn Pump.run(
       []
     }
   }
+}
+
+fn Pump.is_tape_rewritten(self, drive: Drive) -> Bool {
+  @mover.is_paused_in(:restore)
+    and drive.tape is some(tape)
+    and tape.is_loaded
+    and tape.is_rewritten_at(@landmark else panic("a restore's pause takes a landmark"))
 }
 
 // This starts a copy, so that the mover stays idle if its link can't be made.
@@ -279,7 +294,7 @@ pub fn Pump.settle(edit self, edit drive: Drive) -> Notice? {
   }
 
   if not replace(edit @owes_notice, false) { return none }
-  @secure_tape(edit drive) catch _ { @mover.halt(:media_error) }
+  @settle_tape(edit drive) catch _ { @mover.halt(:media_error) }
   match @mover.phase {
     :paused(reason) => reply.mover_paused(reason, @mover.progress().position)
     :halted(reason) => {
@@ -291,9 +306,10 @@ pub fn Pump.settle(edit self, edit drive: Drive) -> Notice? {
   }
 }
 
-// Makes the tape what the notice will say that it is.
-fn Pump.secure_tape(self, edit drive: Drive) {
+// Does to the tape what a pause or a halt calls for.
+fn Pump.settle_tape(edit self, edit drive: Drive) {
   if edit drive.tape is some(tape) {
+    if @mover.is_paused_in(:restore) { @landmark = tape.landmark() }
     if @mover.is_paused_in(:backup) or @mover.has_finished_backup() {
       // Even if it wrote nothing here, older records mustn't pass for the rest of its stream.
       if @mover.phase is not :paused(:end_of_window) { tape.end_at_head() }

@@ -45,7 +45,8 @@ const max_tail_size = 4096
 pub type Tape {
   pub readonly name: Text,
   pub readonly identity: Identity = Identity {},
-  // The stamp for what's written. It's new at each opening, and at each write at the tape's start.
+  // The stamp for what's written. It's new at each opening, at each write at the tape's start, and
+  // at each landmark.
   pub readonly stamp: Stamp,
   pub readonly capacity: Size,
   pub readonly head: Position = Position {},
@@ -196,6 +197,41 @@ pub fn Place.is_on_tape_of(self, earlier: Place) -> Bool {
   @tape == earlier.tape
     and @identity.stamp == was.stamp
     and (had_only_marks or @identity.first_label == was.first_label)
+}
+
+// What lies on one side of an offset. An old tape's entry has no stamp.
+type Side = nothing | damage | entry(Stamp?)
+
+// A place on a tape, and the entries that were beside it.
+pub type Landmark { pub readonly offset: Size, before: Side, after: Side }
+
+// Whatever is written later has a new stamp, so it can't pass for either entry.
+pub fn Tape.landmark(edit self) -> Landmark {
+  @stamp = layout.new_stamp()
+  offset = @head.offset
+  Landmark { offset, before: @side_before(offset), after: @side_after(offset) }
+}
+
+// Whether an entry beside the landmark has been erased and written again, wherever the head is now.
+pub fn Tape.is_rewritten_at(self, landmark: Landmark) -> Bool {
+  claim never uses files except [files.read]
+  claim if fails { fails :io }
+
+  // A write erases all that follows it, so a later entry that's still there vouches for both.
+  after = @side_after(landmark.offset)
+  if after is :entry(_) and landmark.after is not :nothing { return after != landmark.after }
+  @side_before(landmark.offset) != landmark.before
+}
+
+fn Tape.side_after(self, offset: Size) -> Side {
+  if offset >= @file_size() { return :nothing }
+  front = @label_at(offset) else return :damage
+  :entry(front.stamp())
+}
+
+fn Tape.side_before(self, offset: Size) -> Side {
+  back = @label_at(Size.of(offset - label_size) else return :nothing) else return :damage
+  @side_after(Size.of(offset - back.entry_size()) else return :damage)
 }
 
 // A tape that was written with a larger capacity may hold more than this one allows.
@@ -462,8 +498,12 @@ fn Tape.stamp_at(self, offset: Size) -> Stamp? {
     }
   }
 
+  (try @label_at(offset)).stamp()
+}
+
+fn Tape.label_at(self, offset: Size) -> Label? {
   bytes = @file().read_exact(offset, label_size) catch e { fail disk_failure(e) }
-  (try Label.decode(try bytes)).stamp()
+  Label.decode(try bytes)
 }
 
 fn Tape.read_label(self, offset: Int) -> Label {
