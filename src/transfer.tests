@@ -290,3 +290,25 @@ test "a shutdown in the middle of a backup keeps its whole records" {
     expect reader.contents("a") == ["abcd", "|"]
   })
 }
+
+test "an aborted restore's receiver gets all that was counted, however long it waits" {
+  stream = alphabet.repeat(8000)
+  record_size = each(1000, 1024, 200_000)
+  with_server(capacity: stream.size, scene: () => {
+    var client = Client.signed_in("client")
+    client.prepare("a", stream.bytes.chunks(record_size).map(record => record.utf8() else ""))
+    client.begin(:restore, "a", record_size)
+    client.read(0, endless)
+    scenarios.wait(1s)
+    expect client.call(ndmp.mover_abort) == [ok]
+    expect client.news() == "halted ABORTED"
+    count = client.call(ndmp.mover_get_state)[8]
+    expect 0 < count < stream.size
+    client.end_job()
+
+    scenarios.wait(1h)
+    received = scenarios.write_bytes(client.data_name(), [], 1s)
+    expect received.bytes().size == count and received.bytes() == stream[..count]
+    expect received.is_closed()
+  })
+}
