@@ -31,6 +31,8 @@
 15. A move that gets CHECK CONDITION moves nothing and erases nothing.
 16. A move to any place but the blanking slot never alters a tape.
 17. A backup never reports a pause or success on an open tape that another has replaced.
+18. While my session lasts and starts no other job, a restore that I've closed or aborted loses nothing
+    that it counted.
 
 ## Other rules that a client would notice
 Sessions
@@ -40,8 +42,8 @@ Sessions
 - A client may be silent for a minute before sign-in, or for 5 seconds if the server is full and
   another wants its place. After sign-in it may be silent for as long as it likes. Strangers that
   keep talking can still fill the server.
-- When a session ends, even at a shutdown, its tape and the robot are closed, and its data connection
-  is reset.
+- When a session ends, even at a shutdown, its tape and the robot are closed, and the data connection
+  of a job that hasn't halted is reset.
 
 Tapes
 - A client can't create a tape. One that's opened by name is at its start. RAW is the same as RDWR.

@@ -153,6 +153,15 @@ A tape that you move or change with no new window goes on where the last one sto
 EOM pause, the last one's file may have been emptied or cut short. MOVER_CONTINUE then gets
 PRECONDITION_ERR until you set a window.
 
+## A restore's receiver may wait
+Once you close or abort a restore, its receiver gets every byte that `bytes_moved` counts, and then a
+clean end, however long it waits. No notice or request waits for it, and you can stop the mover and
+close the tape.
+
+**That holds until your session ends or starts another job.** The server then closes the data connection.
+A receiver that's still behind gets a reset in place of the rest: after some minutes, or at once if you
+aborted the mover partway through a send.
+
 ## Which tapes are the same
 A tape gets a random stamp whenever it's written from its start, and is known by its name, that stamp
 and its first record. So if you move or copy another tape's file into place in a pause, or rewrite the

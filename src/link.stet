@@ -11,7 +11,14 @@ import ./refusal { Refusal }
 pub data Address { ip: u32, port: u16 }
 
 // `socket` is a listener until a peer connects from one of the `trusted` addresses.
-pub type Link { pub readonly address: Address, socket: Conn, pub readonly trusted: List<Addr> = [] }
+pub type Link {
+  pub readonly address: Address,
+  socket: Conn,
+  pub readonly trusted: List<Addr> = [],
+  // A socket whose last write stopped partway can't be ended cleanly. So a send that gives way also
+  // takes the next byte, which makes a whole write once there's room.
+  held_byte: u8? = none,
+}
 
 // Listens at a free port, for the client or a data server. The address has the IP at which the
 // client reached this server.
@@ -128,18 +135,43 @@ pub fn Link.receive(self, edit control: Connection, max_bytes: Size) -> Input {
   })
 }
 
-// Returns how many of the bytes were sent, or none if the peer has closed the connection.
-pub fn Link.send(self, edit control: Connection, bytes: [u8]) -> Size? {
+// Returns how many of the bytes it took, or none if the peer has closed the connection.
+pub fn Link.send(edit self, edit control: Connection, bytes: [u8]) -> Size? {
+  require not @is_behind()
+
   (ending, count) = until_request(edit control, () => net.write_counted(@socket, bytes, forever))
-  match ending {
-    :sent | :canceled | :timed_out => count
-    :closed | :malformed => none
+  if ending is :closed | :malformed { return none }
+  if count == 0 or count == bytes.size { return count }
+  @held_byte = bytes[count]
+  count + 1
+}
+
+pub fn Link.is_behind(self) -> Bool { @held_byte is not none }
+
+// Sends the byte that's held, unless the wait gives way. Returns false if the peer has closed the
+// connection.
+pub fn Link.catch_up(edit self, edit control: Connection) -> Bool {
+  while @held_byte is some(byte) {
+    waited = until_request(edit control, () => Net.wait_for_any([], [@socket.id()]))
+
+    // Only write_some can finish an earlier write without sending all that was left of it.
+    :sent(count) = Net.write_some(@socket, [byte]) else return false
+    if count > 0 { @held_byte = none }
+    if waited is not :ready(_) { break }
   }
+
+  true
 }
 
 // Ends the stream cleanly. A link that's dropped without this is reset, so that its peer can't take
 // a job that failed for one that finished.
-pub fn Link.finish(self) { Net.shutdown(@socket) }
+pub fn Link.finish(self) {
+  require not @is_behind()
+
+  Net.shutdown(@socket)
+}
+
+pub fn Link.has_peer(self) -> Bool { peer_ip(@socket) is not none }
 
 shared port Done = Flag { raise, is_raised }
 

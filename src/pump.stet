@@ -18,6 +18,9 @@ pub data Network { listen_host: Host, data_servers: List<Url> }
 pub type Pump {
   pub readonly mover: Mover = Mover(),
   link: Link? = none,
+  // The link of a restore that has ended. Its receiver may still be waiting, and the system soon
+  // gives up on the unsent bytes of a socket that's closed.
+  draining: Link? = none,
   owes_notice: Bool = false,    // The mover has paused or halted, and the client hasn't been told.
   landmark: Landmark? = none,   // where a restore last paused
   has_lost_tape: Bool = false,  // The tape that a backup paused on was overwritten, and closed.
@@ -108,14 +111,14 @@ pub fn Pump.run(
     :listen(mode) => {
       started = @started(mode, drive)
       @link = Link.listen(network.listen_host, network.data_servers, control)
-      @mover = started
+      (@mover, @draining) = (started, none)
       reply.address(@link?.address)
     }
     :connect(mode, addresses) => {
       var started = @started(mode, drive)
       @link = Link.connect(network.data_servers, addresses)
       started.mark_connected()
-      @mover = started
+      (@mover, @draining) = (started, none)
       []
     }
   }
@@ -248,12 +251,14 @@ pub fn Pump.step(edit self, edit drive: Drive, edit control: Connection) {
     }
   } else if @has_lost_tape {
     @mover.halt(:media_error)
+  } else if data.is_behind() and @mover.mode() is some(:restore) {
+    if not data.catch_up(edit control) { @mover.halt(:connection_closed) }
   } else {
     window = @mover.window
     edit current = @mover.transfer else panic("a running mover has a transfer")
     outcome = match edit current {
       :backup(job) => transfer.step_backup(edit job, window, edit tape, data, edit control)
-      :restore(job) => transfer.step_restore(edit job, window, edit tape, data, edit control)
+      :restore(job) => transfer.step_restore(edit job, window, edit tape, edit data, edit control)
     }
 
     match outcome {
@@ -299,10 +304,23 @@ pub fn Pump.settle(edit self, edit drive: Drive) -> Notice? {
     :paused(reason) => reply.mover_paused(reason, @mover.progress().position)
     :halted(reason) => {
       @has_lost_tape = false
-      if @link.take() is some(data) and ends_cleanly(@mover, reason) { data.finish() }
+      if @link.take() is some(data) and ends_cleanly(@mover, reason) {
+        has_receiver = @mover.mode() is some(:restore) and data.has_peer()
+        if not data.is_behind() { data.finish() }
+        if has_receiver { @draining = data }
+      }
+
       reply.mover_halted(reason)
     }
     :idle | :listening | :active => panic("only a pause or a halt owes a notice")
+  }
+}
+
+// If a restore was aborted with its link behind, this sends the last byte and then the stream's
+// end. It waits only until the client sends something.
+pub fn Pump.finish_restore(edit self, edit control: Connection) {
+  if edit @draining is some(data) and data.is_behind() {
+    if data.catch_up(edit control) and not data.is_behind() { data.finish() }
   }
 }
 
@@ -321,7 +339,7 @@ fn Pump.settle_tape(edit self, edit drive: Drive) {
 }
 
 // A backup's sender sees a clean close only if all that it sent is on tape. A restore's receiver
-// also does after an abort, which is how a client ends one that has nothing left to send.
+// also does after an abort, once it has read all that the mover counted.
 fn ends_cleanly(mover: Mover, reason: HaltReason) -> Bool {
   if mover.transfer is some(:backup(_)) {
     mover.has_finished_backup()

@@ -188,6 +188,10 @@ pub fn Session.step_mover(edit self, edit control: Connection) {
   @pump.step(edit @drive, edit control)
 }
 
+pub fn Session.finish_restore(edit self, edit control: Connection) {
+  @pump.finish_restore(edit control)
+}
+
 pub fn Session.settle_mover(edit self) -> reply.Notice? { @pump.settle(edit @drive) }
 
 // Closes the tape, if the client left it open.

@@ -55,6 +55,7 @@ fn converse(edit connection: Connection, edit client: Session) {
       if connection.buffered_size() == 0 and Net.peek(connection.socket) is :quiet { continue }
     }
 
+    client.finish_restore(edit connection)
     max_size = if client.is_signed_in { max_message_size } else { max_size_before_sign_in }
     received = message.receive(edit connection, max_size) else return
 

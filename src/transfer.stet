@@ -108,7 +108,7 @@ pub fn step_restore(
   edit job: Restore,
   window: Span,
   edit tape: Tape,
-  data: Link,
+  edit data: Link,
   edit control: Connection,
 ) -> Outcome {
   // It sends only what the rules allow, and moves on by exactly as much as went out.
