@@ -1,9 +1,7 @@
 # Notes
 
 ## Open questions
-- May I blank an earlier tape of my backup while that backup is active again? Rule 8 only names a
-  pause, but the robot also works between pauses, and the job would then report success with part of
-  its stream on no tape, against rule 1. For now the move gets 27/00 until the mover halts.
+None.
 
 ## Rules that must always hold
 1. A backup puts every byte that I send on tape once, in order, however often it pauses.
@@ -25,7 +23,8 @@
 11. Each tape in the library is in exactly one place, and no place has two. A crash can't undo a move
     that I was told is done.
 12. A drive reads and writes only the tape that the robot reports in it.
-13. The robot never moves an open tape.
+13. The robot never moves an open tape. The exception is a write-protected one that's open in another
+    server, or whose file was renamed while it was open.
 14. Once I'm told that a move to the blanking slot is done, the tape is blank, and a crash can't bring
     its records back.
 15. A move that gets CHECK CONDITION moves nothing and erases nothing.
@@ -33,6 +32,7 @@
 17. A backup never reports a pause or success on an open tape that another has replaced.
 18. While my session lasts and starts no other job, a restore that I've closed or aborted loses nothing
     that it counted.
+19. Until my mover halts, I get 27/00 for blanking any tape of my own backup, paused or not.
 
 ## Other rules that a client would notice
 Sessions
@@ -118,7 +118,8 @@ The library
 - A new tape takes a slot even if it's open. One that's named like a drive takes one too, but isn't
   listed as a device, and only opens through a drive.
 - A link has its own barcode and place. Neither it nor its tape is moved while the other is open, and
-  nor is a tape that's open in a server that uses the folder without the library.
+  nor is a tape that's open in a server that uses the folder without the library, apart from rule 13's
+  exception.
 - A library doesn't start if it can't save its places. A move or an INITIALIZE ELEMENT STATUS that
   can't gets IO_ERR and changes no place, though a restart before the next save may find it done.
 - If a restart takes away the slot that a drive's tape came from, the robot gives no source for it.
@@ -138,8 +139,8 @@ The robot
 - A tape needn't be unloaded before it's moved out of a drive.
 
 The blanking slot
-- Rule 8 outranks blanking: a tape that has a record of my paused backup gets 27/00, and so does a
-  link to it or a copy of it. Another session may blank it, as it may overwrite it.
+- Rule 19 covers each tape that has a record of my backup, and a link to it or a copy of it. Another
+  session may blank it, as it may overwrite it.
 - A tape whose file is gone, or now leads outside the folder, gets 27/00, and no file is made. So does
   a write-protected tape that's already blank.
 - The file is emptied in place, so every link to it is blank too, wherever the robot has that.

@@ -97,7 +97,7 @@ ILLEGAL REQUEST, with the first of these codes that applies:
 | 21/01 | The source or destination is no slot or drive |
 | 3B/0E | The source is empty |
 | 3B/0D | The destination is full |
-| 53/02 | A session has the tape open |
+| 53/02 | A session has the tape open. A write-protected one is missed if that's in another server, or its file has been renamed |
 | 27/00 | The destination is the blanking slot, and the tape may not be blanked: it's write-protected, its file is gone, or it has records of your own backup, which hasn't halted |
 
 **The drives** are `drive0`, `drive1` and so on, which outrank tapes of those names. One session has
