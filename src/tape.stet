@@ -346,7 +346,8 @@ fn Tape.write_entry(edit self, data: [u8]) {
 fn Tape.erase_rest(edit self) {
   claim if succeeds { @head == old @head }
 
-  @check_not_overwritten()
+  // This runs for each record, so one read will do if it finds the last one that was written.
+  if not (@tail.is_own and @has_tail()) { @check_not_overwritten() }
   if @medium is not :writable(found) or found.size <= @head.offset { return }
   tail = @read_tail(@head.offset)
   if edit @medium is :writable(log) {
@@ -403,13 +404,16 @@ pub fn Tape.check_not_overwritten(self) {
   claim never uses files except [files.read]
   claim if fails { fails :io }
 
-  tail = @file().read_exact(@tail.offset, @tail.bytes.size) catch e { fail disk_failure(e) }
-
   // Finding the first record may take a long search, which an entry of its own makes needless.
-  is_intact = tail == @tail.bytes
+  is_intact = @has_tail()
     and @stamp_at(0) == @identity.stamp
     and (@tail.is_own or @read_first_label() == @identity.first_label)
   if not is_intact { fail @replacement() }
+}
+
+fn Tape.has_tail(self) -> Bool {
+  found = @file().read_exact(@tail.offset, @tail.bytes.size) catch e { fail disk_failure(e) }
+  found == @tail.bytes
 }
 
 // Ends the file that was being written, as a drive does before it rewinds or is closed.
