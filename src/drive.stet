@@ -30,6 +30,8 @@ pub fn Drive.run(edit self, shelf: Shelf, request: TapeRequest) -> List<u8> fail
   // Whatever a request has written or erased is on the disk before the client is answered.
   claim if succeeds { has_synced_every_change() }
 
+  claim not fails :illegal_state and not fails :not_authorized
+
   // It's refused for its state exactly when that state is wrong for it.
   claim (fails :device_opened) == (request is :open(_, _) and old @tape is not none)
   claim (fails :device_not_open) == (request is not :open(_, _) and old @tape is none)

@@ -77,6 +77,8 @@ fn restock(edit places: Places, shelf: Shelf, open: [Text]) {
 }
 
 pub fn take_inventory(shelf: Shelf) fails Refusal {
+  claim if fails { fails :io }
+
   in_turn(state => {
     var places = state.places
     restock(edit places, shelf, state.open_tapes.values()) catch e { fail disk_failure(e) }
@@ -85,6 +87,8 @@ pub fn take_inventory(shelf: Shelf) fails Refusal {
 }
 
 pub fn move(shelf: Shelf, from: Int, to: Int, kept: [Extent]) fails Obstacle | Refusal {
+  claim if fails { fails Obstacle(_) or fails :io }
+
   in_turn(state => state.move(shelf, from, to, kept))
 }
 
@@ -97,6 +101,7 @@ fn State.move(self, shelf: Shelf, from: Int, to: Int, kept: [Extent]) fails Obst
 
   claim before ledger.save(_, places) { places.is_after_move(@places, from, to) }
   claim if fails { Library.set_places never called }
+  claim if fails { fails Obstacle(_) or fails :io }
 
   // No session has the tape open.
   claim before ledger.save {

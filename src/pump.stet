@@ -58,6 +58,14 @@ pub fn Pump.run(
     status == drive.status(is_rewritten: Tape.is_rewritten_at returned true)
   }
 
+  // A restore only goes on once its tape has been looked at where it paused.
+  claim if succeeds and request is :command(:resume) and @mover.transfer is some(:restore(_)) {
+    any Tape.is_rewritten_at(_, landmark) returned _ { old @landmark == landmark }
+  }
+
+  // Only the start of another job lets go of the last restore's receiver.
+  claim identical(@draining, old @draining) or (succeeds and request is :listen(_) | :connect(_, _))
+
   // No request alters the records of a backup that's under way.
   claim if old @mover.transfer is some(:backup(_)) and old @mover.phase is not :idle | :halted(_) {
     identical(@mover.transfer, old @mover.transfer)
@@ -140,6 +148,10 @@ fn Pump.started(self, mode: Mode, drive: Drive) -> Mover {
 
 // Call this before the drive's tape is closed, since that's a paused backup's last look at it.
 pub fn Pump.note_closing(edit self, drive: Drive) {
+  claim never uses files except [files.read]
+  claim @is_same_job_as(old self)
+  claim if drive.tape is none { identical(self, old self) }
+
   if @mover.is_paused_in(:backup)
       and @mover.paused_at is some(paused)
       and drive.tape is some(tape)
@@ -287,6 +299,19 @@ pub fn Pump.settle(edit self, edit drive: Drive) -> Notice? {
 
   claim before Link.finish { Drive.sync returned _ }
 
+  // A backup only reports a pause or success once its tape is confirmed. At EOM or the stream's end
+  // that tape has been ended at its head, and no other notice cuts or writes one.
+  claim if result is not none and drive.tape is not none and is_at_backups_end(@mover) {
+    Tape.end_at_head returned _ and (after Tape.end_at_head returned _ { Tape.confirm returned _ })
+  }
+
+  claim if result is not none and drive.tape is not none and @mover.is_paused_in(:backup) {
+    Tape.confirm returned _
+  }
+
+  claim before Tape.end_at_head { is_at_backups_end(old @mover) }
+  claim never uses files except [files.read, Tape.end_at_head, Tape.sync]
+
   // The client is told once, with the mover's own reason and the offset of the next byte to move.
   claim (result is not none) == old @owes_notice and not @owes_notice
   claim identical(@mover, old @mover) or @mover.phase is :halted(:media_error)
@@ -316,6 +341,15 @@ pub fn Pump.settle(edit self, edit drive: Drive) -> Notice? {
   }
 }
 
+// A backup has come to the end of its tape, or has written all of its stream.
+spec fn is_at_backups_end(mover: Mover) -> Bool {
+  mover.transfer is some(:backup(job))
+    and (mover.phase is :paused(:end_of_media)
+      or (mover.phase is :halted(:connection_closed)
+        and job.has_ended
+        and job.written == job.received))
+}
+
 // If a restore was aborted with its link behind, this sends the last byte and then the stream's
 // end. It waits only until the client sends something.
 pub fn Pump.finish_restore(edit self, edit control: Connection) {
@@ -330,7 +364,7 @@ fn Pump.settle_tape(edit self, edit drive: Drive) {
     if @mover.is_paused_in(:restore) { @landmark = tape.landmark() }
     if @mover.is_paused_in(:backup) or @mover.has_finished_backup() {
       // Even if it wrote nothing here, older records mustn't pass for the rest of its stream.
-      if @mover.phase is not :paused(:end_of_window) { tape.end_at_head() }
+      if @mover.phase is :paused(:end_of_media) | :halted(_) { tape.end_at_head() }
       tape.confirm()
     }
   }

@@ -8,7 +8,7 @@ import ./reply
 import ./request { RobotRequest }
 import ./scsi { Sense }
 import ./shelf { Shelf }
-import ./tape { has_left_file_alone }
+import ./tape { has_left_file_alone, Tape }
 
 const device_name = "robot"
 
@@ -20,6 +20,14 @@ pub fn Robot.new() -> Robot { Robot {} }
 // no tape that has any of the `kept` records.
 pub fn Robot.run(edit self, shelf: Shelf, request: RobotRequest, kept: [Extent]) -> List<u8>
     fails Refusal {
+  claim never fails :not_authorized
+  claim if fails and not fails :io { identical(self, old self) and has_left_file_alone() }
+  claim before Tape.blank(tape) {
+    any Tape.stands_before(searched, extents) returned false {
+      searched.name == tape.name and searched.head.offset == 0 and extents == kept
+    }
+  }
+
   if request is not :info | :open(_) and @hold is none { fail Refusal.device_not_open }
   match request {
     :info => reply.scsi_info(device_name)
@@ -49,6 +57,8 @@ fn execute(shelf: Shelf, cdb: [u8], kept: [Extent]) -> List<u8> fails Sense | Re
   claim if fails Sense(_) {
     has_left_file_alone() and ledger.save never called and Library.set_places never called
   }
+
+  claim if fails { fails Sense(_) or fails :io }
 
   command = scsi.parse(cdb)
   var data = List<u8>()

@@ -72,13 +72,19 @@ pub type Tape {
   }
   claim every method { old @is_loaded or not @is_loaded }
 
+// Opening a tape for writing makes a write of no bytes, which these don't count.
+spec fn has_added_nothing() -> Bool {
+  (every io.Appender.add(_, bytes) returned _ { bytes.size == 0 })
+    and (every io.Appender.add(_, bytes) failed _ { bytes.size == 0 })
+}
+
 pub spec fn has_left_file_alone() -> Bool {
-  io.Appender.add never called and io.Appender.cut_to never called
+  has_added_nothing() and io.Appender.cut_to never called
 }
 
 // Each write and each cut so far was followed by a sync of the file, which succeeded.
 pub spec fn has_synced_every_change() -> Bool {
-  (after io.Appender.add returned _ { io.Appender.sync returned _ })
+  (after io.Appender.add(_, bytes) returned _ { bytes.size == 0 or io.Appender.sync returned _ })
     and (after io.Appender.cut_to returned _ { io.Appender.sync returned _ })
 }
 
@@ -86,7 +92,7 @@ pub spec fn has_synced_every_change() -> Bool {
 pub spec fn has_emptied_file() -> Bool {
   io.Appender.cut_to(size: 0) returned _
     and (after io.Appender.cut_to returned _ { io.Appender.sync returned _ })
-    and io.Appender.add never called
+    and has_added_nothing()
 }
 
 spec fn file_name(medium: Medium) -> Str {
@@ -102,6 +108,10 @@ pub fn Tape.open(path: Path, capacity: Size, is_writable: Bool) -> Tape {
   // A tape is never opened without its file's lock, and only a protected one shares that.
   claim if succeeds { io.open_appender returned _ or io.File.lock returned _ }
   claim before io.File.lock(shared: is_shared) { not is_shared or io.open_to_write failed }
+  claim has_added_nothing()
+  claim if fails {
+    fails :no_device or fails :device_busy or fails :write_protect or fails :io
+  }
 
   medium = open_medium(path, is_writable) catch e {
     fail match e.reason {
@@ -157,6 +167,9 @@ const max_opening_tries = 10_000
 // once, and has no bytes, and `check_not_overwritten` looks for real changes. If a touch still
 // comes first, it tries again.
 fn open_log(path: Path) -> io.Appender {
+  claim has_added_nothing()
+  claim if succeeds { io.open_appender returned _ }
+
   for _ in 0..max_opening_tries {
     var log = io.open_appender(path, wait: 0s)
     log.add([]) catch io.Error { reason: :changed, .. } { continue }
@@ -216,6 +229,18 @@ pub fn Tape.landmark(edit self) -> Landmark {
 pub fn Tape.is_rewritten_at(self, landmark: Landmark) -> Bool {
   claim never uses files except [files.read]
   claim if fails { fails :io }
+
+  // If an entry followed the place, and a stamped one does now, the stamps decide.
+  claim every file: List<u8> {
+    every stamp: Stamp {
+      if succeeds
+          and io.holds(@name, file)
+          and has_stamp_at(file, landmark.offset, stamp)
+          and landmark.after is :entry(was) {
+        result == (was != stamp)
+      }
+    }
+  }
 
   // A write erases all that follows it, so a later entry that's still there vouches for both.
   after = @side_after(landmark.offset)
@@ -287,6 +312,7 @@ pub fn Tape.write_record(edit self, record: [u8]) {
   claim Tape.write_entry.calls.size <= 1
   claim if fails and not fails :io { identical(self, old self) and has_left_file_alone() }
   claim if succeeds { not @is_synced }
+  claim if io.Appender.sync failed { fails :io } else if @is_synced { has_synced_every_change() }
 
   if not @is_writable() { fail Refusal.permission }
   if record.size > @space_left() or @head.file_number >= max_marks { fail Refusal.end_of_media }
@@ -296,6 +322,7 @@ pub fn Tape.write_record(edit self, record: [u8]) {
 pub fn Tape.write_marks(edit self, count: u32) {
   claim if succeeds { has_synced_every_change() }
   claim if fails and not fails :io { identical(self, old self) and has_left_file_alone() }
+  claim if fails { fails :io or fails :permission or fails :end_of_media }
 
   if not @is_writable() { fail Refusal.permission }
   if @head.file_number + Int(count) > max_marks { fail Refusal.end_of_media }
@@ -344,7 +371,9 @@ fn Tape.write_entry(edit self, data: [u8]) {
 
 // The cut is synced at once, or a power loss could leave old records after new ones.
 fn Tape.erase_rest(edit self) {
-  claim if succeeds { @head == old @head }
+  claim if succeeds { @head == old @head } else { fails :io }
+  claim io.Appender.sync failed
+    or (after io.Appender.cut_to returned _ { io.Appender.sync returned _ })
 
   // This runs for each record, so one read will do if it finds the last one that was written.
   if not (@tail.is_own and @has_tail()) { @check_not_overwritten() }
@@ -361,6 +390,15 @@ fn Tape.erase_rest(edit self) {
 
 // Leaves the tape as if a record had just been written here.
 pub fn Tape.end_at_head(edit self) {
+  claim if succeeds and @medium is :writable(log) {
+    @head == old @head
+      and log.size <= @head.offset
+      and @owes_mark == (@head.file_number < max_marks)
+  }
+
+  claim before io.Appender.cut_to(_, size) { size == old @head.offset }
+  claim io.Appender.add never called
+
   @erase_rest()
   @owes_mark = @is_writable() and @head.file_number < max_marks
 }
@@ -394,6 +432,11 @@ pub fn Tape.sync(edit self) {
 // Syncs the tape, and fails unless its file is still as this opening left it. It syncs even if
 // nothing was written, since that's what finds a file that was moved or has another size.
 pub fn Tape.confirm(edit self) {
+  claim if succeeds and (old self).is_writable() {
+    io.Appender.sync returned _
+      and (after io.Appender.sync returned _ { Tape.check_not_overwritten returned _ })
+  }
+
   if @is_writable() { @is_synced = false }
   @sync()
   @check_not_overwritten()
@@ -403,6 +446,14 @@ pub fn Tape.confirm(edit self) {
 pub fn Tape.check_not_overwritten(self) {
   claim never uses files except [files.read]
   claim if fails { fails :io }
+
+  // It only passes a file that still has the tape's stamp, and the bytes that were kept of its end.
+  claim every file: List<u8> {
+    if succeeds and io.holds(@name, file) {
+      (every stamp: Stamp { has_stamp_at(file, 0, stamp) == (@identity.stamp == stamp) })
+        and (@tail.bytes.size == 0 or appears_at(file, @tail.bytes, @tail.offset))
+    }
+  }
 
   // Finding the first record may take a long search, which an entry of its own makes needless.
   is_intact = @has_tail()
