@@ -87,13 +87,13 @@ The mover
   rewind or an unload straight afterwards adds a file mark, if the tape can take one, and does so again
   after each such pause. No other pause or halt erases anything.
 - A backup pauses only when it has more to write, so one that just fills its window or tape doesn't.
-- If the tape that a backup paused on is copied over or emptied before it's closed, the backup halts
-  with MEDIA_ERROR when it's continued, even on another tape. A backup also halts so, in place of a
-  pause or success, if its open tape's file has been cut, renamed or removed.
+- If the tape that a backup last paused on is copied over or cut while it's open, the backup halts with
+  MEDIA_ERROR when it's continued, even on another tape. A backup also halts so, in place of a pause or
+  success, if its open tape's file has been renamed or removed.
 - A full or failing disk halts a backup with MEDIA_ERROR. Records since the last pause may then be
   lost, though `bytes_moved` counts them.
 - A reset of the data connection halts a backup with CONNECT_ERROR. That, an abort and MOVER_CLOSE
-  all drop the record that was waiting.
+  all drop the record that was waiting. MOVER_CLOSE gives CONNECT_CLOSED, as a finished backup does.
 - A restore halts with CONNECT_CLOSED when its peer closes or resets the data connection, even with
   bytes left to send. Between reads, so does a peer's closing just its own side.
 - README.md says when a restore's window gives the tape's place. Such a window gets PRECONDITION_ERR,

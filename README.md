@@ -210,6 +210,11 @@ the robot, that includes which places a move names, and whether you're told that
   and only at a multiple of that. In a pause it accepts any window of whole records from where it
   stands, and any tape that it can write, unless the next rule refuses that tape.
   - Only tested: that a write leaves the tape's earlier records alone.
+- **A backup's tape at a notice.** A backup only reports EOM or success once its tape has been cut where
+  it stands, and synced. No other notice cuts or writes a tape. It only reports a pause or success once
+  the file has been checked, after a sync, for the tape's stamp and the bytes that were noted at its end.
+  - Only tested: that this check finds any other tape that was copied over it, that a touch passes it,
+    the same check when a paused backup's tape is closed, and the mark that a close then adds.
 - **A paused backup's records.** A backup notes where its last record went, for each time that a tape
   was opened. In a pause, a write or a continue only goes ahead once the rest of the tape has been
   searched for those records. The search finds any that's still there with the stamp that was noted.
@@ -220,17 +225,20 @@ the robot, that includes which places a move names, and whether you're told that
   where you put the tape to its next file mark are the stream's bytes from the place that you gave,
   and the tape's file doesn't change until the restore next takes a place from you. It sends only
   what's inside both the read and the window, and moves on by exactly what was sent.
-  - Only tested: finding damage. Each record's checksum is checked whenever it's read.
+  - Only tested: finding damage. Each record's checksum is checked whenever it's read. So is that the
+    receiver gets all that was sent, and then a clean end.
 - **A tape's place.** A pause records where the tape really is. A restore takes its tape to be where
   "Where a restore takes the tape to be" says, and nothing else shifts a known place. A place at a
   multiple of the record size is accepted, unless it's earlier than an EOF or EOM that the restore
   has just paused at. After an EOM pause, it never goes on with a moved or changed tape without a window.
-  - Only tested: noticing that a tape has changed under the same name.
+  It only continues once the entries beside its pause's place have been looked at again.
+  - Only tested: noticing that a tape has changed under the same name, or been rewritten beside that place.
 - **Pauses.** A backup pauses with EOW exactly when it has bytes that the window has no room for, and
   with EOM exactly when a record is due that the tape has no room for. A restore pauses with SEEK
   exactly when the next byte is outside the window, or before where you put the tape. If you've told
   the truth, it pauses with EOF or EOM only when a file mark or the end of the tape's file is in the
-  way of that byte. The notice is made from that reason and the next byte's offset.
+  way of that byte. The notice is made from that reason and the next byte's offset, unless a media
+  error takes its place.
   - Only tested: the count of how much a tape holds after it's been spaced or rewound.
 - **States.** A request to the tape or the mover is refused for its state exactly when that state is
   wrong for it. No request that fails changes the session, or writes to or cuts a tape, apart from a
@@ -265,6 +273,9 @@ the robot, that includes which places a move names, and whether you're told that
 The rest is only tested. That includes the sockets, a client's own spacing and rewinding, and that a
 whole restore matches its backup. Tests with random input restore any parts of backups of many sizes,
 across tapes, with short last records and in any order.
+
+A receiver that waits for seven minutes is tried by `PROGRAM=tmp/main slow/waiting_receiver.py`, which
+`stet test --scripts` doesn't run.
 
 ## The code
 | In src/ | What it has |

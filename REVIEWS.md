@@ -1,4 +1,7 @@
 # Reviews
+These are as they were written. Their bugs, and gaps 4 and 7, have since been fixed, apart from the
+robot's move of a protected tape, which is now an exception to rule 13. README.md and NOTES.md say what
+holds today.
 
 ## 2027-01-06, after the blanking slot
 I found one bug. `|` is a file mark, and the record size is 4.

@@ -146,6 +146,39 @@ test "whatever is copied over a backup's open tape, and whenever, its next notic
   })
 }
 
+test "a backup doesn't pause again on a tape whose file is gone, or has been made anew" {
+  is_made_anew = each(false, true)
+  with_server(capacity: 100, scene: () => {
+    var client = Client.signed_in("client")
+    expect client.set_window(0, 4) == ok
+    client.begin(:backup, "a")
+    client.send_data("abcdefgh")
+    expect client.news() == "paused EOW at 4"
+    scenarios.remove_file("tapes/a.tape")
+    if is_made_anew { write_file("tapes/a.tape", tape_file(["1111"], stamp: 2)) }
+    client.resume()
+    expect client.news() == "halted MEDIA_ERROR"
+  })
+}
+
+test "a tape that a backup lost doesn't halt the next one" {
+  with_server(() => {
+    var client = Client.signed_in("client")
+    client.begin(:backup, "a")
+    client.send_data("abcdefghijkl")
+    expect client.news() == "paused EOM at 8"
+    write_file("tapes/a.tape", "")
+    expect client.call(ndmp.tape_close) == [ndmp.io_error]
+    expect client.open("b", :write) == ok
+    client.abort_job()
+    close(client.data_name())
+
+    client.begin(:backup, "b")
+    close(client.data_name())
+    expect client.news() == "halted CLOSED"
+  })
+}
+
 // Touches
 
 // Gives the file a time that it hasn't had, however little has passed since it was written.

@@ -33,7 +33,7 @@ pub data TapeStatus {
   place: Place,
   is_writable: Bool,
   capacity: Size,
-  is_rewritten: Bool = false,  // An entry beside the place where a restore paused has been.
+  is_rewritten: Bool = false,  // beside the place where a restore paused
 }
 
 fn TapeStatus.is_tape_of(self, paused: Place) -> Bool {
