@@ -89,7 +89,8 @@ The mover
 - A backup pauses only when it has more to write, so one that just fills its window or tape doesn't.
 - If the tape that a backup last paused on is copied over or cut while it's open, the backup halts with
   MEDIA_ERROR when it's continued, even on another tape. A backup also halts so, in place of a pause or
-  success, if its open tape's file has been renamed or removed.
+  success, if its open tape's file has been renamed or removed. That isn't held against it once the tape
+  is closed, and nor is a copy over any earlier tape.
 - A full or failing disk halts a backup with MEDIA_ERROR. Records since the last pause may then be
   lost, though `bytes_moved` counts them.
 - A reset of the data connection halts a backup with CONNECT_ERROR. That, an abort and MOVER_CLOSE
