@@ -82,6 +82,22 @@ test "a slot that a restart makes the blanking slot is no longer a tape's source
   })
 }
 
+test "a source that was lost to the blanking slot doesn't come back with that slot" {
+  with_library(() => {
+    var client = Client.with_robot("client")
+    client.prepare("a", ["LBL1"])
+    client.move(1024, 1027)
+    client.move(1027, 256)
+    expect client.places() == "256=a<1027 1025=b 1026=c"
+    client = restart("second")
+    expect client.places() == "256=a 1025=b 1026=c"
+    start(library_options())
+    client = Client.with_robot("third")
+    expect client.places() == "256=a 1025=b 1026=c"
+    expect client.contents("drive0") == ["LBL1", "|"]
+  })
+}
+
 fn is_blank(tape: Str) -> Bool { read_file_bytes("tapes/{tape}.tape")?.size == 0 }
 
 test "a move to the blanking slot blanks that tape alone, and logs it" {

@@ -55,7 +55,7 @@ pub const connect_error = 23
 pub const precondition = 26
 
 pub type Mtio = fsf | bsf | fsr | bsr | rew | eof | off | tur
-pub type Access = read | write
+pub type Access = read | write | raw
 pub type Job = backup | restore
 
 pub fn words(numbers: [Int]) -> List<u8> { numbers.flat_map(n => copy u32(n).be_bytes()[..]) }

@@ -29,6 +29,21 @@ test "a client writes records and marks, and finds them again" {
   })
 }
 
+test "RAW mode writes, and a read of no bytes gets nothing and doesn't move the tape" {
+  with_server(() => {
+    var client = Client.signed_in("client")
+    expect client.open("a", :raw) == ok
+    expect client.write("abcd") == [ok, 4]
+    expect client.call(ndmp.tape_read, words([0])) == [ok, 0]
+    client.close_tape()
+    expect client.contents("a") == ["abcd", "|"]
+
+    expect client.open("a", :read) == ok
+    expect client.call(ndmp.tape_read, words([0])) == [ok, 0]
+    expect client.request(ndmp.tape_read, words([4])).body == words([ok]) + opaque("abcd")
+  })
+}
+
 test "a tape that's only opened for reading isn't said to be write-protected" {
   with_server(() => {
     var client = Client.signed_in("client")

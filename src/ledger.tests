@@ -1,5 +1,6 @@
 // When a library starts, and when it won't.
 import server/scenarios { checkpoint, kill, read_file_bytes, run_command, start, write_file }
+import ./client { hex, Client }
 import ./scene { library_options, with_library }
 
 with scenarios
@@ -26,6 +27,19 @@ test "a second server doesn't start on a library, or touch its places" {
     second = run_command("--listen=127.0.0.1:8091 --tapes=tapes --drives=1 --slots=1")
     expect second.exit_code == 1 and second.stderr.contains("another server is running")
     expect read_file_bytes("tapes/library.places") == saved
+  })
+}
+
+test "places that an earlier version saved still open" {
+  with_library(() => {
+    kill()
+    write_file("tapes/library.places", hex("""
+      d65e5745 819c6366 19020482 df301732 4163e019 010182df
+      30173241 61190004 19030482 df301732 4162e0
+      """))
+    start([])
+    var client = Client.with_robot("client")
+    expect client.places() == "257=a<1024 1026=c 1027=b"
   })
 }
 

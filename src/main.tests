@@ -46,6 +46,17 @@ test "a message that's too short or too long closes the connection" {
   })
 }
 
+test "a message may have 4 KiB before sign-in, and 1 MiB more after it" {
+  (is_signed_in, limit) = each((false, 4096), (true, 1_052_672))
+  with_server(() => {
+    var client = if is_signed_in { Client.signed_in("a") } else { Client("a") }
+    padding = "\0".repeat(limit - 24)  // The header counts, and the record mark doesn't.
+    expect client.call(ndmp.config_get_server_info, padding)[0] == ok
+    last = write_bytes("a", frame(3, ndmp.config_get_server_info, padding + "\0"), 10s)
+    expect last.bytes().is_empty() and last.is_closed()
+  })
+}
+
 test "a shutdown doesn't wait for an idle client" {
   with_server(() => {
     _ = Client("a")

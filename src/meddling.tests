@@ -161,6 +161,31 @@ test "a backup doesn't pause again on a tape whose file is gone, or has been mad
   })
 }
 
+test "a backup halts if its tape's file is renamed, unless it has closed that tape" {
+  is_closed = each(false, true)
+  with_server(capacity: 100, scene: () => {
+    var client = Client.signed_in("client")
+    expect client.set_window(0, 4) == ok
+    client.begin(:backup, "a")
+    client.send_data("abcdefgh")
+    close(client.data_name())
+    expect client.news() == "paused EOW at 4"
+    if is_closed { client.close_tape() }
+    scenarios.main_host().run_function(() => {
+      io.rename("tapes/a.tape", "tapes/d.tape") catch e { panic("{e}") }
+    })
+
+    if is_closed { expect client.open("b", :write) == ok }
+    expect client.set_window(4, 4) == ok
+    client.resume()
+    expect client.news() == if is_closed { "halted CLOSED" } else { "halted MEDIA_ERROR" }
+    if is_closed {
+      client.end_job()
+      expect client.contents("d") == ["abcd", "|"] and client.contents("b") == ["efgh", "|"]
+    }
+  })
+}
+
 test "a tape that a backup lost doesn't halt the next one" {
   with_server(() => {
     var client = Client.signed_in("client")

@@ -214,6 +214,20 @@ test "the mover connects to the first data server that's allowed and answers" {
   })
 }
 
+test "the mover takes up to 64 addresses to connect to" {
+  with_server(() => {
+    scenarios.start(["--listen=127.0.0.1:8090", "--tapes=tapes", "--capacity=100"])
+    var client = Client.signed_in("client")
+    expect client.open("a", :write) == ok
+    expect client.call(ndmp.mover_set_record_size, words([4])) == [ok]
+    idle = client.call(ndmp.mover_get_state)
+    for (count, answer) in [(64, ndmp.connect_error), (65, ndmp.illegal_args)] {
+      expect connect_for_backup(edit client, List.filled(count, 9000)) == [answer]
+      expect client.call(ndmp.mover_get_state) == idle
+    }
+  })
+}
+
 test "a backup only starts at a multiple of the record size" {
   length = each(0, 8, endless)
   with_server(() => {

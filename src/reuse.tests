@@ -326,3 +326,43 @@ test "damage beside a tape's place isn't a change of tape" {
     expect not client.has_changed_tape()
   })
 }
+
+test "a cut just at a tape's place isn't a change of tape" {
+  with_server(capacity: 100, scene: () => {
+    var client = Client.signed_in("client")
+    client.prepare("a", ["abcd", "efgh"])
+    expect client.set_window(0, 4) == ok
+    client.begin(:restore, "a")
+    client.read(0, 8)
+    expect client.news() == "paused SEEK at 4" and client.receive_data() == "abcd"
+    client.close_tape()
+    write_file("tapes/a.tape", file_of("a")[..44])
+    expect client.open("a", :read) == ok
+    expect client.mtio(:fsr) == [ok, 0]
+    expect client.resume_with(2, 8) == ""
+    expect client.news() == "paused EOM at 4"
+  })
+}
+
+test "an empty backup at a tape's place is a change of tape" {
+  with_server(capacity: 100, scene: () => {
+    var client = Client.signed_in("client"), second = Client.signed_in("second")
+    client.prepare("a", ["LBL1", "|", "abcd"])
+    client.open_after_label("a", :read)
+    client.pause_for(4)
+    client.close_tape()
+
+    second.open_after_label("a", :write)
+    second.start_mover(:backup)
+    close(second.data_name())
+    expect second.news() == "halted CLOSED"
+    second.end_job()
+    expect second.contents("a") == ["LBL1", "|", "|"]
+
+    client.open_after_label("a", :read)
+    expect client.set_window(2, 8) == ok
+    expect client.call(ndmp.mover_continue) == [ndmp.precondition]
+    expect client.resume_with(4, 8) == ""
+    expect client.news() == "paused EOF at 4"
+  })
+}
