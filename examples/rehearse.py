@@ -15,7 +15,8 @@ CONNECT_OPEN, CONNECT_CLIENT_AUTH = 0x900, 0x901
 (MOVER_GET_STATE, MOVER_LISTEN, MOVER_CONTINUE, MOVER_ABORT, MOVER_STOP, MOVER_SET_WINDOW,
  MOVER_READ, MOVER_CLOSE, MOVER_SET_RECORD_SIZE, MOVER_CONNECT) = range(0xA00, 0xA0A)
 BACKUP, RESTORE = 0, 1
-TCP = 1
+VERSION, TEXT_AUTH, TCP = 4, 1, 1
+LAST_FRAGMENT, HEADER_SIZE = 0x80000000, 24
 PAUSES = {1: "end of tape", 2: "file mark", 3: "edge of window", 5: "edge of window"}
 HALTS = {1: "connection closed", 2: "aborted", 4: "connection error", 5: "media error"}
 
@@ -32,6 +33,11 @@ def opaque(data):
     return words(len(data)) + data + bytes(-len(data) % 4)
 
 
+def frame(sequence, code, body=b""):
+    """A request, after a record mark that gives its size and says that it's in one fragment."""
+    return words(LAST_FRAGMENT + HEADER_SIZE + len(body), sequence, 0, 0, code, 0, 0) + body
+
+
 class Refused(Exception):
     """Its argument is NDMP's error code."""
 
@@ -42,19 +48,20 @@ class Client:
         self.input = self.socket.makefile("rb")
         self.sequence, self.notices = 0, []
         self.receive()  # the greeting
-        self.call(CONNECT_OPEN, words(4))
-        self.call(CONNECT_CLIENT_AUTH, words(1) + opaque(user.encode()) + opaque(password.encode()))
+        self.call(CONNECT_OPEN, words(VERSION))
+        credentials = opaque(user.encode()) + opaque(password.encode())
+        self.call(CONNECT_CLIENT_AUTH, words(TEXT_AUTH) + credentials)
 
     def receive(self):
         mark, _, _, is_reply, code, _, error = struct.unpack(">7I", self.input.read(28))
         if error:
             raise Refused(error)
-        return is_reply, code, self.input.read(mark - 0x80000000 - 24)
+        return is_reply, code, self.input.read(mark - LAST_FRAGMENT - HEADER_SIZE)
 
     def call(self, code, body=b""):
         """Returns what follows the first word of the reply, which is 0 unless it was refused."""
         self.sequence += 1
-        self.socket.sendall(words(0x80000018 + len(body), self.sequence, 0, 0, code, 0, 0) + body)
+        self.socket.sendall(frame(self.sequence, code, body))
         while True:
             is_reply, code, body = self.receive()
             if is_reply:

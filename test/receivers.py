@@ -1,43 +1,16 @@
-#!/usr/bin/env python3
+#!/usr/bin/env -S python3 -B
 """Ends restores whose receivers are behind. A scene can't tell a reset from a clean end."""
-import contextlib
 import itertools
-import os
-import pathlib
 import random
 import socket
-import subprocess
-import sys
 import time
 
-sys.dont_write_bytecode = True
-sys.path.insert(0, str(pathlib.Path(__file__).resolve().parent.parent / "examples"))
-import rehearse as ndmp
-from rehearse import BACKUP, RESTORE, span, words
+from harness import (
+    BACKUP, ENDLESS, MIB, RESTORE, Client, Server, blank_tapes, ndmp, refusal, span, words)
 
-PORT = int(os.environ["PORT"])
-PASSWORD = os.urandom(16).hex()
-STREAM = random.Random(1).randbytes(20 << 20)
-RECORD_SIZES = [1000, 1 << 20]
+STREAM = random.Random(1).randbytes(20 * MIB)
+RECORD_SIZES = [1000, MIB]
 SHORT = 200_000  # The two systems buffer this much between them, but the receiver's alone doesn't.
-
-
-def bytes_moved(client):
-    return int.from_bytes(client.call(ndmp.MOVER_GET_STATE)[24:32], "big")
-
-
-def connect(client):
-    """Has the mover call a receiver, and returns the data connection."""
-    with socket.create_server(("127.0.0.1", 0)) as listener:
-        port = listener.getsockname()[1]
-        client.call(ndmp.MOVER_CONNECT, words(RESTORE, ndmp.TCP, 1, 0x7F000001, port, 0))
-        data = listener.accept()[0]
-    data.settimeout(60)
-    return data
-
-
-def listen(client):
-    return client.listen(RESTORE)
 
 
 # Each of these leaves the mover somewhere in a restore.
@@ -48,7 +21,7 @@ def before_any_read(client):
 
 def between_reads(client):
     client.call(ndmp.MOVER_READ, span(0, SHORT))
-    while bytes_moved(client) < SHORT:
+    while client.mover_state().bytes_moved < SHORT:
         time.sleep(0.01)
 
 
@@ -69,7 +42,7 @@ def blocked(client):
 def blocked_and_polled(client):
     sending(client)
     count = None
-    while count != (count := bytes_moved(client)):
+    while count != (count := client.mover_state().bytes_moved):
         time.sleep(0.1)
 
 
@@ -77,11 +50,11 @@ def end_restore(client, start, stage, request):
     """Returns the data connection, and how many bytes the mover counted."""
     client.open("a", RESTORE)
     client.call(ndmp.MOVER_SET_WINDOW, span(0, SHORT if stage is paused else len(STREAM)))
-    data = start(client)
+    data = start(client, RESTORE)
     stage(client)
     client.call(request)
     assert client.news() == ("aborted" if request == ndmp.MOVER_ABORT else "connection closed", None)
-    count = bytes_moved(client)
+    count = client.mover_state().bytes_moved
     client.end_job()
     return data, count
 
@@ -89,13 +62,9 @@ def end_restore(client, start, stage, request):
 def every_counted_byte_arrives_and_then_a_clean_end(client):
     stages = [before_any_read, between_reads, paused, sending, blocked, blocked_and_polled]
     endings = [(paused, ndmp.MOVER_CLOSE)] + [(stage, ndmp.MOVER_ABORT) for stage in stages]
-    for start, (stage, request) in itertools.product([listen, connect], endings):
+    for start, (stage, request) in itertools.product([Client.listen, Client.connect], endings):
         data, count = end_restore(client, start, stage, request)
-        try:
-            client.call(ndmp.MOVER_LISTEN, words(RESTORE, ndmp.TCP))
-            sys.exit("a job started with no tape")
-        except ndmp.Refused:
-            pass
+        assert refusal(client.listen, RESTORE), "a job started with no tape"
 
         # A socket that the server had closed would answer this with a reset. That drops its unsent
         # bytes at once, as the system does by itself after some minutes.
@@ -105,20 +74,12 @@ def every_counted_byte_arrives_and_then_a_clean_end(client):
             assert restored.read() == STREAM[:count], (start.__name__, stage.__name__)
 
 
-def count_sockets():
-    count = 0
-    for file in pathlib.Path(f"/proc/{server.pid}/fd").iterdir():
-        with contextlib.suppress(FileNotFoundError):
-            count += os.readlink(file).startswith("socket:")
-    return count
-
-
-def no_socket_outlasts_the_next_job_or_the_session(client, idle):
+def no_socket_outlasts_the_next_job_or_the_session(server, client, idle):
     """`idle` is how many sockets the server had before this client's first job."""
     receivers = []
-    for start in [listen, connect, listen]:
+    for start in [Client.listen, Client.connect, Client.listen]:
         receivers.append(end_restore(client, start, paused, ndmp.MOVER_CLOSE)[0])
-        assert count_sockets() == idle + 1
+        assert server.count_sockets() == idle + 1
 
     # A mover that had no peer leaves no listener behind either.
     client.open("a", RESTORE)
@@ -126,12 +87,12 @@ def no_socket_outlasts_the_next_job_or_the_session(client, idle):
     client.call(ndmp.MOVER_ABORT)
     assert client.news() == ("aborted", None)
     client.end_job()
-    assert count_sockets() == idle
+    assert server.count_sockets() == idle
 
-    receivers.append(end_restore(client, listen, paused, ndmp.MOVER_CLOSE)[0])
+    receivers.append(end_restore(client, Client.listen, paused, ndmp.MOVER_CLOSE)[0])
     client.socket.shutdown(socket.SHUT_WR)
     deadline = time.monotonic() + 30
-    while count_sockets() != idle - 1:
+    while server.count_sockets() != idle - 1:
         assert time.monotonic() < deadline
         time.sleep(0.05)
 
@@ -140,21 +101,12 @@ def no_socket_outlasts_the_next_job_or_the_session(client, idle):
         assert data.makefile("rb").read() == STREAM[:SHORT]
 
 
-os.mkdir("tapes")
-pathlib.Path("tapes/a.tape").touch()
-server = subprocess.Popen(
-    [os.environ["PROGRAM"], f"--listen=127.0.0.1:{PORT}", "--tapes=tapes", "--data-servers=127.0.0.1"],
-    env={**os.environ, "TOKENS": f"ann:{PASSWORD}"},
-    stdout=subprocess.PIPE,
-)
-try:
-    assert server.stdout.readline().startswith(b"listening on")
-    session = ndmp.Client(("127.0.0.1", PORT), "ann", PASSWORD)
-    idle_sockets = count_sockets()
+blank_tapes("tapes", ["a"])
+with Server("tapes", "--data-servers=127.0.0.1") as running:
+    session = running.sign_in()
+    idle_sockets = running.count_sockets()
     for record_size in RECORD_SIZES:
         session.call(ndmp.MOVER_SET_RECORD_SIZE, words(record_size))
-        ndmp.run_job(session, BACKUP, STREAM, ["a"], 2**64 - 1, print)
+        ndmp.run_job(session, BACKUP, STREAM, ["a"], ENDLESS, print)
         every_counted_byte_arrives_and_then_a_clean_end(session)
-    no_socket_outlasts_the_next_job_or_the_session(session, idle_sockets)
-finally:
-    server.kill()
+    no_socket_outlasts_the_next_job_or_the_session(running, session, idle_sockets)
