@@ -1,12 +1,15 @@
 #!/usr/bin/env -S python3 -B
-"""Ends restores whose receivers are behind. A scene can't tell a reset from a clean end."""
+"""Tries each way that a data connection ends. A scene can't tell a reset from a clean end."""
+import contextlib
 import itertools
 import random
 import socket
+import sys
 import time
 
 from harness import (
-    BACKUP, ENDLESS, MIB, RESTORE, Client, Server, blank_tapes, ndmp, refusal, span, words)
+    BACKUP, ENDLESS, EOF_ERR, EOM_ERR, FORWARD_FILES, MIB, RESTORE, Client, Server, blank_tapes,
+    ndmp, refusal, run_checks, span, words)
 
 STREAM = random.Random(1).randbytes(20 * MIB)
 RECORD_SIZES = [1000, MIB]
@@ -101,12 +104,55 @@ def no_socket_outlasts_the_next_job_or_the_session(server, client, idle):
         assert data.makefile("rb").read() == STREAM[:SHORT]
 
 
-blank_tapes("tapes", ["a"])
-with Server("tapes", "--data-servers=127.0.0.1") as running:
-    session = running.sign_in()
-    idle_sockets = running.count_sockets()
-    for record_size in RECORD_SIZES:
-        session.call(ndmp.MOVER_SET_RECORD_SIZE, words(record_size))
-        ndmp.run_job(session, BACKUP, STREAM, ["a"], ENDLESS, print)
-        every_counted_byte_arrives_and_then_a_clean_end(session)
-    no_socket_outlasts_the_next_job_or_the_session(running, session, idle_sockets)
+def receivers_may_be_behind():
+    with Server("tapes", "--data-servers=127.0.0.1") as server:
+        client = server.sign_in()
+        idle_sockets = server.count_sockets()
+        for record_size in RECORD_SIZES:
+            client.call(ndmp.MOVER_SET_RECORD_SIZE, words(record_size))
+            ndmp.run_job(client, BACKUP, STREAM, ["a"], ENDLESS, print)
+            every_counted_byte_arrives_and_then_a_clean_end(client)
+        no_socket_outlasts_the_next_job_or_the_session(server, client, idle_sockets)
+
+
+def a_receiver_that_shuts_its_own_side_gets_a_clean_end():
+    with Server("tapes", "--capacity=100") as server:
+        client = server.sign_in()
+        client.call(ndmp.MOVER_SET_RECORD_SIZE, words(4))
+        ndmp.run_job(client, BACKUP, b"abcdefgh", ["a"], ENDLESS, print)
+        client.open("a", RESTORE)
+        data = client.listen(RESTORE)
+        client.call(ndmp.MOVER_READ, span(0, 4))
+        assert data.recv(4, socket.MSG_WAITALL) == b"abcd"
+        data.shutdown(socket.SHUT_WR)
+        assert client.news() == ("connection closed", None)
+        assert client.mover_state().bytes_moved == 4
+        assert data.recv(1) == b""
+
+
+def closing_an_unfinished_backup_resets_its_sender():
+    with Server("tapes", "--capacity=12") as server:
+        client = server.sign_in()
+        client.call(ndmp.MOVER_SET_RECORD_SIZE, words(4))
+        client.open("b", BACKUP)
+        data = client.listen(BACKUP)
+        data.sendall(b"abcdefghijklmnop")
+        assert client.news() == ("end of tape", 12)
+        client.call(ndmp.MOVER_CLOSE)
+        assert client.news() == ("connection closed", None)
+        assert client.mover_state().bytes_moved == 12
+        with contextlib.suppress(ConnectionResetError):
+            data.recv(1)
+            sys.exit("the sender wasn't reset")
+
+        client.end_job()
+        client.open("b", RESTORE)
+        assert [client.read() for _ in range(3)] == [b"abcd", b"efgh", b"ijkl"]
+        assert refusal(client.read) == EOF_ERR
+        assert client.mtio(FORWARD_FILES) == 0
+        assert refusal(client.read) == EOM_ERR
+
+
+blank_tapes("tapes", ["a", "b"])
+run_checks([receivers_may_be_behind, a_receiver_that_shuts_its_own_side_gets_a_clean_end,
+            closing_an_unfinished_backup_resets_its_sender])
