@@ -156,7 +156,7 @@ pub fn Pump.note_closing(edit self, drive: Drive) {
       and @mover.paused_at is some(paused)
       and drive.tape is some(tape)
       and tape.place().is_on_tape_of(paused) {
-    tape.check_not_overwritten() catch _ { @has_lost_tape = true }
+    tape.check_file_as_left() catch _ { @has_lost_tape = true }
   }
 }
 

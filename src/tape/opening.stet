@@ -45,7 +45,7 @@ fn open_medium(path: Path, is_writable: Bool) -> Medium {
 const max_opening_tries = 10_000
 
 // Until its first write, an appender takes a touch for a change of the file. So that write comes at
-// once, and has no bytes, and `check_not_overwritten` looks for real changes. If a touch still
+// once, and has no bytes, and `check_file_as_left` looks for real changes. If a touch still
 // comes first, it tries again.
 fn open_log(path: Path) -> io.Appender {
   claim has_added_nothing()

@@ -46,7 +46,7 @@ fn Tape.peek(self, direction: Direction) -> (Label, Position) {
       next = @head.after(label)
       is_whole = @read_label(next.offset - label_size) == label
       if not is_whole or (front.stamp() is none and front != label) { fail @damage() }
-      @check_not_replaced(front)
+      @check_entry_belongs(front)
       (label, next)
     }
     :backward => {

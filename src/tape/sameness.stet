@@ -1,5 +1,26 @@
-// Whether a tape is still the same tape.
+// Whether a tape is still the same tape. A file's lock only keeps out other sessions and servers,
+// and only while the tape is open. So there are five checks, and this file has them in order.
+//
+// Three are for a tape that has been out of a job's or a drive's hands. They go by what was noted
+// when it was let go.
+//
+// - `Place.is_on_tape_of` finds that another tape has taken the name. It reads nothing, and passes
+//   a tape that has been cut, added to or rewritten after its first record.
+// - `Tape.is_rewritten_at` adds what a paused restore needs: that the entries beside its place
+//   haven't been written again. Only those two count, since a write further along does it no harm.
+// - `Tape.return_to` adds what a library's drive needs: that its head can stand where it was left.
+//   A drive has no stream to keep in step with, so it accepts a copy that has other entries.
+//
+// Two are for a tape that's open, whose file another program may copy over. That leaves the open
+// tape's identity as it was, so these look at the file.
+//
+// - `Tape.check_file_as_left` guards writes, and a backup's notices. It looks at the file's end as
+//   well as its start, since a copy of the same tape would lose the records just written.
+// - `Tape.check_entry_belongs` guards each step forward. It looks only at stamps, so it usually
+//   reads nothing more, and a reader still gets the sound records of a tape whose end was changed.
 part of tape
+
+// Which tape it is
 
 // What tells apart tapes that have had the same name: the stamp of the first entry, which an old or
 // blank tape lacks, and the front label of the first record, if there is one.
@@ -56,6 +77,8 @@ pub fn Place.is_on_tape_of(self, earlier: Place) -> Bool {
     and (had_only_marks or @identity.first_label == was.first_label)
 }
 
+// A paused restore's tape
+
 // What lies on one side of an offset. An old tape's entry has no stamp.
 type Side = nothing | damage | entry(Stamp?)
 
@@ -103,6 +126,8 @@ fn Tape.side_before(self, offset: Size) -> Side {
   @side_after(Size.of(offset - back.entry_size()) else return :damage)
 }
 
+// A closed drive's tape
+
 // Where a tape stood when it was closed.
 pub type Bookmark { place: Place, head: Position }
 
@@ -126,6 +151,8 @@ pub fn Tape.return_to(edit self, bookmark: Bookmark) {
   if @head != bookmark.head { fail Refusal.io }
 }
 
+// An open tape that's being written
+
 // Bytes near the end of a tape's file, which show that it's as this opening left it. They're the
 // front label of the last entry if it wrote that, and otherwise the file's last bytes.
 data Tail { offset: Size = 0, bytes: List<u8> = [], is_own: Bool = false }
@@ -142,8 +169,9 @@ fn Tape.has_tail(self) -> Bool {
   found == @tail.bytes
 }
 
-// A copy over the file ignores its lock, and may leave its size as it was.
-pub fn Tape.check_not_overwritten(self) {
+// Fails unless the file begins and ends as this opening left it. A copy may have the same size, and
+// a touch is no change, so neither the size nor the time would do.
+pub fn Tape.check_file_as_left(self) {
   claim never uses files except [files.read]
   claim if fails { fails :io }
 
@@ -167,17 +195,19 @@ pub fn Tape.check_not_overwritten(self) {
 pub fn Tape.confirm(edit self) {
   claim if succeeds and (old self).is_writable() {
     io.Appender.sync returned _
-      and (after io.Appender.sync returned _ { Tape.check_not_overwritten returned _ })
+      and (after io.Appender.sync returned _ { Tape.check_file_as_left returned _ })
   }
 
   if @is_writable() { @is_synced = false }
   @sync()
-  @check_not_overwritten()
+  @check_file_as_left()
 }
 
-// A copy over the file ignores its lock. An entry with the first one's stamp is this tape's, and
-// for any other it takes a look at the file's start to tell.
-fn Tape.check_not_replaced(self, front: Label) {
+// An open tape that's being read
+
+// Fails if the entry with this front label is another tape's. One with the first entry's stamp is
+// this tape's, and for any other it takes a look at the file's start to tell.
+fn Tape.check_entry_belongs(self, front: Label) {
   if front.stamp() != @identity.stamp and @stamp_at(0) != @identity.stamp { fail @replacement() }
 }
 

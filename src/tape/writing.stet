@@ -116,7 +116,7 @@ fn Tape.erase_rest(edit self) {
     or (after io.Appender.cut_to returned _ { io.Appender.sync returned _ })
 
   // This runs for each record, so one read will do if it finds the last one that was written.
-  if not (@tail.is_own and @has_tail()) { @check_not_overwritten() }
+  if not (@tail.is_own and @has_tail()) { @check_file_as_left() }
   if @medium is not :writable(found) or found.size <= @head.offset { return }
   tail = @read_tail(@head.offset)
   if edit @medium is :writable(log) {
