@@ -9,6 +9,8 @@ pub type Backup {
   pub readonly position: u64,  // where `record` begins in the stream
   pub readonly record: List<u8> = [],
   pub readonly has_ended: Bool = false,
+  // The tape that it paused on was closed, and found to have been copied over or cut.
+  pub readonly has_lost_tape: Bool = false,
   pub readonly extents: List<Extent> = [],  // where its records are, with one for each stamp
   pub readonly received: ProofOnly<List<u8>> = proof_only([]),
   pub readonly written: ProofOnly<List<u8>> = proof_only([]),
@@ -70,6 +72,12 @@ pub fn Backup.receive(edit self, bytes: [u8]) {
 }
 
 pub fn Backup.end_stream(edit self) { @has_ended = true }
+
+pub fn Backup.mark_tape_lost(edit self) {
+  claim identical(self, Backup { ..old self, has_lost_tape: true })
+
+  @has_lost_tape = true
+}
 
 // Call this once `record` is on the tape, as the entry with this stamp at this offset.
 pub fn Backup.mark_written(edit self, stamp: Stamp, offset: Size) {

@@ -21,17 +21,11 @@ pub type Pump {
   // The link of a restore that has ended. Its receiver may still be waiting, and the system soon
   // gives up on the unsent bytes of a socket that's closed.
   draining: Link? = none,
-  owes_notice: Bool = false,    // The mover has paused or halted, and the client hasn't been told.
-  landmark: Landmark? = none,   // where a restore last paused
-  has_lost_tape: Bool = false,  // The tape that a backup paused on was overwritten, and closed.
+  owes_notice: Bool = false,   // The mover has paused or halted, and the client hasn't been told.
+  landmark: Landmark? = none,  // where a restore last paused
 }
 
 pub fn Pump.new() -> Pump { Pump {} }
-
-// They differ in nothing but whether a backup's tape has been found overwritten.
-pub spec fn Pump.is_same_job_as(self, other: Pump) -> Bool {
-  identical(self, Pump { ..other, has_lost_tape: @has_lost_tape })
-}
 
 // Carries out a request, and returns the fields that follow the error code in its reply.
 pub fn Pump.run(
@@ -146,18 +140,32 @@ fn Pump.started(self, mode: Mode, drive: Drive) -> Mover {
   started
 }
 
-// Call this before the drive's tape is closed, since that's a paused backup's last look at it.
+// Call this before the drive's tape is closed, since that's a paused backup's last look at it. If
+// its records are gone, the backup halts when it's continued.
 pub fn Pump.note_closing(edit self, drive: Drive) {
   claim never uses files except [files.read]
-  claim @is_same_job_as(old self)
-  claim if drive.tape is none { identical(self, old self) }
+  claim identical(self, old self)
+    or (drive.tape is not none and identical(self, (old self).doomed()))
 
-  if @mover.is_paused_in(:backup)
+  if @mover.phase is :paused(_)
       and @mover.paused_at is some(paused)
       and drive.tape is some(tape)
-      and tape.place().is_on_tape_of(paused) {
-    tape.check_file_as_left() catch _ { @has_lost_tape = true }
+      and tape.place().is_on_tape_of(paused)
+      and edit @mover.transfer is some(:backup(job)) {
+    tape.check_file_as_left() catch _ { job.mark_tape_lost() }
   }
+}
+
+// What a pump becomes if its backup is paused, and loses its tape.
+pub spec fn Pump.doomed(self) -> Pump {
+  var pump = self
+  if @mover.phase is :paused(_) and @mover.transfer is some(:backup(was)) {
+    var job = was
+    job.mark_tape_lost()
+    pump.mover.transfer = :backup(job)
+  }
+
+  pump
 }
 
 // Does a little of a running mover's work. It waits only until the client sends something.
@@ -261,7 +269,7 @@ pub fn Pump.step(edit self, edit drive: Drive, edit control: Connection) {
       :not_yet => {}
       :broken => @mover.halt(:connection_error)
     }
-  } else if @has_lost_tape {
+  } else if @mover.transfer is some(:backup(job)) and job.has_lost_tape {
     @mover.halt(:media_error)
   } else if data.is_behind() and @mover.mode() is some(:restore) {
     if not data.catch_up(edit control) { @mover.halt(:connection_closed) }
@@ -328,7 +336,6 @@ pub fn Pump.settle(edit self, edit drive: Drive) -> Notice? {
   match @mover.phase {
     :paused(reason) => reply.mover_paused(reason, @mover.progress().position)
     :halted(reason) => {
-      @has_lost_tape = false
       if @link.take() is some(data) and ends_cleanly(@mover, reason) {
         has_receiver = @mover.mode() is some(:restore) and data.has_peer()
         if not data.is_behind() { data.finish() }

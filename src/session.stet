@@ -93,8 +93,13 @@ pub fn Session.run(edit self, request: Request) -> List<u8> fails Refusal {
     }
   }
 
-  // A request to the tape leaves the mover alone, and one to the mover leaves the tape alone.
-  claim if request is not :mover(_) { @pump.is_same_job_as(old @pump) }
+  // Only a request to the mover changes it, except that closing a tape can doom a paused backup.
+  claim if request is not :mover(_) {
+    identical(@pump, old @pump)
+      or (request is :tape(:close) and identical(@pump, (old @pump).doomed()))
+  }
+
+  // Only a request to the tape changes that, and none does while the mover is using it.
   claim if request is not :tape(_) or old @pump.mover.phase is :listening | :active {
     identical(@drive, old @drive)
   }
