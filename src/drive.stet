@@ -61,7 +61,7 @@ pub fn Drive.run(edit self, shelf: Shelf, request: TapeRequest) -> List<u8> fail
   }
 }
 
-pub fn Drive.status(self, is_rewritten: Bool = false) -> DriveStatus {
+pub fn Drive.status(self) -> DriveStatus {
   claim if @tape is some(tape) and tape.is_loaded {
     result is :loaded(status)
       and status.place.tape == tape.name
@@ -69,7 +69,6 @@ pub fn Drive.status(self, is_rewritten: Bool = false) -> DriveStatus {
       and status.place.offset == tape.head.offset
       and status.is_writable == tape.is_writable()
       and status.capacity == tape.capacity
-      and status.is_rewritten == is_rewritten
   } else if @tape is none {
     result is :closed
   } else {
@@ -82,7 +81,6 @@ pub fn Drive.status(self, is_rewritten: Bool = false) -> DriveStatus {
     place: tape.place(),
     is_writable: tape.is_writable(),
     capacity: tape.capacity,
-    is_rewritten,
   })
 }
 

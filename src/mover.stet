@@ -4,7 +4,7 @@ import ./layout { stream_follows, Extent, RecordSize }
 import ./refusal { Refusal }
 import ./restore { Restore }
 import ./span { whole_stream, Span }
-import ./tape { Place }
+import ./tape { Landmark, Place }
 
 pub table PauseReason | code: u32 {
   end_of_media        | 1
@@ -29,16 +29,7 @@ pub type Transfer = backup(Backup) | restore(Restore)
 // What the mover's rules need to know of the drive.
 pub type DriveStatus = closed | unloaded | loaded(TapeStatus)
 
-pub data TapeStatus {
-  place: Place,
-  is_writable: Bool,
-  capacity: Size,
-  is_rewritten: Bool = false,  // beside the place where a restore paused
-}
-
-fn TapeStatus.is_tape_of(self, paused: Place) -> Bool {
-  @place.is_on_tape_of(paused) and not @is_rewritten
-}
+pub data TapeStatus { place: Place, is_writable: Bool, capacity: Size }
 
 const default_record_size = 10_240
 
@@ -49,7 +40,7 @@ pub type Mover {
   pub transfer: Transfer? = none,
   // Where the tape was when the mover last paused, and the window set since then that may say where
   // it is now.
-  pub readonly paused_at: Place? = none,
+  pub readonly paused_at: Landmark? = none,
   pub readonly new_window: Span? = none,
 }
 
@@ -79,12 +70,13 @@ pub fn Mover.kept_records(self) -> List<Extent> {
   if @phase is not :halted(_) and @transfer is some(:backup(job)) { job.extents } else { [] }
 }
 
+// `is_rewritten` is whether a restore's tape has been written again beside where it paused.
 pub type Command =
   | set_record_size(u32)
   | set_window(offset: u64, length: u64)
   | start(Mode)
   | read(offset: u64, length: u64)
-  | resume
+  | resume(is_rewritten: Bool)
   | close
   | abort
   | stop
@@ -93,7 +85,7 @@ table is_allowed(command: Command, phase: Phase) -> Bool {
   :set_record_size(_) or :start(_) | :idle                               => true
   :set_window(_, _)                | :idle or :paused(_)                 => true
   :read(_, _)                      | :active                             => true
-  :resume or :close                | :paused(_)                          => true
+  :resume(_) or :close             | :paused(_)                          => true
   :abort                           | :listening or :active or :paused(_) => true
   :stop                            | :halted(_)                          => true
   _                                | _                                   => false
@@ -108,15 +100,15 @@ pub fn Mover.obey(edit self, command: Command, drive: DriveStatus) fails Refusal
     :idle => command is :set_record_size(_) | :set_window(_, _) | :start(_)
     :listening => command is :abort
     :active => command is :abort or (command is :read(_, _) and old @transfer is some(:restore(_)))
-    :paused(_) => command is :set_window(_, _) | :resume | :close | :abort
+    :paused(_) => command is :set_window(_, _) | :resume(_) | :close | :abort
     :halted(_) => command is :stop
   }
 
   // The drive's state and an unfinished read refuse just the commands that they're wrong for.
   claim if not fails :illegal_state {
-    needs_tape = command is :start(_) | :resume
+    needs_tape = command is :start(_) | :resume(_)
     needs_to_write =
-      command is :start(:backup) or (command is :resume and old @transfer is some(:backup(_)))
+      command is :start(:backup) or (command is :resume(_) and old @transfer is some(:backup(_)))
     (fails :device_not_open) == (needs_tape and drive is :closed)
       and (fails :no_tape_loaded) == (needs_tape and drive is :unloaded)
       and (fails :permission)
@@ -132,7 +124,7 @@ pub fn Mover.obey(edit self, command: Command, drive: DriveStatus) fails Refusal
     @phase == match command {
       :set_record_size(_) | :set_window(_, _) | :read(_, _) => old @phase
       :start(_) => Phase.listening
-      :resume => Phase.active
+      :resume(_) => Phase.active
       :close => Phase.halted(:connection_closed)
       :abort => Phase.halted(:aborted)
       :stop => Phase.idle
@@ -161,7 +153,7 @@ pub fn Mover.obey(edit self, command: Command, drive: DriveStatus) fails Refusal
     if command is :set_window(offset, length) and offset == job.position {
       fits = i128(offset) + length <= u64.max_value() and length % job.record_size == 0
       if fits or length == u64.max_value() { succeeds }
-    } else if command is :resume and drive is :loaded(tape) and tape.is_writable {
+    } else if command is :resume(_) and drive is :loaded(tape) and tape.is_writable {
       succeeds and @phase is :active
     }
   }
@@ -181,7 +173,10 @@ pub fn Mover.obey(edit self, command: Command, drive: DriveStatus) fails Refusal
 
   // No window shifts a known place, and nor does a pause that leaves the tape where it was.
   claim if old @transfer is some(:restore(job)) and job.is_place_known {
-    if command is :set_window(_, _) or (command is :resume and (old self).has_same_place(drive)) {
+    if command is :set_window(_, _)
+        or (command is :resume(is_rewritten)
+          and drive is :loaded(tape)
+          and (old self).has_paused_at(tape, is_rewritten)) {
       identical(@transfer, old @transfer)
     }
   }
@@ -207,9 +202,9 @@ pub fn Mover.obey(edit self, command: Command, drive: DriveStatus) fails Refusal
 
   // A restore goes on from the place that the client has stated, if any, and holds no old record.
   claim if succeeds
-      and command is :resume
+      and command is :resume(is_rewritten)
       and drive is :loaded(tape)
-      and (old self).stated_place(tape) is some(at) {
+      and (old self).stated_place(tape, is_rewritten) is some(at) {
     @transfer is some(:restore(job))
       and job.head == at
       and job.placed_at == at
@@ -223,11 +218,11 @@ pub fn Mover.obey(edit self, command: Command, drive: DriveStatus) fails Refusal
   claim if drive is :loaded(tape) {
     if command is :start(:restore) and old @phase is :idle {
       succeeds == (@window.start % @record_size == 0)
-    } else if command is :resume
+    } else if command is :resume(is_rewritten)
         and old @phase is :paused(reason)
         and old @transfer is some(:restore(job)) {
-      at = (old self).stated_place(tape) else job.head
-      has_left_end = reason is :end_of_media and not (old self).has_same_place(drive)
+      at = (old self).stated_place(tape, is_rewritten) else job.head
+      has_left_end = reason is :end_of_media and not (old self).has_paused_at(tape, is_rewritten)
       if has_left_end and old @new_window is none {
         fails :precondition
       } else if at == job.head or (at % @record_size == 0 and (at > job.head or reason is :seek)) {
@@ -243,7 +238,7 @@ pub fn Mover.obey(edit self, command: Command, drive: DriveStatus) fails Refusal
       @set_window(Span.of(offset, length) else fail Refusal.illegal_args)
     :start(mode) => @start(mode, drive)
     :read(offset, length) => @begin_read(offset, length)
-    :resume => @resume(drive)
+    :resume(is_rewritten) => @resume(drive, is_rewritten)
     :close => @halt(:connection_closed)
     :abort => @halt(:aborted)
     :stop => self = Mover { record_size: @record_size }
@@ -255,22 +250,18 @@ pub spec fn is_range(span: Span, offset: u64, length: u64) -> Bool {
     and span.end == if length == u64.max_value() { length } else { offset + length }
 }
 
-spec fn Mover.has_same_place(self, drive: DriveStatus) -> Bool {
-  drive is :loaded(tape) and @has_paused_at(tape)
-}
-
-spec fn Mover.has_paused_at(self, tape: TapeStatus) -> Bool {
+spec fn Mover.has_paused_at(self, tape: TapeStatus, is_rewritten: Bool) -> Bool {
   @paused_at is some(paused)
-    and tape.place.is_on_tape_of(paused)
-    and tape.place.offset == paused.offset
-    and not tape.is_rewritten
+    and tape.place.is_on_tape_of(paused.place)
+    and tape.place.offset == paused.place.offset
+    and not is_rewritten
 }
 
 // Where a client that continues a restore is saying that the tape is in the stream, by the rules in
 // README.md. It says nothing if the place is known and the tape is where the mover paused.
-pub spec fn Mover.stated_place(self, tape: TapeStatus) -> Int? {
+pub spec fn Mover.stated_place(self, tape: TapeStatus, is_rewritten: Bool) -> Int? {
   some(:restore(job)) = @transfer else return none
-  if job.is_place_known and @has_paused_at(tape) { return none }
+  if job.is_place_known and @has_paused_at(tape, is_rewritten) { return none }
   if @new_window is some(window) { window.start } else { job.head }
 }
 
@@ -280,11 +271,17 @@ pub spec fn Mover.is_in_step(self, file: [u8], offset: Int, stream: [u8]) -> Boo
 
 // Either what a client that continues is saying of the tape's place is true, or it's saying nothing
 // and the restore was in step when it paused.
-pub spec fn Mover.is_told_truth(self, tape: TapeStatus, file: [u8], stream: [u8]) -> Bool {
-  if @stated_place(tape) is some(at) {
+pub spec fn Mover.is_told_truth(
+  self,
+  tape: TapeStatus,
+  is_rewritten: Bool,
+  file: [u8],
+  stream: [u8],
+) -> Bool {
+  if @stated_place(tape, is_rewritten) is some(at) {
     stream_follows(file, tape.place.offset, stream, at)
   } else {
-    @paused_at is some(paused) and @is_in_step(file, paused.offset, stream)
+    @paused_at is some(paused) and @is_in_step(file, paused.place.offset, stream)
   }
 }
 
@@ -321,10 +318,15 @@ fn Mover.begin_read(edit self, offset: u64, length: u64) {
   job.ask_for(wanted)
 }
 
-fn Mover.resume(edit self, drive: DriveStatus) {
+fn Mover.resume(edit self, drive: DriveStatus, is_rewritten: Bool) {
   tape = usable_tape(drive, @mode() else panic("a paused mover has a transfer"))
-  is_past_end = @has_gone_past_end(tape)
-  was_tape_moved = @has_left_pause(tape)
+  paused = @paused_at?.place else panic("a pause leaves a landmark")
+  is_same_tape = tape.place.is_on_tape_of(paused) and not is_rewritten
+  was_tape_moved = not is_same_tape or tape.place.offset != paused.offset
+
+  // The mover paused at the end of a tape or a file, and has been given a later one.
+  is_past_end = @phase is :paused(:end_of_media | :end_of_file)
+    and (not is_same_tape or tape.place.offset > paused.offset)
   if edit @transfer is some(:restore(job)) {
     head = job.head_after_pause(was_tape_moved, @new_window)
     if head != job.head { check_record_boundary(head, @record_size) }
@@ -342,19 +344,6 @@ fn Mover.resume(edit self, drive: DriveStatus) {
   }
 
   @phase = :active
-}
-
-// Whether the tape has been moved or changed since the mover paused.
-fn Mover.has_left_pause(self, tape: TapeStatus) -> Bool {
-  paused = @paused_at else return true
-  not tape.is_tape_of(paused) or tape.place.offset != paused.offset
-}
-
-// Whether the mover paused at the end of a tape or a file, and has been given a later one.
-fn Mover.has_gone_past_end(self, tape: TapeStatus) -> Bool {
-  @phase is :paused(:end_of_media | :end_of_file)
-    and @paused_at is some(end)
-    and (not tape.is_tape_of(end) or tape.place.offset > end.offset)
 }
 
 fn usable_tape(drive: DriveStatus, mode: Mode) -> TapeStatus {
@@ -379,11 +368,11 @@ pub fn Mover.mark_connected(edit self) {
   @phase = :active
 }
 
-pub fn Mover.pause(edit self, reason: PauseReason, take place: Place) {
+pub fn Mover.pause(edit self, reason: PauseReason, take landmark: Landmark) {
   require @phase is :active
 
   @phase = :paused(reason)
-  (@paused_at, @new_window) = (place, none)
+  (@paused_at, @new_window) = (landmark, none)
 }
 
 pub fn Mover.halt(edit self, reason: HaltReason) { @phase = :halted(reason) }

@@ -10,7 +10,10 @@ fn mover_at(stage: Stage, mode: Mode) -> Mover {
   mover.obey(:set_record_size(4), :closed)
   if Int(stage) >= 1 { mover.obey(:start(mode), loaded()) }
   if Int(stage) >= 2 { mover.mark_connected() }
-  if Int(stage) >= 3 { mover.pause(:end_of_media, Place { tape: "a", offset: 0 }) }
+  if Int(stage) >= 3 {
+    mover.pause(:end_of_media, Landmark { place: Place { tape: "a", offset: 0 } })
+  }
+
   if Int(stage) >= 4 { mover.halt(:aborted) }
   mover
 }
@@ -25,7 +28,7 @@ test "each command works in its own states, and changes nothing in the others" {
     (:set_window(0, 8), [:idle, :paused]),
     (:start(:backup), [:idle]),
     (:read(0, 1), [:active]),
-    (:resume, [:paused]),
+    (:resume(is_rewritten: false), [:paused]),
     (:close, [:paused]),
     (:abort, [:listening, :active, :paused]),
     (:stop, [:halted]),
@@ -45,7 +48,7 @@ test "each command works in its own states, and changes nothing in the others" {
 
 test "a backup starts and resumes only with a tape that it can write" {
   stage = each(Stage.idle, Stage.paused)
-  command: Command = if stage is :idle { :start(:backup) } else { :resume }
+  command: Command = if stage is :idle { :start(:backup) } else { :resume(is_rewritten: false) }
   var mover = mover_at(stage, :backup)
   expect mover.obey(command, :closed) fails :device_not_open
   expect mover.obey(command, :unloaded) fails :no_tape_loaded
@@ -75,5 +78,5 @@ test "a restore takes one read at a time, and a backup takes none" {
 test "a new tape can't begin inside a record" {
   var mover = mover_at(:paused, :restore)
   mover.obey(:set_window(6, 8), :closed)
-  expect mover.obey(:resume, loaded("b")) fails :precondition
+  expect mover.obey(:resume(is_rewritten: false), loaded("b")) fails :precondition
 }

@@ -21,8 +21,7 @@ pub type Pump {
   // The link of a restore that has ended. Its receiver may still be waiting, and the system soon
   // gives up on the unsent bytes of a socket that's closed.
   draining: Link? = none,
-  owes_notice: Bool = false,   // The mover has paused or halted, and the client hasn't been told.
-  landmark: Landmark? = none,  // where a restore last paused
+  owes_notice: Bool = false,  // The mover has paused or halted, and the client hasn't been told.
 }
 
 pub fn Pump.new() -> Pump { Pump {} }
@@ -41,20 +40,20 @@ pub fn Pump.run(
   claim if (old @mover).is_running() and not @mover.is_running() { @owes_notice }
 
   // The mover gets the client's own command, and the drive as it is.
-  claim if request is :command(command) {
-    Mover.obey(command: command) called or (fails :io and Tape.is_rewritten_at failed)
+  claim if request is :command(command) { Mover.obey(command: command) called }
+  claim if request is :resume {
+    Mover.obey(command: :resume(Tape.is_rewritten_at returned true)) called
+      or (fails :io and Tape.is_rewritten_at failed)
   }
 
   claim if request is :listen(mode) | :connect(mode, _) { Mover.obey(command: :start(mode)) called }
   claim (fails :illegal_state) == (Mover.obey failed :illegal_state)
   claim if succeeds { Mover.obey never failed }
-  claim before Mover.obey(_, _, status) {
-    status == drive.status(is_rewritten: Tape.is_rewritten_at returned true)
-  }
+  claim before Mover.obey(_, _, status) { status == drive.status() }
 
   // A restore only goes on once its tape has been looked at where it paused.
-  claim if succeeds and request is :command(:resume) and @mover.transfer is some(:restore(_)) {
-    any Tape.is_rewritten_at(_, landmark) returned _ { old @landmark == landmark }
+  claim if succeeds and request is :resume and @mover.transfer is some(:restore(_)) {
+    any Tape.is_rewritten_at(_, landmark) returned _ { old @mover.paused_at == landmark }
   }
 
   // Only the start of another job lets go of the last restore's receiver.
@@ -82,9 +81,14 @@ pub fn Pump.run(
           if stream_follows(file, tape.head.offset, stream, @mover.window.start) {
             @mover.is_in_step(file, tape.head.offset, stream)
           }
-        } else if request is :command(:resume)
-            and drive.status(is_rewritten: Tape.is_rewritten_at returned true) is :loaded(status)
-            and (old @mover).is_told_truth(status, file, stream) {
+        } else if request is :resume
+            and drive.status() is :loaded(status)
+            and (old @mover).is_told_truth(
+              status,
+              Tape.is_rewritten_at returned true,
+              file,
+              stream,
+            ) {
           @mover.is_in_step(file, tape.head.offset, stream)
         }
       }
@@ -104,9 +108,12 @@ pub fn Pump.run(
 
   match request {
     :get_state => reply.mover_state(@mover, @link?.address)
+    :resume => {
+      @mover.obey(:resume(@is_tape_rewritten(drive)), drive.status())
+      []
+    }
     :command(command) => {
-      is_rewritten = command is :resume and @is_tape_rewritten(drive)
-      @mover.obey(command, drive.status(is_rewritten))
+      @mover.obey(command, drive.status())
       if command is :abort | :close { @owes_notice = true }
       []
     }
@@ -130,7 +137,7 @@ fn Pump.is_tape_rewritten(self, drive: Drive) -> Bool {
   @mover.is_paused_in(:restore)
     and drive.tape is some(tape)
     and tape.is_loaded
-    and tape.is_rewritten_at(@landmark else panic("a restore's pause takes a landmark"))
+    and tape.is_rewritten_at(@mover.paused_at else panic("a pause leaves a landmark"))
 }
 
 // This starts a copy, so that the mover stays idle if its link can't be made.
@@ -150,7 +157,7 @@ pub fn Pump.note_closing(edit self, drive: Drive) {
   if @mover.phase is :paused(_)
       and @mover.paused_at is some(paused)
       and drive.tape is some(tape)
-      and tape.place().is_on_tape_of(paused)
+      and tape.place().is_on_tape_of(paused.place)
       and edit @mover.transfer is some(:backup(job)) {
     tape.check_file_as_left() catch _ { job.mark_tape_lost() }
   }
@@ -180,10 +187,10 @@ pub fn Pump.step(edit self, edit drive: Drive, edit control: Connection) {
   // A pause records where the tape really is, and forgets the windows that came before it.
   claim if @mover.phase is :paused(_) and (old @mover).is_running() {
     drive.tape is some(tape)
-      and @mover.paused_at is some(place)
-      and place.tape == tape.name
-      and place.identity == tape.identity
-      and place.offset == tape.head.offset
+      and @mover.paused_at is some(paused)
+      and paused.place.tape == tape.name
+      and paused.place.identity == tape.identity
+      and paused.place.offset == tape.head.offset
       and @mover.new_window is none
   }
 
@@ -240,15 +247,18 @@ pub fn Pump.step(edit self, edit drive: Drive, edit control: Connection) {
   }
 
   // A step keeps to the client's window, and the mover pauses for the reason that the step gave.
+  // A media error only takes that pause's place if the disk can't read the entries beside it.
   claim before transfer.step_backup(_, window) { window == old @mover.window }
   claim before transfer.step_restore(_, window) { window == old @mover.window }
   claim if succeeds and (old @mover).is_running() {
     every reason: PauseReason {
       (@mover.phase == :paused(reason))
         == (transfer.step_backup returned :pause(reason)
-          or transfer.step_restore returned :pause(reason))
+          or (transfer.step_restore returned :pause(reason) and Tape.note_sides never failed))
     }
   }
+
+  claim if Tape.note_sides failed { @mover.phase is :halted(:media_error) }
 
   claim if succeeds { @owes_notice == (@mover.phase is not :listening | :active) }
 
@@ -283,12 +293,21 @@ pub fn Pump.step(edit self, edit drive: Drive, edit control: Connection) {
 
     match outcome {
       :go_on => {}
-      :pause(reason) => @mover.pause(reason, tape.place())
+      :pause(reason) => pause(edit @mover, reason, edit tape)
       :halt(reason) => @mover.halt(reason)
     }
   }
 
   @owes_notice = not @mover.is_running()
+}
+
+fn pause(edit mover: Mover, reason: PauseReason, edit tape: Tape) {
+  var landmark = Landmark { place: tape.place() }
+  if mover.mode() is some(:restore) {
+    landmark.sides = tape.note_sides() catch _ { return mover.halt(:media_error) }
+  }
+
+  mover.pause(reason, landmark)
 }
 
 // If the mover has just paused or halted, this makes its records durable, and returns the notice.
@@ -368,7 +387,6 @@ pub fn Pump.finish_restore(edit self, edit control: Connection) {
 // Does to the tape what a pause or a halt calls for.
 fn Pump.settle_tape(edit self, edit drive: Drive) {
   if edit drive.tape is some(tape) {
-    if @mover.is_paused_in(:restore) { @landmark = tape.landmark() }
     if @mover.is_paused_in(:backup) or @mover.has_finished_backup() {
       // Even if it wrote nothing here, older records mustn't pass for the rest of its stream.
       if @mover.phase is :paused(:end_of_media) | :halted(_) { tape.end_at_head() }

@@ -66,7 +66,15 @@ pub type RobotRequest =
   | get_state
   | execute(cdb: List<u8>, max_size: u32)
 
-pub type MoverRequest = get_state | listen(Mode) | connect(Mode, List<Address>) | command(Command)
+pub type MoverRequest =
+  | get_state
+  | listen(Mode)
+  | connect(Mode, List<Address>)
+  | resume
+  | command(PlainCommand)
+
+// A continue isn't passed straight to the mover, since it first takes a look at the tape.
+type PlainCommand = Command where it is not :resume(_)
 
 pub type TapeRequest =
   | open(device: List<u8>, is_writable: Bool)
@@ -99,7 +107,7 @@ pub fn Request.leads_to_write(self) -> Bool {
   match self {
     :tape(:write(record)) => not record.is_empty()
     :tape(:operate(:write_marks, count)) => count > 0
-    :mover(:command(:resume)) => true
+    :mover(:resume) => true
     else => false
   }
 }
@@ -134,7 +142,7 @@ pub fn parse(kind: Kind, body: [u8]) -> Request {
     :mover_get_state => :mover(:get_state)
     :mover_listen => :mover(:listen(read_tcp_mode(edit reader)))
     :mover_connect => :mover(:connect(read_tcp_mode(edit reader), read_addresses(edit reader)))
-    :mover_continue => :mover(:command(:resume))
+    :mover_continue => :mover(:resume)
     :mover_abort => :mover(:command(:abort))
     :mover_stop => :mover(:command(:stop))
     :mover_set_window => :mover(:command(:set_window(reader.quad(), reader.quad())))

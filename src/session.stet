@@ -81,7 +81,7 @@ pub fn Session.run(edit self, request: Request) -> List<u8> fails Refusal {
   }
 
   claim before Pump.run(_, command) {
-    if command is :command(:resume) { (old self).is_clear_of_backup() }
+    if command is :resume { (old self).is_clear_of_backup() }
   }
 
   // Until a backup halts, a tape is only blanked once all of it has been searched in the same way.

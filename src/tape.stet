@@ -21,7 +21,7 @@ pub type Tape {
   pub readonly name: Text,
   pub readonly identity: Identity = Identity {},
   // The stamp for what's written. It's new at each opening, at each write at the tape's start, and
-  // at each landmark.
+  // at each pause of a restore.
   pub readonly stamp: Stamp,
   pub readonly capacity: Size,
   pub readonly head: Position = Position {},

@@ -82,14 +82,15 @@ pub fn Place.is_on_tape_of(self, earlier: Place) -> Bool {
 // What lies on one side of an offset. An old tape's entry has no stamp.
 type Side = nothing | damage | entry(Stamp?)
 
-// A place on a tape, and the entries that were beside it.
-pub type Landmark { pub readonly offset: Size, before: Side, after: Side }
+pub type Sides { before: Side, after: Side }
+
+// Where a job paused. Only a restore notes the entries that were beside that place.
+pub data Landmark { place: Place, sides: Sides? = none }
 
 // Whatever is written later has a new stamp, so it can't pass for either entry.
-pub fn Tape.landmark(edit self) -> Landmark {
+pub fn Tape.note_sides(edit self) -> Sides {
   @stamp = layout.new_stamp()
-  offset = @head.offset
-  Landmark { offset, before: @side_before(offset), after: @side_after(offset) }
+  Sides { before: @side_before(@head.offset), after: @side_after(@head.offset) }
 }
 
 // Whether an entry beside the landmark has been erased and written again, wherever the head is now.
@@ -102,17 +103,21 @@ pub fn Tape.is_rewritten_at(self, landmark: Landmark) -> Bool {
     every stamp: Stamp {
       if succeeds
           and io.holds(@name, file)
-          and has_stamp_at(file, landmark.offset, stamp)
-          and landmark.after is :entry(was) {
+          and has_stamp_at(file, landmark.place.offset, stamp)
+          and landmark.sides is some(sides)
+          and sides.after is :entry(was) {
         result == (was != stamp)
       }
     }
   }
 
+  offset = landmark.place.offset
+  sides = landmark.sides else panic("a restore's landmark has its sides")
+
   // A write erases all that follows it, so a later entry that's still there vouches for both.
-  after = @side_after(landmark.offset)
-  if after is :entry(_) and landmark.after is not :nothing { return after != landmark.after }
-  @side_before(landmark.offset) != landmark.before
+  after = @side_after(offset)
+  if after is :entry(_) and sides.after is not :nothing { return after != sides.after }
+  @side_before(offset) != sides.before
 }
 
 fn Tape.side_after(self, offset: Size) -> Side {
