@@ -18,6 +18,7 @@ pub type Link {
   // A socket whose last write stopped partway can't be ended cleanly. So a send that gives way also
   // takes the next byte, which makes a whole write once there's room.
   held_byte: u8? = none,
+  is_finished: Bool = false,  // The stream's end follows as soon as no byte is held.
 }
 
 // Listens at a free port, for the client or a data server. The address has the IP at which the
@@ -156,19 +157,22 @@ pub fn Link.catch_up(edit self, edit control: Connection) -> Bool {
 
     // Only write_some can finish an earlier write without sending all that was left of it.
     :sent(count) = Net.write_some(@socket, [byte]) else return false
-    if count > 0 { @held_byte = none }
+    if count > 0 {
+      @held_byte = none
+      if @is_finished { Net.shutdown(@socket) }
+    }
+
     if waited is not :ready(_) { break }
   }
 
   true
 }
 
-// Ends the stream cleanly. A link that's dropped without this is reset, so that its peer can't take
-// a job that failed for one that finished.
-pub fn Link.finish(self) {
-  require not @is_behind()
-
-  Net.shutdown(@socket)
+// Ends the stream cleanly, now or once the link has caught up. A link that's dropped without this
+// is reset, so that its peer can't take a job that failed for one that finished.
+pub fn Link.finish(edit self) {
+  @is_finished = true
+  if @held_byte is none { Net.shutdown(@socket) }
 }
 
 pub fn Link.has_peer(self) -> Bool { peer_ip(@socket) is not none }

@@ -1,4 +1,7 @@
 // NDMP's mover interface. It joins a session's mover to its drive and its data connection.
+//
+// `run` answers a request, and `step` does a little of a running job's work. Either may pause or
+// halt the mover, so `settle` follows each, to do what has to come before the client is told.
 import io
 import net
 import server/listener { Connection }
@@ -281,7 +284,8 @@ pub fn Pump.step(edit self, edit drive: Drive, edit control: Connection) {
     }
   } else if @mover.transfer is some(:backup(job)) and job.has_lost_tape {
     @mover.halt(:media_error)
-  } else if data.is_behind() and @mover.mode() is some(:restore) {
+  } else if @mover.mode() is some(:restore) and data.is_behind() {
+    // A restore doesn't read on or pause until all that it has counted has gone out.
     if not data.catch_up(edit control) { @mover.halt(:connection_closed) }
   } else {
     window = @mover.window
@@ -351,20 +355,9 @@ pub fn Pump.settle(edit self, edit drive: Drive) -> Notice? {
   }
 
   if not replace(edit @owes_notice, false) { return none }
-  @settle_tape(edit drive) catch _ { @mover.halt(:media_error) }
-  match @mover.phase {
-    :paused(reason) => reply.mover_paused(reason, @mover.progress().position)
-    :halted(reason) => {
-      if @link.take() is some(data) and ends_cleanly(@mover, reason) {
-        has_receiver = @mover.mode() is some(:restore) and data.has_peer()
-        if not data.is_behind() { data.finish() }
-        if has_receiver { @draining = data }
-      }
-
-      reply.mover_halted(reason)
-    }
-    :idle | :listening | :active => panic("only a pause or a halt owes a notice")
-  }
+  ready_tape(@mover, edit drive) catch _ { @mover.halt(:media_error) }
+  if @mover.phase is :halted(reason) { @end_link(reason) }
+  notice_of(@mover)
 }
 
 // A backup has come to the end of its tape, or has written all of its stream.
@@ -376,25 +369,24 @@ spec fn is_at_backups_end(mover: Mover) -> Bool {
         and job.written == job.received))
 }
 
-// If a restore was aborted with its link behind, this sends the last byte and then the stream's
-// end. It waits only until the client sends something.
-pub fn Pump.finish_restore(edit self, edit control: Connection) {
-  if edit @draining is some(data) and data.is_behind() {
-    if data.catch_up(edit control) and not data.is_behind() { data.finish() }
-  }
-}
-
-// Does to the tape what a pause or a halt calls for.
-fn Pump.settle_tape(edit self, edit drive: Drive) {
-  if edit drive.tape is some(tape) {
-    if @mover.is_paused_in(:backup) or @mover.has_finished_backup() {
-      // Even if it wrote nothing here, older records mustn't pass for the rest of its stream.
-      if @mover.phase is :paused(:end_of_media) | :halted(_) { tape.end_at_head() }
-      tape.confirm()
-    }
+// Makes the tape's records durable. A backup's tape is first ended, if that's due, and confirmed.
+fn ready_tape(mover: Mover, edit drive: Drive) {
+  vouches_for_records = mover.is_paused_in(:backup) or mover.has_finished_backup()
+  if vouches_for_records and edit drive.tape is some(tape) {
+    // Even if it wrote nothing here, older records mustn't pass for the rest of its stream.
+    if mover.phase is :paused(:end_of_media) | :halted(_) { tape.end_at_head() }
+    tape.confirm()
   }
 
   drive.sync()
+}
+
+fn Pump.end_link(edit self, reason: HaltReason) {
+  var data = @link.take() else return
+  if not ends_cleanly(@mover, reason) { return }
+  has_receiver = @mover.mode() is some(:restore) and data.has_peer()
+  data.finish()
+  if has_receiver { @draining = data }
 }
 
 // A backup's sender sees a clean close only if all that it sent is on tape. A restore's receiver
@@ -405,4 +397,21 @@ fn ends_cleanly(mover: Mover, reason: HaltReason) -> Bool {
   } else {
     reason is :connection_closed | :aborted
   }
+}
+
+fn notice_of(mover: Mover) -> Notice {
+  match mover.phase {
+    :paused(reason) => reply.mover_paused(reason, mover.progress().position)
+    :halted(reason) => reply.mover_halted(reason)
+    :idle | :listening | :active => panic("only a pause or a halt owes a notice")
+  }
+}
+
+// Whether a restore was aborted partway through a send, and its last byte has yet to go.
+pub fn Pump.owes_byte(self) -> Bool { @draining is some(data) and data.is_behind() }
+
+// This waits only until the client sends something. There's nobody to tell if the receiver has
+// gone.
+pub fn Pump.send_owed_byte(edit self, edit control: Connection) {
+  if edit @draining is some(data) { _ = data.catch_up(edit control) }
 }

@@ -193,8 +193,10 @@ pub fn Session.step_mover(edit self, edit control: Connection) {
   @pump.step(edit @drive, edit control)
 }
 
-pub fn Session.finish_restore(edit self, edit control: Connection) {
-  @pump.finish_restore(edit control)
+pub fn Session.owes_byte(self) -> Bool { @pump.owes_byte() }
+
+pub fn Session.send_owed_byte(edit self, edit control: Connection) {
+  @pump.send_owed_byte(edit control)
 }
 
 pub fn Session.settle_mover(edit self) -> reply.Notice? { @pump.settle(edit @drive) }

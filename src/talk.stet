@@ -53,9 +53,10 @@ fn converse(edit connection: Connection, edit client: Session) {
       client.step_mover(edit connection)
       send_notice(edit connection, edit client, edit framer)
       if connection.buffered_size() == 0 and Net.peek(connection.socket) is :quiet { continue }
+    } else if client.owes_byte() {
+      client.send_owed_byte(edit connection)
     }
 
-    client.finish_restore(edit connection)
     max_size = if client.is_signed_in { max_message_size } else { max_size_before_sign_in }
     received = message.receive(edit connection, max_size) else return
 
