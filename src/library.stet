@@ -213,21 +213,21 @@ fn State.open_drive(self, shelf: Shelf, drive: Int, is_writable: Bool) -> (Tape,
   if @open_tapes.values().has(name) { fail Refusal.device_busy }
   stance = @stances.get(drive) else Stance.at_start
   if stance is :unloaded { fail Refusal.no_tape_loaded }
-  if stance is :lost { fail lost_place(name) }
+  if stance is :lost { fail lost_spot(name) }
 
   // The drive still exists if its tape's file doesn't.
-  var tape = shelf.open(name, is_writable) catch :no_device { fail lost_place(name) }
+  var tape = shelf.open(name, is_writable) catch :no_device { fail lost_spot(name) }
 
   // It stays lost unless the tape is put back now, and closed in good order later.
   Library.set_stance(drive, :lost)
   if stance is :past_start(bookmark) {
-    tape.return_to(bookmark) catch _ { fail lost_place(name) }
+    tape.return_to(bookmark) catch _ { fail lost_spot(name) }
   }
 
   (tape, lend(name, drive))
 }
 
-fn lost_place(name: Str) -> Refusal {
+fn lost_spot(name: Str) -> Refusal {
   Log.line("the tape {name} isn't as it was left in its drive")
   :io
 }

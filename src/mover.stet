@@ -4,7 +4,7 @@ import ./layout { stream_follows, Extent, RecordSize }
 import ./refusal { Refusal }
 import ./restore { Restore }
 import ./span { whole_stream, Span }
-import ./tape { Landmark, Place }
+import ./tape { Landmark, Spot }
 
 pub table PauseReason | code: u32 {
   end_of_media        | 1
@@ -26,10 +26,10 @@ pub type Phase = idle | listening | active | paused(PauseReason) | halted(HaltRe
 pub type Mode = backup | restore
 pub type Transfer = backup(Backup) | restore(Restore)
 
-// What the mover's rules need to know of the drive.
-pub type DriveStatus = closed | unloaded | loaded(TapeStatus)
+// What the mover's rules need to know of the device.
+pub type DeviceStatus = closed | unloaded | loaded(TapeStatus)
 
-pub data TapeStatus { place: Place, is_writable: Bool, capacity: Size }
+pub data TapeStatus { spot: Spot, is_writable: Bool, capacity: Size }
 
 const default_record_size = 10_240
 
@@ -91,7 +91,7 @@ table is_allowed(command: Command, phase: Phase) -> Bool {
   _                                | _                                   => false
 }
 
-pub fn Mover.obey(edit self, command: Command, drive: DriveStatus) fails Refusal {
+pub fn Mover.obey(edit self, command: Command, device: DeviceStatus) fails Refusal {
   claim if not is_allowed(command, old @phase) { fails :illegal_state }
   claim if fails { identical(self, old self) }
 
@@ -104,15 +104,15 @@ pub fn Mover.obey(edit self, command: Command, drive: DriveStatus) fails Refusal
     :halted(_) => command is :stop
   }
 
-  // The drive's state and an unfinished read refuse just the commands that they're wrong for.
+  // The device's state and an unfinished read refuse just the commands that they're wrong for.
   claim if not fails :illegal_state {
     needs_tape = command is :start(_) | :resume(_)
     needs_to_write =
       command is :start(:backup) or (command is :resume(_) and old @transfer is some(:backup(_)))
-    (fails :device_not_open) == (needs_tape and drive is :closed)
-      and (fails :no_tape_loaded) == (needs_tape and drive is :unloaded)
+    (fails :device_not_open) == (needs_tape and device is :closed)
+      and (fails :no_tape_loaded) == (needs_tape and device is :unloaded)
       and (fails :permission)
-        == (needs_to_write and drive is :loaded(tape) and not tape.is_writable)
+        == (needs_to_write and device is :loaded(tape) and not tape.is_writable)
       and (fails :read_in_progress)
         == (command is :read(_, _)
           and old @transfer is some(:restore(job))
@@ -153,7 +153,7 @@ pub fn Mover.obey(edit self, command: Command, drive: DriveStatus) fails Refusal
     if command is :set_window(offset, length) and offset == job.position {
       fits = i128(offset) + length <= u64.max_value() and length % job.record_size == 0
       if fits or length == u64.max_value() { succeeds }
-    } else if command is :resume(_) and drive is :loaded(tape) and tape.is_writable {
+    } else if command is :resume(_) and device is :loaded(tape) and tape.is_writable {
       succeeds and @phase is :active
     }
   }
@@ -175,7 +175,7 @@ pub fn Mover.obey(edit self, command: Command, drive: DriveStatus) fails Refusal
   claim if old @transfer is some(:restore(job)) and job.is_place_known {
     if command is :set_window(_, _)
         or (command is :resume(is_rewritten)
-          and drive is :loaded(tape)
+          and device is :loaded(tape)
           and (old self).has_paused_at(tape, is_rewritten)) {
       identical(@transfer, old @transfer)
     }
@@ -203,7 +203,7 @@ pub fn Mover.obey(edit self, command: Command, drive: DriveStatus) fails Refusal
   // A restore goes on from the place that the client has stated, if any, and holds no old record.
   claim if succeeds
       and command is :resume(is_rewritten)
-      and drive is :loaded(tape)
+      and device is :loaded(tape)
       and (old self).stated_place(tape, is_rewritten) is some(at) {
     @transfer is some(:restore(job))
       and job.head == at
@@ -215,7 +215,7 @@ pub fn Mover.obey(edit self, command: Command, drive: DriveStatus) fails Refusal
   // A restore on a loaded tape can always start or continue at a record's boundary, unless that's
   // before the end of a tape or file that it has just met. It can always continue where it was,
   // except that it takes a window to leave a tape's end, since any tape may have lost records.
-  claim if drive is :loaded(tape) {
+  claim if device is :loaded(tape) {
     if command is :start(:restore) and old @phase is :idle {
       succeeds == (@window.start % @record_size == 0)
     } else if command is :resume(is_rewritten)
@@ -236,9 +236,9 @@ pub fn Mover.obey(edit self, command: Command, drive: DriveStatus) fails Refusal
     :set_record_size(size) => @record_size = RecordSize.of(size) else fail Refusal.illegal_args
     :set_window(offset, length) =>
       @set_window(Span.of(offset, length) else fail Refusal.illegal_args)
-    :start(mode) => @start(mode, drive)
+    :start(mode) => @start(mode, device)
     :read(offset, length) => @begin_read(offset, length)
-    :resume(is_rewritten) => @resume(drive, is_rewritten)
+    :resume(is_rewritten) => @resume(device, is_rewritten)
     :close => @halt(:connection_closed)
     :abort => @halt(:aborted)
     :stop => self = Mover { record_size: @record_size }
@@ -252,8 +252,8 @@ pub spec fn is_range(span: Span, offset: u64, length: u64) -> Bool {
 
 spec fn Mover.has_paused_at(self, tape: TapeStatus, is_rewritten: Bool) -> Bool {
   @paused_at is some(paused)
-    and tape.place.is_on_tape_of(paused.place)
-    and tape.place.offset == paused.place.offset
+    and tape.spot.is_on_tape_of(paused.spot)
+    and tape.spot.offset == paused.spot.offset
     and not is_rewritten
 }
 
@@ -279,9 +279,9 @@ pub spec fn Mover.is_told_truth(
   stream: [u8],
 ) -> Bool {
   if @stated_place(tape, is_rewritten) is some(at) {
-    stream_follows(file, tape.place.offset, stream, at)
+    stream_follows(file, tape.spot.offset, stream, at)
   } else {
-    @paused_at is some(paused) and @is_in_step(file, paused.place.offset, stream)
+    @paused_at is some(paused) and @is_in_step(file, paused.spot.offset, stream)
   }
 }
 
@@ -294,8 +294,8 @@ fn Mover.set_window(edit self, window: Span) {
   @new_window = window
 }
 
-fn Mover.start(edit self, mode: Mode, drive: DriveStatus) {
-  tape = usable_tape(drive, mode)
+fn Mover.start(edit self, mode: Mode, device: DeviceStatus) {
+  tape = usable_tape(device, mode)
   check_record_boundary(@window.start, @record_size)
   match mode {
     :backup => {
@@ -318,15 +318,15 @@ fn Mover.begin_read(edit self, offset: u64, length: u64) {
   job.ask_for(wanted)
 }
 
-fn Mover.resume(edit self, drive: DriveStatus, is_rewritten: Bool) {
-  tape = usable_tape(drive, @mode() else panic("a paused mover has a transfer"))
-  paused = @paused_at?.place else panic("a pause leaves a landmark")
-  is_same_tape = tape.place.is_on_tape_of(paused) and not is_rewritten
-  was_tape_moved = not is_same_tape or tape.place.offset != paused.offset
+fn Mover.resume(edit self, device: DeviceStatus, is_rewritten: Bool) {
+  tape = usable_tape(device, @mode() else panic("a paused mover has a transfer"))
+  paused = @paused_at?.spot else panic("a pause leaves a landmark")
+  is_same_tape = tape.spot.is_on_tape_of(paused) and not is_rewritten
+  was_tape_moved = not is_same_tape or tape.spot.offset != paused.offset
 
   // The mover paused at the end of a tape or a file, and has been given a later one.
   is_past_end = @phase is :paused(:end_of_media | :end_of_file)
-    and (not is_same_tape or tape.place.offset > paused.offset)
+    and (not is_same_tape or tape.spot.offset > paused.offset)
   if edit @transfer is some(:restore(job)) {
     head = job.head_after_pause(was_tape_moved, @new_window)
     if head != job.head { check_record_boundary(head, @record_size) }
@@ -346,8 +346,8 @@ fn Mover.resume(edit self, drive: DriveStatus, is_rewritten: Bool) {
   @phase = :active
 }
 
-fn usable_tape(drive: DriveStatus, mode: Mode) -> TapeStatus {
-  match drive {
+fn usable_tape(device: DeviceStatus, mode: Mode) -> TapeStatus {
+  match device {
     :closed => fail Refusal.device_not_open
     :unloaded => fail Refusal.no_tape_loaded
     :loaded(tape) if mode is :backup and not tape.is_writable => fail Refusal.permission

@@ -1,5 +1,5 @@
-fn loaded(tape: Str = "a", is_writable: Bool = true) -> DriveStatus {
-  :loaded(TapeStatus { place: Place { tape, offset: 0 }, is_writable, capacity: 10 })
+fn loaded(tape: Str = "a", is_writable: Bool = true) -> DeviceStatus {
+  :loaded(TapeStatus { spot: Spot { tape, offset: 0 }, is_writable, capacity: 10 })
 }
 
 type Stage = idle | listening | active | paused | halted
@@ -11,7 +11,7 @@ fn mover_at(stage: Stage, mode: Mode) -> Mover {
   if Int(stage) >= 1 { mover.obey(:start(mode), loaded()) }
   if Int(stage) >= 2 { mover.mark_connected() }
   if Int(stage) >= 3 {
-    mover.pause(:end_of_media, Landmark { place: Place { tape: "a", offset: 0 } })
+    mover.pause(:end_of_media, Landmark { spot: Spot { tape: "a", offset: 0 } })
   }
 
   if Int(stage) >= 4 { mover.halt(:aborted) }

@@ -1,11 +1,11 @@
-// NDMP's mover interface. It joins a session's mover to its drive and its data connection.
+// NDMP's mover interface. It joins a session's mover to its device and its data connection.
 //
 // `run` answers a request, and `step` does a little of a running job's work. Either may pause or
 // halt the mover, so `settle` follows each, to do what has to come before the client is told.
 import io
 import net
 import server/listener { Connection }
-import ./drive { Drive }
+import ./device { TapeDevice }
 import ./layout { stream_follows }
 import ./link { Link }
 import ./mover { is_range, HaltReason, Mode, Mover, PauseReason }
@@ -33,7 +33,7 @@ pub fn Pump.new() -> Pump { Pump {} }
 pub fn Pump.run(
   edit self,
   request: MoverRequest,
-  drive: Drive,
+  device: TapeDevice,
   network: Network,
   control: net.Conn,
 ) -> List<u8> fails Refusal {
@@ -42,7 +42,7 @@ pub fn Pump.run(
   // A request that halts a running mover leaves its records to be synced.
   claim if (old @mover).is_running() and not @mover.is_running() { @owes_notice }
 
-  // The mover gets the client's own command, and the drive as it is.
+  // The mover gets the client's own command, and the device as it is.
   claim if request is :command(command) { Mover.obey(command: command) called }
   claim if request is :resume {
     Mover.obey(command: :resume(Tape.is_rewritten_at returned true)) called
@@ -52,7 +52,7 @@ pub fn Pump.run(
   claim if request is :listen(mode) | :connect(mode, _) { Mover.obey(command: :start(mode)) called }
   claim (fails :illegal_state) == (Mover.obey failed :illegal_state)
   claim if succeeds { Mover.obey never failed }
-  claim before Mover.obey(_, _, status) { status == drive.status() }
+  claim before Mover.obey(_, _, status) { status == device.status() }
 
   // A restore only goes on once its tape has been looked at where it paused.
   claim if succeeds and request is :resume and @mover.transfer is some(:restore(_)) {
@@ -79,13 +79,13 @@ pub fn Pump.run(
   // whenever it's continued.
   claim every file: List<u8> {
     every stream: List<u8> {
-      if succeeds and drive.tape is some(tape) {
+      if succeeds and device.tape is some(tape) {
         if request is :listen(:restore) | :connect(:restore, _) {
           if stream_follows(file, tape.head.offset, stream, @mover.window.start) {
             @mover.is_in_step(file, tape.head.offset, stream)
           }
         } else if request is :resume
-            and drive.status() is :loaded(status)
+            and device.status() is :loaded(status)
             and (old @mover).is_told_truth(
               status,
               Tape.is_rewritten_at returned true,
@@ -112,22 +112,22 @@ pub fn Pump.run(
   match request {
     :get_state => reply.mover_state(@mover, @link?.address)
     :resume => {
-      @mover.obey(:resume(@is_tape_rewritten(drive)), drive.status())
+      @mover.obey(:resume(@is_tape_rewritten(device)), device.status())
       []
     }
     :command(command) => {
-      @mover.obey(command, drive.status())
+      @mover.obey(command, device.status())
       if command is :abort | :close { @owes_notice = true }
       []
     }
     :listen(mode) => {
-      started = @started(mode, drive)
+      started = @started(mode, device)
       @link = Link.listen(network.listen_host, network.data_servers, control)
       (@mover, @draining) = (started, none)
       reply.address(@link?.address)
     }
     :connect(mode, addresses) => {
-      var started = @started(mode, drive)
+      var started = @started(mode, device)
       @link = Link.connect(network.data_servers, addresses)
       started.mark_connected()
       (@mover, @draining) = (started, none)
@@ -136,31 +136,31 @@ pub fn Pump.run(
   }
 }
 
-fn Pump.is_tape_rewritten(self, drive: Drive) -> Bool {
+fn Pump.is_tape_rewritten(self, device: TapeDevice) -> Bool {
   @mover.is_paused_in(:restore)
-    and drive.tape is some(tape)
+    and device.tape is some(tape)
     and tape.is_loaded
     and tape.is_rewritten_at(@mover.paused_at else panic("a pause leaves a landmark"))
 }
 
 // This starts a copy, so that the mover stays idle if its link can't be made.
-fn Pump.started(self, mode: Mode, drive: Drive) -> Mover {
+fn Pump.started(self, mode: Mode, device: TapeDevice) -> Mover {
   var started = @mover
-  started.obey(:start(mode), drive.status())
+  started.obey(:start(mode), device.status())
   started
 }
 
-// Call this before the drive's tape is closed, since that's a paused backup's last look at it. If
+// Call this before the device's tape is closed, since that's a paused backup's last look at it. If
 // its records are gone, the backup halts when it's continued.
-pub fn Pump.note_closing(edit self, drive: Drive) {
+pub fn Pump.note_closing(edit self, device: TapeDevice) {
   claim never uses files except [files.read]
   claim identical(self, old self)
-    or (drive.tape is not none and identical(self, (old self).doomed()))
+    or (device.tape is not none and identical(self, (old self).doomed()))
 
   if @mover.phase is :paused(_)
       and @mover.paused_at is some(paused)
-      and drive.tape is some(tape)
-      and tape.place().is_on_tape_of(paused.place)
+      and device.tape is some(tape)
+      and tape.spot().is_on_tape_of(paused.spot)
       and edit @mover.transfer is some(:backup(job)) {
     tape.check_file_as_left() catch _ { job.mark_tape_lost() }
   }
@@ -179,7 +179,7 @@ pub spec fn Pump.doomed(self) -> Pump {
 }
 
 // Does a little of a running mover's work. It waits only until the client sends something.
-pub fn Pump.step(edit self, edit drive: Drive, edit control: Connection) {
+pub fn Pump.step(edit self, edit device: TapeDevice, edit control: Connection) {
   // A listening mover moves no data, and only goes on once its link has accepted a peer.
   claim if old @mover.phase is :listening {
     Link.send never called
@@ -189,11 +189,11 @@ pub fn Pump.step(edit self, edit drive: Drive, edit control: Connection) {
 
   // A pause records where the tape really is, and forgets the windows that came before it.
   claim if @mover.phase is :paused(_) and (old @mover).is_running() {
-    drive.tape is some(tape)
+    device.tape is some(tape)
       and @mover.paused_at is some(paused)
-      and paused.place.tape == tape.name
-      and paused.place.identity == tape.identity
-      and paused.place.offset == tape.head.offset
+      and paused.spot.tape == tape.name
+      and paused.spot.identity == tape.identity
+      and paused.spot.offset == tape.head.offset
       and @mover.new_window is none
   }
 
@@ -216,17 +216,17 @@ pub fn Pump.step(edit self, edit drive: Drive, edit control: Connection) {
       })
   }
 
-  // A restore that's in step with the drive's tape stays so, and sends the stream's bytes from the
+  // A restore that's in step with the device's tape stays so, and sends the stream's bytes from the
   // offset that's wanted next.
   claim never uses files except [files.read, transfer.step_backup]
   claim every file: List<u8> {
     every stream: List<u8> {
       if succeeds
           and @mover.phase is not :halted(_)
-          and old drive.tape is some(was)
+          and old device.tape is some(was)
           and io.holds(was.name, file)
           and (old @mover).is_in_step(file, was.head.offset, stream) {
-        drive.tape is some(tape)
+        device.tape is some(tape)
           and tape.name == was.name
           and @mover.is_in_step(file, tape.head.offset, stream)
       }
@@ -266,7 +266,7 @@ pub fn Pump.step(edit self, edit drive: Drive, edit control: Connection) {
   claim if succeeds { @owes_notice == (@mover.phase is not :listening | :active) }
 
   // A step can't leave a write that the next pause would fail to sync, or hide a sync that failed.
-  claim if succeeds and drive.tape is some(tape) and old drive.tape is some(was) {
+  claim if succeeds and device.tape is some(tape) and old device.tape is some(was) {
     if io.Appender.sync failed {
       @mover.phase is :halted(:media_error)
     } else if tape.is_synced {
@@ -275,7 +275,7 @@ pub fn Pump.step(edit self, edit drive: Drive, edit control: Connection) {
   }
 
   edit data = @link else panic("a running mover has a link")
-  edit tape = drive.tape else panic("a running mover has a tape")
+  edit tape = device.tape else panic("a running mover has a tape")
   if @mover.phase is :listening {
     match data.accept(edit control) {
       :connected => @mover.mark_connected()
@@ -306,7 +306,7 @@ pub fn Pump.step(edit self, edit drive: Drive, edit control: Connection) {
 }
 
 fn pause(edit mover: Mover, reason: PauseReason, edit tape: Tape) {
-  var landmark = Landmark { place: tape.place() }
+  var landmark = Landmark { spot: tape.spot() }
   if mover.mode() is some(:restore) {
     landmark.sides = tape.note_sides() catch _ { return mover.halt(:media_error) }
   }
@@ -315,28 +315,28 @@ fn pause(edit mover: Mover, reason: PauseReason, edit tape: Tape) {
 }
 
 // If the mover has just paused or halted, this makes its records durable, and returns the notice.
-pub fn Pump.settle(edit self, edit drive: Drive) -> Notice? {
+pub fn Pump.settle(edit self, edit device: TapeDevice) -> Notice? {
   claim if result is not none {
-    Drive.sync returned _ or @mover.phase is :halted(:media_error)
+    TapeDevice.sync returned _ or @mover.phase is :halted(:media_error)
   }
 
   // Unless it reports a media error, the disk has synced whatever the tape hadn't. Only then does
   // the data connection close cleanly.
   claim if result is not none
       and @mover.phase is not :halted(:media_error)
-      and old drive.tape is some(tape) {
+      and old device.tape is some(tape) {
     tape.is_synced or io.Appender.sync returned _
   }
 
-  claim before Link.finish { Drive.sync returned _ }
+  claim before Link.finish { TapeDevice.sync returned _ }
 
   // A backup only reports a pause or success once its tape is confirmed. At EOM or the stream's end
   // that tape has been ended at its head, and no other notice cuts or writes one.
-  claim if result is not none and drive.tape is not none and is_at_backups_end(@mover) {
+  claim if result is not none and device.tape is not none and is_at_backups_end(@mover) {
     Tape.end_at_head returned _ and (after Tape.end_at_head returned _ { Tape.confirm returned _ })
   }
 
-  claim if result is not none and drive.tape is not none and @mover.is_paused_in(:backup) {
+  claim if result is not none and device.tape is not none and @mover.is_paused_in(:backup) {
     Tape.confirm returned _
   }
 
@@ -355,7 +355,7 @@ pub fn Pump.settle(edit self, edit drive: Drive) -> Notice? {
   }
 
   if not replace(edit @owes_notice, false) { return none }
-  ready_tape(@mover, edit drive) catch _ { @mover.halt(:media_error) }
+  ready_tape(@mover, edit device) catch _ { @mover.halt(:media_error) }
   if @mover.phase is :halted(reason) { @end_link(reason) }
   notice_of(@mover)
 }
@@ -370,15 +370,15 @@ spec fn is_at_backups_end(mover: Mover) -> Bool {
 }
 
 // Makes the tape's records durable. A backup's tape is first ended, if that's due, and confirmed.
-fn ready_tape(mover: Mover, edit drive: Drive) {
+fn ready_tape(mover: Mover, edit device: TapeDevice) {
   vouches_for_records = mover.is_paused_in(:backup) or mover.has_finished_backup()
-  if vouches_for_records and edit drive.tape is some(tape) {
+  if vouches_for_records and edit device.tape is some(tape) {
     // Even if it wrote nothing here, older records mustn't pass for the rest of its stream.
     if mover.phase is :paused(:end_of_media) | :halted(_) { tape.end_at_head() }
     tape.confirm()
   }
 
-  drive.sync()
+  device.sync()
 }
 
 fn Pump.end_link(edit self, reason: HaltReason) {

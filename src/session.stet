@@ -3,7 +3,7 @@ import net
 import server/auth_throttle
 import server/config
 import server/listener { Connection }
-import ./drive { Drive }
+import ./device { TapeDevice }
 import ./pump { Network, Pump }
 import ./refusal { Refusal }
 import ./reply
@@ -21,7 +21,7 @@ pub type Session {
   has_agreed_version: Bool = false,
   pub readonly is_signed_in: Bool = false,
   pub readonly is_over: Bool = false,
-  drive: Drive = Drive {},
+  device: TapeDevice = TapeDevice {},
   pump: Pump = Pump(),
   robot: Robot = Robot(),
 }
@@ -44,13 +44,13 @@ pub fn Session.supports(self, kind: Kind) -> Bool {
 
 // Carries out a request, and returns the fields that follow the error code in its reply.
 pub fn Session.run(edit self, request: Request) -> List<u8> fails Refusal {
-  claim before Drive.run { old @is_signed_in }
+  claim before TapeDevice.run { old @is_signed_in }
   claim before Pump.run { old @is_signed_in }
   claim before Robot.run { old @is_signed_in }
   claim before Shelf.devices { old @is_signed_in }
 
   // The client can only look at a tape that the mover is using.
-  claim before Drive.run(_, _, command) {
+  claim before TapeDevice.run(_, _, command) {
     command is :get_state or old @pump.mover.phase is not :listening | :active
   }
 
@@ -65,7 +65,7 @@ pub fn Session.run(edit self, request: Request) -> List<u8> fails Refusal {
   }
 
   claim if succeeds {
-    Drive.run never failed and Pump.run never failed and Robot.run never failed
+    TapeDevice.run never failed and Pump.run never failed and Robot.run never failed
   }
 
   // No refused request changes the session or a tape, though a wrong password ends the session.
@@ -76,7 +76,7 @@ pub fn Session.run(edit self, request: Request) -> List<u8> fails Refusal {
   // In a backup's pause, a write or a continue only goes ahead once the tape has been searched for
   // that backup's records, and none was found.
   claim before Tape.write_record { (old self).is_clear_of_backup() }
-  claim before Drive.run(_, _, command) {
+  claim before TapeDevice.run(_, _, command) {
     if command is :operate(:write_marks, count) and count > 0 { (old self).is_clear_of_backup() }
   }
 
@@ -101,7 +101,7 @@ pub fn Session.run(edit self, request: Request) -> List<u8> fails Refusal {
 
   // Only a request to the tape changes that, and none does while the mover is using it.
   claim if request is not :tape(_) or old @pump.mover.phase is :listening | :active {
-    identical(@drive, old @drive)
+    identical(@device, old @device)
   }
 
   if request.needs_sign_in() and not @is_signed_in { fail Refusal.not_authorized }
@@ -116,10 +116,10 @@ pub fn Session.run(edit self, request: Request) -> List<u8> fails Refusal {
     :tape_info => return reply.tape_info(@setup.shelf.drive_names(), @devices())
     :tape(command) => {
       if @is_moving() and command is not :get_state { fail Refusal.illegal_state }
-      if command is :close { @pump.note_closing(@drive) }
-      return @drive.run(@setup.shelf, command)
+      if command is :close { @pump.note_closing(@device) }
+      return @device.run(@setup.shelf, command)
     }
-    :mover(command) => return @pump.run(command, @drive, @setup.network, @control)
+    :mover(command) => return @pump.run(command, @device, @setup.network, @control)
     :robot(command) => return @robot.run(@setup.shelf, command, @pump.mover.kept_records())
   }
 
@@ -129,11 +129,11 @@ pub fn Session.run(edit self, request: Request) -> List<u8> fails Refusal {
 spec fn Session.is_clear_of_backup(self) -> Bool {
   if @pump.mover.phase is :paused(_)
       and @pump.mover.transfer is some(:backup(job))
-      and @drive.tape is some(tape)
+      and @device.tape is some(tape)
       and tape.is_loaded
       and tape.is_writable() {
     any Tape.stands_before(searched, extents) returned false {
-      searched.place() == tape.place() and extents == job.extents
+      searched.spot() == tape.spot() and extents == job.extents
     }
   } else {
     true
@@ -150,7 +150,7 @@ fn Session.protect_backup(self, request: Request) fails Refusal {
   if request.leads_to_write()
       and @pump.mover.phase is :paused(_)
       and @pump.mover.transfer is some(:backup(job))
-      and @drive.would_erase(job.extents) {
+      and @device.would_erase(job.extents) {
     fail Refusal.precondition
   }
 }
@@ -190,7 +190,7 @@ fn Session.devices(self) -> List<Text> {
 pub fn Session.is_moving(self) -> Bool { @pump.mover.is_running() }
 
 pub fn Session.step_mover(edit self, edit control: Connection) {
-  @pump.step(edit @drive, edit control)
+  @pump.step(edit @device, edit control)
 }
 
 pub fn Session.owes_byte(self) -> Bool { @pump.owes_byte() }
@@ -199,9 +199,9 @@ pub fn Session.send_owed_byte(edit self, edit control: Connection) {
   @pump.send_owed_byte(edit control)
 }
 
-pub fn Session.settle_mover(edit self) -> reply.Notice? { @pump.settle(edit @drive) }
+pub fn Session.settle_mover(edit self) -> reply.Notice? { @pump.settle(edit @device) }
 
 // Closes the tape, if the client left it open.
 pub fn Session.finish(edit self) {
-  @drive.close() catch _ {}  // A fault of the disk is in the log, and there's no client to tell.
+  @device.close() catch _ {}  // A fault of the disk is in the log, and there's no client to tell.
 }

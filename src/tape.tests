@@ -105,28 +105,28 @@ table Entry | data: Str {
 
 type Entries = List<Entry> where it.size <= 4
 
-// Writes over the tape twice in one opening, and returns its place at the start after each time.
-fn places_after_writing(entries: [Entry]) -> List<Place> {
-  var tape = open(), places = List<Place>()
+// Writes over the tape twice in one opening, and returns its spot at the start after each time.
+fn spots_after_writing(entries: [Entry]) -> List<Spot> {
+  var tape = open(), spots = List<Spot>()
   for _ in 0..2 {
     for entry in entries {
       if entry is :mark { tape.write_marks(1) } else { tape.write_record(entry.data) }
     }
 
     tape.rewind()
-    places.push(tape.place())
+    spots.push(tape.spot())
   }
 
-  places
+  spots
 }
 
 test "a tape is the same when it's opened again, and another when it's written from its start" (
   entries: Entries,
 ) {
   // Writing nothing would leave the earlier tape.
-  places = places_after_writing(entries + [Entry.mark])
-  expect open().place() == places[1]
-  expect not places[1].is_on_tape_of(places[0])
+  spots = spots_after_writing(entries + [Entry.mark])
+  expect open().spot() == spots[1]
+  expect not spots[1].is_on_tape_of(spots[0])
 }
 
 // The claims about restores suppose this of a tape, so they'd say nothing if no real tape met it.

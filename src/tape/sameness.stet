@@ -4,9 +4,9 @@
 // Three are for a tape that has been out of a job's or a drive's hands. They go by what was noted
 // when it was let go.
 //
-// - `Place.is_on_tape_of` finds that another tape has taken the name. It reads nothing, and passes
+// - `Spot.is_on_tape_of` finds that another tape has taken the name. It reads nothing, and passes
 //   a tape that has been cut, added to or rewritten after its first record.
-// - `Tape.is_rewritten_at` adds what a paused restore needs: that the entries beside its place
+// - `Tape.is_rewritten_at` adds what a paused restore needs: that the entries beside its spot
 //   haven't been written again. Only those two count, since a write further along does it no harm.
 // - `Tape.return_to` adds what a library's drive needs: that its head can stand where it was left.
 //   A drive has no stream to keep in step with, so it accepts a copy that has other entries.
@@ -53,17 +53,18 @@ fn Tape.read_first_label(self) -> List<u8> {
   []
 }
 
-// Which tape this is, and where its head stands.
-pub data Place { tape: Text, identity: Identity = Identity {}, offset: Size }
+// Which tape this is, and where its head stands in the file. Where that is in a backup's stream is
+// the tape's "place", which only a restore keeps track of.
+pub data Spot { tape: Text, identity: Identity = Identity {}, offset: Size }
 
-pub fn Tape.place(self) -> Place {
+pub fn Tape.spot(self) -> Spot {
   claim result.tape == @name and result.identity == @identity and result.offset == @head.offset
 
-  Place { tape: @name, identity: @identity, offset: @head.offset }
+  Spot { tape: @name, identity: @identity, offset: @head.offset }
 }
 
 // A tape that had only file marks is still the same once it has a record, if its stamp shows that.
-pub fn Place.is_on_tape_of(self, earlier: Place) -> Bool {
+pub fn Spot.is_on_tape_of(self, earlier: Spot) -> Bool {
   claim if result {
     @tape == earlier.tape and @identity.stamp == earlier.identity.stamp
   }
@@ -84,8 +85,8 @@ type Side = nothing | damage | entry(Stamp?)
 
 pub type Sides { before: Side, after: Side }
 
-// Where a job paused. Only a restore notes the entries that were beside that place.
-pub data Landmark { place: Place, sides: Sides? = none }
+// Where a job paused. Only a restore notes the entries that were beside that spot.
+pub data Landmark { spot: Spot, sides: Sides? = none }
 
 // Whatever is written later has a new stamp, so it can't pass for either entry.
 pub fn Tape.note_sides(edit self) -> Sides {
@@ -98,12 +99,12 @@ pub fn Tape.is_rewritten_at(self, landmark: Landmark) -> Bool {
   claim never uses files except [files.read]
   claim if fails { fails :io }
 
-  // If an entry followed the place, and a stamped one does now, the stamps decide.
+  // If an entry followed the spot, and a stamped one does now, the stamps decide.
   claim every file: List<u8> {
     every stamp: Stamp {
       if succeeds
           and io.holds(@name, file)
-          and has_stamp_at(file, landmark.place.offset, stamp)
+          and has_stamp_at(file, landmark.spot.offset, stamp)
           and landmark.sides is some(sides)
           and sides.after is :entry(was) {
         result == (was != stamp)
@@ -111,7 +112,7 @@ pub fn Tape.is_rewritten_at(self, landmark: Landmark) -> Bool {
     }
   }
 
-  offset = landmark.place.offset
+  offset = landmark.spot.offset
   sides = landmark.sides else panic("a restore's landmark has its sides")
 
   // A write erases all that follows it, so a later entry that's still there vouches for both.
@@ -134,21 +135,21 @@ fn Tape.side_before(self, offset: Size) -> Side {
 // A closed drive's tape
 
 // Where a tape stood when it was closed.
-pub type Bookmark { place: Place, head: Position }
+pub type Bookmark { spot: Spot, head: Position }
 
-pub fn Tape.bookmark(self) -> Bookmark { Bookmark { place: @place(), head: @head } }
+pub fn Tape.bookmark(self) -> Bookmark { Bookmark { spot: @spot(), head: @head } }
 
-// Fails if the file has since been replaced by another tape, or cut before that place. A copy may
+// Fails if the file has since been replaced by another tape, or cut before that spot. A copy may
 // have other entries than the tape had, and a write inside one of those could never be read back.
 pub fn Tape.return_to(edit self, bookmark: Bookmark) {
   claim never uses files except [files.read]
   claim if succeeds {
     @head == bookmark.head
-      and (@place().is_on_tape_of(bookmark.place) or bookmark.place.is_on_tape_of(@place()))
+      and (@spot().is_on_tape_of(bookmark.spot) or bookmark.spot.is_on_tape_of(@spot()))
   }
 
-  // A cut beyond the place may have taken the first record, and left the tape as it was earlier.
-  (now, was) = (@place(), bookmark.place)
+  // A cut beyond the spot may have taken the first record, and left the tape as it was earlier.
+  (now, was) = (@spot(), bookmark.spot)
   if not now.is_on_tape_of(was) and not was.is_on_tape_of(now) { fail Refusal.io }
   @move_to(bookmark.head)
   @move_to(@peek(:backward).1)

@@ -1,8 +1,8 @@
-// A session's tape drive, which holds at most one tape, and NDMP's tape interface to it.
+// The tape that a session has open, if any, and NDMP's tape interface to it.
 import io
 import ./layout { max_record_size, Extent }
 import ./library { Loan }
-import ./mover { DriveStatus, TapeStatus }
+import ./mover { DeviceStatus, TapeStatus }
 import ./refusal { Refusal }
 import ./reply
 import ./request { TapeOperation, TapeRequest }
@@ -10,14 +10,14 @@ import ./shelf { Shelf }
 import ./tape { has_left_file_alone, has_synced_every_change, Tape }
 import ./xdr
 
-// In a library, this has either a tape that was opened by name, or the one in a drive of the
-// library.
-pub data Drive { tape: Tape? = none, loan: Loan? = none }
+// A client opens a device by the name of a tape, or of a library's drive. Either way, there's a
+// loan if the tape is a library's.
+pub data TapeDevice { tape: Tape? = none, loan: Loan? = none }
 
 // Carries out a request, and returns the fields that follow the error code in its reply.
-pub fn Drive.run(edit self, shelf: Shelf, request: TapeRequest) -> List<u8> fails Refusal {
-  // A request that's refused changes neither the drive nor the tape's file. IO_ERR isn't a refusal:
-  // it means that damage, the disk or a shutdown has stopped the work, perhaps partway.
+pub fn TapeDevice.run(edit self, shelf: Shelf, request: TapeRequest) -> List<u8> fails Refusal {
+  // A request that's refused changes neither the device nor the tape's file. IO_ERR isn't a
+  // refusal: it means that damage, the disk or a shutdown has stopped the work, perhaps partway.
   claim if fails and not fails :io { identical(self, old self) and has_left_file_alone() }
   claim never uses files except [
     files.read,
@@ -45,9 +45,9 @@ pub fn Drive.run(edit self, shelf: Shelf, request: TapeRequest) -> List<u8> fail
       and not tape.is_writable())
 
   match request {
-    :open(device, is_writable) => {
+    :open(name, is_writable) => {
       if @tape is not none { fail Refusal.device_opened }
-      @open(shelf, device, is_writable)
+      @open(shelf, name, is_writable)
       []
     }
     :close => {
@@ -61,12 +61,12 @@ pub fn Drive.run(edit self, shelf: Shelf, request: TapeRequest) -> List<u8> fail
   }
 }
 
-pub fn Drive.status(self) -> DriveStatus {
+pub fn TapeDevice.status(self) -> DeviceStatus {
   claim if @tape is some(tape) and tape.is_loaded {
     result is :loaded(status)
-      and status.place.tape == tape.name
-      and status.place.identity == tape.identity
-      and status.place.offset == tape.head.offset
+      and status.spot.tape == tape.name
+      and status.spot.identity == tape.identity
+      and status.spot.offset == tape.head.offset
       and status.is_writable == tape.is_writable()
       and status.capacity == tape.capacity
   } else if @tape is none {
@@ -78,40 +78,40 @@ pub fn Drive.status(self) -> DriveStatus {
   tape = @tape else return :closed
   if not tape.is_loaded { return :unloaded }
   :loaded(TapeStatus {
-    place: tape.place(),
+    spot: tape.spot(),
     is_writable: tape.is_writable(),
     capacity: tape.capacity,
   })
 }
 
-// A drive that can't write at all erases nothing, and has its own refusal for a write.
-pub fn Drive.would_erase(self, extents: [Extent]) -> Bool {
+// A device that can't write at all erases nothing, and has its own refusal for a write.
+pub fn TapeDevice.would_erase(self, extents: [Extent]) -> Bool {
   @tape is some(tape) and tape.is_loaded and tape.is_writable() and tape.stands_before(extents)
 }
 
-pub fn Drive.sync(edit self) {
+pub fn TapeDevice.sync(edit self) {
   claim if succeeds and old @tape is not none { Tape.sync returned _ }
 
   if edit @tape is some(tape) { tape.sync() }
 }
 
-fn Drive.loaded(self) -> edit Tape fails Refusal {
+fn TapeDevice.loaded(self) -> edit Tape fails Refusal {
   edit tape = @tape else fail Refusal.device_not_open
   if not tape.is_loaded { fail Refusal.no_tape_loaded }
   tape
 }
 
-fn Drive.open(edit self, shelf: Shelf, device: [u8], is_writable: Bool) {
+fn TapeDevice.open(edit self, shelf: Shelf, name: [u8], is_writable: Bool) {
   if shelf.library is none {
-    @tape = shelf.open(device, is_writable)
+    @tape = shelf.open(name, is_writable)
   } else {
-    (tape, loan) = library.open(shelf, device, is_writable)
-    self = Drive { tape, loan }
+    (tape, loan) = library.open(shelf, name, is_writable)
+    self = TapeDevice { tape, loan }
   }
 }
 
 // The tape is released even if its last file mark can't be written.
-pub fn Drive.close(edit self) {
+pub fn TapeDevice.close(edit self) {
   var tape = @tape.take() else fail Refusal.device_not_open
   tape.finish_file() catch refusal {
     @end_loan(tape)
@@ -121,7 +121,7 @@ pub fn Drive.close(edit self) {
   @end_loan(tape)
 }
 
-fn Drive.end_loan(edit self, tape: Tape) {
+fn TapeDevice.end_loan(edit self, tape: Tape) {
   if @loan.take() is some(loan) { loan.end(tape) }
 }
 

@@ -72,7 +72,7 @@ test "the tapes are those in the folder, and no others" {
   })
 }
 
-test "a drive refuses what its state doesn't allow" {
+test "a tape device refuses what its state doesn't allow" {
   with_server(() => {
     var client = Client.signed_in("client")
     expect client.call(ndmp.tape_close) == [ndmp.device_not_open]
