@@ -150,12 +150,13 @@ fn blank(shelf: Shelf, name: Str, kept: [Extent]) fails Obstacle | Refusal {
   var tape = shelf.open(name, is_writable: true) catch refusal {
     match refusal {
       :device_busy => fail Obstacle.open_tape
-      :write_protect | :no_device => fail Obstacle.protected_tape
+      :write_protect => fail Obstacle.protected_tape
+      :no_device => fail Obstacle.missing_file
       else => fail refusal
     }
   }
 
-  if tape.stands_before(kept) { fail Obstacle.protected_tape }
+  if tape.stands_before(kept) { fail Obstacle.backup_records }
   tape.blank()
   Log.line("the tape {name} was blanked")
 }

@@ -66,7 +66,7 @@ pub fn Mover.has_finished_backup(self) -> Bool {
 }
 
 // Where the records are of a backup that hasn't halted.
-pub fn Mover.kept_records(self) -> List<Extent> {
+pub fn Mover.kept_records(self) -> [Extent] {
   if @phase is not :halted(_) and @transfer is some(:backup(job)) { job.extents } else { [] }
 }
 
@@ -92,10 +92,9 @@ table is_allowed(command: Command, phase: Phase) -> Bool {
 }
 
 pub fn Mover.obey(edit self, command: Command, device: DeviceStatus) fails Refusal {
-  claim if not is_allowed(command, old @phase) { fails :illegal_state }
   claim if fails { identical(self, old self) }
 
-  // This says the same without the table, and that nothing else is refused for the mover's state.
+  // A command is refused for the mover's state exactly when that state is wrong for it.
   claim (fails :illegal_state) == not match old @phase {
     :idle => command is :set_record_size(_) | :set_window(_, _) | :start(_)
     :listening => command is :abort

@@ -74,7 +74,15 @@ pub fn Places.admit(edit self, address: Int, tape: Cartridge) {
   }
 }
 
-pub type Obstacle = no_such_place | empty_source | full_destination | open_tape | protected_tape
+// Why a move is refused. The last three only stop a move to the blanking slot.
+pub type Obstacle =
+  | no_such_place
+  | empty_source
+  | full_destination
+  | open_tape
+  | protected_tape
+  | missing_file
+  | backup_records
 
 // One tape has gone to an empty place, and no other is lost or disturbed.
 pub spec fn Places.is_after_move(self, was: Places, from: Int, to: Int) -> Bool {

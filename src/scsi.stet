@@ -18,6 +18,8 @@ pub table sense_of(obstacle: Obstacle) -> Sense {
   :full_destination => :destination_full
   :open_tape        => :removal_prevented
   :protected_tape   => :write_protected
+  :missing_file     => :write_protected
+  :backup_records   => :write_protected
 }
 
 pub fn Sense.encode(self) -> List<u8> {

@@ -148,9 +148,8 @@ fn Session.protect_backup(self, request: Request) fails Refusal {
   }
 
   if request.leads_to_write()
-      and @pump.mover.phase is :paused(_)
-      and @pump.mover.transfer is some(:backup(job))
-      and @device.would_erase(job.extents) {
+      and @pump.mover.is_paused_in(:backup)
+      and @device.would_erase(@pump.mover.kept_records()) {
     fail Refusal.precondition
   }
 }
