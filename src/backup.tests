@@ -1,7 +1,7 @@
 // What a client may write while its backup is paused.
-import server/scenarios { close, read_file_bytes, write_file }
+import server/scenarios { close, write_file }
 import ./client as ndmp { Client, ok, precondition }
-import ./scene { old_tape, with_server }
+import ./scene { file_of, old_tape, with_server }
 
 with scenarios
 
@@ -20,7 +20,7 @@ fn Client.expect_no_writing(edit self) {
   expect @call(ndmp.mover_get_state) == state
 }
 
-fn Client.finish_backup(edit self) {
+fn Client.resume_to_end(edit self) {
   @resume()
   expect @news() == "halted CLOSED"
   @end_job()
@@ -36,7 +36,7 @@ test "a backup doesn't write over its full tape when that's opened again" {
     client.expect_no_writing()
 
     client.change_tape("b", :write)
-    client.finish_backup()
+    client.resume_to_end()
     expect client.contents("a") == ["abcd", "efgh", "ijkl", "|"]
     expect client.contents("b") == ["mnop", "|"]
   })
@@ -54,10 +54,10 @@ test "a backup doesn't write over an earlier tape, until that's emptied" {
     client.change_tape("a", :write)
     client.expect_no_writing()
 
-    expect client.call(ndmp.tape_close) == [ok]
+    client.close_tape()
     write_file("tapes/a.tape", "")
     expect client.open("a", :write) == ok
-    client.finish_backup()
+    client.resume_to_end()
     expect client.contents("a") == ["yz01", "|"]
   })
 }
@@ -74,7 +74,7 @@ test "a backup that's spaced back only goes on once it's spaced forward again" {
     client.expect_no_writing()
 
     expect client.mtio(:fsr) == [ok, 0]
-    client.finish_backup()
+    client.resume_to_end()
     expect client.contents("a") == ["abcd", "efgh", "ijkl", "mnop", "|"]
   })
 }
@@ -86,7 +86,7 @@ fn with_full_tape<E>(scene: fn(edit Client) fails E) {
     client.begin(:backup, "a")
     client.send_stream(12)
     expect client.news() == "paused EOM at 8"
-    expect client.call(ndmp.tape_close) == [ok]
+    client.close_tape()
     scene(edit client)
   })
 }
@@ -104,7 +104,7 @@ test "before a backup's records, requests that write nothing are answered as usu
     expect client.request(ndmp.tape_read, ndmp.words([4])).body.ends_with("abcd")
     expect client.mtio(:off) == [ok, 0]
     expect client.call(ndmp.mover_continue) == [ndmp.no_tape_loaded]
-    expect client.call(ndmp.tape_close) == [ok]
+    client.close_tape()
     expect client.contents("a") == ["abcd", "efgh", "|"]
   })
 }
@@ -112,7 +112,7 @@ test "before a backup's records, requests that write nothing are answered as usu
 test "a damaged label doesn't lay a backup's other records open" {
   at = each(0, 44)
   with_full_tape(client => {
-    var bytes = read_file_bytes("tapes/a.tape") else panic("no tape")
+    var bytes = file_of("a")
     bytes[at] ^= 1
     write_file("tapes/a.tape", bytes)
     expect client.open("a", :write) == ok
@@ -229,7 +229,7 @@ fn Model.act(edit self, edit client: Client, action: Action) {
 }
 
 fn Model.close(edit self, edit client: Client) {
-  expect client.call(ndmp.tape_close) == [ok]
+  client.close_tape()
   @rewind()
   @first_kept = none
 }
@@ -240,7 +240,7 @@ fn Model.act_on_shelf(edit self, action: Action) {
     :empty => @cut(0)
     :cut(count) => @cut(@back_from_end(count))
     :copy_of(reel) => {
-      write_file(@path(), read_file_bytes("tapes/{reel.name}.tape") else panic("no tape"))
+      write_file(@path(), file_of(reel.name))
       @tapes[Int(@reel)] = @tapes[Int(reel)]
     }
     :overwrite(count) => {
@@ -258,7 +258,7 @@ fn Model.act_on_shelf(edit self, action: Action) {
 
 fn Model.cut(edit self, size: Int) {
   @tapes[Int(@reel)].truncate(size)
-  file = read_file_bytes(@path()) else panic("no tape")
+  file = file_of(@reel.name)
   write_file(@path(), file[..@tape().sum(entry => if entry.is_mark { 40 } else { 44 })])
 }
 

@@ -6,7 +6,7 @@ import server/scenarios {
   start, write_file,
 }
 import ./client as ndmp { Client, ok }
-import ./scene { library_options, with_library }
+import ./scene { file_of, library_options, with_library }
 
 with scenarios
 
@@ -98,7 +98,7 @@ test "a source that was lost to the blanking slot doesn't come back with that sl
   })
 }
 
-fn is_blank(tape: Str) -> Bool { read_file_bytes("tapes/{tape}.tape")?.size == 0 }
+fn is_blank(tape: Str) -> Bool { file_of(tape).is_empty() }
 
 test "a move to the blanking slot blanks that tape alone, and logs it" {
   with_two_tapes(client => {
@@ -251,7 +251,7 @@ test "a backup's client may blank its next tape, but none that it has written un
 test "a paused backup's records aren't blanked through a link, or for a damaged label" {
   at = each(0, 88)
   with_paused_backup(client => {
-    var bytes = read_file_bytes("tapes/a.tape") else panic("no tape")
+    var bytes = file_of("a")
     bytes[at] ^= 1
     write_file("tapes/a.tape", bytes)
     scenarios.main_host().run_function(() => {
@@ -260,7 +260,7 @@ test "a paused backup's records aren't blanked through a link, or for a damaged 
 
     client.take_inventory()
     for from in [256, 1026] { expect client.try_move(from, 1027) == "27/00" }
-    expect read_file_bytes("tapes/a.tape") == bytes
+    expect file_of("a") == bytes
   })
 }
 

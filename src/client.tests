@@ -200,7 +200,7 @@ pub fn Client.contents(edit self, device: Str) -> List<Text> {
     }
   }
 
-  expect @call(tape_close) == [ok]
+  @close_tape()
   entries
 }
 
@@ -263,7 +263,7 @@ pub fn Client.write_all(edit self, entries: [Str]) {
 }
 
 pub fn Client.change_tape(edit self, device: Str, access: Access) {
-  expect @call(tape_close) == [ok]
+  @close_tape()
   expect @open(device, access) == ok
 }
 
@@ -287,7 +287,7 @@ pub fn Client.has_changed_tape(edit self) -> Bool {
 // Stops a mover that has halted, and closes its tape.
 pub fn Client.end_job(edit self) {
   expect @call(mover_stop) == [ok]
-  expect @call(tape_close) == [ok]
+  @close_tape()
 }
 
 pub fn Client.abort_job(edit self) {

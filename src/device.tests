@@ -24,7 +24,7 @@ test "a client writes records and marks, and finds them again" {
     expect client.mtio(:bsr, 2) == [ok, 1]
     expect client.request(ndmp.tape_read, words([2])).body == words([ok]) + opaque("th")
     expect client.call(ndmp.tape_read, words([2])) == [ndmp.eof_error, 0]
-    expect client.call(ndmp.tape_close) == [ok]
+    client.close_tape()
     expect client.contents("a") == ["one", "|", "three", "|"]
   })
 }
@@ -86,7 +86,7 @@ test "a tape device refuses what its state doesn't allow" {
     expect client.mtio(:tur) == [ok, 0]
     expect client.mtio(:off) == [ok, 0]
     expect client.mtio(:tur) == [ndmp.no_tape_loaded, 0]
-    expect client.call(ndmp.tape_close) == [ok]
+    client.close_tape()
   })
 }
 

@@ -1,7 +1,7 @@
 // Where a restore takes its tape to be in the stream, as a client sees it.
-import server/scenarios { read_file_bytes, write_file }
+import server/scenarios { write_file }
 import ./client as ndmp { Client, ok }
-import ./scene { old_tape, with_server }
+import ./scene { file_of, old_tape, with_server }
 
 with scenarios
 
@@ -202,8 +202,8 @@ test "another tape under the same name is a change of tape, though it stands at 
       for record in ["ijkl", "mnop", "qrst", "uvwx"] { expect client.write(record) == [ok, 4] }
       expect client.mtio(:rew) == [ok, 0]
     } else {
-      expect client.call(ndmp.tape_close) == [ok]
-      write_file("tapes/a.tape", read_file_bytes("tapes/c.tape") else panic("no tape"))
+      client.close_tape()
+      write_file("tapes/a.tape", file_of("c"))
       expect client.open("a", :read) == ok
     }
 
@@ -211,7 +211,7 @@ test "another tape under the same name is a change of tape, though it stands at 
   })
 }
 
-test "a tape is replaced by another that begins with the same record, but not by being touched" {
+test "a tape is replaced by another that begins with the same record, but not by its own bytes" {
   (source, wanted) = each(("b", "mnop"), ("a", "qrst"))
   with_server(capacity: 100, scene: () => {
     var client = Client.signed_in("client")
@@ -219,8 +219,8 @@ test "a tape is replaced by another that begins with the same record, but not by
     client.prepare("b", ["abcd", "mnop", "qrst", "uvwx"])
     client.start_on(:a, records: 0, window: (0, 8))
     client.read_until_seek(12, 4)
-    expect client.call(ndmp.tape_close) == [ok]
-    write_file("tapes/a.tape", read_file_bytes("tapes/{source}.tape") else panic("no tape"))
+    client.close_tape()
+    write_file("tapes/a.tape", file_of(source))
     expect client.open("a", :read) == ok
     expect client.resume_with(8, 16) == wanted
   })
@@ -231,7 +231,7 @@ test "a tape that's copied over while it's open halts a restore" {
   with_reels(client => {
     client.start_on(:b, records: 0, window: (0, if is_paused { 0 } else { 8 }))
     if is_paused { client.read_until_seek(0, 4) }
-    write_file("tapes/b.tape", read_file_bytes("tapes/c.tape") else panic("no tape"))
+    write_file("tapes/b.tape", file_of("c"))
     if is_paused { expect client.resume_with(0, 8) == "" } else { client.read(0, 4) }
     expect client.receive_data() == ""
     expect client.news() == "halted MEDIA_ERROR"
@@ -248,8 +248,8 @@ test "tapes that begin with a file mark are told apart by their first records" {
     client.start_mover(:restore)
     client.read_until_seek(8, 4)
 
-    expect client.call(ndmp.tape_close) == [ok]
-    write_file("tapes/b.tape", read_file_bytes("tapes/c.tape") else panic("no tape"))
+    client.close_tape()
+    write_file("tapes/b.tape", file_of("c"))
     expect client.open("b", :read) == ok
     expect client.mtio(:fsf) == [ok, 0]
     expect client.resume_with(8, 16) == "ijkl"
@@ -261,8 +261,8 @@ test "the last tape's window is refused for the next tape, even under the same n
     client.start_on(:b, records: 0, window: (0, 99))
     client.read(0, 12)
     expect client.news() == "paused EOF at 8"
-    expect client.call(ndmp.tape_close) == [ok]
-    write_file("tapes/b.tape", read_file_bytes("tapes/c.tape") else panic("no tape"))
+    client.close_tape()
+    write_file("tapes/b.tape", file_of("c"))
     expect client.open("b", :read) == ok
     expect client.set_window(0, 99) == ok
     expect client.call(ndmp.mover_continue) == [ndmp.precondition]
@@ -288,7 +288,7 @@ test "a tape that's written, read, added to and opened again is still the same t
 
 test "a tape that's cut between records ends early, and the next one's window shows the gap" {
   with_reels(client => {
-    whole = read_file_bytes("tapes/b.tape") else panic("no tape")
+    whole = file_of("b")
     write_file("tapes/b.tape", whole[..44])
     client.start_on(:b, records: 0, window: (0, 99))
     client.read(0, 12)
@@ -301,7 +301,7 @@ test "a tape that's cut between records ends early, and the next one's window sh
 
 test "a restore doesn't go on from a tape that's cut between records, unless it's given a window" {
   with_reels(client => {
-    whole = read_file_bytes("tapes/b.tape") else panic("no tape")
+    whole = file_of("b")
     write_file("tapes/b.tape", whole[..44])
     client.start_on(:b, records: 0, window: (0, 99))
     client.read(0, 12)
@@ -340,8 +340,8 @@ table Entry | text: Str {
 
 type Entries = List<Entry> where 1 <= it.size <= 3
 
-// What happens to a tape in a pause.
-type Fate = touched | appended | rewritten | replaced | replaced_by_old
+// What happens to a tape in a pause. One that's copied back has its file's own bytes written again.
+type Fate = copied_back | appended | rewritten | replaced | replaced_by_old
 
 fn first_record(entries: [Entry]) -> Entry? { entries.first_where(entry => entry is not :mark) }
 
@@ -358,21 +358,19 @@ test "a tape is another exactly when it was written anew, or is old and has anot
       if is_old { write_file("tapes/a.tape", old_tape(first)) } else { client.prepare("a", first) }
       client.start_on(:a, records: 0, window: (0, 4))
       client.read_until_seek(20, 4)
-      expect client.call(ndmp.tape_close) == [ok]
+      client.close_tape()
       match fate {
-        :touched =>
-          write_file("tapes/a.tape", read_file_bytes("tapes/a.tape") else panic("no tape"))
+        :copied_back => write_file("tapes/a.tape", file_of("a"))
         :appended => client.append("a", second)
         :rewritten => client.prepare("a", second)
-        :replaced =>
-          write_file("tapes/a.tape", read_file_bytes("tapes/b.tape") else panic("no tape"))
+        :replaced => write_file("tapes/a.tape", file_of("b"))
         :replaced_by_old => write_file("tapes/a.tape", old_tape(second))
       }
 
       expect client.open("a", :read) == ok
       has_changed = client.has_changed_tape()
       expect has_changed == match fate {
-        :touched => false
+        :copied_back => false
         :appended => is_old and first_record(earlier) != first_record(earlier + later)
         :rewritten | :replaced => true
         :replaced_by_old => not is_old or first_record(earlier) != first_record(later)

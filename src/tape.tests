@@ -15,6 +15,8 @@ const capacity = 12
 
 fn open(is_writable: Bool = true) -> Tape { Tape.open("a.tape", capacity, is_writable) }
 
+fn tape_bytes() -> List<u8> { copy Fs.files.get("a.tape") else panic("no tape") }
+
 fn record_all(records: [Str]) {
   var tape = open()
   for record in records { tape.write_record(record) }
@@ -132,7 +134,7 @@ test "a tape is the same when it's opened again, and another when it's written f
 // The claims about restores suppose this of a tape, so they'd say nothing if no real tape met it.
 test "what a tape writes is a stream to the claims, at its own place and no other" {
   record_all(["abcd", "efgh", "ij"])
-  file = copy Fs.files.get("a.tape") else panic("no tape")
+  file = tape_bytes()
   expect file.size == 170
   claim layout.stream_follows(file, 0, "abcdefghij", 0)
   claim layout.stream_follows(file, 44, "abcdefghij", 4)
@@ -194,8 +196,9 @@ test "a record that's changed or cut short at any byte is an error" {
   record_in_either_layout(["abc", "def"])
   at = each(43..86)
   is_cut = at > 43 and each(true, false)
-  edit bytes = Fs.files.get("a.tape") else panic("no tape")
+  var bytes = tape_bytes()
   if is_cut { bytes.truncate(at) } else { bytes[at] ^= 1 }
+  Fs.files["a.tape"] = bytes
 
   var tape = open()
   expect tape.read_record() == "abc"
@@ -209,7 +212,7 @@ test "a record that's changed or cut short at any byte is an error" {
 
 test "an entry that's missing, repeated or out of place is an error, though its labels are sound" {
   record_in_either_layout(["abc", "def", "ghi"])
-  bytes = copy Fs.files.get("a.tape") else panic("no tape")
+  bytes = tape_bytes()
   (first, second, third, mark) = (bytes[..43], bytes[43..86], bytes[86..129], bytes[129..])
   damaged = each(
     concat([first, third, mark]),

@@ -1,10 +1,10 @@
 // Whole jobs: in many shapes, several at once, and with things going wrong.
 import tasks
 import server/scenarios {
-  checkpoint, close, power_loss, read_file_bytes, send_sigterm, set_disk_fault, start, write_file,
+  checkpoint, close, power_loss, send_sigterm, set_disk_fault, start, write_file,
 }
 import ./client as ndmp { Client, endless, ok }
-import ./scene { with_server }
+import ./scene { file_of, with_server }
 
 with scenarios
 
@@ -188,7 +188,7 @@ test "whatever fails, the tapes hold the start of the stream, and all that the c
     stream = alphabet[..14]
     var client = Client.signed_in("client"), confirmed = 0
     client.begin(:backup, "a")
-    simulate(() => finish_backup(edit client, stream, edit confirmed) catch _ {})
+    simulate(() => try_to_back_up(edit client, stream, edit confirmed) catch _ {})
 
     power_loss()
     start([])
@@ -200,7 +200,7 @@ test "whatever fails, the tapes hold the start of the stream, and all that the c
 }
 
 // Gives up at the first sign of trouble.
-fn finish_backup(edit client: Client, stream: Str, edit confirmed: Int) {
+fn try_to_back_up(edit client: Client, stream: Str, edit confirmed: Int) {
   client.send_data(stream)
   close(client.data_name())
   if client.news() != "paused EOM at 8" { return }
@@ -225,7 +225,7 @@ test "a damaged record halts a restore, and isn't sent" {
   with_server(() => {
     var client = Client.signed_in("client")
     client.prepare("a", ["abcd", "efgh"])
-    bytes = read_file_bytes("tapes/a.tape") else panic("no tape")
+    bytes = file_of("a")
     write_file("tapes/a.tape", bytes.replace("efgh", "eFgh"))
     client.begin(:restore, "a")
     client.read(0, 4)
@@ -266,7 +266,7 @@ test "wherever a tape is cut or changed, a restore gets an error before any wron
     var client = Client.signed_in("client")
     client.prepare("a", ["abcd", "efgh", "|", "ij"])
     client.prepare("b", ["klmn"])
-    var bytes = read_file_bytes("tapes/a.tape") else panic("no tape")
+    var bytes = file_of("a")
     expect bytes.size == 210
     if harm is :cut { bytes.truncate(at) } else { bytes[at] ^= 1 }
     write_file("tapes/a.tape", bytes)
