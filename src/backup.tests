@@ -155,10 +155,14 @@ type Actions = List<Action> where 12 <= it.size <= 30
 const record = "0000"
 
 // `is_kept` is true of the backup's records, and of what lies between two from one opening.
-data Entry { is_mark: Bool = false, is_kept: Bool = false }
+data ModelEntry { is_mark: Bool = false, is_kept: Bool = false }
+
+fn ModelEntry.text(self) -> Str {
+  if @is_mark { "|" } else { record }
+}
 
 type Model {
-  tapes: List<List<Entry>>,
+  tapes: List<List<ModelEntry>>,
   reel: Reel = :a,
   at: Int = 0,
   owes_mark: Bool = false,
@@ -166,13 +170,15 @@ type Model {
   position: Int = 0,
 }
 
-fn Model.tape(self) -> edit List<Entry> { @tapes[Int(@reel)] }
+fn Model.tape(self) -> edit List<ModelEntry> { @tapes[Int(@reel)] }
 
 fn Model.path(self) -> Text { "tapes/{@reel.name}.tape" }
 
 fn Model.back_from_end(self, count: Int) -> Int { max(@tape().size - count, 0) }
 
-fn Model.write(edit self, entry: Entry) {
+fn Model.passed(self) -> List<Str> { @tape()[..@at].map(entry => entry.text()) }
+
+fn Model.write(edit self, entry: ModelEntry) {
   edit entries = @tapes[Int(@reel)]
   entries.truncate(@at)
   entries.push(entry)
@@ -183,22 +189,14 @@ fn Model.expect_record(edit self, edit client: Client) {
   @position += 4
   expect client.news() == "paused EOW at {@position}"
   first = @first_kept else @at
-  @write(Entry {})
+  @write(ModelEntry {})
   @first_kept = first
   for index in first..@at { @tapes[Int(@reel)][index].is_kept = true }
 }
 
 fn Model.rewind(edit self) {
-  if @owes_mark { @write(Entry { is_mark: true }) }
+  if @owes_mark { @write(ModelEntry { is_mark: true }) }
   @at = 0
-}
-
-fn Model.space_to(edit self, edit client: Client, at: Int) {
-  for entry in @tape()[..at] {
-    expect client.mtio(if entry.is_mark { :fsf } else { :fsr }) == [ok, 0]
-  }
-
-  @at = at
 }
 
 fn Model.act(edit self, edit client: Client, action: Action) {
@@ -212,13 +210,14 @@ fn Model.act(edit self, edit client: Client, action: Action) {
     :label | :mark => {
       is_mark = action is :mark
       expect (if is_mark { client.mtio(:eof) } else { client.write(record) })[0] == answer
-      if answer == ok { @write(Entry { is_mark }) }
+      if answer == ok { @write(ModelEntry { is_mark }) }
     }
     :space_back => if client.mtio(:bsr) == [ok, 0] { (@at, @owes_mark) = (@at - 1, false) }
     :go_to(count) => {
       expect client.mtio(:rew) == [ok, 0]
       @rewind()
-      @space_to(edit client, @back_from_end(count))
+      @at = @back_from_end(count)
+      client.space_over(@passed())
     }
     else => {
       @close(edit client)
@@ -246,9 +245,10 @@ fn Model.act_on_shelf(edit self, action: Action) {
     :overwrite(count) => {
       var other = Client.signed_in("other")
       expect other.open(@reel.name, :write) == ok
-      @space_to(edit other, @back_from_end(count))
+      @at = @back_from_end(count)
+      other.space_over(@passed())
       expect other.write(record) == [ok, 4]
-      @write(Entry {})
+      @write(ModelEntry {})
       @close(edit other)
       close(other.name)
     }
@@ -267,7 +267,7 @@ test "a paused backup's client may write exactly where none of its records lie a
 ) {
   with_server(capacity: 1000, scene: () => {
     // Tape a is blank, and b and c are old tapes that look the same.
-    used: List<Entry> = [Entry {}, Entry {}, Entry { is_mark: true }]
+    used: List<ModelEntry> = [ModelEntry {}, ModelEntry {}, ModelEntry { is_mark: true }]
     var client = Client.signed_in("client"), model = Model { tapes: [[], used, used] }
     for name in ["b", "c"] {
       write_file("tapes/{name}.tape", old_tape([record, record, "|"]))
@@ -282,7 +282,7 @@ test "a paused backup's client may write exactly where none of its records lie a
     model.close(edit client)
     for reel in Reel.all {
       expect client.contents(reel.name).join(" ")
-        == model.tapes[Int(reel)].map(entry => if entry.is_mark { "|" } else { record }).join(" ")
+        == model.tapes[Int(reel)].map(entry => entry.text()).join(" ")
     }
   })
 }

@@ -3,14 +3,15 @@ import file_details
 import tasks
 import server/scenarios {
   checkpoint, close, kill, power_loss, read_file_bytes, remove_file, run_command, set_disk_fault,
-  start, write_file,
+  write_file,
 }
 import ./client as ndmp { Client, ok }
-import ./scene { file_of, library_options, with_library }
+import ./scene { file_of, library_options, restart, with_library }
 
 with scenarios
 
 const blank_slot: List<Text> = ["--blank-slot=1027"]
+const with_blank_slot: List<Text> = library_options() + blank_slot
 const all_of_a: List<Text> = ["abcd", "efgh", "ijkl", "|"]
 
 // Tape a is in 1024 and holds `all_of_a`. Tape b is in 1025 and holds a label. There's no other.
@@ -23,12 +24,6 @@ fn with_two_tapes<E>(scene: fn(edit Client) fails E, options: [Text] = blank_slo
     client.prepare("b", ["LBL1"])
     scene(edit client)
   })
-}
-
-// Starts the server again, and returns a new client of this name.
-fn restart(name: Str) -> Client {
-  start(library_options() + blank_slot)
-  Client.with_robot(name)
 }
 
 test "the blanking slot has to be a slot of a library" {
@@ -54,7 +49,7 @@ test "a new tape stays outside when only the blanking slot is empty" {
     since = checkpoint()
     client.take_inventory()
     expect client.places() == "1024=a 1025=b 1026=c" and since.was_logged("tape d stays outside")
-    client = restart("after")
+    client = restart("after", with_blank_slot)
     expect client.places() == "1024=a 1025=b 1026=c"
   })
 }
@@ -63,7 +58,7 @@ test "a tape that's in the blanking slot at a start is whole, and has no source 
   with_two_tapes(options: [], scene: client => {
     client.move(1024, 1027)
     expect client.contents("a") == all_of_a
-    client = restart("after")
+    client = restart("after", with_blank_slot)
     expect client.places() == "1025=b 1027=a" and client.contents("a") == all_of_a
 
     client.move(1027, 256)
@@ -77,7 +72,7 @@ test "a slot that a restart makes the blanking slot is no longer a tape's source
   with_two_tapes(options: [], scene: client => {
     for (from, to) in [(1024, 1027), (1027, 256), (1025, 257)] { client.move(from, to) }
     expect client.places() == "256=a<1027 257=b<1025"
-    client = restart("after")
+    client = restart("after", with_blank_slot)
     expect client.places() == "256=a 257=b<1025"
   })
 }
@@ -89,10 +84,9 @@ test "a source that was lost to the blanking slot doesn't come back with that sl
     client.move(1024, 1027)
     client.move(1027, 256)
     expect client.places() == "256=a<1027 1025=b 1026=c"
-    client = restart("second")
+    client = restart("second", with_blank_slot)
     expect client.places() == "256=a 1025=b 1026=c"
-    start(library_options())
-    client = Client.with_robot("third")
+    client = restart("third")
     expect client.places() == "256=a 1025=b 1026=c"
     expect client.contents("drive0") == ["LBL1", "|"]
   })
@@ -113,8 +107,7 @@ test "a move to the blanking slot blanks that tape alone, and logs it" {
 test "a drive's tape is blanked, goes back at its start, and takes a whole backup" {
   with_two_tapes(client => {
     client.move(1025, 256)
-    expect client.open("drive0", :read) == ok
-    expect client.mtio(:fsf) == [ok, 0]
+    client.open_after_label("drive0", :read)
     client.close_tape()
     client.move(256, 1027)
     client.move(1027, 256)
@@ -137,12 +130,12 @@ test "only a move blanks" {
   with_two_tapes(client => {
     client.move(1024, 1027)
     kill()
-    client = restart("second")
+    client = restart("second", with_blank_slot)
     expect client.places() == "1025=b 1027=a" and is_blank("a")
     client.prepare("a", ["LBL2"])
     expect client.try_move(1027, 1027) == "3B/0D"
     client.take_inventory()
-    client = restart("third")
+    client = restart("third", with_blank_slot)
     client.move(1027, 1024)
     expect client.contents("a") == ["LBL2", "|"]
   })
@@ -195,7 +188,7 @@ test "a write-protected tape can go anywhere but the blanking slot" {
     expect client.try_move(256, 1027) == "27/00"
     expect client.open("drive0", :read) == ok
     expect client.tape_state() is (_, 1, 0)
-    client = restart("after")
+    client = restart("after", with_blank_slot)
     expect client.places() == "256=a<1026 1025=b"
   })
 }
@@ -330,7 +323,7 @@ test "a move that's tried again after the disk failed it blanks the tape for goo
     expect client.places() == "1024=a 1025=b" and is_blank("a")
     client.move(1024, 1027)
     power_loss()
-    client = restart("after")
+    client = restart("after", with_blank_slot)
     expect client.places() == "1025=b 1027=a" and is_blank("a")
   })
 }
@@ -341,7 +334,7 @@ test "whatever fails, a confirmed move leaves the tape blank, and any other whol
     expect answer is "good" | "error 7" | "no answer"
 
     power_loss()
-    client = restart("after")
+    client = restart("after", with_blank_slot)
     if client.places() == "1025=b 1027=a" {
       expect is_blank("a")
     } else {

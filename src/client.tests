@@ -229,6 +229,11 @@ pub fn Client.start_mover(edit self, job: Job, record_size: Int = 4) {
   @send_data("")
 }
 
+pub fn Client.start_restore(edit self, window: (Int, Int), record_size: Int = 4) {
+  expect @set_window(window.0, window.1) == ok
+  @start_mover(:restore, record_size)
+}
+
 pub fn Client.data_name(self) -> Text { "{@name}-data" }
 
 pub fn Client.send_data(self, bytes: [u8]) { _ = write_bytes(@data_name(), bytes, 10ms) }
@@ -239,6 +244,12 @@ pub fn Client.receive_data(self) -> Text {
 
 pub fn Client.read(edit self, offset: Int, length: Int) {
   expect @call(mover_read, range(offset, length)) == [ok]
+}
+
+// Asks for bytes that the restore has to pause for, with nothing sent.
+pub fn Client.read_until_seek(edit self, offset: Int, length: Int) {
+  @read(offset, length)
+  expect @news() == "paused SEEK at {offset}" and @receive_data() == ""
 }
 
 // Fills a tape by hand. "|" stands for a file mark.
@@ -260,6 +271,19 @@ pub fn Client.write_all(edit self, entries: [Str]) {
   for entry in entries {
     expect (if entry == "|" { @mtio(:eof) } else { @write(entry) })[0] == ok
   }
+}
+
+// Spaces forward over these entries.
+pub fn Client.space_over(edit self, entries: [Str]) {
+  for entry in entries {
+    expect @mtio(if entry == "|" { :fsf } else { :fsr }) == [ok, 0]
+  }
+}
+
+// Opens a tape, and spaces past its first file mark.
+pub fn Client.open_after_label(edit self, device: Str, access: Access) {
+  expect @open(device, access) == ok
+  expect @mtio(:fsf) == [ok, 0]
 }
 
 pub fn Client.change_tape(edit self, device: Str, access: Access) {

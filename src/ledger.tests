@@ -1,7 +1,7 @@
 // When a library starts, and when it won't.
 import server/scenarios { checkpoint, kill, read_file_bytes, run_command, start, write_file }
-import ./client { hex, Client }
-import ./scene { library_options, with_library }
+import ./client { hex }
+import ./scene { base_options, library_options, restart, with_library }
 
 with scenarios
 
@@ -37,8 +37,7 @@ test "places that an earlier version saved still open" {
       d65e5745 819c6366 19020482 df301732 4163e019 010182df
       30173241 61190004 19030482 df301732 4162e0
       """))
-    start([])
-    var client = Client.with_robot("client")
+    var client = restart("client")
     expect client.places() == "257=a<1024 1026=c 1027=b"
   })
 }
@@ -52,7 +51,7 @@ test "places that are changed or cut at any byte stop the server, and are left a
       changed[at] ^= 1
       for damaged in [changed[..], saved[..at]] {
         write_file("tapes/library.places", damaged)
-        server = run_command(library_options().join(" "))
+        server = run_command((base_options + library_options()).join(" "))
         expect server.exit_code == 1 and server.stderr.contains("are damaged")
         expect read_file_bytes("tapes/library.places") == damaged
       }

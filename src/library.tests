@@ -1,7 +1,7 @@
 // A library's tapes and drives, as a client sees them.
 import server/scenarios { checkpoint, close, kill, remove_file, set_disk_fault, wait, write_file }
 import ./client as ndmp { Client, ok, opaque, words }
-import ./scene { file_of, old_tape, with_library }
+import ./scene { base_options, file_of, old_tape, with_library }
 
 with scenarios
 
@@ -175,8 +175,7 @@ test "a cut at a drive's place is no error, even if it takes the tape's first re
     var client = Client.with_robot("client")
     client.prepare("a", ["|", "abcd"])
     client.move(1024, 256)
-    expect client.open("drive0", :read) == ok
-    expect client.mtio(:fsf) == [ok, 0]
+    client.open_after_label("drive0", :read)
     client.close_tape()
     write_file("tapes/a.tape", file_of("a")[..40])
     expect client.open("drive0", :read) == ok
@@ -291,10 +290,8 @@ test "a restore goes by the tape, and not by the drive that it's in" {
     client.append("a", ["abcd", "efgh"])
     client.append("b", ["ijkl", "mnop"])
     client.move(1024, 256)
-    expect client.open("drive0", :read) == ok
-    expect client.mtio(:fsf) == [ok, 0]
-    expect client.set_window(0, 8) == ok
-    client.start_mover(:restore)
+    client.open_after_label("drive0", :read)
+    client.start_restore(window: (0, 8))
     client.read(12, 4)
     expect client.news() == "paused SEEK at 12"
 
@@ -576,7 +573,7 @@ test "a library agrees with a plain list of tapes" (actions: Actions) {
 
     // Each record is on the tape that it was meant for, as a server with no library reads it.
     kill()
-    scenarios.start(["--listen=127.0.0.1:8090", "--tapes=tapes"])
+    scenarios.start(base_options)
     var reader = Client.signed_in("reader")
     for reel in Reel.all {
       if model.tapes[Int(reel)].entries is some(entries) {

@@ -31,8 +31,7 @@ test "a backup halts if a tape is copied over its label before it starts" {
     var client = Client.signed_in("client")
     client.prepare("a", ["LBL1"])
     client.prepare("b", ["LBL2"])
-    expect client.open("a", :write) == ok
-    expect client.mtio(:fsf) == [ok, 0]
+    client.open_after_label("a", :write)
     write_file("tapes/a.tape", file_of("b"))
     client.start_mover(:backup)
     client.send_data("abcd")
@@ -235,8 +234,7 @@ test "a tape that's touched stays locked, and takes a write" {
   with_server(() => {
     var client = Client.signed_in("client"), second = Client.signed_in("second")
     client.prepare("a", ["LBL1"])
-    expect client.open("a", :write) == ok
-    expect client.mtio(:fsf) == [ok, 0]
+    client.open_after_label("a", :write)
     touch("a")
     expect second.open("a", :write) == ndmp.device_busy
     expect client.write("abcd") == [ok, 4]

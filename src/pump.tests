@@ -187,6 +187,8 @@ test "a record that's too large halts a restore, whether it's read or skipped" {
   })
 }
 
+const data_servers: List<Text> = ["--data-servers=127.0.0.1:9000,127.0.0.1:9001"]
+
 fn connect_for_backup(edit client: Client, ports: [Int]) -> List<Int> {
   addresses = ports.flat_map(
     port => words([0x7f00_0001, port, 1]) + ndmp.opaque("name") + ndmp.opaque("value")
@@ -195,7 +197,7 @@ fn connect_for_backup(edit client: Client, ports: [Int]) -> List<Int> {
 }
 
 test "the mover connects to the first data server that's allowed and answers" {
-  with_server(() => {
+  with_server(options: data_servers, scene: () => {
     var client = Client.signed_in("client")
     expect client.call(ndmp.config_get_connection_type) == [ok, 1, 1]
     listen_at(client.data_name(), 9001)
@@ -216,7 +218,6 @@ test "the mover connects to the first data server that's allowed and answers" {
 
 test "the mover takes up to 64 addresses to connect to" {
   with_server(() => {
-    scenarios.start(["--listen=127.0.0.1:8090", "--tapes=tapes", "--capacity=100"])
     var client = Client.signed_in("client")
     expect client.open("a", :write) == ok
     expect client.call(ndmp.mover_set_record_size, words([4])) == [ok]
@@ -230,7 +231,7 @@ test "the mover takes up to 64 addresses to connect to" {
 
 test "a backup only starts at a multiple of the record size" {
   length = each(0, 8, endless)
-  with_server(() => {
+  with_server(options: data_servers, scene: () => {
     var client = Client.signed_in("client")
     expect client.open("a", :write) == ok
     expect client.call(ndmp.mover_set_record_size, words([4])) == [ok]

@@ -1,7 +1,7 @@
 // Where a restore takes its tape to be in the stream, as a client sees it.
 import server/scenarios { write_file }
 import ./client as ndmp { Client, ok }
-import ./scene { file_of, old_tape, with_server }
+import ./scene { file_of, old_tape, texts, with_server, Entry }
 
 with scenarios
 
@@ -46,13 +46,7 @@ fn with_reels<E>(scene: fn(edit Client) fails E, shape: Shape = Shape {}) {
 fn Client.start_on(edit self, reel: Reel, records: Int, window: (Int, Int), record_size: Int = 4) {
   expect @open(reel.name, :read) == ok
   expect @mtio(:fsr, records) == [ok, 0]
-  expect @set_window(window.0, window.1) == ok
-  @start_mover(:restore, record_size)
-}
-
-fn Client.read_until_seek(edit self, offset: Int, length: Int) {
-  @read(offset, length)
-  expect @news() == "paused SEEK at {offset}"
+  @start_restore(window, record_size)
 }
 
 test "a new window leaves the tape's place alone, whatever was read before" {
@@ -242,16 +236,13 @@ test "tapes that begin with a file mark are told apart by their first records" {
   with_reels(client => {
     client.prepare("b", ["|", "abcd", "efgh"])
     client.prepare("c", ["|", "ijkl", "mnop", "qrst", "uvwx"])
-    expect client.open("b", :read) == ok
-    expect client.mtio(:fsf) == [ok, 0]
-    expect client.set_window(0, 8) == ok
-    client.start_mover(:restore)
+    client.open_after_label("b", :read)
+    client.start_restore(window: (0, 8))
     client.read_until_seek(8, 4)
 
     client.close_tape()
     write_file("tapes/b.tape", file_of("c"))
-    expect client.open("b", :read) == ok
-    expect client.mtio(:fsf) == [ok, 0]
+    client.open_after_label("b", :read)
     expect client.resume_with(8, 16) == "ijkl"
   })
 }
@@ -276,8 +267,7 @@ test "a tape that's written, read, added to and opened again is still the same t
     expect client.open("a", :write) == ok
     for record in ["abcd", "efgh"] { expect client.write(record) == [ok, 4] }
     expect client.mtio(:rew) == [ok, 0]
-    expect client.set_window(0, 4) == ok
-    client.start_mover(:restore)
+    client.start_restore(window: (0, 4))
     client.read_until_seek(4, 8)
     expect client.mtio(:fsr, 2) == [ok, 0]
     expect client.write("ijkl") == [ok, 4]
@@ -332,12 +322,6 @@ test "a restore doesn't go on from an emptied tape, unless it's given a window" 
 
 // Which tapes are the same
 
-table Entry | text: Str {
-  one       | "abcd"
-  other     | "efgh"
-  mark      | "|"
-}
-
 type Entries = List<Entry> where 1 <= it.size <= 3
 
 // What happens to a tape in a pause. One that's copied back has its file's own bytes written again.
@@ -350,7 +334,7 @@ test "a tape is another exactly when it was written anew, or is old and has anot
   later: Entries,
   is_old: Bool,
 ) {
-  (first, second) = (earlier.map(entry => entry.text), later.map(entry => entry.text))
+  (first, second) = (texts(earlier), texts(later))
   with_server(capacity: 100, scene: () => {
     var client = Client.signed_in("client")
     client.prepare("b", second)
@@ -402,8 +386,7 @@ test "an old tape opens, takes appends and restores" {
     client.append("a", ["ijkl"])
     expect client.contents("a") == ["VOL1", "|", "abcd", "efgh", "ijkl", "|"]
 
-    expect client.open("a", :read) == ok
-    expect client.mtio(:fsf) == [ok, 0]
+    client.open_after_label("a", :read)
     client.start_mover(:restore)
     for offset in [6, 0] {
       client.read(offset, 6)

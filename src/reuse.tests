@@ -1,7 +1,7 @@
 // Tapes that are written again, and what's then restored from them.
 import server/scenarios { close, kill, power_loss, start, write_file }
 import ./client as ndmp { Client, endless, ok }
-import ./scene { file_of, tape_file, with_library, with_server }
+import ./scene { file_of, tape_file, texts, with_library, with_server, Entry }
 
 with scenarios
 
@@ -11,8 +11,7 @@ test "a backup whose first record doesn't fit erases what followed its place" {
   with_server(capacity: 12, scene: () => {
     var client = Client.signed_in("client")
     client.prepare("a", ["JOB1JOB1", "|", "old"])
-    expect client.open("a", :write) == ok
-    expect client.mtio(:fsf) == [ok, 0]
+    client.open_after_label("a", :write)
     client.start_mover(:backup, record_size: 8)
     client.send_data("abcdefghijk")
     close(client.data_name())
@@ -24,8 +23,7 @@ test "a backup whose first record doesn't fit erases what followed its place" {
     expect client.contents("a") == ["JOB1JOB1", "|", "|"]
     expect client.contents("b") == ["abcdefgh", "ijk", "|"]
 
-    expect client.open("a", :read) == ok
-    expect client.mtio(:fsf) == [ok, 0]
+    client.open_after_label("a", :read)
     client.start_mover(:restore, record_size: 8)
     client.read(0, 11)
     expect client.news() == "paused EOF at 0"
@@ -82,21 +80,8 @@ test "a backup that's aborted while it listens erases nothing" {
   })
 }
 
-table Entry | text: Str {
-  record    | "old"
-  mark      | "|"
-}
-
 type Entries = List<Entry> where it.size <= 4
 type Few = Int where 0 <= it <= 2
-
-fn texts(entries: [Entry]) -> List<Str> { entries.map(entry => entry.text) }
-
-fn Client.space_over(edit self, entries: [Str]) {
-  for entry in entries {
-    expect @mtio(if entry == "|" { :fsf } else { :fsr }) == [ok, 0]
-  }
-}
 
 // How a backup stops after its records, and what happens next.
 type Stop = end_of_stream | end_of_tape | end_of_window | abort
@@ -156,21 +141,6 @@ test "a backup's end or EOM leaves just what came before it and its records, how
 
 // Tapes that are rewritten in a restore's pause
 
-fn Client.open_after_label(edit self, device: Str, access: ndmp.Access) {
-  expect @open(device, access) == ok
-  expect @mtio(:fsf) == [ok, 0]
-}
-
-// Starts a restore with the window (0, 4), and has it pause for the record at this offset.
-fn Client.pause_for(edit self, offset: Int, earlier_length: Int = 0) {
-  expect @set_window(0, 4) == ok
-  @start_mover(:restore)
-  if earlier_length > 0 { @read(0, earlier_length) }
-  expect @receive_data().size == earlier_length
-  @read(offset, 4)
-  expect @news() == "paused SEEK at {offset}"
-}
-
 fn Client.rewrite_after_label(edit self) {
   @open_after_label("a", :write)
   @write_all(["efgh", "ijkl"])
@@ -184,7 +154,10 @@ test "a tape that's rewritten after its label is a change of tape, by name or in
     client.prepare("a", ["LBL1", "|", "abcd"])
     if device == "drive0" { client.move(1024, 256) }
     client.open_after_label(device, :read)
-    client.pause_for(4, earlier_length)
+    client.start_restore(window: (0, 4))
+    if earlier_length > 0 { client.read(0, earlier_length) }
+    expect client.receive_data().size == earlier_length
+    client.read_until_seek(4, 4)
     client.close_tape()
     if device == "drive0" {
       client.move(256, 1024)
@@ -205,7 +178,8 @@ test "a tape that's rewritten after its label, and never closed, is a change of 
     expect client.open("a", :write) == ok
     client.write_all(["LBL1", "|", "abcd"])
     expect client.mtio(:rew) == [ok, 0] and client.mtio(:fsf) == [ok, 0]
-    client.pause_for(4)
+    client.start_restore(window: (0, 4))
+    client.read_until_seek(4, 4)
     client.write_all(["efgh", "ijkl"])
     expect client.mtio(:rew) == [ok, 0] and client.mtio(:fsf) == [ok, 0]
     expect client.resume_with(4, 8) == "efgh"
@@ -217,7 +191,8 @@ test "a write further along isn't a change of tape" {
     var client = Client.signed_in("client")
     client.prepare("a", ["LBL1", "|", "abcd", "efgh", "ijkl", "|", "more"])
     client.open_after_label("a", :read)
-    client.pause_for(8)
+    client.start_restore(window: (0, 4))
+    client.read_until_seek(8, 4)
     client.change_tape("a", :write)
     expect client.mtio(:fsf, 2) == [ok, 0]
     client.write_all(["next"])
@@ -267,7 +242,8 @@ test "a tape is another exactly when an entry beside its place was erased and wr
     model.write(edit client, 0, ["LBL1"] + texts(entries))
     var place = min(index, model.entries.size)
     model.go_to(edit client, place)
-    client.pause_for(20)
+    client.start_restore(window: (0, 4))
+    client.read_until_seek(20, 4)
     for rewrites in pauses {
       sides = copy model.entries[max(place - 1, 0)..min(place + 1, model.entries.size)]
       for rewrite in rewrites {
@@ -319,7 +295,8 @@ test "damage beside a tape's place isn't a change of tape" {
     client.prepare("a", ["LBL1", "|", "abcd", "efgh"])
     client.open_after_label("a", :read)
     expect client.mtio(:fsr) == [ok, 0]
-    client.pause_for(20)
+    client.start_restore(window: (0, 4))
+    client.read_until_seek(20, 4)
     var file = file_of("a")
     file[84 + at] ^= 1
     write_file("tapes/a.tape", file)
@@ -349,7 +326,8 @@ test "an empty backup at a tape's place is a change of tape" {
     var client = Client.signed_in("client"), second = Client.signed_in("second")
     client.prepare("a", ["LBL1", "|", "abcd"])
     client.open_after_label("a", :read)
-    client.pause_for(4)
+    client.start_restore(window: (0, 4))
+    client.read_until_seek(4, 4)
     client.close_tape()
 
     second.open_after_label("a", :write)

@@ -1,10 +1,8 @@
 // The robot, as a client sees it.
 import tasks
-import server/scenarios {
-  close, kill, power_loss, remove_file, set_disk_fault, start, wait, write_file,
-}
+import server/scenarios { close, kill, power_loss, remove_file, set_disk_fault, wait, write_file }
 import ./client as ndmp { hex, Client, ok, opaque, words }
-import ./scene { library_options, with_library, with_server }
+import ./scene { library_options, restart, with_library, with_server }
 
 with scenarios
 
@@ -95,27 +93,26 @@ test "an inventory lets go of tapes that are gone, and takes in new ones, for go
     expect client.places() == "256=a<1024 1025=d 1026=c 1027=e"
 
     write_file("tapes/b.tape", "")
-    expect places_after_restart() == "256=a<1024 1025=d 1026=c 1027=e"
+    kill()
+    client = restart("after")
+    expect client.places() == "256=a<1024 1025=d 1026=c 1027=e"
   })
-}
-
-fn places_after_restart(drives: Int = 2, slots: Int = 4) -> Text {
-  kill()
-  start(library_options(drives, slots))
-  var client = Client.with_robot("restarted")
-  found = client.places()
-  close(client.name)
-  found
 }
 
 test "a tape whose element no longer exists counts as new" {
   with_library(() => {
     var client = Client.with_robot("client")
     for (from, to) in [(1026, 256), (1025, 257), (1024, 1027)] { client.move(from, to) }
-    expect places_after_restart() == "256=c<1026 257=b<1025 1027=a"
-    expect places_after_restart(drives: 1) == "256=c<1026 1024=b 1027=a"
-    expect places_after_restart(drives: 1, slots: 2) == "256=c 1024=b 1025=a"
-    expect places_after_restart(drives: 1, slots: 1) == "256=c 1024=b"
+    for (drives, slots, places) in [
+      (2, 4, "256=c<1026 257=b<1025 1027=a"),
+      (1, 4, "256=c<1026 1024=b 1027=a"),
+      (1, 2, "256=c 1024=b 1025=a"),
+      (1, 1, "256=c 1024=b"),
+    ] {
+      kill()
+      client = restart("after-{drives}-{slots}", library_options(drives, slots))
+      expect client.places() == places
+    }
   })
 }
 
@@ -128,7 +125,9 @@ test "a move that can't be saved isn't done" {
     set_disk_fault(:ok)
     expect client.places() == "1024=a 1025=b 1026=c"
     client.move(1025, 256)
-    expect places_after_restart() == "256=b<1025 1024=a 1026=c"
+    kill()
+    client = restart("after")
+    expect client.places() == "256=b<1025 1024=a 1026=c"
   })
 }
 
@@ -139,8 +138,7 @@ test "whatever fails, a confirmed move is kept, and any other is whole or not do
     answer = simulate(() => client.try_move(256, 1027) catch _ { "no answer" })
 
     power_loss()
-    start([])
-    var reader = Client.with_robot("after")
+    var reader = restart("after")
     found = reader.places()
     expect found == "1025=b 1026=c 1027=a"
       or (answer != "good" and found == "256=a<1024 1025=b 1026=c")

@@ -1,7 +1,7 @@
 import file_details
 import system { FakeDisk }
 import ./reply
-import ./scene
+import ./scene { Entry }
 
 fn disk_with_blank_tape() -> FakeDisk {
   var disk = FakeDisk.new()
@@ -99,12 +99,6 @@ test "a tape agrees with a plain list" (steps: List<Step>) {
   }
 }
 
-table Entry | data: Str {
-  mark      | ""
-  one       | "a"
-  other     | "b"
-}
-
 type Entries = List<Entry> where it.size <= 4
 
 // Writes over the tape twice in one opening, and returns its spot at the start after each time.
@@ -112,7 +106,7 @@ fn spots_after_writing(entries: [Entry]) -> List<Spot> {
   var tape = open(), spots = List<Spot>()
   for _ in 0..2 {
     for entry in entries {
-      if entry is :mark { tape.write_marks(1) } else { tape.write_record(entry.data) }
+      if entry is :mark { tape.write_marks(1) } else { tape.write_record(entry.text) }
     }
 
     tape.rewind()
