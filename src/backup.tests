@@ -1,7 +1,7 @@
-// What a client may write while its backup is paused.
-import server/scenarios { close, write_file }
-import ./client as ndmp { Client, ok, precondition }
-import ./scene { file_of, old_tape, with_server }
+// What a backup keeps on its tapes, and what it erases.
+import server/scenarios { close, kill, power_loss, start, write_file }
+import ./client as ndmp { Client, endless, ok, precondition }
+import ./scene { file_of, old_tape, tape_file, texts, with_server, Entry }
 
 with scenarios
 
@@ -25,6 +25,8 @@ fn Client.resume_to_end(edit self) {
   expect @news() == "halted CLOSED"
   @end_job()
 }
+
+// What a client may write while its backup is paused
 
 test "a backup doesn't write over its full tape when that's opened again" {
   with_server(capacity: 12, scene: () => {
@@ -284,5 +286,139 @@ test "a paused backup's client may write exactly where none of its records lie a
       expect client.contents(reel.name).join(" ")
         == model.tapes[Int(reel)].map(entry => entry.text()).join(" ")
     }
+  })
+}
+
+// What a backup erases
+
+test "a backup whose first record doesn't fit erases what followed its place" {
+  with_server(capacity: 12, scene: () => {
+    var client = Client.signed_in("client")
+    client.prepare("a", ["JOB1JOB1", "|", "old"])
+    client.open_after_label("a", :write)
+    client.start_mover(:backup, record_size: 8)
+    client.send_data("abcdefghijk")
+    close(client.data_name())
+    expect client.news() == "paused EOM at 0"
+    client.change_tape("b", :write)
+    client.resume()
+    expect client.news() == "halted CLOSED"
+    client.end_job()
+    expect client.contents("a") == ["JOB1JOB1", "|", "|"]
+    expect client.contents("b") == ["abcdefgh", "ijk", "|"]
+
+    client.open_after_label("a", :read)
+    client.start_mover(:restore, record_size: 8)
+    client.read(0, 11)
+    expect client.news() == "paused EOF at 0"
+    client.change_tape("b", :read)
+    client.resume()
+    expect client.receive_data() == "abcdefghijk"
+  })
+}
+
+fn with_used_tape<E>(scene: fn(edit Client) fails E) {
+  with_server(capacity: 100, scene: () => {
+    var client = Client.signed_in("client")
+    client.prepare("a", ["old1", "old2"])
+    scene(edit client)
+  })
+}
+
+fn Client.back_up_nothing(edit self) {
+  @begin(:backup, "a")
+  close(@data_name())
+  expect @news() == "halted CLOSED"
+}
+
+test "an empty backup restores as empty" {
+  with_used_tape(client => {
+    client.back_up_nothing()
+    client.end_job()
+    expect client.contents("a") == ["|"]
+
+    client.begin(:restore, "a")
+    client.read(0, endless)
+    expect client.news() == "paused EOF at 0" and client.receive_data() == ""
+  })
+}
+
+test "a crash doesn't bring back what an empty backup erased" {
+  has_lost_power = each(false, true)
+  with_used_tape(client => {
+    client.back_up_nothing()
+    if has_lost_power { power_loss() } else { kill() }
+    start([])
+    var reader = Client.signed_in("reader")
+    expect reader.contents("a").is_empty()
+  })
+}
+
+test "a backup that's aborted while it listens erases nothing" {
+  with_used_tape(client => {
+    expect client.open("a", :write) == ok
+    expect client.call(ndmp.mover_set_record_size, ndmp.words([4])) == [ok]
+    expect client.call(ndmp.mover_listen, ndmp.words([0, 1]))[0] == ok
+    client.abort_job()
+    expect client.contents("a") == ["old1", "old2", "|"]
+  })
+}
+
+type Entries = List<Entry> where it.size <= 4
+type RecordCount = Int where 0 <= it <= 2
+
+// How a backup stops after its records, and what happens next.
+type Stop = end_of_stream | end_of_tape | end_of_window | abort
+type Sequel = close | rewind | unload | power_loss
+
+test "a backup's end or EOM leaves just what came before it and its records, however few" (
+  before: Entries,
+  after: Entries,
+  records: RecordCount,
+  stop: Stop,
+  sequel: Sequel,
+) {
+  (kept, rest) = (["LBL1"] + texts(before), texts(after))
+  kept_size = kept.sum(entry => if entry == "|" { 0 } else { entry.size })
+  capacity = if stop is :end_of_tape { kept_size + 4 * records + 3 } else { 100 }
+  with_server(capacity: capacity, scene: () => {
+    var client = Client.signed_in("client")
+    write_file("tapes/a.tape", tape_file(kept + rest, stamp: 1))
+    expect client.open("a", :write) == ok
+    client.space_over(kept)
+    expect client.set_window(0, if stop is :end_of_window { 4 * records } else { endless }) == ok
+    client.start_mover(:backup)
+    will_pause = stop is :end_of_tape | :end_of_window
+    client.send_data("abcd".repeat(if will_pause { records + 1 } else { records }))
+    if stop is :abort {
+      expect client.call(ndmp.mover_abort) == [ok]
+    } else {
+      close(client.data_name())
+    }
+
+    expect client.news() == match stop {
+      :end_of_stream => "halted CLOSED"
+      :end_of_tape => "paused EOM at {4 * records}"
+      :end_of_window => "paused EOW at {4 * records}"
+      :abort => "halted ABORTED"
+    }
+
+    match sequel {
+      :close => client.close_tape()
+      :rewind => expect client.mtio(:rew) == [ok, 0]
+      :unload => expect client.mtio(:off) == [ok, 0]
+      :power_loss => {}
+    }
+
+    power_loss()
+    start([])
+    var reader = Client.signed_in("reader"), expected = kept + List.filled(records, "abcd"[..])
+    if records == 0 and stop is :end_of_window | :abort {
+      expected.extend(rest)
+    } else if sequel is not :power_loss {
+      expected.push("|")
+    }
+
+    expect reader.contents("a").join(" ") == expected.join(" ")
   })
 }

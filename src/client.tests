@@ -167,6 +167,8 @@ pub fn Client.open(edit self, device: Str, access: Access) -> Int {
 
 pub fn Client.close_tape(edit self) { expect @call(tape_close) == [ok] }
 
+pub const no_rewind = 8
+
 // Returns the tape's flags, file number and block number.
 pub fn Client.tape_state(edit self) -> (Int, Int, Int) {
   state = @call(tape_get_state)
@@ -232,6 +234,19 @@ pub fn Client.start_mover(edit self, job: Job, record_size: Int = 4) {
 pub fn Client.start_restore(edit self, window: (Int, Int), record_size: Int = 4) {
   expect @set_window(window.0, window.1) == ok
   @start_mover(:restore, record_size)
+}
+
+// Starts a restore, with the tape spaced forward by some records.
+pub fn Client.start_on(
+  edit self,
+  device: Str,
+  records: Int,
+  window: (Int, Int),
+  record_size: Int = 4,
+) {
+  expect @open(device, :read) == ok
+  expect @mtio(:fsr, records) == [ok, 0]
+  @start_restore(window, record_size)
 }
 
 pub fn Client.data_name(self) -> Text { "{@name}-data" }
@@ -371,6 +386,14 @@ pub fn Client.try_move(edit self, from: Int, to: Int) -> Text {
 }
 
 pub fn Client.move(edit self, from: Int, to: Int) { expect @try_move(from, to) == "good" }
+
+// Has the robot change the tape in drive0.
+pub fn Client.swap_a_for_b(edit self, access: Access) {
+  @close_tape()
+  @move(256, 1024)
+  @move(1025, 256)
+  expect @open("drive0", access) == ok
+}
 
 pub fn Client.take_inventory(edit self) { expect @scsi_data("07 00000000 00").is_empty() }
 

@@ -1,6 +1,6 @@
 // A library's tapes and drives, as a client sees them.
 import server/scenarios { checkpoint, close, kill, remove_file, set_disk_fault, wait, write_file }
-import ./client as ndmp { Client, ok, opaque, words }
+import ./client as ndmp { Client, no_rewind, ok, opaque, words }
 import ./scene { base_options, file_of, old_tape, with_library }
 
 with scenarios
@@ -55,8 +55,6 @@ test "a tape that was opened outside the library isn't moved until it's closed" 
 }
 
 // Drives
-
-const no_rewind = 8
 
 test "drives are listed first, don't rewind, and outrank tapes of their names" {
   with_library(() => {
@@ -120,84 +118,6 @@ test "a restart keeps the places, and puts each drive's tape at its start" {
   })
 }
 
-test "a drive whose tape is emptied doesn't open until the tape is moved" {
-  with_library(() => {
-    var client = Client.with_robot("client")
-    client.move(1024, 256)
-    client.prepare("drive0", ["LBL1"])
-    whole = file_of("a")
-    write_file("tapes/a.tape", "")
-    for _ in 0..2 { expect client.open("drive0", :write) == ndmp.io_error }
-    write_file("tapes/a.tape", whole)
-    expect client.open("drive0", :read) == ndmp.io_error
-
-    write_file("tapes/a.tape", "")
-    client.move(256, 257)
-    expect client.contents("drive1").is_empty()
-  })
-}
-
-test "a drive opens at its place only if the same tape still reaches that" {
-  with_library(() => {
-    // Tapes b and c are copies of a. The drive's place will be inside b's last entry.
-    var client = Client.with_robot("client")
-    client.prepare("a", ["LBL1", "|", "abcd"])
-    twin = file_of("a")
-    client.prepare("a", ["LBL1"])
-    for name in ["b", "c"] { write_file("tapes/{name}.tape", file_of("a")) }
-    client.append("a", ["abcd"])
-    client.append("b", ["abcde"])
-    client.append("c", ["wxyz", "|", "more"])
-
-    whole = file_of("a")
-    broken: List<List<u8>> = [twin, file_of("b"), copy whole[..84], copy whole[..whole.size - 1]]
-    for file in [whole, file_of("c")] + broken {
-      write_file("tapes/a.tape", whole)
-      client.move(1024, 256)
-      expect client.contents("drive0").size == 4
-      write_file("tapes/a.tape", file)
-      if broken.has(file) {
-        expect client.open("drive0", :write) == ndmp.io_error
-      } else {
-        expect client.open("drive0", :write) == ok
-        expect client.tape_state() == (no_rewind, 2, 0)
-        client.close_tape()
-      }
-
-      expect file_of("a") == file
-      client.move(256, 1024)
-    }
-  })
-}
-
-test "a cut at a drive's place is no error, even if it takes the tape's first record" {
-  with_library(() => {
-    var client = Client.with_robot("client")
-    client.prepare("a", ["|", "abcd"])
-    client.move(1024, 256)
-    client.open_after_label("drive0", :read)
-    client.close_tape()
-    write_file("tapes/a.tape", file_of("a")[..40])
-    expect client.open("drive0", :read) == ok
-    expect client.tape_state() == (no_rewind, 1, 0)
-  })
-}
-
-test "a drive's tape may be replaced while it stands at its start" {
-  with_library(() => {
-    var client = Client.with_robot("client")
-    client.move(1024, 256)
-    expect client.open("drive0", :write) == ok
-    expect client.write("LBL1") == [ok, 4]
-    expect client.mtio(:rew) == [ok, 0]
-    client.close_tape()
-    remove_file("tapes/a.tape")
-    expect client.open("drive0", :write) == ndmp.io_error
-    write_file("tapes/a.tape", old_tape(["abcd"]))
-    expect client.contents("drive0") == ["abcd"]
-  })
-}
-
 test "a close that the disk fails frees the drive, and doesn't rewind it unseen" {
   is_full = each(true, false)
   with_library(() => {
@@ -227,13 +147,6 @@ fn with_full_drive<E>(scene: fn(edit Client) fails E) {
     expect client.news() == "paused EOM at 12"
     scene(edit client)
   })
-}
-
-fn Client.swap_a_for_b(edit self, access: ndmp.Access) {
-  @close_tape()
-  @move(256, 1024)
-  @move(1025, 256)
-  expect @open("drive0", access) == ok
 }
 
 test "a backup and a restore go over two tapes through the robot" {
@@ -278,36 +191,6 @@ test "a paused backup's records are kept in any drive, and under the tape's own 
 
     // It was closed after each of two EOM pauses.
     expect client.contents("a") == ["abcd", "efgh", "ijkl", "|", "|"]
-  })
-}
-
-test "a restore goes by the tape, and not by the drive that it's in" {
-  is_changed = each(true, false)
-  with_library(() => {
-    var client = Client.with_robot("client")
-    client.prepare("a", ["LBL1"])
-    write_file("tapes/b.tape", file_of("a"))
-    client.append("a", ["abcd", "efgh"])
-    client.append("b", ["ijkl", "mnop"])
-    client.move(1024, 256)
-    client.open_after_label("drive0", :read)
-    client.start_restore(window: (0, 8))
-    client.read(12, 4)
-    expect client.news() == "paused SEEK at 12"
-
-    if is_changed {
-      client.swap_a_for_b(:read)
-    } else {
-      client.close_tape()
-      client.move(256, 257)
-      expect client.open("drive1", :read) == ok
-    }
-
-    expect client.mtio(:fsf) == [ok, 0]
-    expect client.set_window(8, 8) == ok
-    client.resume()
-    expect client.receive_data() == if is_changed { "mnop" } else { "" }
-    if not is_changed { expect client.news() == "paused EOF at 12" }
   })
 }
 

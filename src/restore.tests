@@ -1,59 +1,16 @@
 // Where a restore takes its tape to be in the stream, as a client sees it.
 import server/scenarios { write_file }
 import ./client as ndmp { Client, ok }
-import ./scene { file_of, old_tape, texts, with_server, Entry }
+import ./reels { stream, with_reels, Reel, Shape }
+import ./scene { file_of, old_tape, with_server }
 
 with scenarios
-
-const stream = "abcdefghijklmnopqrstuvwxyz0123"
-
-type Small = Int where 1 <= it <= 5
-
-// A backup of the start of the stream, in six records. The last is short if `last_size` is less.
-data Shape { record_size: Small = 4, last_size: Small = 4 }
-
-fn Shape.size(self) -> Int { 5 * @record_size + min(@last_size, @record_size) }
-
-// Each tape holds some of the records, and then a file mark.
-table Reel | first: Int | count: Int {
-  a        | 0          | 6
-  b        | 0          | 2
-  c        | 2          | 4
-}
-
-// Where a tape is in the stream once it has been spaced forward by some records.
-fn Shape.place(self, reel: Reel, records: Int) -> Int {
-  min((reel.first + min(records, reel.count)) * @record_size, @size())
-}
-
-fn with_reels<E>(scene: fn(edit Client) fails E, shape: Shape = Shape {}) {
-  with_server(capacity: shape.size(), scene: () => {
-    var client = Client.signed_in("client")
-    for reel in Reel.all {
-      var records = List<Str>()
-      for index in 0..reel.count {
-        records.push(stream[shape.place(reel, index)..shape.place(reel, index + 1)])
-      }
-
-      client.prepare(reel.name, records)
-    }
-
-    scene(edit client)
-  })
-}
-
-// Starts a restore, with the tape spaced forward by some records.
-fn Client.start_on(edit self, reel: Reel, records: Int, window: (Int, Int), record_size: Int = 4) {
-  expect @open(reel.name, :read) == ok
-  expect @mtio(:fsr, records) == [ok, 0]
-  @start_restore(window, record_size)
-}
 
 test "a new window leaves the tape's place alone, whatever was read before" {
   earlier_length = each(0, 1, 8)
   (offset, wanted) = each((16, "qrst"), (13, "nopqr"))
   with_reels(client => {
-    client.start_on(:a, records: 0, window: (0, 8))
+    client.start_on("a", records: 0, window: (0, 8))
     if earlier_length > 0 { client.read(0, earlier_length) }
     expect client.receive_data() == stream[..earlier_length]
     client.read_until_seek(offset, wanted.size)
@@ -63,7 +20,7 @@ test "a new window leaves the tape's place alone, whatever was read before" {
 
 test "a window that nothing is read from leaves the tape's place alone" {
   with_reels(client => {
-    client.start_on(:a, records: 0, window: (0, 8))
+    client.start_on("a", records: 0, window: (0, 8))
     client.read_until_seek(16, 4)
     expect client.resume_with(8, 8) == ""
     expect client.news() == "paused SEEK at 16"
@@ -74,7 +31,7 @@ test "a window that nothing is read from leaves the tape's place alone" {
 test "a tape that ends a pause where it began hasn't moved" {
   records = each(0, 2)
   with_reels(client => {
-    client.start_on(:a, records: 0, window: (0, 8))
+    client.start_on("a", records: 0, window: (0, 8))
     client.read_until_seek(16, 4)
     expect client.mtio(:fsr, records) == [ok, 0]
     expect client.mtio(:rew) == [ok, 0]
@@ -84,7 +41,7 @@ test "a tape that ends a pause where it began hasn't moved" {
 
 test "a new tape keeps the place that came with it" {
   with_reels(client => {
-    client.start_on(:b, records: 0, window: (0, 8))
+    client.start_on("b", records: 0, window: (0, 8))
     client.read_until_seek(20, 4)
     client.change_tape("c", :read)
     expect client.resume_with(8, 8) == ""
@@ -95,7 +52,7 @@ test "a new tape keeps the place that came with it" {
 
 test "bytes before the place where the tape was put wait for it to be moved" {
   with_reels(client => {
-    client.start_on(:a, records: 2, window: (8, 8))
+    client.start_on("a", records: 2, window: (8, 8))
     client.read_until_seek(0, 4)
     expect client.resume_with(0, 8) == ""
     expect client.news() == "paused SEEK at 0"
@@ -106,7 +63,7 @@ test "bytes before the place where the tape was put wait for it to be moved" {
 
 test "after an empty first window, the next one gives the tape's place" {
   with_reels(client => {
-    client.start_on(:a, records: 4, window: (0, 0))
+    client.start_on("a", records: 4, window: (0, 0))
     client.read_until_seek(16, 4)
     expect client.resume_with(16, 8) == "qrst"
   })
@@ -114,7 +71,7 @@ test "after an empty first window, the next one gives the tape's place" {
 
 test "a window gives the place of a tape that was moved in the same pause" {
   with_reels(client => {
-    client.start_on(:a, records: 0, window: (0, 8))
+    client.start_on("a", records: 0, window: (0, 8))
     client.read_until_seek(16, 4)
     expect client.mtio(:fsr, 4) == [ok, 0]
     expect client.resume_with(16, 8) == "qrst"
@@ -124,7 +81,7 @@ test "a window gives the place of a tape that was moved in the same pause" {
 test "the last window in a pause that isn't empty gives a new tape's place" {
   (earlier, later) = each(((0, 8), (8, 8)), ((8, 8), (1, 0)))
   with_reels(client => {
-    client.start_on(:b, records: 0, window: (0, 8))
+    client.start_on("b", records: 0, window: (0, 8))
     client.read_until_seek(20, 4)
     client.change_tape("c", :read)
     expect client.set_window(earlier.0, earlier.1) == ok
@@ -137,7 +94,7 @@ test "the last window in a pause that isn't empty gives a new tape's place" {
 test "a tape that's changed with no window, or an empty one, takes its place from the next" {
   has_empty_window = each(false, true)
   with_reels(client => {
-    client.start_on(:b, records: 0, window: (0, 8))
+    client.start_on("b", records: 0, window: (0, 8))
     client.read_until_seek(20, 4)
     client.change_tape("c", :read)
     if has_empty_window { expect client.set_window(0, 0) == ok }
@@ -149,7 +106,7 @@ test "a tape that's changed with no window, or an empty one, takes its place fro
 
 test "reading a record makes the place of a tape that came with no window known" {
   with_reels(client => {
-    client.start_on(:b, records: 0, window: (0, 10))
+    client.start_on("b", records: 0, window: (0, 10))
     client.read(8, 8)
     expect client.news() == "paused EOF at 8"
     client.change_tape("c", :read)
@@ -161,7 +118,7 @@ test "reading a record makes the place of a tape that came with no window known"
 
 test "skipping a record makes the place known, so that a window may begin inside a record" {
   with_reels(client => {
-    client.start_on(:b, records: 0, window: (0, 32))
+    client.start_on("b", records: 0, window: (0, 32))
     client.read(28, 4)
     expect client.news() == "paused EOF at 28"
     client.change_tape("c", :read)
@@ -175,7 +132,7 @@ test "skipping a record makes the place known, so that a window may begin inside
 test "a restore can go back from a short last record, and finds nothing beyond it" {
   offset = each(21, 22, 29)
   with_reels(shape: Shape { last_size: 2 }, scene: client => {
-    client.start_on(:a, records: 0, window: (0, 99))
+    client.start_on("a", records: 0, window: (0, 99))
     client.read(20, 2)
     expect client.receive_data() == "uv"
     client.read(17, 4)
@@ -186,101 +143,11 @@ test "a restore can go back from a short last record, and finds nothing beyond i
   })
 }
 
-test "another tape under the same name is a change of tape, though it stands at the same place" {
-  is_rewritten = each(false, true)
-  with_reels(client => {
-    client.start_on(:a, records: 0, window: (0, 8))
-    client.read_until_seek(8, 4)
-    if is_rewritten {
-      client.change_tape("a", :write)
-      for record in ["ijkl", "mnop", "qrst", "uvwx"] { expect client.write(record) == [ok, 4] }
-      expect client.mtio(:rew) == [ok, 0]
-    } else {
-      client.close_tape()
-      write_file("tapes/a.tape", file_of("c"))
-      expect client.open("a", :read) == ok
-    }
-
-    expect client.resume_with(8, 16) == "ijkl"
-  })
-}
-
-test "a tape is replaced by another that begins with the same record, but not by its own bytes" {
-  (source, wanted) = each(("b", "mnop"), ("a", "qrst"))
-  with_server(capacity: 100, scene: () => {
-    var client = Client.signed_in("client")
-    client.prepare("a", ["abcd", "efgh", "ijkl", "qrst"])
-    client.prepare("b", ["abcd", "mnop", "qrst", "uvwx"])
-    client.start_on(:a, records: 0, window: (0, 8))
-    client.read_until_seek(12, 4)
-    client.close_tape()
-    write_file("tapes/a.tape", file_of(source))
-    expect client.open("a", :read) == ok
-    expect client.resume_with(8, 16) == wanted
-  })
-}
-
-test "a tape that's copied over while it's open halts a restore" {
-  is_paused = each(true, false)
-  with_reels(client => {
-    client.start_on(:b, records: 0, window: (0, if is_paused { 0 } else { 8 }))
-    if is_paused { client.read_until_seek(0, 4) }
-    write_file("tapes/b.tape", file_of("c"))
-    if is_paused { expect client.resume_with(0, 8) == "" } else { client.read(0, 4) }
-    expect client.receive_data() == ""
-    expect client.news() == "halted MEDIA_ERROR"
-  })
-}
-
-test "tapes that begin with a file mark are told apart by their first records" {
-  with_reels(client => {
-    client.prepare("b", ["|", "abcd", "efgh"])
-    client.prepare("c", ["|", "ijkl", "mnop", "qrst", "uvwx"])
-    client.open_after_label("b", :read)
-    client.start_restore(window: (0, 8))
-    client.read_until_seek(8, 4)
-
-    client.close_tape()
-    write_file("tapes/b.tape", file_of("c"))
-    client.open_after_label("b", :read)
-    expect client.resume_with(8, 16) == "ijkl"
-  })
-}
-
-test "the last tape's window is refused for the next tape, even under the same name" {
-  with_reels(client => {
-    client.start_on(:b, records: 0, window: (0, 99))
-    client.read(0, 12)
-    expect client.news() == "paused EOF at 8"
-    client.close_tape()
-    write_file("tapes/b.tape", file_of("c"))
-    expect client.open("b", :read) == ok
-    expect client.set_window(0, 99) == ok
-    expect client.call(ndmp.mover_continue) == [ndmp.precondition]
-    expect client.resume_with(8, 99) == "abcdefghijkl"
-  })
-}
-
-test "a tape that's written, read, added to and opened again is still the same tape" {
-  with_server(capacity: 24, scene: () => {
-    var client = Client.signed_in("client")
-    expect client.open("a", :write) == ok
-    for record in ["abcd", "efgh"] { expect client.write(record) == [ok, 4] }
-    expect client.mtio(:rew) == [ok, 0]
-    client.start_restore(window: (0, 4))
-    client.read_until_seek(4, 8)
-    expect client.mtio(:fsr, 2) == [ok, 0]
-    expect client.write("ijkl") == [ok, 4]
-    client.change_tape("a", :read)
-    expect client.resume_with(4, 8) == "efghijkl"
-  })
-}
-
 test "a tape that's cut between records ends early, and the next one's window shows the gap" {
   with_reels(client => {
     whole = file_of("b")
     write_file("tapes/b.tape", whole[..44])
-    client.start_on(:b, records: 0, window: (0, 99))
+    client.start_on("b", records: 0, window: (0, 99))
     client.read(0, 12)
     expect client.news() == "paused EOM at 4"
     client.change_tape("c", :read)
@@ -293,7 +160,7 @@ test "a restore doesn't go on from a tape that's cut between records, unless it'
   with_reels(client => {
     whole = file_of("b")
     write_file("tapes/b.tape", whole[..44])
-    client.start_on(:b, records: 0, window: (0, 99))
+    client.start_on("b", records: 0, window: (0, 99))
     client.read(0, 12)
     expect client.news() == "paused EOM at 4"
     client.change_tape("c", :read)
@@ -317,65 +184,6 @@ test "a restore doesn't go on from an emptied tape, unless it's given a window" 
     expect client.call(ndmp.mover_continue) == [ndmp.precondition]
     expect client.resume_with(8, 8) == ""
     expect client.news() == "paused SEEK at 0"
-  })
-}
-
-// Which tapes are the same
-
-type Entries = List<Entry> where 1 <= it.size <= 3
-
-// What happens to a tape in a pause. One that's copied back has its file's own bytes written again.
-type Fate = copied_back | appended | rewritten | replaced | replaced_by_old
-
-fn first_record(entries: [Entry]) -> Entry? { entries.first_where(entry => entry is not :mark) }
-
-test "a tape is another exactly when it was written anew, or is old and has another first record" (
-  earlier: Entries,
-  later: Entries,
-  is_old: Bool,
-) {
-  (first, second) = (texts(earlier), texts(later))
-  with_server(capacity: 100, scene: () => {
-    var client = Client.signed_in("client")
-    client.prepare("b", second)
-    for fate in Fate.all {
-      if is_old { write_file("tapes/a.tape", old_tape(first)) } else { client.prepare("a", first) }
-      client.start_on(:a, records: 0, window: (0, 4))
-      client.read_until_seek(20, 4)
-      client.close_tape()
-      match fate {
-        :copied_back => write_file("tapes/a.tape", file_of("a"))
-        :appended => client.append("a", second)
-        :rewritten => client.prepare("a", second)
-        :replaced => write_file("tapes/a.tape", file_of("b"))
-        :replaced_by_old => write_file("tapes/a.tape", old_tape(second))
-      }
-
-      expect client.open("a", :read) == ok
-      has_changed = client.has_changed_tape()
-      expect has_changed == match fate {
-        :copied_back => false
-        :appended => is_old and first_record(earlier) != first_record(earlier + later)
-        :rewritten | :replaced => true
-        :replaced_by_old => not is_old or first_record(earlier) != first_record(later)
-      }
-
-      if not has_changed { expect client.news() == "paused SEEK at 20" }
-      client.abort_job()
-    }
-  })
-}
-
-test "a tape whose first record is rewritten after a file mark is another tape" {
-  with_reels(client => {
-    client.prepare("a", ["|", "abcd"])
-    client.start_on(:a, records: 0, window: (0, 4))
-    client.read_until_seek(20, 4)
-    client.change_tape("a", :write)
-    expect client.mtio(:fsf) == [ok, 0]
-    expect client.write("efgh") == [ok, 4]
-    expect client.mtio(:rew) == [ok, 0]
-    expect client.has_changed_tape()
   })
 }
 
@@ -545,7 +353,7 @@ test "a truthful client gets the bytes that it asks for, in any order of windows
         window,
       }
 
-      client.start_on(plan.reel, records - plan.reel.first, window, shape.record_size)
+      client.start_on(plan.reel.name, records - plan.reel.first, window, shape.record_size)
       for turn in plan.turns {
         if model.pause is none {
           limit = shape.size() + if plan.may_overrun { shape.record_size } else { 0 }

@@ -1,145 +1,179 @@
-// Tapes that are written again, and what's then restored from them.
-import server/scenarios { close, kill, power_loss, start, write_file }
-import ./client as ndmp { Client, endless, ok }
-import ./scene { file_of, tape_file, texts, with_library, with_server, Entry }
+// Which tapes count as the same one when a paused restore is continued.
+import server/scenarios { close, write_file }
+import /src/client as ndmp { Client, endless, ok }
+import /src/reels { with_reels }
+import /src/scene { file_of, old_tape, texts, with_library, with_server, Entry }
 
 with scenarios
 
-// Backups that write nothing to a tape
+// Another tape under the same name
 
-test "a backup whose first record doesn't fit erases what followed its place" {
-  with_server(capacity: 12, scene: () => {
-    var client = Client.signed_in("client")
-    client.prepare("a", ["JOB1JOB1", "|", "old"])
-    client.open_after_label("a", :write)
-    client.start_mover(:backup, record_size: 8)
-    client.send_data("abcdefghijk")
-    close(client.data_name())
-    expect client.news() == "paused EOM at 0"
-    client.change_tape("b", :write)
-    client.resume()
-    expect client.news() == "halted CLOSED"
-    client.end_job()
-    expect client.contents("a") == ["JOB1JOB1", "|", "|"]
-    expect client.contents("b") == ["abcdefgh", "ijk", "|"]
+test "another tape under the same name is a change of tape, though it stands at the same place" {
+  is_rewritten = each(false, true)
+  with_reels(client => {
+    client.start_on("a", records: 0, window: (0, 8))
+    client.read_until_seek(8, 4)
+    if is_rewritten {
+      client.change_tape("a", :write)
+      for record in ["ijkl", "mnop", "qrst", "uvwx"] { expect client.write(record) == [ok, 4] }
+      expect client.mtio(:rew) == [ok, 0]
+    } else {
+      client.close_tape()
+      write_file("tapes/a.tape", file_of("c"))
+      expect client.open("a", :read) == ok
+    }
 
-    client.open_after_label("a", :read)
-    client.start_mover(:restore, record_size: 8)
-    client.read(0, 11)
-    expect client.news() == "paused EOF at 0"
-    client.change_tape("b", :read)
-    client.resume()
-    expect client.receive_data() == "abcdefghijk"
+    expect client.resume_with(8, 16) == "ijkl"
   })
 }
 
-fn with_used_tape<E>(scene: fn(edit Client) fails E) {
+test "a tape is replaced by another that begins with the same record, but not by its own bytes" {
+  (source, wanted) = each(("b", "mnop"), ("a", "qrst"))
   with_server(capacity: 100, scene: () => {
     var client = Client.signed_in("client")
-    client.prepare("a", ["old1", "old2"])
-    scene(edit client)
+    client.prepare("a", ["abcd", "efgh", "ijkl", "qrst"])
+    client.prepare("b", ["abcd", "mnop", "qrst", "uvwx"])
+    client.start_on("a", records: 0, window: (0, 8))
+    client.read_until_seek(12, 4)
+    client.close_tape()
+    write_file("tapes/a.tape", file_of(source))
+    expect client.open("a", :read) == ok
+    expect client.resume_with(8, 16) == wanted
   })
 }
 
-fn Client.back_up_nothing(edit self) {
-  @begin(:backup, "a")
-  close(@data_name())
-  expect @news() == "halted CLOSED"
-}
+test "tapes that begin with a file mark are told apart by their first records" {
+  with_reels(client => {
+    client.prepare("b", ["|", "abcd", "efgh"])
+    client.prepare("c", ["|", "ijkl", "mnop", "qrst", "uvwx"])
+    client.open_after_label("b", :read)
+    client.start_restore(window: (0, 8))
+    client.read_until_seek(8, 4)
 
-test "an empty backup restores as empty" {
-  with_used_tape(client => {
-    client.back_up_nothing()
-    client.end_job()
-    expect client.contents("a") == ["|"]
-
-    client.begin(:restore, "a")
-    client.read(0, endless)
-    expect client.news() == "paused EOF at 0" and client.receive_data() == ""
+    client.close_tape()
+    write_file("tapes/b.tape", file_of("c"))
+    client.open_after_label("b", :read)
+    expect client.resume_with(8, 16) == "ijkl"
   })
 }
 
-test "a crash doesn't bring back what an empty backup erased" {
-  has_lost_power = each(false, true)
-  with_used_tape(client => {
-    client.back_up_nothing()
-    if has_lost_power { power_loss() } else { kill() }
-    start([])
-    var reader = Client.signed_in("reader")
-    expect reader.contents("a").is_empty()
+test "the last tape's window is refused for the next tape, even under the same name" {
+  with_reels(client => {
+    client.start_on("b", records: 0, window: (0, 99))
+    client.read(0, 12)
+    expect client.news() == "paused EOF at 8"
+    client.close_tape()
+    write_file("tapes/b.tape", file_of("c"))
+    expect client.open("b", :read) == ok
+    expect client.set_window(0, 99) == ok
+    expect client.call(ndmp.mover_continue) == [ndmp.precondition]
+    expect client.resume_with(8, 99) == "abcdefghijkl"
   })
 }
 
-test "a backup that's aborted while it listens erases nothing" {
-  with_used_tape(client => {
-    expect client.open("a", :write) == ok
-    expect client.call(ndmp.mover_set_record_size, ndmp.words([4])) == [ok]
-    expect client.call(ndmp.mover_listen, ndmp.words([0, 1]))[0] == ok
-    client.abort_job()
-    expect client.contents("a") == ["old1", "old2", "|"]
-  })
-}
-
-type Entries = List<Entry> where it.size <= 4
-type Few = Int where 0 <= it <= 2
-
-// How a backup stops after its records, and what happens next.
-type Stop = end_of_stream | end_of_tape | end_of_window | abort
-type Sequel = close | rewind | unload | power_loss
-
-test "a backup's end or EOM leaves just what came before it and its records, however few" (
-  before: Entries,
-  after: Entries,
-  records: Few,
-  stop: Stop,
-  sequel: Sequel,
-) {
-  (kept, rest) = (["LBL1"] + texts(before), texts(after))
-  kept_size = kept.sum(entry => if entry == "|" { 0 } else { entry.size })
-  capacity = if stop is :end_of_tape { kept_size + 4 * records + 3 } else { 100 }
-  with_server(capacity: capacity, scene: () => {
+test "a tape that's written, read, added to and opened again is still the same tape" {
+  with_server(capacity: 24, scene: () => {
     var client = Client.signed_in("client")
-    write_file("tapes/a.tape", tape_file(kept + rest, stamp: 1))
     expect client.open("a", :write) == ok
-    client.space_over(kept)
-    expect client.set_window(0, if stop is :end_of_window { 4 * records } else { endless }) == ok
-    client.start_mover(:backup)
-    will_pause = stop is :end_of_tape | :end_of_window
-    client.send_data("abcd".repeat(if will_pause { records + 1 } else { records }))
-    if stop is :abort {
-      expect client.call(ndmp.mover_abort) == [ok]
-    } else {
-      close(client.data_name())
-    }
-
-    expect client.news() == match stop {
-      :end_of_stream => "halted CLOSED"
-      :end_of_tape => "paused EOM at {4 * records}"
-      :end_of_window => "paused EOW at {4 * records}"
-      :abort => "halted ABORTED"
-    }
-
-    match sequel {
-      :close => client.close_tape()
-      :rewind => expect client.mtio(:rew) == [ok, 0]
-      :unload => expect client.mtio(:off) == [ok, 0]
-      :power_loss => {}
-    }
-
-    power_loss()
-    start([])
-    var reader = Client.signed_in("reader"), expected = kept + List.filled(records, "abcd"[..])
-    if records == 0 and stop is :end_of_window | :abort {
-      expected.extend(rest)
-    } else if sequel is not :power_loss {
-      expected.push("|")
-    }
-
-    expect reader.contents("a").join(" ") == expected.join(" ")
+    for record in ["abcd", "efgh"] { expect client.write(record) == [ok, 4] }
+    expect client.mtio(:rew) == [ok, 0]
+    client.start_restore(window: (0, 4))
+    client.read_until_seek(4, 8)
+    expect client.mtio(:fsr, 2) == [ok, 0]
+    expect client.write("ijkl") == [ok, 4]
+    client.change_tape("a", :read)
+    expect client.resume_with(4, 8) == "efghijkl"
   })
 }
 
-// Tapes that are rewritten in a restore's pause
+test "a restore goes by the tape, and not by the drive that it's in" {
+  is_changed = each(true, false)
+  with_library(() => {
+    var client = Client.with_robot("client")
+    client.prepare("a", ["LBL1"])
+    write_file("tapes/b.tape", file_of("a"))
+    client.append("a", ["abcd", "efgh"])
+    client.append("b", ["ijkl", "mnop"])
+    client.move(1024, 256)
+    client.open_after_label("drive0", :read)
+    client.start_restore(window: (0, 8))
+    client.read(12, 4)
+    expect client.news() == "paused SEEK at 12"
+
+    if is_changed {
+      client.swap_a_for_b(:read)
+    } else {
+      client.close_tape()
+      client.move(256, 257)
+      expect client.open("drive1", :read) == ok
+    }
+
+    expect client.mtio(:fsf) == [ok, 0]
+    expect client.set_window(8, 8) == ok
+    client.resume()
+    expect client.receive_data() == if is_changed { "mnop" } else { "" }
+    if not is_changed { expect client.news() == "paused EOF at 12" }
+  })
+}
+
+type SomeEntries = List<Entry> where 1 <= it.size <= 3
+
+// What happens to a tape in a pause. One that's copied back has its file's own bytes written again.
+type Fate = copied_back | appended | rewritten | replaced | replaced_by_old
+
+fn first_record(entries: [Entry]) -> Entry? { entries.first_where(entry => entry is not :mark) }
+
+test "a tape is another exactly when it was written anew, or is old and has another first record" (
+  earlier: SomeEntries,
+  later: SomeEntries,
+  is_old: Bool,
+) {
+  (first, second) = (texts(earlier), texts(later))
+  with_server(capacity: 100, scene: () => {
+    var client = Client.signed_in("client")
+    client.prepare("b", second)
+    for fate in Fate.all {
+      if is_old { write_file("tapes/a.tape", old_tape(first)) } else { client.prepare("a", first) }
+      client.start_on("a", records: 0, window: (0, 4))
+      client.read_until_seek(20, 4)
+      client.close_tape()
+      match fate {
+        :copied_back => write_file("tapes/a.tape", file_of("a"))
+        :appended => client.append("a", second)
+        :rewritten => client.prepare("a", second)
+        :replaced => write_file("tapes/a.tape", file_of("b"))
+        :replaced_by_old => write_file("tapes/a.tape", old_tape(second))
+      }
+
+      expect client.open("a", :read) == ok
+      has_changed = client.has_changed_tape()
+      expect has_changed == match fate {
+        :copied_back => false
+        :appended => is_old and first_record(earlier) != first_record(earlier + later)
+        :rewritten | :replaced => true
+        :replaced_by_old => not is_old or first_record(earlier) != first_record(later)
+      }
+
+      if not has_changed { expect client.news() == "paused SEEK at 20" }
+      client.abort_job()
+    }
+  })
+}
+
+test "a tape whose first record is rewritten after a file mark is another tape" {
+  with_reels(client => {
+    client.prepare("a", ["|", "abcd"])
+    client.start_on("a", records: 0, window: (0, 4))
+    client.read_until_seek(20, 4)
+    client.change_tape("a", :write)
+    expect client.mtio(:fsf) == [ok, 0]
+    expect client.write("efgh") == [ok, 4]
+    expect client.mtio(:rew) == [ok, 0]
+    expect client.has_changed_tape()
+  })
+}
+
+// A tape that's rewritten beside where the restore paused
 
 fn Client.rewrite_after_label(edit self) {
   @open_after_label("a", :write)
@@ -202,6 +236,7 @@ test "a write further along isn't a change of tape" {
   })
 }
 
+type Entries = List<Entry> where it.size <= 4
 type NewEntries = List<Entry> where 1 <= it.size <= 2
 type Index = Int where 0 <= it <= 5
 type Writer = same_opening | new_opening | other_session

@@ -1,12 +1,25 @@
-// What other programs do to the file of a tape that's open.
+// Whether an open tape is still the same one, once another program has been at its file.
 import file_details
 import io
 import system { FileTime }
 import server/scenarios { close, write_file }
-import ./client as ndmp { Client, endless, ok }
-import ./scene { file_of, old_tape, tape_file, with_library, with_server }
+import /src/client as ndmp { Client, endless, ok }
+import /src/reels { with_reels }
+import /src/scene { file_of, old_tape, tape_file, with_library, with_server }
 
 with scenarios
+
+test "a tape that's copied over while it's open halts a restore" {
+  is_paused = each(true, false)
+  with_reels(client => {
+    client.start_on("b", records: 0, window: (0, if is_paused { 0 } else { 8 }))
+    if is_paused { client.read_until_seek(0, 4) }
+    write_file("tapes/b.tape", file_of("c"))
+    if is_paused { expect client.resume_with(0, 8) == "" } else { client.read(0, 4) }
+    expect client.receive_data() == ""
+    expect client.news() == "halted MEDIA_ERROR"
+  })
+}
 
 test "a backup halts if a tape of the same size is copied over its records" {
   with_server(capacity: 100, scene: () => {
