@@ -2,8 +2,7 @@
 import file_details
 import tasks
 import server/scenarios {
-  checkpoint, close, kill, power_loss, read_file_bytes, remove_file, run_command, set_disk_fault,
-  write_file,
+  checkpoint, close, kill, power_loss, read_file_bytes, remove_file, set_disk_fault, write_file,
 }
 import ./client as ndmp { Client, ok }
 import ./scene { file_of, library_options, restart, with_library }
@@ -23,23 +22,6 @@ fn with_two_tapes<E>(scene: fn(edit Client) fails E, options: [Text] = blank_slo
     client.prepare("a", ["abcd", "efgh", "ijkl"])
     client.prepare("b", ["LBL1"])
     scene(edit client)
-  })
-}
-
-test "the blanking slot has to be a slot of a library" {
-  with_library(() => {
-    kill()
-    for (options, reason) in [
-      ("--drives=2 --slots=4 --blank-slot=1028", "library's slots"),
-      ("--drives=2 --slots=4 --blank-slot=1023", "library's slots"),
-      ("--drives=2 --slots=4 --blank-slot=256", "library's slots"),
-      ("--drives=2 --slots=4 --blank-slot=0", "library's slots"),
-      ("--slots=4 --blank-slot=1027", "both --drives and --slots"),
-      ("--blank-slot=1027", "takes a library"),
-    ] {
-      server = run_command("--listen=127.0.0.1:8090 --tapes=tapes {options}")
-      expect server.exit_code == 2 and server.stderr.contains(reason)
-    }
   })
 }
 

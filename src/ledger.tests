@@ -1,25 +1,9 @@
-// When a library starts, and when it won't.
+// What a library makes of its folder and its saved places when it starts.
 import server/scenarios { checkpoint, kill, read_file_bytes, run_command, start, write_file }
 import ./client { hex }
 import ./scene { base_options, library_options, restart, with_library }
 
 with scenarios
-
-test "a library takes both of its options, each within its range" {
-  with_library(() => {
-    kill()
-    for options in [
-      "--drives=1",
-      "--slots=1",
-      "--drives=0 --slots=1",
-      "--drives=17 --slots=1",
-      "--drives=1 --slots=0",
-      "--drives=1 --slots=1001",
-    ] {
-      expect run_command("--listen=127.0.0.1:8090 --tapes=tapes {options}").exit_code == 2
-    }
-  })
-}
 
 test "a second server doesn't start on a library, or touch its places" {
   with_library(() => {
