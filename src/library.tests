@@ -1,7 +1,7 @@
 // A library's tapes and drives, as a client sees them.
 import server/scenarios { checkpoint, close, kill, remove_file, set_disk_fault, wait, write_file }
 import ./client as ndmp { Client, no_rewind, ok, opaque, words }
-import ./scene { base_options, file_of, old_tape, with_library }
+import ./scene { base_options, old_tape, with_library }
 
 with scenarios
 

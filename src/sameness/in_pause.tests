@@ -6,7 +6,7 @@ import /src/scene { file_of, old_tape, texts, with_library, with_server, Entry }
 
 with scenarios
 
-// Another tape under the same name
+// Telling one tape from another
 
 test "another tape under the same name is a change of tape, though it stands at the same place" {
   is_rewritten = each(false, true)
