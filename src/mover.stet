@@ -257,7 +257,7 @@ spec fn Mover.has_paused_at(self, tape: TapeStatus, is_rewritten: Bool) -> Bool 
 }
 
 // Where a client that continues a restore is saying that the tape is in the stream, by the rules in
-// README.md. It says nothing if the place is known and the tape is where the mover paused.
+// NOTES.md. It says nothing if the place is known and the tape is where the mover paused.
 pub spec fn Mover.stated_place(self, tape: TapeStatus, is_rewritten: Bool) -> Int? {
   some(:restore(job)) = @transfer else return none
   if job.is_place_known and @has_paused_at(tape, is_rewritten) { return none }
