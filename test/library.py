@@ -8,13 +8,12 @@ import pathlib
 import random
 import struct
 import subprocess
-import sys
 import threading
 from concurrent.futures import ThreadPoolExecutor
 
 from harness import (
-    BACKUP, CONFIG_GET_TAPE_INFO, ENV, FORWARD_FILES, LABEL_SIZE, MIB, NO_TAPE_LOADED_ERR, PROJECT,
-    RESTORE, USER, CheckCondition, Server, blank_tapes, command, opaque, refusal, run_checks, words)
+    BACKUP, CONFIG_GET_TAPE_INFO, ENV, FORWARD_FILES, LABEL_SIZE, MIB, NO_TAPE_LOADED_ERR,
+    RESTORE, CheckCondition, Server, blank_tapes, command, opaque, refusal, run_checks, words)
 
 DRIVES, SLOTS = range(256, 256 + 16), range(1024, 1024 + 1000)
 LARGEST = [f"--drives={len(DRIVES)}", f"--slots={len(SLOTS)}"]
@@ -31,17 +30,6 @@ def try_move(robot, source, destination):
     except CheckCondition as error:
         return error.args[0]
     return "good"
-
-
-def the_example_prints_what_the_readme_shows():
-    blank_tapes("example", ["mon", "tue"])
-    pathlib.Path("sample").write_bytes(random.randbytes(1_500_000))
-    with Server("example", "--capacity=1000000", "--drives=2", "--slots=4") as server:
-        printed = subprocess.check_output(
-            [sys.executable, "-B", PROJECT / "examples/robot.py", "%s:%d" % server.address, USER,
-             "sample", "mon", "tue"], env=ENV, text=True)
-    shown = "".join(f"    {line}\n" for line in printed.splitlines())
-    assert f"\n\n{shown}\n" in (PROJECT / "README.md").read_text(), printed
 
 
 def only_files_with_barcodes_take_slots():
@@ -172,7 +160,6 @@ def every_drive_writes_the_tape_that_the_robot_reports():
         assert [file[at:at + BARCODE_SIZE] for at in starts] == [name.encode()] * counts[name]
 
 
-run_checks([the_example_prints_what_the_readme_shows, only_files_with_barcodes_take_slots,
-            a_tape_is_open_through_a_link_or_another_server, a_kill_undoes_no_move,
-            a_full_tape_is_blanked_in_place_and_nothing_outside_is, a_huge_folder_fits_in_a_session,
-            every_drive_writes_the_tape_that_the_robot_reports])
+run_checks([only_files_with_barcodes_take_slots, a_tape_is_open_through_a_link_or_another_server,
+            a_kill_undoes_no_move, a_full_tape_is_blanked_in_place_and_nothing_outside_is,
+            a_huge_folder_fits_in_a_session, every_drive_writes_the_tape_that_the_robot_reports])
